@@ -1,0 +1,23 @@
+# Notes
+
+## Open questions about the spec
+
+- **Is a vendor's allowance money or a number of units?** Taken as money, for all of that vendor's products. Each unit uses up its product's `vendor_credit`, whatever its grade and whatever it lacks.
+- **Is the deadline for shipping or for arrival?** Taken as the last day to ship. If the vendor means arrival, enter an earlier day.
+- **Can an unsafe mark be lifted, as after a repair?** Taken as no, since the spec says "never". Clearance counts as resale. An unsafe unit goes to the vendor or to scrap, and lends no accessories.
+- **Does value fall with the unit's age or with the calendar?** Taken as the calendar: a price falls for each full week since a manager entered it, so two like units are worth the same today.
+- **Which expectation is the recovered money set against?** The report gives two: the first that a plan made for the unit, and the last.
+
+## Rules that must always hold
+
+1. A unit that was ever marked unsafe is never routed to resale, and comes off sale the moment it's marked.
+2. We never claim more from a vendor than the allowance, and never ship after its deadline.
+3. A week's repairs never take more than that week's bench hours.
+4. An accessory that's taken from a unit is gone from it, and completes just one other unit.
+5. Only a complete, working unit is restocked, and only where the shelf has room.
+6. A working unit is never scrapped.
+7. Each unit's money is counted once in the report.
+
+## Other rules
+
+- Days are in UTC, and a week starts on Monday.
