@@ -1,0 +1,30 @@
+// The vendors that goods can be sent back to.
+import error
+import json { Json }
+import sql { Row }
+import server/db { Page, Tx }
+import server/http { Created }
+import server/row_ids { Id }
+import server/verbs { Verbs }
+import ./access { Manager, Vendors, Worker }
+import ./fields { Name, Paging }
+
+pub fn add_routes(edit router: http.Router<Text>) {
+  router.read("GET /vendors", list_vendors)
+  router.change("POST /vendors", add_vendor)
+}
+
+data Vendor is Json, Row { id: Id<Vendors>, name: Text }
+data NewVendor is Json { name: Name }
+
+fn list_vendors(_: Worker, paging: Paging) -> Page<Vendor> {
+  db.page<Vendor>(access.vendors(), "id", paging.page())
+}
+
+fn add_vendor(manager: Manager, edit tx: Tx, new: NewVendor) -> Created<Vendor> {
+  added = tx.execute_one<Vendor>("""
+    insert into {access.vendors_to_change(manager)} (name) values ({new.name})
+    on conflict (name) do nothing returning *
+    """)
+  Created(added else fail error.conflict("another vendor has that name", code: "name_taken"))
+}
