@@ -4,8 +4,11 @@
 import json { Json }
 import keys
 import sql { Row, Rows }
+import time { Date }
 import server/auth
+import server/db { Tx }
 import server/http { SignedIn, Staff }
+import server/row
 import server/row_ids { Id }
 import server/tables
 
@@ -41,6 +44,28 @@ pub fn sign_in(request: http.SignInRequest, admin_token: keys.Key) -> auth.SignI
   })
 }
 
+// ## Turns
+
+type Center {}
+Center is tables.Shared { name = "center" }
+
+// Shows that this transaction holds the center's lock, and is the only way to change its goods or
+// their terms. So those writes take turns, across all copies of the server, and what one has read
+// stays true until it commits. A plan reads most of the open rows, so if it relied on being retried
+// after a conflict, a busy floor could keep it from ever being saved.
+pub check Turn { pub readonly account_id: Int, pub readonly now: Moment }
+
+// Call this before reading anything that the write depends on.
+pub fn take_turn(edit tx: Tx, caller_id: Str) -> Turn {
+  _ = row.required(tx.one<Int>("select id from {Center.rows()} for update"))
+  account_id = caller_id.to_int() else panic("sign_in names a caller by their account's id")
+
+  // The clock is read after the wait, which may have passed a deadline.
+  Turn { account_id, now: Clock.now() }
+}
+
+pub fn Turn.today(self) -> Date { time.date(@now) }
+
 // ## Tables
 
 pub type Writable<T> = sql.Writable<T, sql.Everyone>
@@ -63,4 +88,4 @@ pub Vendors is row_ids.Table {
 }
 
 pub fn vendors() -> Rows<Vendors> { Vendors.rows().read_only() }
-pub fn vendors_to_change(_: Manager) -> Writable<Vendors> { Vendors.rows() }
+pub fn Turn.vendors(self) -> Writable<Vendors> { Vendors.rows() }

@@ -28,5 +28,12 @@ pub Migrations is db.Schema {
       "create_vendor",
       "create table vendor (id bigserial primary key, name text not null unique)",
     ),
+    db.step(
+      "create_center",
+      """
+        create table center (id bigint primary key check (id = 1));
+        insert into center values (1)
+        """,
+    ),
   ]
 }

@@ -22,8 +22,9 @@ fn list_vendors(_: Worker, paging: Paging) -> Page<Vendor> {
 }
 
 fn add_vendor(manager: Manager, edit tx: Tx, new: NewVendor) -> Created<Vendor> {
+  turn = access.take_turn(edit tx, manager.id)
   added = tx.execute_one<Vendor>("""
-    insert into {access.vendors_to_change(manager)} (name) values ({new.name})
+    insert into {turn.vendors()} (name) values ({new.name})
     on conflict (name) do nothing returning *
     """)
   Created(added else fail error.conflict("another vendor has that name", code: "name_taken"))
