@@ -21,3 +21,5 @@
 ## Other rules
 
 - Days are in UTC, and a week starts on Monday.
+- A price is rounded down to a cent after each week's drop. A vendor's credit doesn't fall.
+- A product's sku, vendor and accessories are fixed once it's added.

@@ -89,3 +89,18 @@ pub Vendors is row_ids.Table {
 
 pub fn vendors() -> Rows<Vendors> { Vendors.rows().read_only() }
 pub fn Turn.vendors(self) -> Writable<Vendors> { Vendors.rows() }
+
+pub type Products {}
+
+Products is tables.Shared {
+  name = "product"
+  fixed = ["vendor_id", "accessories"]
+}
+
+pub Products is row_ids.Table {
+  Key = Int
+  fn column() -> row_ids.Column { Products.whole().ids_in("id") }
+}
+
+pub fn products() -> Rows<Products> { Products.rows().read_only() }
+pub fn Turn.products(self) -> Writable<Products> { Products.rows() }

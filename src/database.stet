@@ -35,5 +35,26 @@ pub Migrations is db.Schema {
         insert into center values (1)
         """,
     ),
+    db.step(
+      "create_product",
+      """
+        create table product (
+          id bigserial primary key,
+          sku text not null unique,
+          name text not null,
+          accessories text[] not null,
+          vendor_id bigint not null references vendor,
+          vendor_credit numeric(14, 2) not null,
+          shelf_slots bigint not null,
+          weekly_sales bigint not null,
+          restock_like_new numeric(14, 2) not null,
+          restock_used numeric(14, 2) not null,
+          clearance_like_new numeric(14, 2) not null,
+          clearance_used numeric(14, 2) not null,
+          clearance_faulty numeric(14, 2) not null,
+          weekly_drop_percent numeric(5, 2) not null,
+          priced_on date not null)
+        """,
+    ),
   ]
 }

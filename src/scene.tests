@@ -3,10 +3,12 @@
 import json
 import keys { FakeKeys }
 import server/db { Schema }
-import server/scenarios { Reply, TestClient, as_user }
+import server/scenarios { Reply, TestClient, as_user, kill, start, wait }
 import server/test_db
 import ./database
+import ./fields { Money }
 import ./main
+import ./prices { Prices }
 
 const admin_token: Str = "the admin's token for tests"
 
@@ -31,6 +33,48 @@ pub fn new_inspector(name: Str) -> TestClient {
 
 pub fn new_vendor(name: Str = "Acme") -> Int {
   manager().post("/vendors", json.object().put("name", name).finish()).int_at("id")
+}
+
+pub const usual_prices = Prices {
+  restock_like_new: 100,
+  restock_used: 80,
+  clearance_like_new: 40,
+  clearance_used: 30,
+  clearance_faulty: 10,
+  weekly_drop_percent: 10,
+}
+
+// A product, which comes with a charger and a cable.
+pub data Goods {
+  sku: Text = "cam",
+  vendor_credit: Money = 50,
+  shelf_slots: Int = 2,
+  weekly_sales: Int = 1,
+  prices: Prices = usual_prices,
+}
+
+pub fn product_json(vendor_id: Int, goods: Goods) -> Text {
+  json.object()
+    .put("sku", goods.sku)
+    .put("name", "Camera")
+    .put("accessories", ["charger", "cable"])
+    .put("vendor_id", vendor_id)
+    .put("vendor_credit", goods.vendor_credit)
+    .put("shelf_slots", goods.shelf_slots)
+    .put("weekly_sales", goods.weekly_sales)
+    .put("prices", goods.prices)
+    .finish()
+}
+
+pub fn new_product(vendor_id: Int, goods: Goods = Goods {}) -> Int {
+  manager().post("/products", product_json(vendor_id, goods)).int_at("id")
+}
+
+// Time passes quickest while the server is off.
+pub fn skip(time: Duration) {
+  kill()
+  wait(time)
+  start([])
 }
 
 pub fn is_conflict(reply: Reply, code: Str) -> Bool {

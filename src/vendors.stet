@@ -29,3 +29,8 @@ fn add_vendor(manager: Manager, edit tx: Tx, new: NewVendor) -> Created<Vendor> 
     """)
   Created(added else fail error.conflict("another vendor has that name", code: "name_taken"))
 }
+
+// Fails with 400 unless a request's `vendor_id` names a vendor.
+pub fn check_exists(edit tx: Tx, id: Id<Vendors>) {
+  _ = error.check_field("vendor_id", tx.find<Vendor>(access.vendors(), id), "isn't a vendor's id")
+}
