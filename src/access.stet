@@ -104,3 +104,24 @@ pub Products is row_ids.Table {
 
 pub fn products() -> Rows<Products> { Products.rows().read_only() }
 pub fn Turn.products(self) -> Writable<Products> { Products.rows() }
+
+pub type Units {}
+
+Units is tables.Shared {
+  name = "unit"
+  fixed = ["product_id", "reason", "received_on"]
+}
+
+pub Units is row_ids.Table {
+  Key = Int
+  fn column() -> row_ids.Column { Units.whole().ids_in("id") }
+}
+
+pub fn units() -> Rows<Units> { Units.rows().read_only() }
+pub fn Turn.units(self) -> Writable<Units> { Units.rows() }
+
+pub type UnitEvents {}
+UnitEvents is tables.Shared { name = "unit_event" }
+
+pub fn unit_events() -> Rows<UnitEvents> { UnitEvents.rows().read_only() }
+pub fn Turn.unit_events(self) -> Writable<UnitEvents> { UnitEvents.rows() }

@@ -1,5 +1,6 @@
 // The tables. `stet test` checks every statement in the program against them.
 import server/db
+import server/db_rules
 import server/idempotency_sql
 
 pub type Migrations {}
@@ -56,5 +57,28 @@ pub Migrations is db.Schema {
           priced_on date not null)
         """,
     ),
+    db.step(
+      "create_unit",
+      """
+        create table unit (
+          id bigint primary key,
+          product_id bigint not null references product,
+          reason text not null,
+          received_on date not null,
+          grade text not null,
+          is_unsafe boolean not null,
+          missing text[] not null,
+          repair_hours numeric(8, 2));
+        create index unit_by_product on unit (product_id, id);
+        create table unit_event (
+          id bigserial primary key,
+          unit_id bigint not null references unit,
+          at timestamptz not null,
+          account_id bigint not null references account,
+          event jsonb not null);
+        create index unit_event_by_unit on unit_event (unit_id, id)
+        """,
+    ),
+    db_rules.on_update("unsafe_stays_unsafe", "unit", "new.is_unsafe or not old.is_unsafe"),
   ]
 }

@@ -25,3 +25,6 @@ pub type Accessories = List<Accessory>
 fn has_no_repeats(names: [Accessory]) -> Bool {
   names.all(name => names.count(other => other == name) == 1)
 }
+
+pub type Time = Decimal(2)  // In hours.
+pub type Hours = Time where 0 <= it <= 100_000

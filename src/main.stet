@@ -12,13 +12,17 @@ import server/http
 import ./access { Role }
 import ./accounts
 import ./database
+import ./history
 import ./products
+import ./units
 import ./vendors
 
 fn add_routes(edit router: http.Router<Text>) {
   accounts.add_routes(edit router)
   vendors.add_routes(edit router)
   products.add_routes(edit router)
+  units.add_routes(edit router)
+  history.add_routes(edit router)
   router.health("/healthz", () => true)
 }
 

@@ -6,9 +6,10 @@ import server/db { Schema }
 import server/scenarios { Reply, TestClient, as_user, kill, start, wait }
 import server/test_db
 import ./database
-import ./fields { Money }
+import ./fields { Accessories, Hours, Money }
 import ./main
 import ./prices { Prices }
+import ./unit { Condition, Grade, Reason }
 
 const admin_token: Str = "the admin's token for tests"
 
@@ -68,6 +69,42 @@ pub fn product_json(vendor_id: Int, goods: Goods) -> Text {
 
 pub fn new_product(vendor_id: Int, goods: Goods = Goods {}) -> Int {
   manager().post("/products", product_json(vendor_id, goods)).int_at("id")
+}
+
+pub fn graded(grade: Grade, missing: Accessories = []) -> Condition {
+  Condition {
+    grade,
+    is_unsafe: false,
+    missing,
+    repair_hours: if grade is :faulty { 1 } else { none },
+  }
+}
+
+pub fn faulty(repair_hours: Hours, missing: Accessories = []) -> Condition {
+  Condition { grade: :faulty, is_unsafe: false, missing, repair_hours }
+}
+
+pub fn unsafe(grade: Grade) -> Condition { Condition { ..graded(grade), is_unsafe: true } }
+
+pub fn unit_json(product_id: Int, condition: Condition, reason: Reason = :defective) -> Text {
+  json.object()
+    .put("product_id", product_id)
+    .put("reason", reason)
+    .put("condition", condition)
+    .finish()
+}
+
+pub fn new_unit(product_id: Int, condition: Condition, reason: Reason = :defective) -> Int {
+  manager().post("/units", unit_json(product_id, condition, reason)).int_at("id")
+}
+
+pub fn regrade(id: Int, condition: Condition) -> Reply {
+  manager().post("/units/{id}/inspections", json.encode(condition))
+}
+
+pub fn event_types(id: Int) -> List<Text> {
+  entries = manager().get("/units/{id}/history")
+  List.filled_by(entries.int_at("items.size"), i => entries.text_at("items.{i}.event.type"))
 }
 
 // Time passes quickest while the server is off.

@@ -1,0 +1,42 @@
+// What has happened to each unit, and who did it. Entries are only ever added.
+import error
+import json { Json }
+import sql { Row }
+import server/db { Page, Tx }
+import server/http
+import server/row_ids { Id }
+import server/verbs { Verbs }
+import ./access { Turn, Units, Worker }
+import ./fields { Paging }
+import ./unit { Condition, Unit }
+
+pub fn add_routes(edit router: http.Router<Text>) {
+  router.query("GET /units/:id/history", list_history)
+}
+
+pub type Event = received(Condition) | inspected(Condition)
+
+pub Event is Json {
+  tag = :member("type")
+  is_saved = true
+}
+
+data NewEntry is Row { unit_id: Id<Units>, at: Moment, account_id: Int, event: json.AsText<Event> }
+
+pub fn record(edit tx: Tx, turn: Turn, events: [(Id<Units>, Event)]) {
+  entries = events.map(((unit_id, event)) => NewEntry {
+    unit_id,
+    at: turn.now,
+    account_id: turn.account_id,
+    event: json.AsText(event),
+  })
+
+  _ = tx.insert_all(turn.unit_events(), entries)
+}
+
+data Entry is Json, Row { id: Int, at: Moment, account_id: Int, event: json.AsText<Event> }
+
+fn list_history(_: Worker, edit tx: Tx, id: Id<Units>, paging: Paging) -> Page<Entry> {
+  _ = error.found(tx.find<Unit>(access.units(), id))
+  tx.page<Entry>(access.unit_events().where("unit_id = {id}"), "id", paging.page())
+}

@@ -1,0 +1,78 @@
+// The routes that follow a unit through the center. unit.stet has the rules for each step.
+import error
+import json { Json }
+import server/db { Page, Tx }
+import server/http { Created }
+import server/row
+import server/row_ids { Id }
+import server/verbs { Verbs }
+import ./access { Products, Turn, Units, Worker }
+import ./fields { Paging }
+import ./history { Event }
+import ./products { Product }
+import ./unit { Condition, Reason, Unit }
+
+pub fn add_routes(edit router: http.Router<Text>) {
+  router.read("GET /units", list_units)
+  router.query("GET /units/:id", show_unit)
+  router.change("POST /units", receive)
+  router.change("POST /units/:id/inspections", inspect)
+}
+
+data Filter is http.Query { product_id: Id<Products>? = none }
+
+fn list_units(_: Worker, filter: Filter, paging: Paging) -> Page<Unit> {
+  var rows = access.units()
+  if filter.product_id is some(id) { rows = rows.where("product_id = {id}") }
+  db.page<Unit>(rows, "id", paging.page())
+}
+
+fn show_unit(_: Worker, edit tx: Tx, id: Id<Units>) -> Unit { find(edit tx, id) }
+
+fn find(edit tx: Tx, id: Id<Units>) -> Unit { error.found(tx.find<Unit>(access.units(), id)) }
+
+// Makes one change to a unit, and adds the event that it returns to the unit's history.
+fn update(
+  edit tx: Tx,
+  turn: Turn,
+  before: Unit,
+  change: fn(edit Unit) -> Event fails error.Error,
+) -> Unit {
+  var after = copy before
+  event = change(edit after)
+  tx.save(turn.units(), before, after)
+  history.record(edit tx, turn, [(after.id, event)])
+  after
+}
+
+data NewUnit is Json { product_id: Id<Products>, reason: Reason, condition: Condition }
+
+fn receive(worker: Worker, edit tx: Tx, new: NewUnit) -> Created<Unit> {
+  turn = access.take_turn(edit tx, worker.id)
+  found = tx.find<Product>(access.products(), new.product_id)
+  check_accessories(error.check_field("product_id", found, "isn't a product's id"), new.condition)
+
+  id = row.required(tx.one<Id<Units>>("select coalesce(max(id), 0) + 1 from {access.units()}"))
+  received = Unit(id, new.product_id, new.reason, turn.today(), new.condition)
+  tx.insert(turn.units(), received)
+  history.record(edit tx, turn, [(id, :received(new.condition))])
+  Created(received)
+}
+
+fn check_accessories(product: Product, condition: Condition) {
+  error.check(
+    condition.missing.all(name => product.accessories.has(name)),
+    "the product doesn't come with one of those accessories",
+    code: "unknown_accessory",
+  )
+}
+
+fn inspect(worker: Worker, edit tx: Tx, id: Id<Units>, found: Condition) -> Unit {
+  turn = access.take_turn(edit tx, worker.id)
+  before = find(edit tx, id)
+  check_accessories(row.required(tx.find<Product>(access.products(), before.product_id)), found)
+  update(edit tx, turn, before, after => {
+    after.inspect(found)
+    :inspected(after.condition)
+  })
+}
