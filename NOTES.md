@@ -23,3 +23,4 @@
 - Days are in UTC, and a week starts on Monday.
 - A price is rounded down to a cent after each week's drop. A vendor's credit doesn't fall.
 - A product's sku, vendor and accessories are fixed once it's added.
+- A week with no hours entered has none. A past week's hours can't be changed.

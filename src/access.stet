@@ -125,3 +125,24 @@ UnitEvents is tables.Shared { name = "unit_event" }
 
 pub fn unit_events() -> Rows<UnitEvents> { UnitEvents.rows().read_only() }
 pub fn Turn.unit_events(self) -> Writable<UnitEvents> { UnitEvents.rows() }
+
+pub type Allowances {}
+
+Allowances is tables.Shared {
+  name = "allowance"
+  fixed = ["vendor_id"]
+}
+
+pub Allowances is row_ids.Table {
+  Key = Int
+  fn column() -> row_ids.Column { Allowances.whole().ids_in("id") }
+}
+
+pub fn allowances() -> Rows<Allowances> { Allowances.rows().read_only() }
+pub fn Turn.allowances(self) -> Writable<Allowances> { Allowances.rows() }
+
+pub type BenchWeeks {}
+BenchWeeks is tables.Shared { name = "bench_week" }
+
+pub fn bench_weeks() -> Rows<BenchWeeks> { BenchWeeks.rows().read_only() }
+pub fn Turn.bench_weeks(self) -> Writable<BenchWeeks> { BenchWeeks.rows() }

@@ -80,5 +80,19 @@ pub Migrations is db.Schema {
         """,
     ),
     db_rules.on_update("unsafe_stays_unsafe", "unit", "new.is_unsafe or not old.is_unsafe"),
+    db.step(
+      "create_allowance",
+      """
+        create table allowance (
+          id bigserial primary key,
+          vendor_id bigint not null references vendor,
+          amount numeric(14, 2) not null,
+          deadline date not null)
+        """,
+    ),
+    db.step(
+      "create_bench_week",
+      "create table bench_week (week date primary key, hours numeric(8, 2) not null)",
+    ),
   ]
 }

@@ -12,6 +12,8 @@ pub type Amount = Decimal(2)
 // A price, or what one unit recovers.
 pub type Money = Amount where 0 <= it <= 1_000_000
 
+pub type Budget = Amount where 0 <= it <= 1_000_000_000
+
 pub type Count = Int where 0 <= it <= 1_000_000
 
 // Accessories are matched by name, so each has just one spelling.

@@ -11,6 +11,8 @@ import server/db { Db, Tx }
 import server/http
 import ./access { Role }
 import ./accounts
+import ./allowances
+import ./bench
 import ./database
 import ./history
 import ./products
@@ -23,6 +25,8 @@ fn add_routes(edit router: http.Router<Text>) {
   products.add_routes(edit router)
   units.add_routes(edit router)
   history.add_routes(edit router)
+  allowances.add_routes(edit router)
+  bench.add_routes(edit router)
   router.health("/healthz", () => true)
 }
 

@@ -6,7 +6,7 @@ import server/db { Schema }
 import server/scenarios { Reply, TestClient, as_user, kill, start, wait }
 import server/test_db
 import ./database
-import ./fields { Accessories, Hours, Money }
+import ./fields { Accessories, Budget, Hours, Money }
 import ./main
 import ./prices { Prices }
 import ./unit { Condition, Grade, Reason }
@@ -69,6 +69,15 @@ pub fn product_json(vendor_id: Int, goods: Goods) -> Text {
 
 pub fn new_product(vendor_id: Int, goods: Goods = Goods {}) -> Int {
   manager().post("/products", product_json(vendor_id, goods)).int_at("id")
+}
+
+pub fn new_allowance(vendor_id: Int, amount: Budget, deadline: Str) -> Int {
+  body = json.object().put("vendor_id", vendor_id).put("amount", amount).put("deadline", deadline)
+  manager().post("/allowances", body.finish()).int_at("id")
+}
+
+pub fn set_bench(week: Str, hours: Hours) -> Reply {
+  manager().put("/bench/{week}", json.object().put("hours", hours).finish())
 }
 
 pub fn graded(grade: Grade, missing: Accessories = []) -> Condition {
