@@ -1,0 +1,253 @@
+// Picks one choice for each item, so that the choices fit in some shared resources and are worth as
+// much as it can find. That's a multiple-choice knapsack, which is too hard to solve exactly at
+// scale. So this estimates what each resource is worth, lets the items choose at those prices, and
+// then searches small groups of rivals for a better trade. The same input gives the same answer.
+import random
+
+pub data Use { resource: Size, amount: Int } where @amount > 0
+
+// A choice names a resource at most once.
+pub data Choice { value: Int, uses: List<Use> = [] }
+
+// One choice has to use nothing, so that there's always an answer.
+pub data Item { choices: List<Choice> } where @choices.any(choice => choice.uses.is_empty())
+
+// Returns the position of each item's choice. No item is left with a better one that would fit.
+pub fn solve(items: [Item], capacities: [Int]) -> List<Size> {
+  ranks = items.map(item => worth_trying(item, capacities))
+  menus = List.filled_by(items.size, i => ranks[i].map(at => copy items[i].choices[at]))
+
+  var packing = Packing { picks: menus.map(menu => menu.size - 1), room: copy capacities }
+  packing.choose_at_prices(menus, estimate_prices(menus, capacities))
+  packing.trade(menus)
+  packing.use_up_room(menus)
+  List.filled_by(items.size, i => ranks[i][packing.picks[i]])
+}
+
+// An item's choices that are worth trying, best first. The last one uses nothing.
+type Menu = List<Choice>
+
+fn worth_trying(item: Item, capacities: [Int]) -> List<Size> {
+  var kept = List<Size>()
+  for at in positions(item.choices.size).sorted_by(at => -item.choices[at].value) {
+    if item.choices[at].fits(capacities) { kept.push(at) }
+    if item.choices[at].uses.is_empty() { break }
+  }
+
+  kept
+}
+
+fn positions(count: Size) -> List<Size> { List.filled_by(count, at => at) }
+
+fn Choice.fits(self, room: [Int]) -> Bool { @uses.all(use => use.amount <= room[use.resource]) }
+
+// ## Prices
+
+// What's left of the value after paying for the resources.
+fn Choice.surplus(self, prices: [F64]) -> F64 {
+  var left = F64(@value)
+  for use in @uses { left -= prices[use.resource] * F64(use.amount) }
+  left
+}
+
+fn best_buy(menu: Menu, prices: [F64], room: [Int]) -> Size {
+  var best = menu.size - 1, most = F64(menu[menu.size - 1].value)
+  for at, choice in menu {
+    if F64(choice.value) <= most { break }
+    surplus = choice.surplus(prices)
+    if surplus > most and choice.fits(room) { (best, most) = (at, surplus) }
+  }
+
+  best
+}
+
+// Returns a price for each resource at which the demand for it is near its capacity. A price rises
+// while too much is wanted and falls while too little is, by ever smaller steps.
+fn estimate_prices(menus: [Menu], capacities: [Int]) -> List<F64> {
+  scales = typical_gains(menus, capacities.size)
+  var prices = List.filled(capacities.size, 0.0), step = 0.3
+  for _ in 0..200 {
+    var demands = List.filled(capacities.size, 0)
+    for menu in menus {
+      for use in menu[best_buy(menu, prices, capacities)].uses {
+        demands[use.resource] += use.amount
+      }
+    }
+
+    for at, edit price in prices {
+      excess = F64(demands[at] - capacities[at]) / F64(max(max(demands[at], capacities[at]), 1))
+      price = max(price + step * excess * (scales[at] + price), 0.0)
+    }
+
+    step *= 0.975
+  }
+
+  prices
+}
+
+// Returns what one unit of each resource gains on average, for the choices that use it.
+fn typical_gains(menus: [Menu], resource_count: Size) -> List<F64> {
+  var gains = List.filled(resource_count, 0.0), amounts = List.filled(resource_count, 0)
+  for menu in menus {
+    for choice in menu {
+      for use in choice.uses {
+        gains[use.resource] += F64(choice.value - menu[menu.size - 1].value)
+        amounts[use.resource] += use.amount
+      }
+    }
+  }
+
+  List.filled_by(resource_count, at => gains[at] / F64(max(amounts[at], 1)))
+}
+
+// ## Choosing
+
+// A position in each item's menu, and what those choices leave of each resource.
+type Packing { picks: List<Size>, room: List<Int> }
+
+fn occupy(edit room: List<Int>, choice: Choice) {
+  for use in choice.uses { room[use.resource] -= use.amount }
+}
+
+fn vacate(edit room: List<Int>, choice: Choice) {
+  for use in choice.uses { room[use.resource] += use.amount }
+}
+
+// Every item starts with the choice that uses nothing. Those with most to gain choose first.
+fn Packing.choose_at_prices(edit self, menus: [Menu], prices: [F64]) {
+  gains = menus.map(menu => {
+    menu[best_buy(menu, prices, @room)].surplus(prices) - F64(menu[menu.size - 1].value)
+  })
+
+  for item in positions(menus.size).sorted_by(item => -gains[item]) {
+    @picks[item] = best_buy(menus[item], prices, @room)
+    occupy(edit @room, menus[item][@picks[item]])
+  }
+}
+
+// Gives each item its best choice that fits, until none can do better by itself.
+fn Packing.use_up_room(edit self, menus: [Menu]) {
+  loop {
+    var has_changed = false
+    for item, menu in menus {
+      vacate(edit @room, menu[@picks[item]])
+      best = menu.find_where(choice => choice.fits(@room)) else panic("the last choice always fits")
+      occupy(edit @room, menu[best])
+      if best != @picks[item] { has_changed = true }
+      @picks[item] = best
+    }
+
+    if not has_changed { return }
+  }
+}
+
+// ## Trading
+
+const group_size = 6
+const max_steps_per_group = 2_000
+
+// About how many groups are tried. A small problem gets fewer, and a large one at least 3 an item.
+const group_budget = 30_000
+
+fn Packing.trade(edit self, menus: [Menu]) {
+  if menus.size <= group_size { return @rearrange(menus, positions(menus.size)) }
+
+  var rng = random.new(0)
+  wanted_by = users(menus, @room.size, (_, _) => true)
+  for _ in 0..(group_budget / menus.size).clamp(3, 40) {
+    held_by = users(menus, @room.size, (item, at) => @picks[item] == at)
+    for item in 0..menus.size {
+      if @picks[item] > 0 {
+        @rearrange(menus, rivals(menus, item, held_by, wanted_by, edit rng))
+      }
+    }
+  }
+}
+
+// Returns the items that use each resource, in those of their choices that count.
+fn users(menus: [Menu], resource_count: Size, counts: fn(Size, Size) -> Bool) -> List<List<Size>> {
+  var lists = List.filled(resource_count, List<Size>())
+  for item, menu in menus {
+    for at, choice in menu {
+      if not counts(item, at) { continue }
+      for use in choice.uses {
+        if lists[use.resource].last() != some(item) { lists[use.resource].push(item) }
+      }
+    }
+  }
+
+  lists
+}
+
+// Returns `first` and some random items that it competes with, directly or through each other.
+fn rivals(
+  menus: [Menu],
+  first: Size,
+  held_by: [List<Size>],
+  wanted_by: [List<Size>],
+  edit rng: random.Rng,
+) -> List<Size> {
+  var group: List<Size> = [first]
+  for _ in 0..3 * group_size {
+    menu = menus[group[rng.below(group.size)]]
+    use = rng.choice(menu[rng.below(menu.size)].uses) else continue
+    others = if rng.chance(0.7) { held_by[use.resource] } else { wanted_by[use.resource] }
+    group.push_unique(rng.choice(others) else continue)
+    if group.size == group_size { break }
+  }
+
+  group
+}
+
+// A branch-and-bound search of one group's choices.
+type Search {
+  group: [Size],
+  ceilings: List<Int>,  // The most that the members from each position on could add.
+  picks: List<Size>,
+  best_picks: List<Size>,
+  best_value: Int,
+  steps_left: Int = max_steps_per_group,
+}
+
+// Gives a group the best choices that the search finds, in the room that the other items leave.
+fn Packing.rearrange(edit self, menus: [Menu], group: [Size]) {
+  for item in group { vacate(edit @room, menus[item][@picks[item]]) }
+
+  var ceilings = List.filled(group.size + 1, 0)
+  for at, item in reverse group {
+    best = menus[item].first_where(choice => choice.fits(@room))
+      else panic("the last choice always fits")
+    ceilings[at] = ceilings[at + 1] + best.value
+  }
+
+  best_value = group.sum(item => menus[item][@picks[item]].value)
+  best_picks = group.map(item => @picks[item])
+  var search = Search { group, ceilings, picks: [], best_picks, best_value }
+  search.descend(menus, edit @room, 0)
+
+  for at, item in group {
+    @picks[item] = search.best_picks[at]
+    occupy(edit @room, menus[item][@picks[item]])
+  }
+}
+
+// Tries each way for the remaining members to choose, given the `value` of those who have.
+fn Search.descend(edit self, menus: [Menu], edit room: List<Int>, value: Int) {
+  depth = @picks.size
+  if depth == @group.size {
+    if value > @best_value { (@best_value, @best_picks) = (value, copy @picks) }
+    return
+  }
+
+  for at, choice in menus[@group[depth]] {
+    if @steps_left == 0 or value + choice.value + @ceilings[depth + 1] <= @best_value { return }
+    if not choice.fits(room) { continue }
+
+    @steps_left -= 1
+    occupy(edit room, choice)
+    @picks.push(at)
+    @descend(menus, edit room, value + choice.value)
+    _ = @picks.pop()
+    vacate(edit room, choice)
+  }
+}

@@ -1,0 +1,107 @@
+import random
+
+fn random_items(edit rng: random.Rng, count: Size, resource_count: Int) -> List<Item> {
+  var items = List<Item>()
+  for _ in 0..count {
+    var choices: List<Choice> = [Choice { value: rng.below(30) }]
+    for _ in 0..rng.below(4) {
+      var uses = List<Use>()
+      for resource in rng.sample(positions(resource_count), 1 + rng.below(2)) {
+        uses.push(Use { resource, amount: 1 + rng.below(5) })
+      }
+
+      choices.push(Choice { value: rng.below(100), uses })
+    }
+
+    rng.shuffle(edit choices)
+    items.push(Item { choices })
+  }
+
+  items
+}
+
+// Returns none if the picks don't fit.
+fn worth(items: [Item], picks: [Size], capacities: [Int]) -> Int? {
+  var total = 0, used = List.filled(capacities.size, 0)
+  for i, item in items {
+    total += item.choices[picks[i]].value
+    for use in item.choices[picks[i]].uses { used[use.resource] += use.amount }
+  }
+
+  for at, capacity in capacities {
+    if used[at] > capacity { return none }
+  }
+
+  total
+}
+
+// Tries every way to go on from these picks.
+fn best_worth(items: [Item], picks: List<Size>, capacities: [Int]) -> Int {
+  if picks.size == items.size { return worth(items, picks, capacities) else 0 }
+  var best = 0
+  for at in 0..items[picks.size].choices.size {
+    best = max(best, best_worth(items, picks + [at], capacities))
+  }
+
+  best
+}
+
+test "a small problem gets the best answer there is" (seed: u32) {
+  var rng = random.new(seed)
+  items = random_items(edit rng, rng.below(6), 3)
+  capacities = [rng.below(10), rng.below(10), rng.below(10)]
+  expect worth(items, solve(items, capacities), capacities) == best_worth(items, [], capacities)
+}
+
+test "problems that are larger than a group come within 0.5% of the best answers" {
+  var rng = random.new(1), found = 0, best = 0
+  for _ in 0..40 {
+    items = random_items(edit rng, 11, 4)
+    capacities = [rng.below(12), rng.below(12), rng.below(12), rng.below(12)]
+    found += worth(items, solve(items, capacities), capacities) else panic("the answer doesn't fit")
+    best += best_worth(items, [], capacities)
+  }
+
+  expect found * 1_000 >= best * 995
+}
+
+test "the answer fits, and no item could do better by itself" (seed: u32) {
+  var rng = random.new(seed)
+  items = random_items(edit rng, rng.below(30), 4)
+  capacities = [rng.below(20), rng.below(20), rng.below(20), 0]
+  picks = solve(items, capacities)
+  total = worth(items, picks, capacities) else panic("the answer doesn't fit")
+  for i, item in items {
+    for at in 0..item.choices.size {
+      var changed = copy picks
+      changed[i] = at
+      if worth(items, changed, capacities) is some(other) { expect other <= total }
+    }
+  }
+}
+
+// No answer can be worth more than the resources would cost, plus each item's best surplus. That
+// holds for any prices that aren't negative, so it doesn't matter that these are the solver's.
+test "a large problem comes within 0.5% of what any answer could reach" {
+  var rng = random.new(2)
+  items = random_items(edit rng, 1_000, 20)
+  capacities = List.filled_by(20, at => 10 * at)
+  menus = items.map(item => worth_trying(item, capacities).map(at => copy item.choices[at]))
+  prices = estimate_prices(menus, capacities)
+  expect prices.all(price => price >= 0.0)
+
+  var ceiling = 0.0
+  for at, capacity in capacities { ceiling += prices[at] * F64(capacity) }
+  for menu in menus {
+    var most = 0.0
+    for choice in menu {
+      cost = choice.uses.sum(use => prices[use.resource] * F64(use.amount))
+      most = max(most, F64(choice.value) - cost)
+    }
+
+    ceiling += most
+  }
+
+  found = worth(items, solve(items, capacities), capacities) else panic("the answer doesn't fit")
+  expect F64(found) >= 0.995 * ceiling
+}
