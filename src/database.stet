@@ -94,5 +94,22 @@ pub Migrations is db.Schema {
       "create_bench_week",
       "create table bench_week (week date primary key, hours numeric(8, 2) not null)",
     ),
+    db.step(
+      "add_routing",
+      """
+        alter table unit
+          add column stage text not null default 'waiting',
+          add column destination text,
+          add column expected numeric(14, 2),
+          add column allowance_id bigint references allowance,
+          add column week date,
+          add column first_expected numeric(14, 2),
+          add constraint unsafe_is_not_for_sale
+            check (not is_unsafe or destination is null or destination in ('vendor', 'scrap'));
+        create index unit_by_stage on unit (stage, destination, id);
+        create index unit_by_allowance on unit (allowance_id) where allowance_id is not null;
+        create index unit_by_week on unit (week) where week is not null
+        """,
+    ),
   ]
 }

@@ -4,8 +4,8 @@ import json { Json }
 import sql { Row }
 import time { Date }
 import server/row_ids { Id }
-import ./access { Products, Units }
-import ./fields { Accessories, Hours }
+import ./access { Allowances, Products, Units }
+import ./fields { Accessories, Hours, Money }
 
 // Why the customer sent it back.
 pub type Reason =
@@ -35,13 +35,85 @@ pub data Condition is Json, Row {
   where (@grade is :faulty) == (@repair_hours is not none) and @repair_hours != some(0),
     "must have repair_hours above 0 if it's faulty, and none otherwise"
 
+// Whether it's fit to use, though it may lack accessories.
+pub fn Condition.works(self) -> Bool { not @is_unsafe and @grade is :like_new | :used }
+
+// A hold reserves nothing, and the next plan decides afresh.
+pub type Destination =
+  | restock
+  | repair
+  | vendor
+  | clearance
+  | scrap
+  | hold_for_shelf
+  | hold_for_bench
+
+pub Destination is Json
+pub Destination is Row
+
+pub fn Condition.may_go_to(self, destination: Destination) -> Bool {
+  match destination {
+    :restock | :hold_for_shelf => @works() and @missing.is_empty()
+    :repair | :hold_for_bench => not @is_unsafe and @grade is :faulty
+    :clearance => not @is_unsafe and @grade is not :broken
+    :vendor => true
+    :scrap => not @works()
+  }
+}
+
+// A plan's decision about one unit.
+pub data Routing is Json {
+  destination: Destination,
+  expected: Money,
+  allowance_id: Id<Allowances>? = none,
+  week: Date? = none,  // The Monday of the week of its repair, or in which its hold should end.
+}
+  where (@destination is :vendor) == (@allowance_id is not none),
+    (@destination is :repair | :hold_for_shelf | :hold_for_bench) == (@week is not none)
+
+pub type Stage = waiting | routed
+pub Stage is Json
+pub Stage is Row
+
 pub type Unit {
   pub readonly id: Id<Units>,
   pub readonly product_id: Id<Products>,
   pub readonly reason: Reason,
   pub readonly received_on: Date,
   pub readonly condition: Condition,
+  pub readonly stage: Stage = :waiting,
+
+  // These four are its Routing, while it has one.
+  pub readonly destination: Destination? = none,
+  pub readonly expected: Money? = none,
+  pub readonly allowance_id: Id<Allowances>? = none,
+  pub readonly week: Date? = none,
+
+  pub readonly first_expected: Money? = none,
 }
+  claim if @destination is some(destination) { @condition.may_go_to(destination) }
+  claim (@stage is :waiting) == (@destination is none)
+  claim (@destination == :vendor) == (@allowance_id is not none)
+
+  // An unsafe unit only ever goes to the vendor or to scrap.
+  claim if @condition.is_unsafe { @destination is none | some(:vendor | :scrap) }
+
+  // A buyer of restocked goods gets a whole unit that works.
+  claim if @destination == :restock {
+    @condition.missing.size == 0 and @condition.grade is :like_new | :used
+  }
+
+  // Nothing that works is thrown away.
+  claim if @destination == :scrap {
+    @condition.is_unsafe or @condition.grade is :faulty | :broken
+  }
+
+  claim every method {
+    if old @condition.is_unsafe { @condition.is_unsafe }
+  }
+  claim every method {
+    if old @first_expected is not none { @first_expected == old @first_expected }
+  }
 
 pub Unit is Json
 pub Unit is Row
@@ -59,9 +131,36 @@ pub fn Unit.new(
   Unit { id, product_id, reason, received_on, condition }
 }
 
+// A unit loses its routing if anything about it has changed, or if it's back from the bench.
 pub fn Unit.inspect(edit self, found: Condition) {
   claim @condition.grade == found.grade
   claim @condition.is_unsafe == (found.is_unsafe or old @condition.is_unsafe)
+  claim if @condition != old @condition { @destination is none }
 
-  @condition = Condition { ..copy found, is_unsafe: found.is_unsafe or @condition.is_unsafe }
+  condition = Condition { ..copy found, is_unsafe: found.is_unsafe or @condition.is_unsafe }
+  if condition != @condition or @destination == :repair { @clear_routing() }
+  @condition = condition
+}
+
+// Whether a plan may give it a new routing.
+pub fn Unit.is_undecided(self) -> Bool {
+  @stage is :waiting or @destination is some(:hold_for_shelf | :hold_for_bench)
+}
+
+// Returns false, and changes nothing, if the unit can't go there.
+pub fn Unit.route(edit self, routing: Routing) -> Bool {
+  claim result == ((old self).is_undecided() and @condition.may_go_to(routing.destination))
+  claim if result {
+    @destination == routing.destination and @expected == routing.expected
+  }
+
+  if not @is_undecided() or not @condition.may_go_to(routing.destination) { return false }
+  (@stage, @destination, @expected) = (:routed, routing.destination, routing.expected)
+  (@allowance_id, @week) = (routing.allowance_id, routing.week)
+  if @first_expected is none { @first_expected = routing.expected }
+  true
+}
+
+fn Unit.clear_routing(edit self) {
+  (@stage, @destination, @expected, @allowance_id, @week) = (:waiting, none, none, none, none)
 }
