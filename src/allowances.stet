@@ -24,9 +24,19 @@ pub data Allowance is Json, Row {
   vendor_id: Id<Vendors>,
   amount: Budget,
   deadline: Date,  // The last day to ship.
+  used: Budget,  // The credit for the units that are routed to it, whether or not they've shipped.
 }
 
-fn all() -> Rows<Allowance> { "select * from {access.allowances()}" }
+pub fn Allowance.left(self) -> Budget { @amount - @used }
+
+fn all() -> Rows<Allowance> {
+  """
+    select *, (
+      select coalesce(sum(expected), 0) from {access.units()} where unit.allowance_id = allowance.id
+    ) as used
+    from {access.allowances()}
+    """
+}
 
 pub fn find(edit tx: Tx, id: Id<Allowances>) -> Allowance? { tx.find<Allowance>(all(), id) }
 

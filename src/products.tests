@@ -1,8 +1,7 @@
 import keys
 import server/scenarios { day }
-import ./scene {
-  Goods, is_conflict, manager, new_inspector, new_product, new_vendor, skip, with_server,
-}
+import ./sample { Listing }
+import ./scene { is_conflict, manager, new_inspector, new_product, new_vendor, skip, with_server }
 
 with scenarios
 with Keys, keys.KeyChecks = scene.fake_keys()
@@ -24,7 +23,7 @@ test "prices fall for each full week, and start again when they're entered" {
       weekly_drop_percent: 10,
     })
 
-    entered = json.encode(Prices { ..scene.usual_prices, restock_like_new: 95 })
+    entered = json.encode(Prices { ..sample.usual_prices, restock_like_new: 95 })
     expect manager().put("{path}/prices", entered).text_at("priced_on") == "2027-03-15"
     expect manager().get(path).json_at("prices_today") == entered
   })
@@ -33,9 +32,9 @@ test "prices fall for each full week, and start again when they're entered" {
 test "a product needs a vendor, a sku of its own and well-named accessories" {
   with_server(() => {
     vendor_id = new_vendor()
-    good = scene.product_json(vendor_id, Goods {})
+    good = scene.product_json(vendor_id, Listing {})
     expect new_inspector("ann").post("/products", good).status() == 403
-    expect manager().post("/products", scene.product_json(99, Goods {})).text_at("field")
+    expect manager().post("/products", scene.product_json(99, Listing {})).text_at("field")
       == "vendor_id"
     for (from, to) in [
       ("cable", "charger"),

@@ -6,10 +6,10 @@ import server/db { Schema }
 import server/scenarios { Reply, TestClient, as_user, kill, start, wait }
 import server/test_db
 import ./database
-import ./fields { Accessories, Budget, Hours, Money }
+import ./fields { Budget, Hours }
 import ./main
-import ./prices { Prices }
-import ./unit { Condition, Grade, Reason }
+import ./sample { Listing }
+import ./unit { Condition, Reason }
 
 const admin_token: Str = "the admin's token for tests"
 
@@ -36,39 +36,21 @@ pub fn new_vendor(name: Str = "Acme") -> Int {
   manager().post("/vendors", json.object().put("name", name).finish()).int_at("id")
 }
 
-pub const usual_prices = Prices {
-  restock_like_new: 100,
-  restock_used: 80,
-  clearance_like_new: 40,
-  clearance_used: 30,
-  clearance_faulty: 10,
-  weekly_drop_percent: 10,
-}
-
-// A product, which comes with a charger and a cable.
-pub data Goods {
-  sku: Text = "cam",
-  vendor_credit: Money = 50,
-  shelf_slots: Int = 2,
-  weekly_sales: Int = 1,
-  prices: Prices = usual_prices,
-}
-
-pub fn product_json(vendor_id: Int, goods: Goods) -> Text {
+pub fn product_json(vendor_id: Int, listing: Listing) -> Text {
   json.object()
-    .put("sku", goods.sku)
+    .put("sku", listing.sku)
     .put("name", "Camera")
     .put("accessories", ["charger", "cable"])
     .put("vendor_id", vendor_id)
-    .put("vendor_credit", goods.vendor_credit)
-    .put("shelf_slots", goods.shelf_slots)
-    .put("weekly_sales", goods.weekly_sales)
-    .put("prices", goods.prices)
+    .put("vendor_credit", listing.vendor_credit)
+    .put("shelf_slots", listing.shelf_slots)
+    .put("weekly_sales", listing.weekly_sales)
+    .put("prices", listing.prices)
     .finish()
 }
 
-pub fn new_product(vendor_id: Int, goods: Goods = Goods {}) -> Int {
-  manager().post("/products", product_json(vendor_id, goods)).int_at("id")
+pub fn new_product(vendor_id: Int, listing: Listing = Listing {}) -> Int {
+  manager().post("/products", product_json(vendor_id, listing)).int_at("id")
 }
 
 pub fn new_allowance(vendor_id: Int, amount: Budget, deadline: Str) -> Int {
@@ -79,21 +61,6 @@ pub fn new_allowance(vendor_id: Int, amount: Budget, deadline: Str) -> Int {
 pub fn set_bench(week: Str, hours: Hours) -> Reply {
   manager().put("/bench/{week}", json.object().put("hours", hours).finish())
 }
-
-pub fn graded(grade: Grade, missing: Accessories = []) -> Condition {
-  Condition {
-    grade,
-    is_unsafe: false,
-    missing,
-    repair_hours: if grade is :faulty { 1 } else { none },
-  }
-}
-
-pub fn faulty(repair_hours: Hours, missing: Accessories = []) -> Condition {
-  Condition { grade: :faulty, is_unsafe: false, missing, repair_hours }
-}
-
-pub fn unsafe(grade: Grade) -> Condition { Condition { ..graded(grade), is_unsafe: true } }
 
 pub fn unit_json(product_id: Int, condition: Condition, reason: Reason = :defective) -> Text {
   json.object()

@@ -1,9 +1,7 @@
 import keys
 import server/scenarios
-import ./scene {
-  faulty, graded, manager, new_inspector, new_product, new_unit, new_vendor, regrade, unsafe,
-  with_server,
-}
+import ./sample { faulty, graded, unsafe }
+import ./scene { manager, new_inspector, new_product, new_unit, new_vendor, regrade, with_server }
 
 with scenarios
 with Keys, keys.KeyChecks = scene.fake_keys()

@@ -1,0 +1,192 @@
+// What the center has to work with, now and in the weeks ahead, and what each unit could earn by
+// it. A week is counted from today, so 0 is this one.
+import time { Date }
+import server/row_ids { Id }
+import ./access { Allowances, Products }
+import ./allowances { Allowance }
+import ./fields { Hours, Money }
+import ./prices { Prices }
+import ./products { Product }
+import ./unit { Grade, Routing, Unit }
+
+// No unit is held for a sale that's further off than this.
+pub const weeks_ahead = 8
+
+pub data Outlook {
+  today: Date,
+  goods: Map<Id<Products>, Goods>,
+  free_hours: Map<Date, Hours>,  // By each week's Monday.
+}
+
+pub data Goods {
+  product: Product,
+  prices: List<Prices>,  // In each week.
+  openings: List<Size>,  // The shelf slots that are free now, and that come free in each week.
+  allowances: List<Allowance>,  // The vendor's open ones, with the first to end first.
+}
+
+pub fn Goods.new(
+  take product: Product,
+  on_shelf: Size,
+  allowances: [Allowance],
+  today: Date,
+) -> Goods {
+  now = product.prices_on(today)
+  open = allowances.filter(each => each.vendor_id == product.vendor_id and today <= each.deadline)
+  Goods {
+    prices: List.filled_by(weeks_ahead + 1, week => now.after(week)),
+    openings: openings(product.shelf_slots, product.weekly_sales, on_shelf),
+    allowances: open.sorted_by(allowance => allowance.deadline),
+    product,
+  }
+}
+
+// A shelf can be over its limit, if that was lowered. Its first sales then free nothing.
+fn openings(slots: Size, weekly_sales: Size, on_shelf: Size) -> List<Size> {
+  var counts = List<Size>(), opened = 0
+  for week in 0..=weeks_ahead {
+    room = max(slots - on_shelf + week * min(weekly_sales, slots), 0)
+    counts.push(room - opened)
+    opened = room
+  }
+
+  counts
+}
+
+pub fn Outlook.goods_of(self, returned: Unit) -> read Goods {
+  @goods.get(returned.product_id) else panic("each unit's product was loaded")
+}
+
+pub fn Outlook.monday(self, week: Int) -> Date {
+  @today.monday().plus_days(7 * week) else panic("the calendar doesn't end for centuries")
+}
+
+pub fn Outlook.hours_in(self, week: Int) -> Hours { @free_hours.get(@monday(week)) else 0 }
+
+// Something that units compete for.
+pub type Resource = shelf(Id<Products>, Size) | bench(Size) | credit(Id<Allowances>)
+
+// One way to get money for a unit. Its routing is the first step, which is all that a plan saves.
+pub data Prospect {
+  routing: Routing,
+  needs: List<(Resource, Int)> = [],  // Slots, or hundredths of an hour or of an amount.
+  reluctance: Int = 0,                // Of two that earn the same, the lower is preferred.
+}
+
+// A sale from the shelf, in the slot that opens in a certain week, or else in clearance.
+data Sale { price: Money, week: Size, slot: Size? }
+
+// Returns the ways to sell a working unit that's ready in the week `ready`.
+fn Goods.sales(self, grade: Grade, is_complete: Bool, ready: Size) -> List<Sale> {
+  cleared = clearance_price(@prices[ready], grade)
+  var sales: List<Sale> = [Sale { price: cleared, week: ready, slot: none }]
+  if not is_complete { return sales }
+
+  for slot, count in @openings {
+    week = max(slot, ready)
+    price = restock_price(@prices[week], grade)
+    if count > 0 and price > cleared { sales.push(Sale { price, week, slot }) }
+  }
+
+  sales
+}
+
+fn clearance_price(prices: Prices, grade: Grade) -> Money {
+  if grade is :like_new { prices.clearance_like_new } else { prices.clearance_used }
+}
+
+fn restock_price(prices: Prices, grade: Grade) -> Money {
+  if grade is :like_new { prices.restock_like_new } else { prices.restock_used }
+}
+
+fn Sale.needs(self, returned: Unit) -> List<(Resource, Int)> {
+  slot = @slot else return []
+  [(:shelf(returned.product_id, slot), 1)]
+}
+
+// Returns all that could be done with a unit. One of them needs nothing.
+pub fn Outlook.prospects(self, returned: Unit) -> List<Prospect> {
+  goods = @goods_of(returned)
+  condition = returned.condition
+  var prospects = goods.vendor_returns()
+  if condition.works() {
+    for sale in goods.sales(condition.grade, condition.missing.is_empty(), 0) {
+      prospects.push(@selling(returned, sale))
+    }
+
+    return prospects
+  }
+
+  if condition.repair_hours is some(hours) and not condition.is_unsafe {
+    as_it_is = goods.prices[0].clearance_faulty
+    prospects.push(Prospect { routing: Routing { destination: :clearance, expected: as_it_is } })
+    prospects.append(@repairs(returned, hours))
+  }
+
+  prospects + [Prospect { routing: Routing { destination: :scrap, expected: 0 } }]
+}
+
+// Returns what could be done with a unit that's at the bench, once it's repaired.
+pub fn Outlook.prospects_after_repair(self, returned: Unit) -> List<Prospect> {
+  sales = @goods_of(returned).sales(:used, returned.condition.missing.is_empty(), 1)
+  sales.map(sale => @selling(returned, sale))
+}
+
+fn Outlook.selling(self, returned: Unit, sale: Sale) -> Prospect {
+  routing = if sale.slot is none {
+    Routing { destination: :clearance, expected: sale.price }
+  } else if sale.week == 0 {
+    Routing { destination: :restock, expected: sale.price }
+  } else {
+    Routing { destination: :hold_for_shelf, expected: sale.price, week: @monday(sale.week) }
+  }
+
+  Prospect { routing, needs: sale.needs(returned), reluctance: sale.week }
+}
+
+// A repaired unit is expected to sell as used, from the week after its repair.
+fn Outlook.repairs(self, returned: Unit, hours: Hours) -> List<Prospect> {
+  goods = @goods_of(returned)
+  var prospects = List<Prospect>()
+  for week in 0..weeks_ahead {
+    if hours > @hours_in(week) { continue }
+    destination = if week == 0 { unit.Destination.repair } else { :hold_for_bench }
+    for sale in goods.sales(:used, returned.condition.missing.is_empty(), week + 1) {
+      if sale.price <= goods.prices[0].clearance_faulty { continue }
+      prospects.push(Prospect {
+        routing: Routing { destination, expected: sale.price, week: @monday(week) },
+        needs: sale.needs(returned) + [(:bench(week), hours.units)],
+        reluctance: week + sale.week,
+      })
+    }
+  }
+
+  prospects
+}
+
+fn Goods.vendor_returns(self) -> List<Prospect> {
+  credit = @product.vendor_credit
+  var prospects = List<Prospect>()
+  for allowance in @allowances {
+    if credit == 0 or credit > allowance.left() { continue }
+    prospects.push(Prospect {
+      routing: Routing { destination: :vendor, expected: credit, allowance_id: allowance.id },
+      needs: [(:credit(allowance.id), credit.units)],
+      reluctance: prospects.size + 1,
+    })
+  }
+
+  prospects
+}
+
+// Returns how much there is of each resource that a prospect may need.
+pub fn Outlook.supplies(self) -> Map<Resource, Int> {
+  var supplies = Map<Resource, Int>()
+  for week in 0..weeks_ahead { supplies[:bench(week)] = @hours_in(week).units }
+  for id, goods in @goods {
+    for week, count in goods.openings { supplies[:shelf(id, week)] = count }
+    for allowance in goods.allowances { supplies[:credit(allowance.id)] = allowance.left().units }
+  }
+
+  supplies
+}

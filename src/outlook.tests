@@ -1,0 +1,41 @@
+import ./sample { Center, Listing, faulty, graded, unsafe }
+import ./unit { Condition }
+
+test "sales free a shelf's slots, week by week" {
+  expect openings(5, 2, 4) == [1, 2, 2, 2, 2, 2, 2, 2, 2]
+  expect openings(5, 0, 5) == [0, 0, 0, 0, 0, 0, 0, 0, 0]
+  expect openings(2, 2, 7) == [0, 0, 0, 1, 2, 2, 2, 2, 2]  // It's 5 over its limit.
+  expect openings(1, 9, 0) == [1, 1, 1, 1, 1, 1, 1, 1, 1]
+  expect openings(0, 9, 0) == [0, 0, 0, 0, 0, 0, 0, 0, 0]
+}
+
+fn offers(center: Center, condition: Condition) -> List<Text> {
+  prospects = center.outlook().prospects(sample.received(condition))
+  prospects.map(prospect => "{prospect.routing.destination.name} {prospect.routing.expected}")
+}
+
+test "a working unit can wait for the shelf while that beats clearance" {
+  prices = Prices { ..sample.usual_prices, weekly_drop_percent: 30 }
+  center = Center { listing: Listing { prices } }
+  expect offers(center, graded(:like_new))
+    == ["clearance 40.00", "restock 100.00", "hold_for_shelf 70.00", "hold_for_shelf 49.00"]
+  expect offers(Center { ..center, on_shelf: 2 }, graded(:used))
+    == ["clearance 30.00", "hold_for_shelf 56.00", "hold_for_shelf 39.20"]
+}
+
+test "a faulty unit can be repaired in any week that has the hours" {
+  center = Center { listing: Listing { weekly_sales: 0 }, free_hours: [2, 1, 2] }
+  expect offers(center, faulty(2)) == [
+    "clearance 10.00",
+    "repair 27.00",
+    "repair 72.00",
+    "hold_for_bench 21.87",
+    "hold_for_bench 58.32",
+    "scrap 0.00",
+  ]
+}
+
+test "an unsafe unit has only the vendor's open allowances, and scrap" {
+  center = Center { free_hours: [8], allowances: [(50, 0), (49.99, 5), (500, -1)] }
+  expect offers(center, unsafe(each(Grade.all))) == ["vendor 50.00", "scrap 0.00"]
+}
