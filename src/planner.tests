@@ -1,0 +1,86 @@
+// Unless a test says otherwise, a camera restocks at 100 like new and 80 used, clears at 40, 30 or
+// 10 if it's faulty, and loses 10% a week. The vendor pays 50. The shelf holds 2 and sells 1 a
+// week.
+import ./prices { Prices }
+import ./sample { Center, Listing, faulty, graded, unsafe }
+import ./unit { Condition }
+
+fn numbered(conditions: [Condition], first: Int = 1) -> List<Unit> {
+  List.filled_by(conditions.size, at => sample.received(conditions[at], first + at))
+}
+
+fn describe(routed: Unit) -> Text {
+  destination = routed.destination else panic("it has no routing")
+  "{destination.name} {routed.expected else panic("it has no routing")}"
+}
+
+fn outcomes(center: Center, conditions: [Condition]) -> List<Text> {
+  plan(center.outlook(), Stock { undecided: numbered(conditions) }).routed.map(describe)
+}
+
+const one_slot = Listing { shelf_slots: 1, weekly_sales: 0 }
+const wide_shelf = Listing { shelf_slots: 50 }
+
+test "with nothing scarce, each unit goes where it earns most" {
+  center = Center { listing: wide_shelf, free_hours: [8] }
+  conditions = [
+    graded(:like_new),
+    graded(:used, ["cable"]),
+    faulty(1),
+    graded(:broken),
+    unsafe(:like_new),
+  ]
+  expect outcomes(center, conditions)
+    == ["restock 100.00", "clearance 30.00", "repair 72.00", "scrap 0.00", "scrap 0.00"]
+  expect outcomes(center, []).is_empty()
+}
+
+test "a full shelf holds units back, until waiting costs more than clearance" {
+  prices = Prices { ..sample.usual_prices, weekly_drop_percent: 30 }
+  center = Center { listing: Listing { prices }, on_shelf: 2 }
+  expect outcomes(center, List.filled(3, graded(:like_new))).sorted()
+    == ["clearance 40.00", "hold_for_shelf 49.00", "hold_for_shelf 70.00"]
+}
+
+test "the last slot goes to the unit that gains most by it" {
+  expect outcomes(Center { listing: one_slot }, [graded(:used), graded(:like_new)])
+    == ["clearance 30.00", "restock 100.00"]
+}
+
+test "an allowance is spent on the units that have nothing better" {
+  center = Center { listing: Listing { shelf_slots: 0 }, allowances: [(149.99, 0)] }
+  expect outcomes(center, [graded(:like_new), faulty(1), unsafe(:used)])
+    == ["clearance 40.00", "vendor 50.00", "vendor 50.00"]
+}
+
+test "the allowance that ends first is used first" {
+  center = Center { allowances: [(500, 30), (500, 3), (500, -1)] }
+  routed = plan(center.outlook(), Stock { undecided: numbered([graded(:broken)]) }).routed
+  expect routed[0].allowance_id?.value == some(2)
+}
+
+test "two short repairs beat one long one, which waits if a later week has the hours" {
+  conditions = [faulty(4), faulty(2), faulty(2)]
+  expect outcomes(Center { listing: wide_shelf, free_hours: [4] }, conditions)
+    == ["clearance 10.00", "repair 72.00", "repair 72.00"]
+  expect outcomes(Center { listing: wide_shelf, free_hours: [4, 0, 4] }, conditions)
+    == ["hold_for_bench 58.32", "repair 72.00", "repair 72.00"]
+}
+
+test "nothing is repaired for a slot that a unit at the bench will need" {
+  prices = Prices { ..sample.usual_prices, clearance_used: 5 }
+  center = Center { listing: Listing { ..one_slot, prices }, free_hours: [8] }
+  stock = Stock { undecided: numbered([faulty(1)]), at_bench: numbered([faulty(1)], 2) }
+  expect plan(center.outlook(), stock).routed.map(describe) == ["clearance 10.00"]
+  expect outcomes(center, [faulty(1)]) == ["repair 72.00"]
+}
+
+test "on a tie, a unit doesn't wait, isn't repaired and isn't scrapped" {
+  steady = Listing { prices: Prices { ..sample.usual_prices, weekly_drop_percent: 0 } }
+  expect outcomes(Center { listing: steady, free_hours: [1, 1] }, [graded(:used), faulty(1)])
+    == ["restock 80.00", "repair 80.00"]
+
+  worthless = Listing { vendor_credit: 0, prices: sample.usual_prices.after(500) }
+  center = Center { listing: worthless, free_hours: [8], allowances: [(10, 1)] }
+  expect outcomes(center, [graded(:used), faulty(1)]) == ["clearance 0.00", "clearance 0.00"]
+}
