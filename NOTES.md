@@ -24,3 +24,6 @@
 - A price is rounded down to a cent after each week's drop. A vendor's credit doesn't fall.
 - A product's sku, vendor and accessories are fixed once it's added.
 - A week with no hours entered has none. A past week's hours can't be changed.
+- A unit is expected to earn its price on the day that it goes on sale. A repaired one is expected to be `used`, and ready a week after its repair. Repairs cost only their hours.
+- A repair counts against the week that it was booked for, at the inspector's estimate. This week's free hours can be booked on any day of it.
+- Of two choices that earn the same, a plan prefers the sooner, the one that uses less, and the allowance that ends first. It scraps last.

@@ -40,6 +40,10 @@ fn all() -> Rows<Allowance> {
 
 pub fn find(edit tx: Tx, id: Id<Allowances>) -> Allowance? { tx.find<Allowance>(all(), id) }
 
+pub fn open_on(edit tx: Tx, today: Date) -> List<Allowance> {
+  tx.all<Allowance>("select * from {all()} allowance where deadline >= {today} order by id")
+}
+
 data Filter is http.Query { vendor_id: Id<Vendors>? = none }
 
 fn list_allowances(_: Worker, filter: Filter, paging: Paging) -> Page<Allowance> {
@@ -79,6 +83,10 @@ fn change_allowance(
   before = error.found(find(edit tx, id))
   Terms { amount, deadline } =
     patch.applied_to(Terms { amount: before.amount, deadline: before.deadline })
+  if amount < before.used {
+    fail error.conflict("more than that is already routed to the vendor", code: "already_used")
+  }
+
   tx.must_change(
     "update {turn.allowances()} set amount = {amount}, deadline = {deadline} where id = {id}"
   )

@@ -7,17 +7,49 @@ import server/db { Page, Tx }
 import server/http
 import server/row
 import server/verbs { Verbs }
-import ./access { Manager, Worker }
+import ./access { Manager, Turn, Worker }
 import ./fields { Hours, Paging }
+import ./unit { Unit }
 
 pub fn add_routes(edit router: http.Router<Text>) {
   router.read("GET /bench", list_weeks)
   router.change("PUT /bench/:week", set_hours)
 }
 
-pub data BenchWeek is Json, Row { week: Date, hours: Hours }
+data BenchWeek is Json, Row {
+  week: Date,
+  hours: Hours,
+  used: Hours,  // By repairs that are booked or finished.
+}
 
-fn all() -> Rows<BenchWeek> { "select week, hours from {access.bench_weeks()}" }
+fn all() -> Rows<BenchWeek> {
+  """
+    select week, hours, spent_hours + (
+      select coalesce(sum(repair_hours), 0) from {access.units()}
+      where unit.week = bench_week.week and destination = 'repair'
+    ) as used
+    from {access.bench_weeks()}
+    """
+}
+
+// Returns the hours that are left in some weeks, from `first` on.
+pub fn free_hours(edit tx: Tx, first: Date, count: Int) -> Map<Date, Hours> {
+  weeks = tx.all<BenchWeek>(
+    "select * from {all()} bench where week >= {first} order by week limit {count}"
+  )
+  var free = Map<Date, Hours>()
+  for each in weeks { free[each.week] = each.hours - each.used }
+  free
+}
+
+// Call this as a unit leaves the bench, so that its week isn't given those hours to book again.
+pub fn keep_hours_of(edit tx: Tx, turn: Turn, leaving: Unit) {
+  if leaving.destination != :repair { return }
+  tx.must_change("""
+    update {turn.bench_weeks()} set spent_hours = spent_hours + {leaving.condition.repair_hours}
+    where week = {leaving.week}
+    """)
+}
 
 fn find(edit tx: Tx, week: Date) -> BenchWeek? {
   tx.one<BenchWeek>("select * from {all()} bench where week = {week}")
@@ -36,6 +68,9 @@ fn set_hours(manager: Manager, edit tx: Tx, week: Date, new: NewHours) -> BenchW
   error.check(week.weekday() == 1, "a week is named by its Monday", code: "not_a_monday")
   turn = access.take_turn(edit tx, manager.id)
   error.check(week >= turn.today().monday(), "that week is over", code: "past_week")
+  if find(edit tx, week) is some(before) and new.hours < before.used {
+    fail error.conflict("more hours than that are already booked", code: "already_used")
+  }
 
   tx.execute("""
     insert into {turn.bench_weeks()} (week, hours) values ({week}, {new.hours})

@@ -111,5 +111,27 @@ pub Migrations is db.Schema {
         create index unit_by_week on unit (week) where week is not null
         """,
     ),
+    db.step(
+      "add_spent_hours",
+      """
+        alter table bench_week add column spent_hours numeric(8, 2) not null default 0;
+        create index unit_on_shelf on unit (product_id)
+          where stage = 'routed' and destination = 'restock'
+        """,
+    ),
+    db_rules.always(
+      "returns_fit_allowance",
+      "allowance",
+      "amount >= (select coalesce(sum(expected), 0) from unit where unit.allowance_id = allowance.id)",
+    ),
+    db_rules.always(
+      "repairs_fit_bench",
+      "bench_week",
+      """
+        hours >= spent_hours + (
+          select coalesce(sum(repair_hours), 0) from unit
+          where unit.week = bench_week.week and unit.destination = 'repair')
+        """,
+    ),
   ]
 }

@@ -8,13 +8,18 @@ import server/row_ids { Id }
 import server/verbs { Verbs }
 import ./access { Turn, Units, Worker }
 import ./fields { Paging }
-import ./unit { Condition, Unit }
+import ./unit { Condition, Routing, Unit }
 
 pub fn add_routes(edit router: http.Router<Text>) {
   router.query("GET /units/:id/history", list_history)
 }
 
-pub type Event = received(Condition) | inspected(Condition)
+pub type Event =
+  | received(Condition)
+  | inspected(Condition)
+  | back_from_bench(Condition)
+  | routed(Routing)
+  | lapsed
 
 pub Event is Json {
   tag = :member("type")

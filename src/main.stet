@@ -15,6 +15,7 @@ import ./allowances
 import ./bench
 import ./database
 import ./history
+import ./plans
 import ./products
 import ./units
 import ./vendors
@@ -27,6 +28,7 @@ fn add_routes(edit router: http.Router<Text>) {
   history.add_routes(edit router)
   allowances.add_routes(edit router)
   bench.add_routes(edit router)
+  plans.add_routes(edit router)
   router.health("/healthz", () => true)
 }
 

@@ -93,3 +93,14 @@ pub fn skip(time: Duration) {
 pub fn is_conflict(reply: Reply, code: Str) -> Bool {
   reply.status() == 409 and reply.text_at("code") == code
 }
+
+pub fn run_plan() -> Reply {
+  reply = manager().post("/plans", "")
+  expect reply.status() == 200
+  reply
+}
+
+pub fn destination(id: Int) -> Text {
+  shown = manager().get("/units/{id}")
+  if shown.text_at("stage") == "waiting" { "none" } else { shown.text_at("destination") }
+}

@@ -138,7 +138,7 @@ pub fn Unit.inspect(edit self, found: Condition) {
   claim if @condition != old @condition { @destination is none }
 
   condition = Condition { ..copy found, is_unsafe: found.is_unsafe or @condition.is_unsafe }
-  if condition != @condition or @destination == :repair { @clear_routing() }
+  if condition != @condition or @destination == :repair { @withdraw() }
   @condition = condition
 }
 
@@ -161,6 +161,16 @@ pub fn Unit.route(edit self, routing: Routing) -> Bool {
   true
 }
 
-fn Unit.clear_routing(edit self) {
+pub fn Unit.routing(self) -> Routing? {
+  Routing {
+    destination: try @destination,
+    expected: try @expected,
+    allowance_id: @allowance_id,
+    week: @week,
+  }
+}
+
+// Sends it back to wait for a plan, which frees what it had reserved.
+pub fn Unit.withdraw(edit self) {
   (@stage, @destination, @expected, @allowance_id, @week) = (:waiting, none, none, none, none)
 }

@@ -7,10 +7,11 @@ import server/row
 import server/row_ids { Id }
 import server/verbs { Verbs }
 import ./access { Products, Turn, Units, Worker }
+import ./bench
 import ./fields { Paging }
 import ./history { Event }
 import ./products { Product }
-import ./unit { Condition, Reason, Unit }
+import ./unit { Condition, Destination, Reason, Stage, Unit }
 
 pub fn add_routes(edit router: http.Router<Text>) {
   router.read("GET /units", list_units)
@@ -19,11 +20,17 @@ pub fn add_routes(edit router: http.Router<Text>) {
   router.change("POST /units/:id/inspections", inspect)
 }
 
-data Filter is http.Query { product_id: Id<Products>? = none }
+data Filter is http.Query {
+  product_id: Id<Products>? = none,
+  stage: Stage? = none,
+  destination: Destination? = none,
+}
 
 fn list_units(_: Worker, filter: Filter, paging: Paging) -> Page<Unit> {
   var rows = access.units()
   if filter.product_id is some(id) { rows = rows.where("product_id = {id}") }
+  if filter.stage is some(stage) { rows = rows.where("stage = {stage}") }
+  if filter.destination is some(destination) { rows = rows.where("destination = {destination}") }
   db.page<Unit>(rows, "id", paging.page())
 }
 
@@ -71,8 +78,13 @@ fn inspect(worker: Worker, edit tx: Tx, id: Id<Units>, found: Condition) -> Unit
   turn = access.take_turn(edit tx, worker.id)
   before = find(edit tx, id)
   check_accessories(row.required(tx.find<Product>(access.products(), before.product_id)), found)
+  bench.keep_hours_of(edit tx, turn, before)
   update(edit tx, turn, before, after => {
     after.inspect(found)
-    :inspected(after.condition)
+    if before.destination == :repair {
+      :back_from_bench(after.condition)
+    } else {
+      :inspected(after.condition)
+    }
   })
 }

@@ -1,0 +1,140 @@
+// The routes that make a plan. They load what the planner needs, and save what it decides.
+import format
+import json { Json }
+import sql { Row, Rows }
+import time { Date }
+import server/db { Tx }
+import server/http
+import server/row
+import server/row_ids { Id }
+import server/verbs { Verbs }
+import ./access { Manager, Products, Turn, Units }
+import ./allowances
+import ./bench
+import ./fields { Amount }
+import ./history { Event }
+import ./outlook { Goods, Outlook }
+import ./planner { Plan, Stock }
+import ./products { Product }
+import ./unit { Routing, Unit }
+
+pub fn add_routes(edit router: http.Router<Text>) {
+  router.with(http.Options { cpu: 20s }, group => {
+    group.query("GET /plans/preview", preview)
+    group.change("POST /plans", carry_out)
+  })
+}
+
+// Other writes wait for a plan, so a larger backlog takes several.
+const max_units_per_plan = 5_000
+
+data Decision is Json {
+  unit_id: Id<Units>,
+  product_id: Id<Products>,
+  routing: format.Flat<Routing>,
+}
+
+data Summary is Json { expected: Amount, decisions: List<Decision>, units_left_out: Int }
+
+fn preview(_: Manager, edit tx: Tx) -> Summary { draft(edit tx, time.date(Clock.now())).summary() }
+
+fn carry_out(manager: Manager, edit tx: Tx) -> Summary {
+  turn = access.take_turn(edit tx, manager.id)
+  drafted = draft(edit tx, turn.today())
+  drafted.save(edit tx, turn)
+  drafted.summary()
+}
+
+// ## Loading
+
+type Draft {
+  before: List<Unit>,  // The plan's routed units as they're stored, in the same order.
+  plan: Plan,
+  units_left_out: Int,
+}
+
+fn draft(edit tx: Tx, today: Date) -> Draft {
+  // Held units come last, so that however many there are, new ones get their turn.
+  before = tx.all<Unit>("""
+    select * from {to_decide(today)}
+    order by coalesce(destination in ('hold_for_shelf', 'hold_for_bench'), false), id
+    limit {max_units_per_plan}
+    """)
+  count = row.required(tx.one<Int>("select count(*) from {to_decide(today)}"))
+
+  var undecided = copy before
+  for edit returned in undecided {
+    if not returned.is_undecided() { returned.withdraw() }
+  }
+
+  product_ids = Set.of(before.map(returned => returned.product_id)).keys()
+  at_bench = tx.all<Unit>("""
+    select * from {access.units()}
+    where destination = 'repair' and week = {today.monday()} and product_id = any({product_ids})
+    order by id
+    """)
+  plan = planner.plan(load_outlook(edit tx, today, product_ids), Stock { undecided, at_bench })
+  Draft { units_left_out: count - before.size, before, plan }
+}
+
+// The units that are waiting or held, or whose routing has lapsed because its time ran out.
+fn to_decide(today: Date) -> Rows<Units> {
+  expired = access.allowances().where("deadline < {today}")
+  access.units().where_any([
+    "stage = 'waiting'",
+    "stage = 'routed' and destination in ('hold_for_shelf', 'hold_for_bench')",
+    "stage = 'routed' and destination = 'repair' and week < {today.monday()}",
+    "stage = 'routed' and destination = 'vendor' and unit.allowance_id in (select allowance.id from {expired})",
+  ])
+}
+
+data Shelved is Row { product: Product, on_shelf: Size }
+
+fn load_outlook(edit tx: Tx, today: Date, product_ids: [Id<Products>]) -> Outlook {
+  shelved = tx.all<Shelved>("""
+    select *, (
+      select count(*) from {access.units()}
+      where unit.product_id = product.id and stage = 'routed' and destination = 'restock'
+    ) as on_shelf
+    from {access.products()} where id = any({product_ids}) order by id
+    """)
+  open = allowances.open_on(edit tx, today)
+  goods =
+    Map.of(shelved, each => (each.product.id, Goods(each.product, each.on_shelf, open, today)))
+  Outlook {
+    today,
+    goods,
+    free_hours: bench.free_hours(edit tx, today.monday(), outlook.weeks_ahead),
+  }
+}
+
+// ## Saving
+
+fn Draft.save(self, edit tx: Tx, turn: Turn) {
+  var events = List<(Id<Units>, Event)>()
+  for at, after in @plan.routed {
+    before = @before[at]
+    if after == before { continue }  // It's still on the same hold.
+
+    tx.save(turn.units(), before, after)
+    if not before.is_undecided() { events.push((after.id, :lapsed)) }
+    events.push((after.id, :routed(routing_of(after))))
+  }
+
+  history.record(edit tx, turn, events)
+}
+
+fn routing_of(routed: Unit) -> Routing {
+  routed.routing() else panic("a plan routes each of its units")
+}
+
+fn Draft.summary(self) -> Summary {
+  decisions = @plan.routed.map(routed => Decision {
+    unit_id: routed.id,
+    product_id: routed.product_id,
+    routing: format.Flat(routing_of(routed)),
+  })
+
+  expected = decisions.sum(decision => decision.routing.value.expected)
+  Summary { expected, decisions, units_left_out: @units_left_out }
+}
