@@ -87,6 +87,11 @@ fn change_allowance(
     fail error.conflict("more than that is already routed to the vendor", code: "already_used")
   }
 
+  later = access.units().where("allowance_id = {id} and shipped_on > {deadline}")
+  if tx.one<Int>("select id from {later} limit 1") is not none {
+    fail error.conflict("a unit was shipped after that day", code: "already_shipped")
+  }
+
   tx.must_change(
     "update {turn.allowances()} set amount = {amount}, deadline = {deadline} where id = {id}"
   )

@@ -133,5 +133,18 @@ pub Migrations is db.Schema {
           where unit.week = bench_week.week and unit.destination = 'repair')
         """,
     ),
+    db.step(
+      "add_recovery",
+      "alter table unit add column shipped_on date, add column recovered numeric(14, 2)",
+    ),
+    db_rules.always(
+      "returns_ship_in_time",
+      "allowance",
+      """
+        not exists (
+          select 1 from unit
+          where unit.allowance_id = allowance.id and unit.shipped_on > allowance.deadline)
+        """,
+    ),
   ]
 }

@@ -7,12 +7,14 @@ import server/http
 import server/row_ids { Id }
 import server/verbs { Verbs }
 import ./access { Turn, Units, Worker }
-import ./fields { Paging }
+import ./fields { Money, Paging }
 import ./unit { Condition, Routing, Unit }
 
 pub fn add_routes(edit router: http.Router<Text>) {
   router.query("GET /units/:id/history", list_history)
 }
+
+pub data Recovery is Json { amount: Money }
 
 pub type Event =
   | received(Condition)
@@ -20,6 +22,9 @@ pub type Event =
   | back_from_bench(Condition)
   | routed(Routing)
   | lapsed
+  | withdrawn
+  | shipped
+  | settled(Recovery)
 
 pub Event is Json {
   tag = :member("type")

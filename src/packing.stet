@@ -246,6 +246,8 @@ fn Search.descend(edit self, menus: [Menu], edit room: List<Int>, value: Int) {
     @steps_left -= 1
     occupy(edit room, choice)
     @picks.push(at)
+
+    // allow(may-not-terminate): each level picks for one more member of a small group.
     @descend(menus, edit room, value + choice.value)
     _ = @picks.pop()
     vacate(edit room, choice)

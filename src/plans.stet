@@ -64,7 +64,9 @@ fn draft(edit tx: Tx, today: Date) -> Draft {
 
   var undecided = copy before
   for edit returned in undecided {
-    if not returned.is_undecided() { returned.withdraw() }
+    if not returned.is_undecided() {
+      returned.withdraw() catch _ { panic("a lapsed unit is routed") }
+    }
   }
 
   product_ids = Set.of(before.map(returned => returned.product_id)).keys()

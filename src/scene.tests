@@ -6,7 +6,7 @@ import server/db { Schema }
 import server/scenarios { Reply, TestClient, as_user, kill, start, wait }
 import server/test_db
 import ./database
-import ./fields { Budget, Hours }
+import ./fields { Budget, Hours, Money }
 import ./main
 import ./sample { Listing }
 import ./unit { Condition, Reason }
@@ -103,4 +103,8 @@ pub fn run_plan() -> Reply {
 pub fn destination(id: Int) -> Text {
   shown = manager().get("/units/{id}")
   if shown.text_at("stage") == "waiting" { "none" } else { shown.text_at("destination") }
+}
+
+pub fn recover(id: Int, amount: Money) -> Reply {
+  manager().put("/units/{id}/recovery", json.object().put("amount", amount).finish())
 }

@@ -71,9 +71,12 @@ pub data Routing is Json {
   where (@destination is :vendor) == (@allowance_id is not none),
     (@destination is :repair | :hold_for_shelf | :hold_for_bench) == (@week is not none)
 
-pub type Stage = waiting | routed
+// Only a vendor's return is shipped. A unit is settled once its money is known.
+pub type Stage = waiting | routed | shipped | settled
 pub Stage is Json
 pub Stage is Row
+
+pub type Refusal = has_left | not_routed | not_for_vendor | past_deadline | not_ready
 
 pub type Unit {
   pub readonly id: Id<Units>,
@@ -90,10 +93,13 @@ pub type Unit {
   pub readonly week: Date? = none,
 
   pub readonly first_expected: Money? = none,
+  pub readonly shipped_on: Date? = none,
+  pub readonly recovered: Money? = none,
 }
   claim if @destination is some(destination) { @condition.may_go_to(destination) }
   claim (@stage is :waiting) == (@destination is none)
   claim (@destination == :vendor) == (@allowance_id is not none)
+  claim (@stage is :settled) == (@recovered is not none)
 
   // An unsafe unit only ever goes to the vendor or to scrap.
   claim if @condition.is_unsafe { @destination is none | some(:vendor | :scrap) }
@@ -115,6 +121,17 @@ pub type Unit {
     if old @first_expected is not none { @first_expected == old @first_expected }
   }
 
+  // Once it has left, where it went and what that used up are final.
+  claim every method {
+    if (old self).has_left() {
+      @has_left()
+        and @destination == old @destination
+        and @expected == old @expected
+        and @allowance_id == old @allowance_id
+        and @shipped_on == old @shipped_on
+    }
+  }
+
 pub Unit is Json
 pub Unit is Row
 
@@ -131,20 +148,28 @@ pub fn Unit.new(
   Unit { id, product_id, reason, received_on, condition }
 }
 
+pub fn Unit.has_left(self) -> Bool { @stage is :shipped | :settled }
+
 // A unit loses its routing if anything about it has changed, or if it's back from the bench.
 pub fn Unit.inspect(edit self, found: Condition) {
-  claim @condition.grade == found.grade
-  claim @condition.is_unsafe == (found.is_unsafe or old @condition.is_unsafe)
+  claim fails == (old self).has_left()
+  claim if succeeds { @condition.grade == found.grade }
+  claim if succeeds {
+    @condition.is_unsafe == (found.is_unsafe or old @condition.is_unsafe)
+  }
+
   claim if @condition != old @condition { @destination is none }
 
+  if @has_left() { fail Refusal.has_left }
   condition = Condition { ..copy found, is_unsafe: found.is_unsafe or @condition.is_unsafe }
-  if condition != @condition or @destination == :repair { @withdraw() }
+  if condition != @condition or @destination == :repair { @clear_routing() }
   @condition = condition
 }
 
 // Whether a plan may give it a new routing.
 pub fn Unit.is_undecided(self) -> Bool {
-  @stage is :waiting or @destination is some(:hold_for_shelf | :hold_for_bench)
+  @stage is :waiting
+    or (@stage is :routed and @destination is some(:hold_for_shelf | :hold_for_bench))
 }
 
 // Returns false, and changes nothing, if the unit can't go there.
@@ -172,5 +197,35 @@ pub fn Unit.routing(self) -> Routing? {
 
 // Sends it back to wait for a plan, which frees what it had reserved.
 pub fn Unit.withdraw(edit self) {
+  if @has_left() { fail Refusal.has_left }
+  if @stage is not :routed { fail Refusal.not_routed }
+  @clear_routing()
+}
+
+fn Unit.clear_routing(edit self) {
+  proved require not @has_left()
+
   (@stage, @destination, @expected, @allowance_id, @week) = (:waiting, none, none, none, none)
+}
+
+// `deadline` is that of its allowance.
+pub fn Unit.ship(edit self, today: Date, deadline: Date) {
+  claim succeeds == (old @stage is :routed and @destination == :vendor and today <= deadline)
+  claim if succeeds { @stage is :shipped and @shipped_on == today }
+
+  if @has_left() { fail Refusal.has_left }
+  if @destination != :vendor { fail Refusal.not_for_vendor }
+  if today > deadline { fail Refusal.past_deadline }
+  (@stage, @shipped_on) = (:shipped, today)
+}
+
+// Records all the money that it brought in. Doing that again corrects the amount.
+pub fn Unit.settle(edit self, amount: Money) {
+  claim if succeeds { @recovered == amount }
+
+  if not (@has_left() or @destination is some(:restock | :clearance | :scrap)) {
+    fail Refusal.not_ready
+  }
+
+  (@stage, @recovered) = (:settled, amount)
 }

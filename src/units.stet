@@ -6,18 +6,22 @@ import server/http { Created }
 import server/row
 import server/row_ids { Id }
 import server/verbs { Verbs }
-import ./access { Products, Turn, Units, Worker }
+import ./access { Manager, Products, Turn, Units, Worker }
+import ./allowances
 import ./bench
 import ./fields { Paging }
-import ./history { Event }
+import ./history { Event, Recovery }
 import ./products { Product }
-import ./unit { Condition, Destination, Reason, Stage, Unit }
+import ./unit { Condition, Destination, Reason, Refusal, Stage, Unit }
 
 pub fn add_routes(edit router: http.Router<Text>) {
   router.read("GET /units", list_units)
   router.query("GET /units/:id", show_unit)
   router.change("POST /units", receive)
   router.change("POST /units/:id/inspections", inspect)
+  router.change("DELETE /units/:id/routing", withdraw)
+  router.change("POST /units/:id/shipment", ship)
+  router.change("PUT /units/:id/recovery", settle)
 }
 
 data Filter is http.Query {
@@ -43,13 +47,23 @@ fn update(
   edit tx: Tx,
   turn: Turn,
   before: Unit,
-  change: fn(edit Unit) -> Event fails error.Error,
+  change: fn(edit Unit) -> Event fails Refusal,
 ) -> Unit {
   var after = copy before
-  event = change(edit after)
+  event = change(edit after) catch refusal { fail explain(refusal) }
   tx.save(turn.units(), before, after)
   history.record(edit tx, turn, [(after.id, event)])
   after
+}
+
+fn explain(refusal: Refusal) -> error.Error {
+  match refusal {
+    :has_left => error.conflict("the unit has left the center", code: "has_left")
+    :not_routed => error.conflict("the unit has no routing", code: "not_routed")
+    :not_for_vendor => error.conflict("the unit isn't routed to its vendor", code: "not_for_vendor")
+    :past_deadline => error.conflict("the allowance's deadline has passed", code: "past_deadline")
+    :not_ready => error.conflict("the unit isn't on sale, shipped or scrapped", code: "not_ready")
+  }
 }
 
 data NewUnit is Json { product_id: Id<Products>, reason: Reason, condition: Condition }
@@ -86,5 +100,35 @@ fn inspect(worker: Worker, edit tx: Tx, id: Id<Units>, found: Condition) -> Unit
     } else {
       :inspected(after.condition)
     }
+  })
+}
+
+// A repair that's withdrawn is taken not to have begun, so its hours are freed.
+fn withdraw(manager: Manager, edit tx: Tx, id: Id<Units>) -> Unit {
+  turn = access.take_turn(edit tx, manager.id)
+  before = find(edit tx, id)
+  update(edit tx, turn, before, after => {
+    after.withdraw()
+    :withdrawn
+  })
+}
+
+fn ship(worker: Worker, edit tx: Tx, id: Id<Units>) -> Unit {
+  turn = access.take_turn(edit tx, worker.id)
+  before = find(edit tx, id)
+  allowance_id = before.allowance_id else fail explain(:not_for_vendor)
+  deadline = row.required(allowances.find(edit tx, allowance_id)).deadline
+  update(edit tx, turn, before, after => {
+    after.ship(turn.today(), deadline)
+    :shipped
+  })
+}
+
+fn settle(manager: Manager, edit tx: Tx, id: Id<Units>, recovery: Recovery) -> Unit {
+  turn = access.take_turn(edit tx, manager.id)
+  before = find(edit tx, id)
+  update(edit tx, turn, before, after => {
+    after.settle(recovery.amount)
+    :settled(recovery)
   })
 }
