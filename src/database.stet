@@ -146,5 +146,13 @@ pub Migrations is db.Schema {
           where unit.allowance_id = allowance.id and unit.shipped_on > allowance.deadline)
         """,
     ),
+    db.step(
+      "add_lending",
+      """
+        alter table unit
+          add column lent text[] not null default array[]::text[],
+          add column borrowed text[] not null default array[]::text[]
+        """,
+    ),
   ]
 }

@@ -5,7 +5,7 @@ import sql { Row }
 import time { Date }
 import server/row_ids { Id }
 import ./access { Allowances, Products, Units }
-import ./fields { Accessories, Hours, Money }
+import ./fields { Accessories, Accessory, Hours, Money }
 
 // Why the customer sent it back.
 pub type Reason =
@@ -84,6 +84,8 @@ pub type Unit {
   pub readonly reason: Reason,
   pub readonly received_on: Date,
   pub readonly condition: Condition,
+  pub readonly lent: List<Accessory> = [],      // Taken from it for other units.
+  pub readonly borrowed: List<Accessory> = [],  // Given to it from other units.
   pub readonly stage: Stage = :waiting,
 
   // These four are its Routing, while it has one.
@@ -121,6 +123,13 @@ pub type Unit {
     if old @first_expected is not none { @first_expected == old @first_expected }
   }
 
+  // It never forgets that an accessory has changed hands, so none can be lent twice.
+  claim every method {
+    every name: Accessory {
+      if (old self).has_traded(name) { @has_traded(name) }
+    }
+  }
+
   // Once it has left, where it went and what that used up are final.
   claim every method {
     if (old self).has_left() {
@@ -145,7 +154,13 @@ pub fn Unit.new(
   received_on: Date,
   take condition: Condition,
 ) -> Unit {
-  Unit { id, product_id, reason, received_on, condition }
+  Unit {
+    id,
+    product_id,
+    reason,
+    received_on,
+    condition: Condition { ..condition, missing: condition.missing.sorted() },
+  }
 }
 
 pub fn Unit.has_left(self) -> Bool { @stage is :shipped | :settled }
@@ -160,8 +175,19 @@ pub fn Unit.inspect(edit self, found: Condition) {
 
   claim if @condition != old @condition { @destination is none }
 
+  // An inspection can't put back what was taken for another unit.
+  claim every name in @lent {
+    if (old @condition).missing.has(name) { @condition.missing.has(name) }
+  }
+
   if @has_left() { fail Refusal.has_left }
-  condition = Condition { ..copy found, is_unsafe: found.is_unsafe or @condition.is_unsafe }
+  taken = @condition.missing.filter(name => @lent.has(name) and not found.missing.has(name))
+  condition = Condition {
+    ..copy found,
+    is_unsafe: found.is_unsafe or @condition.is_unsafe,
+    missing: (found.missing + taken).sorted(),
+  }
+
   if condition != @condition or @destination == :repair { @clear_routing() }
   @condition = condition
 }
@@ -228,4 +254,59 @@ pub fn Unit.settle(edit self, amount: Money) {
   }
 
   (@stage, @recovered) = (:settled, amount)
+}
+
+// ## Accessories
+
+fn Unit.has_traded(self, name: Accessory) -> Bool { @lent.has(name) or @borrowed.has(name) }
+
+// Whether it could lend one of its product's accessories, if it were scrapped. An unsafe unit
+// can't, since the accessory may be what made it unsafe.
+pub fn Unit.can_spare(self, name: Accessory) -> Bool {
+  not @condition.is_unsafe
+    and not @condition.works()
+    and not @condition.missing.has(name)
+    and not @has_traded(name)
+}
+
+// Moves an accessory from a scrapped unit to one that lacks it. Returns false if it can't.
+pub fn Unit.lend(edit self, name: Accessory, edit to: Unit) -> Bool {
+  claim if result {
+    // The donor was scrapped, and had it to give.
+    @destination == :scrap
+      and not @condition.is_unsafe
+      and @product_id == to.product_id
+      and not (old self).condition.missing.has(name)
+      and not (old self).has_traded(name)
+  } else {
+    self == old self and to == old to
+  }
+
+  // That accessory leaves the one and joins the other, and nothing else moves.
+  claim if result {
+    every other: Accessory {
+      @condition.missing.has(other) == (other == name or (old self).condition.missing.has(other))
+        and to.condition.missing.has(other)
+          == (other != name and (old to).condition.missing.has(other))
+    }
+  }
+
+  // Neither can ever lend it again, and neither is rerouted.
+  claim if result { @has_traded(name) and to.has_traded(name) }
+  claim every other: Accessory {
+    if (old to).has_traded(other) { to.has_traded(other) }
+  }
+
+  claim to.destination == (old to).destination
+    and to.condition.is_unsafe == (old to).condition.is_unsafe
+
+  if @stage is not :routed or @destination != :scrap or not @can_spare(name) { return false }
+  if to.product_id != @product_id or not to.is_undecided() { return false }
+  if not to.condition.missing.has(name) { return false }
+
+  @condition.missing = (@condition.missing + [name]).sorted()
+  @lent.push(name)
+  to.condition.missing = to.condition.missing.filter(other => other != name)
+  to.borrowed.push_unique(name)
+  true
 }

@@ -52,3 +52,48 @@ test "an inspection ends a repair, even if the unit is no better" {
   camera.inspect(condition(:faulty))
   expect camera.stage is :waiting
 }
+
+fn scrapped(take found: Condition) -> Unit {
+  var donor = received(found)
+  expect donor.route(to(:scrap))
+  donor
+}
+
+test "an accessory leaves its donor, and completes just one other unit" {
+  var donor = scrapped(condition(:broken))
+  var first = received(condition(:used, missing: ["cable"]))
+  var second = received(condition(:used, missing: ["cable"]))
+  expect not donor.lend("charger", edit first)
+  expect donor.lend("cable", edit first)
+  expect donor.condition.missing == ["cable"] and first.condition.missing.is_empty()
+  expect not donor.lend("cable", edit second)
+
+  // An inspector who overlooks that it's gone doesn't bring it back.
+  donor.inspect(condition(:broken))
+  expect donor.condition.missing == ["cable"] and donor.destination == :scrap
+
+  // Nor can it move on, when the unit that borrowed it is scrapped in turn.
+  first.inspect(condition(:broken))
+  expect first.route(to(:scrap))
+  expect not first.lend("cable", edit second)
+}
+
+test "only a safe unit that's scrapped and still here lends, and only to its own product" {
+  var lacking = received(condition(:used, missing: ["cable"]))
+  var disposed = scrapped(condition(:broken))
+  disposed.settle(0)
+  var donor =
+    each(received(condition(:broken)), scrapped(condition(:broken, is_unsafe: true)), disposed)
+  expect not donor.lend("cable", edit lacking)
+
+  var drill = Unit(Id<Units>(2), Id<Products>(2), :other, monday, lacking.condition)
+  var camera = scrapped(condition(:broken))
+  expect not camera.lend("cable", edit drill)
+}
+
+test "the order of the missing accessories isn't a change" {
+  var camera = received(condition(:used, missing: ["charger", "cable"]))
+  expect camera.route(to(:clearance))
+  camera.inspect(condition(:used, missing: each(["cable", "charger"], ["charger", "cable"])))
+  expect camera.destination == :clearance
+}
