@@ -4,7 +4,7 @@ import time { Date }
 import server/row_ids { Id }
 import ./access { Allowances, Products }
 import ./allowances { Allowance }
-import ./fields { Hours, Money }
+import ./fields { Accessory, Hours, Money }
 import ./prices { Prices }
 import ./products { Product }
 import ./unit { Grade, Routing, Unit }
@@ -64,13 +64,18 @@ pub fn Outlook.monday(self, week: Int) -> Date {
 pub fn Outlook.hours_in(self, week: Int) -> Hours { @free_hours.get(@monday(week)) else 0 }
 
 // Something that units compete for.
-pub type Resource = shelf(Id<Products>, Size) | bench(Size) | credit(Id<Allowances>)
+pub type Resource =
+  | shelf(Id<Products>, Size)
+  | bench(Size)
+  | credit(Id<Allowances>)
+  | accessory(Id<Products>, Accessory)
 
 // One way to get money for a unit. Its routing is the first step, which is all that a plan saves.
 pub data Prospect {
   routing: Routing,
-  needs: List<(Resource, Int)> = [],  // Slots, or hundredths of an hour or of an amount.
-  reluctance: Int = 0,                // Of two that earn the same, the lower is preferred.
+  needs: List<(Resource, Int)> = [],  // Slots, accessories, or hundredths of an hour or amount.
+  is_for_shelf: Bool = false,  // Whether it ends in restocking, for which it has to be complete.
+  reluctance: Int = 0,  // Of two that earn the same, the lower is preferred.
 }
 
 // A sale from the shelf, in the slot that opens in a certain week, or else in clearance.
@@ -104,13 +109,14 @@ fn Sale.needs(self, returned: Unit) -> List<(Resource, Int)> {
   [(:shelf(returned.product_id, slot), 1)]
 }
 
-// Returns all that could be done with a unit. One of them needs nothing.
-pub fn Outlook.prospects(self, returned: Unit) -> List<Prospect> {
+// Returns all that could be done with a unit. One of them needs nothing. `is_complete` says
+// whether it has all of its accessories, or could borrow them.
+pub fn Outlook.prospects(self, returned: Unit, is_complete: Bool) -> List<Prospect> {
   goods = @goods_of(returned)
   condition = returned.condition
   var prospects = goods.vendor_returns()
   if condition.works() {
-    for sale in goods.sales(condition.grade, condition.missing.is_empty(), 0) {
+    for sale in goods.sales(condition.grade, is_complete, 0) {
       prospects.push(@selling(returned, sale))
     }
 
@@ -120,7 +126,7 @@ pub fn Outlook.prospects(self, returned: Unit) -> List<Prospect> {
   if condition.repair_hours is some(hours) and not condition.is_unsafe {
     as_it_is = goods.prices[0].clearance_faulty
     prospects.push(Prospect { routing: Routing { destination: :clearance, expected: as_it_is } })
-    prospects.append(@repairs(returned, hours))
+    prospects.append(@repairs(returned, hours, is_complete))
   }
 
   prospects + [Prospect { routing: Routing { destination: :scrap, expected: 0 } }]
@@ -141,21 +147,27 @@ fn Outlook.selling(self, returned: Unit, sale: Sale) -> Prospect {
     Routing { destination: :hold_for_shelf, expected: sale.price, week: @monday(sale.week) }
   }
 
-  Prospect { routing, needs: sale.needs(returned), reluctance: sale.week }
+  Prospect {
+    routing,
+    needs: sale.needs(returned),
+    is_for_shelf: sale.slot is not none,
+    reluctance: sale.week,
+  }
 }
 
 // A repaired unit is expected to sell as used, from the week after its repair.
-fn Outlook.repairs(self, returned: Unit, hours: Hours) -> List<Prospect> {
+fn Outlook.repairs(self, returned: Unit, hours: Hours, is_complete: Bool) -> List<Prospect> {
   goods = @goods_of(returned)
   var prospects = List<Prospect>()
   for week in 0..weeks_ahead {
     if hours > @hours_in(week) { continue }
     destination = if week == 0 { unit.Destination.repair } else { :hold_for_bench }
-    for sale in goods.sales(:used, returned.condition.missing.is_empty(), week + 1) {
+    for sale in goods.sales(:used, is_complete, week + 1) {
       if sale.price <= goods.prices[0].clearance_faulty { continue }
       prospects.push(Prospect {
         routing: Routing { destination, expected: sale.price, week: @monday(week) },
         needs: sale.needs(returned) + [(:bench(week), hours.units)],
+        is_for_shelf: sale.slot is not none,
         reluctance: week + sale.week,
       })
     }
@@ -179,7 +191,7 @@ fn Goods.vendor_returns(self) -> List<Prospect> {
   prospects
 }
 
-// Returns how much there is of each resource that a prospect may need.
+// Returns how much there is of each resource, apart from accessories.
 pub fn Outlook.supplies(self) -> Map<Resource, Int> {
   var supplies = Map<Resource, Int>()
   for week in 0..weeks_ahead { supplies[:bench(week)] = @hours_in(week).units }

@@ -3,30 +3,48 @@
 import ./ledger { Credit, Ledger, Limits }
 import ./outlook { Outlook, Prospect, Resource }
 import ./packing { Choice, Item, Use }
+import ./spares { Borrowing, Spares }
 import ./unit { Unit }
 
 pub data Stock {
   undecided: List<Unit>,
   at_bench: List<Unit> = [],  // These stay where they are, but will want shelf slots.
+  scrapped: List<Unit> = [],  // These may lend accessories.
 }
 
 pub data Plan {
-  routed: List<Unit>,  // Each undecided unit, in the same order.
+  scrapped: List<Unit>,  // The stock's scrapped units, in the same order, less what they've lent.
+  routed: List<Unit>,    // Its undecided units, in the same order.
+  borrowings: List<Borrowing>,
 }
 
 pub fn plan(outlook: Outlook, stock: Stock) -> Plan {
-  menus = stock.undecided.map(returned => outlook.prospects(returned))
-    + stock.at_bench.map(returned => outlook.prospects_after_repair(returned))
-  picks = choose(menus, outlook.supplies())
+  // Those that were scrapped earlier come first, so that they lend first.
+  var units = stock.scrapped + stock.undecided
+  var pool = Spares(outlook, units, spares.wanted(stock.undecided))
+  var supplies = outlook.supplies()
+  pool.add_supplies(edit supplies)
 
-  var book = Ledger(limits(outlook)), units = copy stock.undecided
-  for at, edit returned in units {
-    if not book.route(edit returned, menus[at][picks[at]].routing) {
+  menus = stock.undecided.map(returned => pool.prospects(outlook, returned))
+    + stock.at_bench.map(returned => outlook.prospects_after_repair(returned))
+  picks = choose(menus, supplies)
+
+  // A unit has to be scrapped before it can lend.
+  order = List
+    .filled_by(stock.undecided.size, at => at)
+    .sorted_by(at => menus[at][picks[at]].routing.destination is not :scrap)
+  var book = Ledger(limits(outlook)), borrowings = List<Borrowing>()
+  for at in order {
+    chosen = menus[at][picks[at]]
+    position = stock.scrapped.size + at
+    if chosen.is_for_shelf { borrowings.append(pool.complete(edit units, position)) }
+    if not book.route(edit units[position], chosen.routing) {
       panic("the ledger refused a routing that the solver chose")
     }
   }
 
-  Plan { routed: book.routed }
+  routed = units.split_off(stock.scrapped.size)
+  Plan { scrapped: units, routed, borrowings }
 }
 
 // Returns the position of each unit's chosen prospect.

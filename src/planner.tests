@@ -27,7 +27,7 @@ test "with nothing scarce, each unit goes where it earns most" {
     graded(:like_new),
     graded(:used, ["cable"]),
     faulty(1),
-    graded(:broken),
+    graded(:broken, ["cable"]),
     unsafe(:like_new),
   ]
   expect outcomes(center, conditions)
@@ -83,4 +83,52 @@ test "on a tie, a unit doesn't wait, isn't repaired and isn't scrapped" {
   worthless = Listing { vendor_credit: 0, prices: sample.usual_prices.after(500) }
   center = Center { listing: worthless, free_hours: [8], allowances: [(10, 1)] }
   expect outcomes(center, [graded(:used), faulty(1)]) == ["clearance 0.00", "clearance 0.00"]
+}
+
+fn loans(made: Plan) -> List<Text> {
+  made.borrowings.map(
+    each => "{each.accessory} from {each.donor_id.value} to {each.recipient_id.value}"
+  )
+}
+
+test "a broken unit's accessories complete the units that gain most by them" {
+  conditions = [
+    graded(:used, ["cable"]),
+    graded(:like_new, ["cable"]),
+    graded(:used, ["charger"]),
+    graded(:broken),
+    unsafe(:broken),
+  ]
+  made = plan(Center { listing: wide_shelf }.outlook(), Stock { undecided: numbered(conditions) })
+  expect made.routed.map(describe)
+    == ["clearance 30.00", "restock 100.00", "restock 80.00", "scrap 0.00", "scrap 0.00"]
+  expect loans(made) == ["cable from 4 to 2", "charger from 4 to 3"]
+  expect made.routed[3].condition.missing == ["cable", "charger"]
+}
+
+test "a unit that's worth something is scrapped only if its accessories are worth more" {
+  lacking = [graded(:used, ["cable"]), faulty(1)]
+  expect outcomes(Center {}, lacking) == ["restock 80.00", "scrap 0.00"]
+  expect outcomes(Center { free_hours: [1] }, lacking) == ["clearance 30.00", "repair 72.00"]
+  expect outcomes(Center { listing: Listing { shelf_slots: 0 } }, lacking)
+    == ["clearance 30.00", "clearance 10.00"]
+
+  // It takes two sales to outweigh the repair.
+  expect outcomes(Center { free_hours: [1] }, lacking + [graded(:used, ["charger"])])
+    == ["restock 80.00", "scrap 0.00", "restock 80.00"]
+}
+
+test "nothing is borrowed for a unit that would still be incomplete" {
+  conditions = [graded(:like_new, ["cable", "charger"]), graded(:broken, ["charger"])]
+  made = plan(Center {}.outlook(), Stock { undecided: numbered(conditions) })
+  expect describe(made.routed[0]) == "clearance 40.00" and made.borrowings.is_empty()
+}
+
+test "units that were scrapped earlier lend before another is scrapped" {
+  outlook = Center { free_hours: [1] }.outlook()
+  scrapped = plan(outlook, Stock { undecided: numbered([graded(:broken)], 9) }).routed
+  made = plan(outlook, Stock { undecided: numbered([faulty(2), faulty(1, ["cable"])]), scrapped })
+  expect made.routed.map(describe) == ["clearance 10.00", "repair 72.00"]
+  expect loans(made) == ["cable from 9 to 2"]
+  expect made.scrapped[0].lent == ["cable"]
 }

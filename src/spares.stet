@@ -1,0 +1,97 @@
+// The accessories that a plan could borrow. Each kind is a resource like any other: the supply is
+// all that could be spared, and a unit that isn't scrapped uses up its own. So the solver weighs
+// scrapping one unit against completing others, without knowing what an accessory is.
+import json { Json }
+import sql { Row }
+import server/row_ids { Id }
+import ./access { Products, Units }
+import ./fields { Accessory }
+import ./outlook { Outlook, Prospect, Resource }
+import ./unit { Unit }
+
+// Only the same product's accessory will do.
+pub type Kind = (Id<Products>, Accessory)
+
+// Returns how many of each kind would complete the units that could ever be restocked.
+pub fn wanted(undecided: [Unit]) -> Map<Kind, Int> {
+  var counts = Map<Kind, Int>()
+  for returned in undecided {
+    if returned.condition.is_unsafe or returned.condition.grade is :broken { continue }
+    for name in returned.condition.missing { counts.increment((returned.product_id, name)) }
+  }
+
+  counts
+}
+
+// For each kind that's wanted, the positions of the units that could spare it, last first.
+pub type Spares { donors: Map<Kind, List<Size>> }
+
+pub fn Spares.new(outlook: Outlook, units: [Unit], kinds: Map<Kind, Int>) -> Spares {
+  var donors = Map.of(kinds.keys(), kind => (copy kind, List<Size>()))
+  for at, donor in reverse units {
+    for name in outlook.goods_of(donor).product.accessories {
+      if donor.can_spare(name) and edit donors.get((donor.product_id, name)) is some(list) {
+        list.push(at)
+      }
+    }
+  }
+
+  Spares { donors }
+}
+
+pub fn Spares.add_supplies(self, edit supplies: Map<Resource, Int>) {
+  for (product_id, name), list in @donors { supplies[:accessory(product_id, name)] = list.size }
+}
+
+// Returns a unit's prospects, each with the accessories that it would borrow or keep.
+pub fn Spares.prospects(self, outlook: Outlook, returned: Unit) -> List<Prospect> {
+  product_id = returned.product_id
+  own = outlook.goods_of(returned).product.accessories
+    .filter(name => { returned.can_spare(name) and @donors.has((product_id, name)) })
+  can_complete = returned.condition.missing.all(name => {
+    @donors.get((product_id, name)) is some(list) and not list.is_empty()
+  })
+
+  var prospects = outlook.prospects(returned, can_complete)
+  for edit prospect in prospects {
+    if prospect.routing.destination is :scrap { continue }
+    for name in own { prospect.needs.push((:accessory(product_id, name), 1)) }
+    if not prospect.is_for_shelf { continue }
+    for name in returned.condition.missing {
+      prospect.needs.push((:accessory(product_id, name), 1))
+    }
+  }
+
+  prospects
+}
+
+pub data Borrowing is Json, Row {
+  accessory: Accessory,
+  donor_id: Id<Units>,
+  recipient_id: Id<Units>,
+}
+
+// The name belongs to the units' product, and neither is ever deleted.
+pub Borrowing is row_ids.Searchable { skip accessory }
+
+// Gives the unit at this position all that it lacks, from the first scrapped units that have it.
+pub fn Spares.complete(edit self, edit units: List<Unit>, at: Size) -> List<Borrowing> {
+  var borrowings = List<Borrowing>()
+  for accessory in copy units[at].condition.missing {
+    edit list = @donors.get((units[at].product_id, accessory)) else panic("what it lacks is wanted")
+    loop {
+      from = list.pop() else panic("the solver left enough in scrapped units")
+      if units.edit_two(from, at, (donor, recipient) => donor.lend(accessory, edit recipient)) {
+        borrowings.push(Borrowing {
+          accessory,
+          donor_id: units[from].id,
+          recipient_id: units[at].id,
+        })
+
+        break
+      }
+    }
+  }
+
+  borrowings
+}
