@@ -146,3 +146,9 @@ BenchWeeks is tables.Shared { name = "bench_week" }
 
 pub fn bench_weeks() -> Rows<BenchWeeks> { BenchWeeks.rows().read_only() }
 pub fn Turn.bench_weeks(self) -> Writable<BenchWeeks> { BenchWeeks.rows() }
+
+pub type Borrowings {}
+Borrowings is tables.Shared { name = "borrowing" }
+
+pub fn borrowings() -> Rows<Borrowings> { Borrowings.rows().read_only() }
+pub fn Turn.borrowings(self) -> Writable<Borrowings> { Borrowings.rows() }

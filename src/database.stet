@@ -154,5 +154,29 @@ pub Migrations is db.Schema {
           add column borrowed text[] not null default array[]::text[]
         """,
     ),
+    db.step(
+      "create_borrowing",
+      """
+        create table borrowing (
+          id bigserial primary key,
+          accessory text not null,
+          donor_id bigint not null references unit,
+          recipient_id bigint not null references unit,
+          at timestamptz not null,
+          constraint lent_once unique (donor_id, accessory));
+        create index unit_in_scrap on unit (product_id, id)
+          where stage = 'routed' and destination = 'scrap'
+        """,
+    ),
+    db_rules.on_insert(
+      "lent_accessory_is_removed",
+      "borrowing",
+      """
+        exists (
+          select 1 from unit
+          where unit.id = new.donor_id and unit.destination = 'scrap'
+            and new.accessory = any (unit.missing) and new.accessory <> all (unit.borrowed))
+        """,
+    ),
   ]
 }

@@ -8,6 +8,7 @@ import server/row_ids { Id }
 import server/verbs { Verbs }
 import ./access { Turn, Units, Worker }
 import ./fields { Money, Paging }
+import ./spares { Borrowing }
 import ./unit { Condition, Routing, Unit }
 
 pub fn add_routes(edit router: http.Router<Text>) {
@@ -21,6 +22,8 @@ pub type Event =
   | inspected(Condition)
   | back_from_bench(Condition)
   | routed(Routing)
+  | lent(Borrowing)
+  | borrowed(Borrowing)
   | lapsed
   | withdrawn
   | shipped

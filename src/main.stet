@@ -13,6 +13,7 @@ import ./access { Role }
 import ./accounts
 import ./allowances
 import ./bench
+import ./borrowings
 import ./database
 import ./history
 import ./plans
@@ -29,6 +30,7 @@ fn add_routes(edit router: http.Router<Text>) {
   allowances.add_routes(edit router)
   bench.add_routes(edit router)
   plans.add_routes(edit router)
+  borrowings.add_routes(edit router)
   router.health("/healthz", () => true)
 }
 

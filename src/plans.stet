@@ -11,11 +11,13 @@ import server/verbs { Verbs }
 import ./access { Manager, Products, Turn, Units }
 import ./allowances
 import ./bench
+import ./borrowings
 import ./fields { Amount }
 import ./history { Event }
 import ./outlook { Goods, Outlook }
 import ./planner { Plan, Stock }
 import ./products { Product }
+import ./spares { Borrowing }
 import ./unit { Routing, Unit }
 
 pub fn add_routes(edit router: http.Router<Text>) {
@@ -34,7 +36,12 @@ data Decision is Json {
   routing: format.Flat<Routing>,
 }
 
-data Summary is Json { expected: Amount, decisions: List<Decision>, units_left_out: Int }
+data Summary is Json {
+  expected: Amount,
+  decisions: List<Decision>,
+  borrowings: List<Borrowing>,
+  units_left_out: Int,
+}
 
 fn preview(_: Manager, edit tx: Tx) -> Summary { draft(edit tx, time.date(Clock.now())).summary() }
 
@@ -49,6 +56,7 @@ fn carry_out(manager: Manager, edit tx: Tx) -> Summary {
 
 type Draft {
   before: List<Unit>,  // The plan's routed units as they're stored, in the same order.
+  donors: List<Unit>,  // Likewise, its scrapped units.
   plan: Plan,
   units_left_out: Int,
 }
@@ -75,8 +83,10 @@ fn draft(edit tx: Tx, today: Date) -> Draft {
     where destination = 'repair' and week = {today.monday()} and product_id = any({product_ids})
     order by id
     """)
-  plan = planner.plan(load_outlook(edit tx, today, product_ids), Stock { undecided, at_bench })
-  Draft { units_left_out: count - before.size, before, plan }
+  donors = borrowings.find_donors(edit tx, spares.wanted(undecided))
+  stock = Stock { undecided, at_bench, scrapped: donors }
+  plan = planner.plan(load_outlook(edit tx, today, product_ids), stock)
+  Draft { units_left_out: count - before.size, before, donors, plan }
 }
 
 // The units that are waiting or held, or whose routing has lapsed because its time ran out.
@@ -123,7 +133,9 @@ fn Draft.save(self, edit tx: Tx, turn: Turn) {
     events.push((after.id, :routed(routing_of(after))))
   }
 
+  for at, after in @plan.scrapped { tx.save(turn.units(), @donors[at], after) }
   history.record(edit tx, turn, events)
+  borrowings.record(edit tx, turn, @plan.borrowings)
 }
 
 fn routing_of(routed: Unit) -> Routing {
@@ -138,5 +150,5 @@ fn Draft.summary(self) -> Summary {
   })
 
   expected = decisions.sum(decision => decision.routing.value.expected)
-  Summary { expected, decisions, units_left_out: @units_left_out }
+  Summary { expected, decisions, borrowings: @plan.borrowings, units_left_out: @units_left_out }
 }

@@ -1,0 +1,54 @@
+// The accessories that plans have moved, which is also the floor's list of what to move.
+import format
+import json { Json }
+import sql { Row }
+import server/db { Page, Tx }
+import server/http
+import server/verbs { Verbs }
+import ./access { Turn, Worker }
+import ./fields { Paging }
+import ./history
+import ./spares { Borrowing, Kind }
+import ./unit { Unit }
+
+pub fn add_routes(edit router: http.Router<Text>) {
+  router.read("GET /borrowings", list_borrowings)
+}
+
+data Entry is Json, Row { id: Int, borrowing: format.Flat<Borrowing>, at: Moment }
+
+fn list_borrowings(_: Worker, paging: Paging) -> Page<Entry> {
+  db.page<Entry>(access.borrowings(), "id desc", paging.page())
+}
+
+// Returns enough of the oldest scrapped units to supply what's wanted, as far as they can.
+pub fn find_donors(edit tx: Tx, wanted: Map<Kind, Int>) -> List<Unit> {
+  product_ids = wanted.map(((product_id, _), _) => product_id)
+  names = wanted.map(((_, name), _) => copy name)
+  counts = wanted.values()
+  tx.all<Unit>("""
+    select * from {access.units()} where id in (
+      select donor.id
+      from unnest({product_ids}::bigint[], {names}::text[], {counts}::bigint[])
+        as wanted (product_id, name, count),
+      lateral (
+        select unit.id from {access.units()}
+        where unit.product_id = wanted.product_id
+          and stage = 'routed' and destination = 'scrap' and not is_unsafe
+          and wanted.name <> all (missing || lent || borrowed)
+        order by unit.id limit wanted.count) donor)
+    order by id
+    """)
+}
+
+data NewEntry is Row { borrowing: Borrowing, at: Moment }
+
+pub fn record(edit tx: Tx, turn: Turn, moved: [Borrowing]) {
+  _ = tx.insert_all(turn.borrowings(), moved.map(borrowing => NewEntry { borrowing, at: turn.now }))
+  history.record(edit tx, turn, moved.map(each => (each.donor_id, history.Event.lent(each))))
+  history.record(
+    edit tx,
+    turn,
+    moved.map(each => (each.recipient_id, history.Event.borrowed(each))),
+  )
+}

@@ -1,0 +1,68 @@
+import keys
+import tasks
+import server/scenarios
+import ./sample { Listing, graded }
+import ./scene {
+  destination, event_types, manager, new_product, new_unit, new_vendor, recover, regrade, run_plan,
+  with_server,
+}
+
+with scenarios
+with Keys, keys.KeyChecks = scene.fake_keys()
+
+fn missing(id: Int) -> Text { manager().get("/units/{id}").json_at("condition.missing") }
+
+test "a scrapped unit lends each accessory once, across plans, until it's disposed of" {
+  with_server(() => {
+    camera = new_product(new_vendor(), Listing { shelf_slots: 9 })
+    donor = new_unit(camera, graded(:broken))
+    _ = run_plan()
+
+    first = new_unit(camera, graded(:used, ["cable"]))
+    expect run_plan().json_at("borrowings")
+      == `[{"accessory":"cable","donor_id":1,"recipient_id":2}]`
+    expect missing(donor) == `["cable"]` and missing(first) == "[]"
+    expect destination(first) == "restock"
+    expect event_types(donor) == ["received", "routed", "lent"]
+    expect event_types(first) == ["received", "routed", "borrowed"]
+    expect manager().get("/borrowings").int_at("items.0.recipient_id") == first
+
+    _ = regrade(donor, graded(:broken))
+    second = new_unit(camera, graded(:like_new, ["cable"]))
+    _ = run_plan()
+    expect destination(second) == "clearance"
+
+    _ = recover(donor, 0)
+    third = new_unit(camera, graded(:like_new, ["charger"]))
+    _ = run_plan()
+    expect destination(third) == "clearance"
+  })
+}
+
+test "older scrap that lacks an accessory doesn't hide a unit that has it" {
+  with_server(() => {
+    vendor_id = new_vendor()
+    (camera, drill) = (new_product(vendor_id), new_product(vendor_id, Listing { sku: "drill" }))
+    _ = (new_unit(drill, graded(:broken)), new_unit(camera, graded(:broken, ["cable"])))
+    donor = new_unit(camera, graded(:broken))
+    _ = run_plan()
+    _ = new_unit(camera, graded(:used, ["cable"]))
+    expect run_plan().int_at("borrowings.0.donor_id") == donor
+  })
+}
+
+test "two plans at once don't both take one accessory" {
+  with_server(() => {
+    camera = new_product(new_vendor())
+    _ = new_unit(camera, graded(:broken))
+    _ = run_plan()
+    statuses = simulate(only: [], () => tasks.map_index(2, _ => {
+      _ = new_unit(camera, graded(:used, ["cable"]))
+      manager().post("/plans", "").status()
+    }))
+
+    expect statuses == [200, 200]
+    expect manager().get("/borrowings").int_at("items.size") == 1
+    expect [destination(2), destination(3)].sorted() == ["clearance", "restock"]
+  })
+}
