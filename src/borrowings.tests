@@ -1,7 +1,7 @@
 import keys
 import tasks
 import server/scenarios
-import ./sample { Listing, graded }
+import ./sample { Listing, graded, unsafe }
 import ./scene {
   destination, event_types, manager, new_product, new_unit, new_vendor, recover, regrade, run_plan,
   with_server,
@@ -64,5 +64,25 @@ test "two plans at once don't both take one accessory" {
     expect statuses == [200, 200]
     expect manager().get("/borrowings").int_at("items.size") == 1
     expect [destination(2), destination(3)].sorted() == ["clearance", "restock"]
+  })
+}
+
+test "if a donor turns out to be unsafe, what it completed is off sale until it's inspected" {
+  with_server(() => {
+    camera = new_product(new_vendor())
+    donor = new_unit(camera, graded(:broken))
+    (unsold, sold) =
+      (new_unit(camera, graded(:used, ["cable"])), new_unit(camera, graded(:used, ["charger"])))
+    _ = run_plan()
+    _ = recover(sold, 80)
+
+    expect regrade(donor, unsafe(:broken)).status() == 200
+    _ = run_plan()
+    expect manager().get("/units?stage=recalled").int_at("items.0.id") == unsold
+    expect destination(unsold) == "none" and destination(sold) == "restock"
+
+    _ = regrade(unsold, graded(:used))
+    _ = run_plan()
+    expect destination(unsold) == "restock"
   })
 }

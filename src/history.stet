@@ -26,6 +26,7 @@ pub type Event =
   | borrowed(Borrowing)
   | lapsed
   | withdrawn
+  | recalled
   | shipped
   | settled(Recovery)
 

@@ -102,7 +102,11 @@ pub fn run_plan() -> Reply {
 
 pub fn destination(id: Int) -> Text {
   shown = manager().get("/units/{id}")
-  if shown.text_at("stage") == "waiting" { "none" } else { shown.text_at("destination") }
+  if shown.text_at("stage") is "waiting" | "recalled" {
+    "none"
+  } else {
+    shown.text_at("destination")
+  }
 }
 
 pub fn recover(id: Int, amount: Money) -> Reply {

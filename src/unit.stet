@@ -71,8 +71,9 @@ pub data Routing is Json {
   where (@destination is :vendor) == (@allowance_id is not none),
     (@destination is :repair | :hold_for_shelf | :hold_for_bench) == (@week is not none)
 
-// Only a vendor's return is shipped. A unit is settled once its money is known.
-pub type Stage = waiting | routed | shipped | settled
+// A plan passes over a recalled unit until it's inspected. Only a vendor's return is shipped, and a
+// unit is settled once its money is known.
+pub type Stage = waiting | recalled | routed | shipped | settled
 pub Stage is Json
 pub Stage is Row
 
@@ -99,7 +100,7 @@ pub type Unit {
   pub readonly recovered: Money? = none,
 }
   claim if @destination is some(destination) { @condition.may_go_to(destination) }
-  claim (@stage is :waiting) == (@destination is none)
+  claim (@stage is :waiting | :recalled) == (@destination is none)
   claim (@destination == :vendor) == (@allowance_id is not none)
   claim (@stage is :settled) == (@recovered is not none)
 
@@ -188,7 +189,7 @@ pub fn Unit.inspect(edit self, found: Condition) {
     missing: (found.missing + taken).sorted(),
   }
 
-  if condition != @condition or @destination == :repair { @clear_routing() }
+  if condition != @condition or @destination == :repair or @stage is :recalled { @clear_routing() }
   @condition = condition
 }
 
@@ -226,6 +227,13 @@ pub fn Unit.withdraw(edit self) {
   if @has_left() { fail Refusal.has_left }
   if @stage is not :routed { fail Refusal.not_routed }
   @clear_routing()
+}
+
+// Sends it back to an inspector.
+pub fn Unit.recall(edit self) {
+  if @has_left() { fail Refusal.has_left }
+  @clear_routing()
+  @stage = :recalled
 }
 
 fn Unit.clear_routing(edit self) {

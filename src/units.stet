@@ -9,6 +9,7 @@ import server/verbs { Verbs }
 import ./access { Manager, Products, Turn, Units, Worker }
 import ./allowances
 import ./bench
+import ./borrowings
 import ./fields { Paging }
 import ./history { Event, Recovery }
 import ./products { Product }
@@ -92,6 +93,8 @@ fn inspect(worker: Worker, edit tx: Tx, id: Id<Units>, found: Condition) -> Unit
   turn = access.take_turn(edit tx, worker.id)
   before = find(edit tx, id)
   check_accessories(row.required(tx.find<Product>(access.products(), before.product_id)), found)
+  if found.is_unsafe and not before.condition.is_unsafe { recall_recipients(edit tx, turn, before) }
+
   bench.keep_hours_of(edit tx, turn, before)
   update(edit tx, turn, before, after => {
     after.inspect(found)
@@ -101,6 +104,18 @@ fn inspect(worker: Worker, edit tx: Tx, id: Id<Units>, found: Condition) -> Unit
       :inspected(after.condition)
     }
   })
+}
+
+// What made a unit unsafe may be an accessory that it has already lent.
+fn recall_recipients(edit tx: Tx, turn: Turn, donor: Unit) {
+  for recipient in borrowings.find_recipients(edit tx, donor) {
+    if recipient.has_left() { continue }
+    bench.keep_hours_of(edit tx, turn, recipient)
+    _ = update(edit tx, turn, recipient, after => {
+      after.recall()
+      :recalled
+    })
+  }
 }
 
 // A repair that's withdrawn is taken not to have begun, so its hours are freed.
