@@ -18,6 +18,7 @@ import ./database
 import ./history
 import ./plans
 import ./products
+import ./reports
 import ./units
 import ./vendors
 
@@ -31,6 +32,7 @@ fn add_routes(edit router: http.Router<Text>) {
   bench.add_routes(edit router)
   plans.add_routes(edit router)
   borrowings.add_routes(edit router)
+  reports.add_routes(edit router)
   router.health("/healthz", () => true)
 }
 
