@@ -54,6 +54,7 @@ fn main() {
   // Writes take turns by a lock (`access.Turn`), and each has to see what was saved while it
   // waited.
   var opened = db.open_from_settings(db.all_read_committed())
+  opened.idle_transaction_timeout = 30s  // A plan is worked out inside its transaction.
   opened.migrate<database.Migrations>()
 
   // Up to four cores serve requests. They share what's created above, and the database's

@@ -70,12 +70,15 @@ pub type Resource =
   | credit(Id<Allowances>)
   | accessory(Id<Products>, Accessory)
 
+// So many slots or accessories, or hundredths of an hour or of an amount.
+pub type Need = (Resource, Int)
+
 // One way to get money for a unit. Its routing is the first step, which is all that a plan saves.
 pub data Prospect {
   routing: Routing,
-  needs: List<(Resource, Int)> = [],  // Slots, accessories, or hundredths of an hour or amount.
+  needs: List<Need> = [],      // Apart from accessories, which spares.stet works out.
   is_for_shelf: Bool = false,  // Whether it ends in restocking, for which it has to be complete.
-  reluctance: Int = 0,  // Of two that earn the same, the lower is preferred.
+  reluctance: Int = 0,         // Of two that earn the same, the lower is preferred.
 }
 
 // A sale from the shelf, in the slot that opens in a certain week, or else in clearance.
@@ -104,7 +107,7 @@ fn restock_price(prices: Prices, grade: Grade) -> Money {
   if grade is :like_new { prices.restock_like_new } else { prices.restock_used }
 }
 
-fn Sale.needs(self, returned: Unit) -> List<(Resource, Int)> {
+fn Sale.needs(self, returned: Unit) -> List<Need> {
   slot = @slot else return []
   [(:shelf(returned.product_id, slot), 1)]
 }

@@ -18,7 +18,9 @@ pub fn solve(items: [Item], capacities: [Int]) -> List<Size> {
   menus = List.filled_by(items.size, i => ranks[i].map(at => copy items[i].choices[at]))
 
   var packing = Packing { picks: menus.map(menu => menu.size - 1), room: copy capacities }
-  packing.choose_at_prices(menus, estimate_prices(menus, capacities))
+
+  // At the full price, the last items that a resource has room for would gain nothing by it.
+  packing.choose_at_prices(menus, estimate_prices(menus, capacities).map(price => 0.95 * price))
   packing.trade(menus)
   packing.use_up_room(menus)
   List.filled_by(items.size, i => ranks[i][packing.picks[i]])
@@ -61,25 +63,21 @@ fn best_buy(menu: Menu, prices: [F64], room: [Int]) -> Size {
   best
 }
 
-// Returns a price for each resource at which the demand for it is near its capacity. A price rises
-// while too much is wanted and falls while too little is, by ever smaller steps.
+// Returns a price for each resource at which the demand for it is near its capacity. In each round
+// a price is cut by a step, and then rises as items buy, so that it ends where it began if they buy
+// just what there is. Raising it at once keeps identical items from all wanting the same thing.
 fn estimate_prices(menus: [Menu], capacities: [Int]) -> List<F64> {
   scales = typical_gains(menus, capacities.size)
-  var prices = List.filled(capacities.size, 0.0), step = 0.3
-  for _ in 0..200 {
-    var demands = List.filled(capacities.size, 0)
+  var prices = List.filled(capacities.size, 0.0), step = 0.15
+  for _ in 0..60 {
+    for at, edit price in prices { price = max(price - step * scales[at], 0.0) }
     for menu in menus {
-      for use in menu[best_buy(menu, prices, capacities)].uses {
-        demands[use.resource] += use.amount
+      for Use { resource, amount } in menu[best_buy(menu, prices, capacities)].uses {
+        prices[resource] += step * scales[resource] * F64(amount) / F64(capacities[resource])
       }
     }
 
-    for at, edit price in prices {
-      excess = F64(demands[at] - capacities[at]) / F64(max(max(demands[at], capacities[at]), 1))
-      price = max(price + step * excess * (scales[at] + price), 0.0)
-    }
-
-    step *= 0.975
+    step *= 0.94
   }
 
   prices
@@ -144,7 +142,9 @@ fn Packing.use_up_room(edit self, menus: [Menu]) {
 // ## Trading
 
 const group_size = 6
-const max_steps_per_group = 2_000
+
+// How many choices a group's search may look at. A large problem has more groups to get through.
+fn steps_per_group(item_count: Size) -> Int { (1_000_000 / max(item_count, 1)).clamp(500, 50_000) }
 
 // About how many groups are tried. A small problem gets fewer, and a large one at least 3 an item.
 const group_budget = 30_000
@@ -206,7 +206,7 @@ type Search {
   picks: List<Size>,
   best_picks: List<Size>,
   best_value: Int,
-  steps_left: Int = max_steps_per_group,
+  steps_left: Int,
 }
 
 // Gives a group the best choices that the search finds, in the room that the other items leave.
@@ -222,7 +222,15 @@ fn Packing.rearrange(edit self, menus: [Menu], group: [Size]) {
 
   best_value = group.sum(item => menus[item][@picks[item]].value)
   best_picks = group.map(item => @picks[item])
-  var search = Search { group, ceilings, picks: [], best_picks, best_value }
+  var search = Search {
+    group,
+    ceilings,
+    picks: [],
+    best_picks,
+    best_value,
+    steps_left: steps_per_group(menus.size),
+  }
+
   search.descend(menus, edit @room, 0)
 
   for at, item in group {
@@ -241,9 +249,9 @@ fn Search.descend(edit self, menus: [Menu], edit room: List<Int>, value: Int) {
 
   for at, choice in menus[@group[depth]] {
     if @steps_left == 0 or value + choice.value + @ceilings[depth + 1] <= @best_value { return }
+    @steps_left -= 1
     if not choice.fits(room) { continue }
 
-    @steps_left -= 1
     occupy(edit room, choice)
     @picks.push(at)
 

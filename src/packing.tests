@@ -82,10 +82,7 @@ test "the answer fits, and no item could do better by itself" (seed: u32) {
 
 // No answer can be worth more than the resources would cost, plus each item's best surplus. That
 // holds for any prices that aren't negative, so it doesn't matter that these are the solver's.
-test "a large problem comes within 0.5% of what any answer could reach" {
-  var rng = random.new(2)
-  items = random_items(edit rng, 1_000, 20)
-  capacities = List.filled_by(20, at => 10 * at)
+fn is_near_ceiling(items: [Item], capacities: [Int]) -> Bool {
   menus = items.map(item => worth_trying(item, capacities).map(at => copy item.choices[at]))
   prices = estimate_prices(menus, capacities)
   expect prices.all(price => price >= 0.0)
@@ -103,5 +100,23 @@ test "a large problem comes within 0.5% of what any answer could reach" {
   }
 
   found = worth(items, solve(items, capacities), capacities) else panic("the answer doesn't fit")
-  expect F64(found) >= 0.995 * ceiling
+  F64(found) >= 0.995 * ceiling
+}
+
+test "a large problem comes within 0.5% of what any answer could reach" {
+  var rng = random.new(2)
+  expect is_near_ceiling(random_items(edit rng, 1_000, 20), List.filled_by(20, at => 10 * at))
+}
+
+test "so does one whose items are alike, and whose resources stand in for each other" {
+  items = List.filled_by(300, at => {
+    slots = List.filled_by(9, week => Choice {
+      value: (800 + 100 * (at % 3)) * (100 - week),
+      uses: [Use { resource: week, amount: 1 }],
+    })
+
+    Item { choices: slots + [Choice { value: 30_000 }] }
+  })
+
+  expect is_near_ceiling(items, List.filled(9, 15))
 }

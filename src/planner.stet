@@ -1,7 +1,7 @@
 // Chooses where each unit goes. The solver picks among each one's prospects, and the ledger has the
 // last word.
 import ./ledger { Credit, Ledger, Limits }
-import ./outlook { Outlook, Prospect, Resource }
+import ./outlook { Need, Outlook, Prospect, Resource }
 import ./packing { Choice, Item, Use }
 import ./spares { Borrowing, Spares }
 import ./unit { Unit }
@@ -25,20 +25,28 @@ pub fn plan(outlook: Outlook, stock: Stock) -> Plan {
   var supplies = outlook.supplies()
   pool.add_supplies(edit supplies)
 
-  menus = stock.undecided.map(returned => pool.prospects(outlook, returned))
-    + stock.at_bench.map(returned => outlook.prospects_after_repair(returned))
-  picks = choose(menus, supplies)
+  menus = stock.undecided.map(returned => outlook.prospects(returned, pool.can_complete(returned)))
+  var problem = Problem {}
+  for at, returned in stock.undecided {
+    problem.add(menus[at], pool.kept_by(outlook, returned), pool.borrowed_by(returned))
+  }
+
+  for returned in stock.at_bench {
+    problem.add(outlook.prospects_after_repair(returned), [], [])
+  }
+
+  picks = problem.solve(supplies)
+  chosen = List.filled_by(menus.size, at => copy menus[at][picks[at]])
 
   // A unit has to be scrapped before it can lend.
   order = List
-    .filled_by(stock.undecided.size, at => at)
-    .sorted_by(at => menus[at][picks[at]].routing.destination is not :scrap)
+    .filled_by(chosen.size, at => at)
+    .sorted_by(at => chosen[at].routing.destination is not :scrap)
   var book = Ledger(limits(outlook)), borrowings = List<Borrowing>()
   for at in order {
-    chosen = menus[at][picks[at]]
     position = stock.scrapped.size + at
-    if chosen.is_for_shelf { borrowings.append(pool.complete(edit units, position)) }
-    if not book.route(edit units[position], chosen.routing) {
+    if chosen[at].is_for_shelf { borrowings.append(pool.complete(edit units, position)) }
+    if not book.route(edit units[position], chosen[at].routing) {
       panic("the ledger refused a routing that the solver chose")
     }
   }
@@ -47,34 +55,44 @@ pub fn plan(outlook: Outlook, stock: Stock) -> Plan {
   Plan { scrapped: units, routed, borrowings }
 }
 
-// Returns the position of each unit's chosen prospect.
-fn choose(menus: [List<Prospect>], supplies: Map<Resource, Int>) -> List<Size> {
-  // The solver only hears of the resources that something needs.
-  var numbers = Map<Resource, Size>(), items = List<Item>()
-  for menu in menus {
-    var choices = List<Choice>()
-    for prospect in menu {
-      var uses = List<Use>()
-      for (resource, amount) in prospect.needs {
-        next = numbers.size
-        uses.push(Use { resource: numbers.get_or_insert(resource, next), amount })
-      }
+// The units' prospects in the solver's terms. It only hears of the resources that something needs.
+type Problem { items: List<Item> = [], numbers: Map<Resource, Size> = Map() }
 
-      choices.push(Choice { value: score(prospect), uses })
-    }
-
-    items.push(Item { choices })
+// Adds a unit, which also needs `kept` unless it's scrapped, and `borrowed` to reach the shelf.
+fn Problem.add(edit self, prospects: [Prospect], kept: [Need], borrowed: [Need]) {
+  (keeping, borrowing) = (@uses(kept), @uses(borrowed))
+  var choices = List<Choice>()
+  for prospect in prospects {
+    var uses = @uses(prospect.needs)
+    if prospect.is_for_shelf { uses.extend(borrowing) }
+    if prospect.routing.destination is not :scrap { uses.extend(keeping) }
+    choices.push(Choice { value: score(prospect, uses.size), uses })
   }
 
+  @items.push(Item { choices })
+}
+
+fn Problem.uses(edit self, needs: [Need]) -> List<Use> {
+  var uses = List<Use>()
+  for (resource, amount) in needs {
+    next = @numbers.size
+    uses.push(Use { resource: @numbers.get_or_insert(resource, next), amount })
+  }
+
+  uses
+}
+
+// Returns the position of each unit's chosen prospect.
+fn Problem.solve(self, supplies: Map<Resource, Int>) -> List<Size> {
   capacities =
-    numbers.map((resource, _) => supplies.get(resource) else panic("each need has a supply"))
-  packing.solve(items, capacities)
+    @numbers.map((resource, _) => supplies.get(resource) else panic("each need has a supply"))
+  packing.solve(@items, capacities)
 }
 
 // A prospect's worth in hundredths of a cent. The fraction only breaks ties, and puts scrap last.
-fn score(prospect: Prospect) -> Int {
+fn score(prospect: Prospect, resource_count: Size) -> Int {
   if prospect.routing.destination is :scrap { return 0 }
-  100 * prospect.routing.expected.units + max(99 - prospect.reluctance - prospect.needs.size, 1)
+  100 * prospect.routing.expected.units + max(99 - prospect.reluctance - resource_count, 1)
 }
 
 fn limits(outlook: Outlook) -> Limits {

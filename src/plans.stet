@@ -21,7 +21,7 @@ import ./spares { Borrowing }
 import ./unit { Routing, Unit }
 
 pub fn add_routes(edit router: http.Router<Text>) {
-  router.with(http.Options { cpu: 20s }, group => {
+  router.with(http.Options { cpu: 30s, memory: 1 << 30 }, group => {
     group.query("GET /plans/preview", preview)
     group.change("POST /plans", carry_out)
   })

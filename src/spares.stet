@@ -6,7 +6,7 @@ import sql { Row }
 import server/row_ids { Id }
 import ./access { Products, Units }
 import ./fields { Accessory }
-import ./outlook { Outlook, Prospect, Resource }
+import ./outlook { Need, Outlook, Resource }
 import ./unit { Unit }
 
 // Only the same product's accessory will do.
@@ -43,26 +43,30 @@ pub fn Spares.add_supplies(self, edit supplies: Map<Resource, Int>) {
   for (product_id, name), list in @donors { supplies[:accessory(product_id, name)] = list.size }
 }
 
-// Returns a unit's prospects, each with the accessories that it would borrow or keep.
-pub fn Spares.prospects(self, outlook: Outlook, returned: Unit) -> List<Prospect> {
-  product_id = returned.product_id
-  own = outlook.goods_of(returned).product.accessories
-    .filter(name => { returned.can_spare(name) and @donors.has((product_id, name)) })
-  can_complete = returned.condition.missing.all(name => {
-    @donors.get((product_id, name)) is some(list) and not list.is_empty()
+pub fn Spares.can_complete(self, returned: Unit) -> Bool {
+  returned.condition.missing.all(name => {
+    @donors.get((returned.product_id, name)) is some(list) and not list.is_empty()
+  })
+}
+
+// Returns what a unit takes out of the supply unless it's scrapped.
+pub fn Spares.kept_by(self, outlook: Outlook, returned: Unit) -> List<Need> {
+  own = outlook.goods_of(returned).product.accessories.filter(name => {
+    returned.can_spare(name) and @donors.has((returned.product_id, name))
   })
 
-  var prospects = outlook.prospects(returned, can_complete)
-  for edit prospect in prospects {
-    if prospect.routing.destination is :scrap { continue }
-    for name in own { prospect.needs.push((:accessory(product_id, name), 1)) }
-    if not prospect.is_for_shelf { continue }
-    for name in returned.condition.missing {
-      prospect.needs.push((:accessory(product_id, name), 1))
-    }
-  }
+  one_of_each(returned, own)
+}
 
-  prospects
+// Returns what else it takes, if it's bound for the shelf.
+pub fn Spares.borrowed_by(self, returned: Unit) -> List<Need> {
+  if @can_complete(returned) { one_of_each(returned, returned.condition.missing) } else { [] }
+}
+
+fn one_of_each(returned: Unit, names: [Accessory]) -> List<Need> {
+  var needs = List<Need>()
+  for name in names { needs.push((:accessory(returned.product_id, name), 1)) }
+  needs
 }
 
 pub data Borrowing is Json, Row {

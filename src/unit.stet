@@ -186,6 +186,7 @@ pub fn Unit.inspect(edit self, found: Condition) {
   condition = Condition {
     ..copy found,
     is_unsafe: found.is_unsafe or @condition.is_unsafe,
+    // allow(slow-guard): these are some of its product's accessories, so there are at most 20.
     missing: (found.missing + taken).sorted(),
   }
 
@@ -312,8 +313,11 @@ pub fn Unit.lend(edit self, name: Accessory, edit to: Unit) -> Bool {
   if to.product_id != @product_id or not to.is_undecided() { return false }
   if not to.condition.missing.has(name) { return false }
 
+  // allow(slow-guard): there are at most 20.
   @condition.missing = (@condition.missing + [name]).sorted()
   @lent.push(name)
+
+  // allow(slow-guard): there are at most 20.
   to.condition.missing = to.condition.missing.filter(other => other != name)
   to.borrowed.push_unique(name)
   true

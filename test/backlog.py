@@ -1,0 +1,162 @@
+#!/usr/bin/env python3
+"""Runs two copies of the built server on one database, with a backlog that's larger than a plan.
+
+It's made to be the planner's hardest case: nearly every unit is repairable in any week, most lack
+accessories, and everything is scarce. Both copies plan at once while units are marked unsafe, and
+the rules are then checked from the units that the server lists.
+"""
+import collections
+import concurrent.futures
+import datetime
+import http.client
+import json
+import os
+import random
+import subprocess
+import time
+from decimal import Decimal
+
+TOKEN = "a-token-for-this-script-alone"
+PORTS = [int(os.environ["PORT"]), int(os.environ["PORT"]) + 1]
+PLAN_SIZE, UNITS, MARKED, PRODUCTS = 5000, 5200, 10, 40
+ACCESSORIES = [f"part-{n}" for n in range(20)]
+BENCH_HOURS, ALLOWANCE, SHELF_SLOTS = 300, 20000, 15
+
+
+def call(method, path, body=None, copy=0):
+    connection = http.client.HTTPConnection("127.0.0.1", PORTS[copy], timeout=120)
+    headers = {"authorization": f"Bearer {TOKEN}", "content-type": "application/json"}
+    connection.request(method, path, None if body is None else json.dumps(body, default=float), headers)
+    reply = connection.getresponse()
+    text = reply.read()
+    connection.close()
+    assert reply.status < 300, (method, path, reply.status, text)
+    return json.loads(text, parse_float=Decimal)
+
+
+def list_all(path):
+    page = call("GET", path)
+    items = page["items"]
+    while page.get("next"):
+        page = call("GET", f"{path}?after={page['next']}")
+        items += page["items"]
+    return items
+
+
+def timed(name, action):
+    start = time.monotonic()
+    result = action()
+    print(f"{name}: {time.monotonic() - start:.1f} s", flush=True)
+    return result
+
+
+def wait_until_up(copy):
+    for _ in range(600):
+        try:
+            return call("GET", "/vendors", copy=copy)
+        except (OSError, AssertionError):
+            time.sleep(0.1)
+    raise SystemExit("the server didn't start")
+
+
+def set_up(rng, pool):
+    today = datetime.datetime.now(datetime.timezone.utc).date()
+    for week in range(1, 10):
+        monday = today + datetime.timedelta(days=7 * week - today.weekday())
+        call("PUT", f"/bench/{monday}", {"hours": BENCH_HOURS})
+    call("PUT", f"/bench/{today - datetime.timedelta(days=today.weekday())}", {"hours": BENCH_HOURS})
+
+    vendors = [call("POST", "/vendors", {"name": f"vendor {n}"})["id"] for n in range(3)]
+    for vendor in vendors:
+        deadline = str(today + datetime.timedelta(days=30))
+        call("POST", "/allowances", {"vendor_id": vendor, "amount": ALLOWANCE, "deadline": deadline})
+
+    products = []
+    for n in range(PRODUCTS):
+        price = rng.randrange(50, 500)
+        products.append(call("POST", "/products", {
+            "sku": f"sku-{n}", "name": "A product", "accessories": ACCESSORIES,
+            "vendor_id": rng.choice(vendors), "vendor_credit": price // 3,
+            "shelf_slots": SHELF_SLOTS, "weekly_sales": 5,
+            "prices": {
+                "restock_like_new": price, "restock_used": price * 4 // 5,
+                "clearance_like_new": price // 3, "clearance_used": price // 4,
+                "clearance_faulty": price // 20, "weekly_drop_percent": rng.randrange(4),
+            },
+        })["id"])
+
+    units = [{
+        "product_id": rng.choice(products),
+        "reason": rng.choice(["defective", "changed_mind"]),
+        "condition": {
+            "grade": "faulty", "is_unsafe": False, "repair_hours": rng.randrange(1, 17) / 4,
+            "missing": rng.sample(ACCESSORIES, rng.randrange(6)),
+        },
+    } for _ in range(UNITS)]
+
+    # These are to be marked unsafe. They can't lend or borrow, so that leaves their accessories alone.
+    for unit in units[:MARKED]:
+        unit["condition"] = {"grade": "like_new", "is_unsafe": False, "missing": []}
+    return list(pool.map(lambda unit: call("POST", "/units", unit), units))
+
+
+def check_rules(received, marked):
+    units = {unit["id"]: unit for unit in list_all("/units")}
+    assert len(units) == UNITS and all(unit["stage"] == "routed" for unit in units.values())
+    assert all(units[id]["destination"] in ("vendor", "scrap") for id in marked)
+
+    hours, credit = collections.Counter(), collections.Counter()
+    for unit in units.values():
+        if unit["destination"] == "repair":
+            hours[unit["week"]] += unit["condition"]["repair_hours"]
+        if unit["destination"] == "vendor":
+            credit[unit["allowance_id"]] += unit["expected"]
+    assert 0.9 * BENCH_HOURS < max(hours.values()) <= BENCH_HOURS, hours
+    assert all(0.9 * ALLOWANCE < amount <= ALLOWANCE for amount in credit.values()), credit
+    assert len(credit) == 3
+
+    def count_missing(some):
+        return collections.Counter(
+            (unit["product_id"], name) for unit in some for name in unit["condition"]["missing"])
+
+    assert count_missing(units.values()) == count_missing(received), "an accessory was made or lost"
+    lent = [(each["donor_id"], each["accessory"]) for each in list_all("/borrowings")]
+    assert lent and len(lent) == len(set(lent))
+    assert all(name in units[id]["condition"]["missing"] for id, name in lent)
+
+    report = timed("report", lambda: call("GET", "/reports/recovery/products"))
+    assert sum(line["total"]["open_expected"] for line in report["items"]) == sum(
+        unit["expected"] for unit in units.values())
+
+
+def run(pool):
+    for copy in range(2):
+        wait_until_up(copy)
+    received = timed("receiving", lambda: set_up(random.Random(1), pool))
+
+    preview = timed("preview", lambda: call("GET", "/plans/preview"))
+    assert len(preview["decisions"]) == PLAN_SIZE and preview["units_left_out"] == UNITS - PLAN_SIZE
+    print("expected:", preview["expected"])
+
+    plans = [pool.submit(call, "POST", "/plans", None, copy) for copy in range(2)]
+    marked = received[:MARKED]
+    for unit in marked:
+        call("POST", f"/units/{unit['id']}/inspections", {**unit["condition"], "is_unsafe": True}, 1)
+    for plan in plans:
+        plan.result()
+
+    assert timed("last plan", lambda: call("POST", "/plans"))["units_left_out"] == 0
+    check_rules(received, [unit["id"] for unit in marked])
+
+
+servers = [
+    subprocess.Popen([os.environ["PROGRAM"]], env={**os.environ, "PORT": str(port), "ADMIN_TOKEN": TOKEN})
+    for port in PORTS
+]
+try:
+    with concurrent.futures.ThreadPoolExecutor(4) as threads:
+        run(threads)
+finally:
+    for server in servers:
+        server.terminate()
+        server.wait()
