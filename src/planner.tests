@@ -1,9 +1,11 @@
 // Unless a test says otherwise, a camera restocks at 100 like new and 80 used, clears at 40, 30 or
 // 10 if it's faulty, and loses 10% a week. The vendor pays 50. The shelf holds 2 and sells 1 a
 // week.
+import random
+import ./fields { Accessories, Amount, Time }
 import ./prices { Prices }
 import ./sample { Center, Listing, faulty, graded, unsafe }
-import ./unit { Condition }
+import ./unit { Condition, Grade }
 
 fn numbered(conditions: [Condition], first: Int = 1) -> List<Unit> {
   List.filled_by(conditions.size, at => sample.received(conditions[at], first + at))
@@ -131,4 +133,37 @@ test "units that were scrapped earlier lend before another is scrapped" {
   expect made.routed.map(describe) == ["clearance 10.00", "repair 72.00"]
   expect loans(made) == ["cable from 9 to 2"]
   expect made.scrapped[0].lent == ["cable"]
+}
+
+test "any backlog gets a plan, and a unit that could be sold is only scrapped for its accessories" (
+  seed: u32,
+) {
+  var rng = random.new(seed)
+  center = Center {
+    listing: Listing {
+      shelf_slots: rng.below(4),
+      weekly_sales: rng.below(3),
+      vendor_credit: Amount(rng.below(90)),
+    },
+    on_shelf: rng.below(5),
+    free_hours: [Time(rng.below(4)), Time(rng.below(4)), Time(rng.below(4))],
+    allowances: [(Amount(rng.below(150)), rng.below(3) - 1), (Amount(rng.below(150)), 9)],
+  }
+
+  names: Accessories = ["cable", "charger"]
+  conditions = List.filled_by(rng.below(14), _ => {
+    Condition {
+      ..graded(Grade.all[rng.below(4)], names.filter(_ => rng.chance(0.4))),
+      is_unsafe: rng.chance(0.1),
+    }
+  })
+
+  made = plan(center.outlook(), Stock { undecided: numbered(conditions) })
+  expect made.routed.map(routed => routed.id) == numbered(conditions).map(fresh => fresh.id)
+  for routed in made.routed {
+    expect routed.stage is :routed
+    if routed.destination == :scrap and routed.lent.is_empty() {
+      expect routed.condition.is_unsafe or routed.condition.grade is :broken
+    }
+  }
 }
