@@ -18,6 +18,9 @@ test "only managers hand out tokens, and a new token ends the last one" {
   with_server(() => {
     ann = new_inspector("ann")
     expect ann.get("/vendors").status() == 200 and anonymous().get("/vendors").status() == 401
+    expect manager().get("/accounts").json_at("items.1")
+      == `{"id":2,"name":"ann","role":"inspector"}`
+    expect ann.get("/accounts").status() == 403
     expect ann.post("/accounts/2/token", "").status() == 403
     expect manager().post("/accounts/2/token", "").status() == 201
     expect ann.get("/vendors").status() == 401
