@@ -29,3 +29,8 @@
 - Of two choices that earn the same, a plan prefers the sooner, the one that uses less, and the allowance that ends first. It scraps last.
 - An allowance is used up by the credit that was claimed, whatever the vendor then pays. Neither it nor a week's hours can be cut below what's used, so withdraw those routings first. A deadline can't be moved to before a shipment.
 - An accessory that a unit has lent stays missing, whatever a later inspection says, until the unit borrows another. One that was borrowed is never lent on.
+- A routed unit keeps its expected amount, and its claim on an allowance, if the product's prices or credit change.
+- Only a faulty or broken unit lends, and only until it's settled. Accessories are borrowed only for a unit that's bound for the shelf, and move at once, even if it's held or repaired first.
+- If a unit is marked unsafe after it has lent, the units that borrowed from it and haven't left are `recalled`. They lose their routings until they're inspected.
+- A restocked unit holds its slot until it's settled, withdrawn or regraded. A unit that's shipped or settled can't be inspected or rerouted, and one that comes back is a new unit.
+- The report compares only settled units, and lists the others as open.

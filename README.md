@@ -1,3 +1,80 @@
 # Best Use of a Return
 
-An HTTP service that routes returned goods to restocking, repair, the vendor or clearance. It keeps its data in Postgres. SPEC.md says what it's for.
+An HTTP service for a returns center, with its data in Postgres. Inspectors grade units, and managers enter prices, vendor allowances and bench hours. A *plan* then sends each unit to restocking, repair, the vendor, clearance or scrap, or holds it back, so as to recover the most money. A report sets what was recovered against what was expected. NOTES.md has the rules, and the questions that SPEC.md leaves open.
+
+## Running it
+
+It needs Postgres 14 or later. DATABASE_URL names the database, which several copies can share, and HOST and PORT say where to listen. `kit/bin/with-database` starts a development database if DATABASE_URL isn't set.
+
+    stet build
+    export ADMIN_TOKEN=$(openssl rand -hex 16)
+    kit/bin/with-database tmp/main &
+
+ADMIN_TOKEN is the first manager's. Once the server is listening, this has a broken camera lend its charger to a good one, which is then restocked and sold:
+
+    api() { curl -s -X "$1" "127.0.0.1:8080$2" -H "Authorization: Bearer $ADMIN_TOKEN" ${3:+--json "$3"}; echo; }
+
+    api POST /vendors '{"name": "Acme"}'
+    api POST /products '{"sku": "cam", "name": "Camera", "accessories": ["charger"],
+      "vendor_id": 1, "vendor_credit": 50, "shelf_slots": 2, "weekly_sales": 1,
+      "prices": {"restock_like_new": 100, "restock_used": 80, "clearance_like_new": 40,
+        "clearance_used": 30, "clearance_faulty": 10, "weekly_drop_percent": 3}}'
+    api POST /units '{"product_id": 1, "reason": "changed_mind",
+      "condition": {"grade": "like_new", "is_unsafe": false, "missing": ["charger"]}}'
+    api POST /units '{"product_id": 1, "reason": "damaged_in_transit",
+      "condition": {"grade": "broken", "is_unsafe": false, "missing": []}}'
+    api POST /plans
+    api PUT /units/1/recovery '{"amount": 95}'
+    api GET /reports/recovery/products
+
+## Routes
+
+Every route but `/healthz` needs a bearer token. Those marked M are for managers. Money and hours have up to two decimal places. A list is `{"items", "next"}`, and takes `limit` and `after`. A write that's repeated with the same `idempotency-key` header is done once, apart from issuing a token.
+
+| Route | | What it does |
+|-|-|-|
+| `GET`, `POST /accounts` | M | Lists accounts, or adds `{name, role}`. A role is `inspector` or `manager` |
+| `POST /accounts/:id/token` | M | Issues a token, and ends the account's last one |
+| `POST /vendors` | M | Adds `{name}` |
+| `POST /products` | M | Adds a product, as above. `weekly_sales` is how many its shelf is expected to sell |
+| `PATCH /products/:id` | M | Changes `name`, `vendor_credit`, `shelf_slots` or `weekly_sales` |
+| `PUT /products/:id/prices` | M | Enters today's prices |
+| `POST /allowances` | M | Adds `{vendor_id, amount, deadline}` |
+| `PATCH /allowances/:id` | M | Changes `amount` or `deadline` |
+| `PUT /bench/:monday` | M | Sets a week's `{hours}` |
+| `GET /vendors`, `/products?sku`, `/products/:id`, `/allowances?vendor_id`, `/allowances/:id`, `/bench?from` | | Shows those, with today's prices for one product, and how much of each limit is `used` |
+| `POST /units` | | Receives `{product_id, reason, condition}` |
+| `POST /units/:id/inspections` | | Records a new condition |
+| `GET /units?product_id&stage&destination` | | Lists units. With `stage=routed` and a destination, it's a work list |
+| `GET /units/:id`, `/units/:id/history` | | Shows a unit, or each of its grades, routings and borrowings |
+| `GET /plans/preview`, `POST /plans` | M | Shows a plan, or carries it out |
+| `GET /borrowings` | | Lists the accessories that plans have moved, newest first |
+| `DELETE /units/:id/routing` | M | Sends a unit back to wait, and frees what it had reserved |
+| `POST /units/:id/shipment` | | Ships a unit to its vendor |
+| `PUT /units/:id/recovery` | M | Settles a unit for `{amount}`, or corrects that. For scrap, it records the disposal |
+| `GET /reports/recovery?from&to` | M | Reports in total and by reason, on the units that were received in those days |
+| `GET /reports/recovery/products?from&to` | M | The same for each product |
+
+A *condition* is `{grade, is_unsafe, missing}`. A grade is `like_new`, `used`, `faulty` or `broken`. Only a faulty unit can be repaired, and its condition also has `repair_hours`. A *reason* is `changed_mind`, `wrong_item`, `not_as_described`, `damaged_in_transit`, `defective` or `other`.
+
+## How a plan works
+
+Run a plan as often as you like, such as each morning. It decides for the units that are waiting or held, and for those that missed their vendor's deadline or their week at the bench. It weighs them all together, since they compete for shelf slots, bench hours, allowances and spare accessories, and it looks eight weeks ahead. If waiting still beats clearance, a unit gets `hold_for_shelf` or `hold_for_bench`. A faulty unit is scrapped if its accessories are worth more in others.
+
+An inspection that finds a change sends the unit back to wait for the next plan. So does any inspection of a unit that's routed to repair, which is how a repair is finished.
+
+A plan takes up to 5,000 units, held ones last, and `units_left_out` counts the rest. Other writes wait for it. Working out that many took under half a second for a mixed backlog, and 3 s for the hardest that was tried.
+
+## What's proved, checked and tested
+
+**Proved** of every unit, whatever is done to it (src/unit.stet):
+- An unsafe unit is only ever routed to the vendor or to scrap, and the mark is never lifted.
+- A unit that's routed to restocking works and is complete. One that works is never routed to scrap.
+- Lending moves just that accessory, from a safe, scrapped unit that has it to a unit of the same product. Neither can lend it again, and an inspection can't put it back.
+- A unit ships only on or before the deadline that's passed in. Looking that up is only tested.
+
+**Proved** of the ledger that every routing goes through (src/ledger.stet): one plan's routings stay within the allowances, their deadlines, this week's bench hours and the shelf room that the ledger was given. So the planner's choices are checked on every plan, and if one is refused, nothing is saved. Working out what earlier plans have left is only tested.
+
+**Checked by the database** at each commit (src/database.stet): unsafe units stay unsafe and off sale, returns fit their allowance and ship by its deadline, repairs fit their week, and a lent accessory is removed and lent once.
+
+**Only tested:** that plans are good, the prices and expected amounts, recalls, the report, roles, and saving through crashes and races. The solver is a heuristic. In tests it finds the best answer to small problems, and on trial backlogs it came within 2% of the most that any plan could expect, but nothing guarantees that. test/backlog.py runs the largest plan on two real servers at once.
