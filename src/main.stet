@@ -54,7 +54,11 @@ fn main() {
   // Writes take turns by a lock (`access.Turn`), and each has to see what was saved while it
   // waited.
   var opened = db.open_from_settings(db.all_read_committed())
-  opened.idle_transaction_timeout = 30s  // A plan is worked out inside its transaction.
+
+  // A plan is worked out inside its transaction, which can take a few seconds. But a connection
+  // that goes silent keeps the lock for this long, so it has to be well under a waiting request's
+  // 30 s.
+  opened.idle_transaction_timeout = 15s
   opened.migrate<database.Migrations>()
 
   // Up to four cores serve requests. They share what's created above, and the database's

@@ -54,6 +54,14 @@ test "whatever fails, a plan is saved whole or not at all, and a retry doesn't a
   })
 }
 
+test "a connection that goes silent while it has the lock doesn't make the next write fail" {
+  with_server(() => {
+    _ = stock_center("cam")
+    _ = simulate(only: [:silence], () => manager().post("/plans", ""))
+    expect manager().post("/vendors", `{"name":"Bolt"}`).status() == 201
+  })
+}
+
 // Returns the failure's words, which name the rule.
 fn refusal_of(statement: sql.Statement) -> Text {
   with db.Pool = db.new_pool(), Db = test_db.of_scene() {
