@@ -104,6 +104,13 @@ pub type Unit {
   claim (@destination == :vendor) == (@allowance_id is not none)
   claim (@stage is :settled) == (@recovered is not none)
 
+  // It leaves only by a sale, by disposal or by a shipment to its vendor.
+  claim if @stage is :shipped { @destination == :vendor }
+  claim if @stage is :settled {
+    @destination is some(:restock | :clearance | :scrap | :vendor)
+  }
+  claim (@shipped_on is not none) == (@destination == :vendor and @stage is :shipped | :settled)
+
   // An unsafe unit only ever goes to the vendor or to scrap.
   claim if @condition.is_unsafe { @destination is none | some(:vendor | :scrap) }
 
@@ -124,6 +131,18 @@ pub type Unit {
     if old @first_expected is not none { @first_expected == old @first_expected }
   }
 
+  // A recalled unit has no routing, so it's off sale, and only an inspection ends that.
+  // `clear_routing` is private, and the methods that call it are covered.
+  claim every method except [inspect, clear_routing] {
+    if old @stage is :recalled { @stage is :recalled and @destination is none }
+  }
+
+  // Only `route` gives it a routing, or changes what that reserves. The others can only end one.
+  claim every method except [route] { @destination is none or @keeps_routing_of(old self) }
+
+  // What it lacks changes only by an inspection or a loan.
+  claim every method except [inspect, lend] { @condition == old @condition }
+
   // It never forgets that an accessory has changed hands, so none can be lent twice.
   claim every method {
     every name: Accessory {
@@ -142,6 +161,15 @@ pub type Unit {
     }
   }
 
+pub spec fn Unit.keeps_routing_of(self, earlier: Unit) -> Bool {
+  @destination == earlier.destination
+    and @expected == earlier.expected
+    and @allowance_id == earlier.allowance_id
+    and @week == earlier.week
+    and @product_id == earlier.product_id
+    and @condition.repair_hours == earlier.condition.repair_hours
+}
+
 pub Unit is Json
 pub Unit is Row
 
@@ -155,6 +183,15 @@ pub fn Unit.new(
   received_on: Date,
   take condition: Condition,
 ) -> Unit {
+  // It waits for a plan, in just the condition that it was received in.
+  claim result.stage is :waiting and result.id == id and result.product_id == product_id
+  claim result.condition.grade == condition.grade
+    and result.condition.is_unsafe == condition.is_unsafe
+    and result.condition.repair_hours == condition.repair_hours
+  claim every name: Accessory {
+    result.condition.missing.has(name) == condition.missing.has(name)
+  }
+
   Unit {
     id,
     product_id,
@@ -169,12 +206,30 @@ pub fn Unit.has_left(self) -> Bool { @stage is :shipped | :settled }
 // A unit loses its routing if anything about it has changed, or if it's back from the bench.
 pub fn Unit.inspect(edit self, found: Condition) {
   claim fails == (old self).has_left()
-  claim if succeeds { @condition.grade == found.grade }
+  claim if fails { self == old self }
+  claim if succeeds {
+    @condition.grade == found.grade and @condition.repair_hours == found.repair_hours
+  }
+
   claim if succeeds {
     @condition.is_unsafe == (found.is_unsafe or old @condition.is_unsafe)
   }
 
+  // It lacks all that was found missing, and otherwise only what it had lent and still lacked.
+  claim if succeeds {
+    every name: Accessory {
+      @condition.missing.has(name)
+        == (found.missing.has(name) or (@lent.has(name) and (old @condition).missing.has(name)))
+    }
+  }
+
+  // A unit that's found to lack anything isn't left on the shelf.
+  claim if succeeds and not found.missing.is_empty() { @destination != :restock }
+
   claim if @condition != old @condition { @destination is none }
+
+  // It ends a recall or a repair, whatever it finds.
+  claim if old @stage is :recalled or old @destination == :repair { @stage is :waiting }
 
   // An inspection can't put back what was taken for another unit.
   claim every name in @lent {
@@ -204,7 +259,14 @@ pub fn Unit.is_undecided(self) -> Bool {
 pub fn Unit.route(edit self, routing: Routing) -> Bool {
   claim result == ((old self).is_undecided() and @condition.may_go_to(routing.destination))
   claim if result {
-    @destination == routing.destination and @expected == routing.expected
+    @stage is :routed
+      and @destination == routing.destination
+      and @expected == routing.expected
+      and @allowance_id == routing.allowance_id
+      and @week == routing.week
+      and @first_expected == (old @first_expected else routing.expected)
+  } else {
+    self == old self
   }
 
   if not @is_undecided() or not @condition.may_go_to(routing.destination) { return false }
@@ -225,6 +287,9 @@ pub fn Unit.routing(self) -> Routing? {
 
 // Sends it back to wait for a plan, which frees what it had reserved.
 pub fn Unit.withdraw(edit self) {
+  claim succeeds == (old @stage is :routed)
+  claim if succeeds { @stage is :waiting }
+
   if @has_left() { fail Refusal.has_left }
   if @stage is not :routed { fail Refusal.not_routed }
   @clear_routing()
@@ -232,6 +297,9 @@ pub fn Unit.withdraw(edit self) {
 
 // Sends it back to an inspector.
 pub fn Unit.recall(edit self) {
+  claim fails == (old @stage is :shipped | :settled)
+  claim if succeeds { @stage is :recalled and @destination is none }
+
   if @has_left() { fail Refusal.has_left }
   @clear_routing()
   @stage = :recalled
@@ -258,6 +326,11 @@ pub fn Unit.ship(edit self, today: Date, deadline: Date) {
 pub fn Unit.settle(edit self, amount: Money) {
   claim if succeeds { @recovered == amount }
 
+  // A vendor's return has to be shipped first, so settling is no way round the deadline.
+  claim succeeds
+    == (old @stage is :shipped | :settled
+      or old @destination is some(:restock | :clearance | :scrap))
+
   if not (@has_left() or @destination is some(:restock | :clearance | :scrap)) {
     fail Refusal.not_ready
   }
@@ -278,8 +351,20 @@ pub fn Unit.can_spare(self, name: Accessory) -> Bool {
     and not @has_traded(name)
 }
 
+pub spec fn Unit.can_lend(self, name: Accessory, to: Unit) -> Bool {
+  @stage is :routed
+    and @destination == :scrap
+    and not @condition.is_unsafe
+    and not (@condition.missing.has(name) or @lent.has(name) or @borrowed.has(name))
+    and to.product_id == @product_id
+    and to.condition.missing.has(name)
+    and (to.stage is :waiting
+      or (to.stage is :routed and to.destination is some(:hold_for_shelf | :hold_for_bench)))
+}
+
 // Moves an accessory from a scrapped unit to one that lacks it. Returns false if it can't.
 pub fn Unit.lend(edit self, name: Accessory, edit to: Unit) -> Bool {
+  claim result == ((old self).can_lend(name, old to))
   claim if result {
     // The donor was scrapped, and had it to give.
     @destination == :scrap
@@ -306,8 +391,10 @@ pub fn Unit.lend(edit self, name: Accessory, edit to: Unit) -> Bool {
     if (old to).has_traded(other) { to.has_traded(other) }
   }
 
-  claim to.destination == (old to).destination
-    and to.condition.is_unsafe == (old to).condition.is_unsafe
+  // The claims on every method only cover the donor, so these say as much of the recipient.
+  claim to.keeps_routing_of(old to) and to.stage == (old to).stage and to.id == (old to).id
+  claim to.condition.is_unsafe == (old to).condition.is_unsafe
+    and to.condition.grade == (old to).condition.grade
 
   if @stage is not :routed or @destination != :scrap or not @can_spare(name) { return false }
   if to.product_id != @product_id or not to.is_undecided() { return false }
