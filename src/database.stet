@@ -178,5 +178,88 @@ pub Migrations is db.Schema {
             and new.accessory = any (unit.missing) and new.accessory <> all (unit.borrowed))
         """,
     ),
+
+    // The totals above would miss a routing that left out its allowance, its amount or its hours.
+    db.step(
+      "add_routing_checks",
+      """
+        alter table unit
+          add constraint return_has_allowance
+            check ((destination is not distinct from 'vendor') = (allowance_id is not null)) not valid,
+          add constraint routing_has_amount
+            check ((destination is null) = (expected is null) and expected >= 0) not valid,
+          add constraint destination_suits_unit check (case
+            when destination is null or destination = 'vendor' then true
+            when destination in ('restock', 'hold_for_shelf')
+              then grade in ('like_new', 'used') and cardinality(missing) = 0
+            when destination in ('repair', 'hold_for_bench')
+              then grade = 'faulty' and coalesce(repair_hours, 0) > 0
+            when destination = 'clearance' then grade <> 'broken'
+            when destination = 'scrap' then is_unsafe or grade in ('faulty', 'broken')
+            else false end) not valid,
+          add constraint stage_fits_routing check (
+            (stage in ('waiting', 'recalled')) = (destination is null)
+            and (stage = 'settled') = (recovered is not null)
+            and (stage <> 'shipped' or destination = 'vendor')
+            and (stage <> 'settled' or destination in ('restock', 'clearance', 'scrap', 'vendor'))
+            and (stage in ('shipped', 'settled') and destination = 'vendor') = (shipped_on is not null)
+          ) not valid
+        """,
+    ),
+    db.step(
+      "validate_routing_checks",
+      """
+        alter table unit
+          validate constraint return_has_allowance,
+          validate constraint routing_has_amount,
+          validate constraint destination_suits_unit,
+          validate constraint stage_fits_routing
+        """,
+    ),
+
+    // So the rules about updates see every routing.
+    db_rules.on_insert("unit_arrives_waiting", "unit", "new.stage = 'waiting'"),
+    db_rules.on_update("unit_keeps_product", "unit", "new.product_id = old.product_id"),
+    db_rules.on_update("product_keeps_vendor", "product", "new.vendor_id = old.vendor_id"),
+    db_rules.on_update("allowance_keeps_vendor", "allowance", "new.vendor_id = old.vendor_id"),
+
+    // A return keeps its amount if the credit changes later, so this is about when it's routed.
+    db_rules.on_update(
+      "return_is_on_its_terms",
+      "unit",
+      """
+        new.allowance_id is null
+        or (new.allowance_id is not distinct from old.allowance_id and new.expected = old.expected)
+        or exists (
+          select 1 from allowance, product
+          where allowance.id = new.allowance_id and product.id = new.product_id
+            and allowance.vendor_id = product.vendor_id and new.expected = product.vendor_credit)
+        """,
+    ),
+    db_rules.on_update(
+      "departure_is_final",
+      "unit",
+      """
+        old.stage not in ('shipped', 'settled') or (
+          new.stage in (old.stage, 'settled')
+          and new.destination = old.destination and new.expected = old.expected
+          and new.allowance_id is not distinct from old.allowance_id
+          and new.shipped_on is not distinct from old.shipped_on)
+        """,
+    ),
+    db_rules.always(
+      "repair_has_bench_week",
+      "unit",
+      """
+        destination is distinct from 'repair'
+        or exists (select 1 from bench_week where bench_week.week = unit.week)
+        """,
+    ),
+    db_rules.on_update(
+      "spent_hours_stay_spent",
+      "bench_week",
+      "new.week = old.week and new.spent_hours >= old.spent_hours",
+    ),
+    db_rules.on_delete("worked_week_is_kept", "bench_week", "old.spent_hours = 0"),
   ]
 }

@@ -123,19 +123,35 @@ fn load_outlook(edit tx: Tx, today: Date, product_ids: [Id<Products>]) -> Outloo
 // ## Saving
 
 fn Draft.save(self, edit tx: Tx, turn: Turn) {
-  var events = List<(Id<Units>, Event)>()
+  var changed = List<Unit>(), events = List<(Id<Units>, Event)>()
   for at, after in @plan.routed {
     before = @before[at]
     if after == before { continue }  // It's still on the same hold.
 
-    tx.save(turn.units(), before, after)
+    changed.push(after)
     if not before.is_undecided() { events.push((after.id, :lapsed)) }
     events.push((after.id, :routed(routing_of(after))))
   }
 
-  for at, after in @plan.scrapped { tx.save(turn.units(), @donors[at], after) }
+  for at, after in @plan.scrapped {
+    if after != @donors[at] { changed.push(after) }
+  }
+
+  save_units(edit tx, turn, changed)
   history.record(edit tx, turn, events)
   borrowings.record(edit tx, turn, @plan.borrowings)
+}
+
+// Postgres prepares the table's checks again for each statement, which would take seconds if each
+// unit had its own. These units were read in this turn, so each has a row that hasn't changed.
+fn save_units(edit tx: Tx, turn: Turn, changed: [Unit]) {
+  _ = tx.insert_all(turn.units(), changed, on_conflict: """
+    (id) do update set
+      stage = excluded.stage, destination = excluded.destination, expected = excluded.expected,
+      allowance_id = excluded.allowance_id, week = excluded.week,
+      first_expected = excluded.first_expected,
+      missing = excluded.missing, lent = excluded.lent, borrowed = excluded.borrowed
+    """)
 }
 
 fn routing_of(routed: Unit) -> Routing {

@@ -8,7 +8,7 @@ import server/test_db
 import ./database
 import ./fields { Budget, Hours, Money }
 import ./main
-import ./sample { Listing }
+import ./sample { Listing, faulty, graded, unsafe }
 import ./unit { Condition, Reason }
 
 const admin_token: Str = "the admin's token for tests"
@@ -72,6 +72,18 @@ pub fn unit_json(product_id: Int, condition: Condition, reason: Reason = :defect
 
 pub fn new_unit(product_id: Int, condition: Condition, reason: Reason = :defective) -> Int {
   manager().post("/units", unit_json(product_id, condition, reason)).int_at("id")
+}
+
+// Gives each limit just one unit's worth, and returns the ids of the units. A plan sends them to
+// the vendor, the bench, scrap and the shelf, in that order. The third lends its cable to the
+// fourth.
+pub fn stock_center(name: Str) -> List<Int> {
+  vendor_id = new_vendor(name)
+  camera = new_product(vendor_id, Listing { sku: name })
+  _ = (new_allowance(vendor_id, 50, "2027-03-05"), set_bench("2027-03-01", 1))
+  [unsafe(:used), faulty(1), graded(:broken), graded(:like_new, ["cable"])].map(
+    found => new_unit(camera, found)
+  )
 }
 
 pub fn regrade(id: Int, condition: Condition) -> Reply {

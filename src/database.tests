@@ -1,0 +1,133 @@
+// Writes straight to the database, as a faulty route or another program might.
+import keys
+import sql
+import server/db { Db }
+import server/scenarios
+import server/test_db
+import ./sample { Listing, graded }
+import ./scene {
+  manager, new_allowance, new_product, new_unit, new_vendor, regrade, run_plan, set_bench,
+  stock_center, with_server,
+}
+
+with scenarios
+with Keys, keys.KeyChecks = scene.fake_keys()
+
+// Returns the failure's words, which name the rule.
+fn refusal_of(statement: sql.Statement) -> Text {
+  with db.Pool = db.new_pool(), Db = test_db.of_scene() {
+    db.transaction(tx => tx.execute(statement)) catch e { return e.operator_message() }
+  }
+
+  "it was saved"
+}
+
+test "the database itself refuses a write that breaks a rule" {
+  with_server(() => {
+    expect stock_center("cam") == [1, 2, 3, 4]
+    _ = (run_plan(), manager().post("/units/1/shipment", ""))
+
+    expect refusal_of("update unit set is_unsafe = true where id = 4")
+      .contains("unsafe_is_not_for_sale")
+    expect refusal_of("update unit set is_unsafe = false where id = 1")
+      .contains("unsafe_stays_unsafe")
+    expect refusal_of("update unit set expected = 50.01 where id = 1")
+      .contains("returns_fit_allowance")
+    expect refusal_of("update allowance set amount = 49.99").contains("returns_fit_allowance")
+    expect refusal_of("update unit set shipped_on = '2027-03-06' where id = 1")
+      .contains("returns_ship_in_time")
+    expect refusal_of("update unit set repair_hours = 1.01 where id = 2")
+      .contains("repairs_fit_bench")
+    expect refusal_of("update bench_week set spent_hours = 0.01").contains("repairs_fit_bench")
+    expect refusal_of("""
+      insert into borrowing (accessory, donor_id, recipient_id, at) values ('cable', 3, 2, now())
+      """)
+      .contains("lent_once")
+    expect refusal_of("""
+      insert into borrowing (accessory, donor_id, recipient_id, at) values ('charger', 3, 2, now())
+      """)
+      .contains("lent_accessory_is_removed")
+  })
+}
+
+// Units 1 to 4 are routed to the vendor, the bench, scrap and the shelf. Unit 5 works, and waits.
+fn with_planned_center(steps: fn()) {
+  with_server(() => {
+    expect stock_center("cam") == [1, 2, 3, 4]
+    _ = (run_plan(), new_unit(1, graded(:used)))
+    steps()
+  })
+}
+
+fn breaks(rule: Str, statement: sql.Statement) -> Bool { refusal_of(statement).contains(rule) }
+fn is_saved(statement: sql.Statement) -> Bool { refusal_of(statement) == "it was saved" }
+
+test "the database counts every return, against its own vendor and at its product's credit" {
+  with_planned_center(() => {
+    expect new_allowance(new_vendor("Bolt"), 500, "2027-03-05") == 2
+    expect new_allowance(1, 500, "2027-03-05") == 3
+
+    expect breaks("return_has_allowance", "update unit set allowance_id = null where id = 1")
+    expect breaks("return_has_allowance", "update unit set allowance_id = 3 where id = 4")
+    expect breaks("routing_has_amount", "update unit set expected = null where id = 1")
+    expect breaks("routing_has_amount", "update unit set expected = -1 where id = 1")
+    expect breaks("return_is_on_its_terms", "update unit set allowance_id = 2 where id = 1")
+    expect breaks("return_is_on_its_terms", "update unit set expected = 49.99 where id = 1")
+    expect breaks("allowance_keeps_vendor", "update allowance set vendor_id = 2 where id = 1")
+    expect breaks("product_keeps_vendor", "update product set vendor_id = 2")
+    expect is_saved("update unit set allowance_id = 3 where id = 1")
+
+    // It ships for what was claimed, though the credit has since changed.
+    expect manager().patch("/products/1", `{"vendor_credit":70}`).status() == 200
+    expect breaks("stage_fits_routing", "update unit set stage = 'shipped' where id = 1")
+    expect manager().post("/units/1/shipment", "").json_at("expected") == "50.00"
+    expect breaks(
+      "departure_is_final",
+      "update unit set stage = 'routed', shipped_on = null where id = 1",
+    )
+    expect breaks("departure_is_final", "update unit set shipped_on = '2027-03-02' where id = 1")
+  })
+}
+
+test "the database counts every repair, against a week that has hours" {
+  with_planned_center(() => {
+    expect breaks("repair_has_bench_week", "update unit set week = '2027-03-08' where id = 2")
+    expect breaks("repair_has_bench_week", "update unit set week = null where id = 2")
+    expect breaks("repair_has_bench_week", "delete from bench_week")
+    expect breaks("destination_suits_unit", "update unit set repair_hours = null where id = 2")
+    expect breaks("destination_suits_unit", "update unit set repair_hours = -1 where id = 2")
+
+    _ = set_bench("2027-03-08", 1)
+    expect is_saved("update unit set week = '2027-03-08' where id = 2")
+    _ = regrade(2, graded(:used))
+    expect breaks("spent_hours_stay_spent", "update bench_week set spent_hours = 0")
+    expect breaks("worked_week_is_kept", "delete from bench_week where week = '2027-03-08'")
+  })
+}
+
+test "the database refuses a routing that doesn't suit its unit" {
+  with_planned_center(() => {
+    expect new_product(1, Listing { sku: "drill" }) == 2
+    expect breaks("destination_suits_unit", "update unit set grade = 'broken' where id = 4")
+    expect breaks(
+      "destination_suits_unit",
+      "update unit set missing = array['charger'] where id = 4",
+    )
+    expect breaks("destination_suits_unit", "update unit set destination = 'scrap' where id = 4")
+    expect breaks(
+      "destination_suits_unit",
+      "update unit set destination = 'clearance' where id = 3",
+    )
+    expect breaks("stage_fits_routing", "update unit set stage = 'recalled' where id = 4")
+    expect breaks("stage_fits_routing", "update unit set recovered = 5 where id = 5")
+    expect breaks("unit_keeps_product", "update unit set product_id = 2 where id = 1")
+    expect breaks(
+      "unit_arrives_waiting",
+      """
+        insert into unit (id, product_id, reason, received_on, grade, is_unsafe, missing, stage, destination, expected)
+        values (6, 1, 'other', '2027-03-01', 'used', false, array[]::text[], 'routed', 'clearance', 30)
+        """,
+    )
+    expect is_saved("update unit set destination = 'clearance' where id = 4")
+  })
+}
