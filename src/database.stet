@@ -261,5 +261,54 @@ pub Migrations is db.Schema {
       "new.week = old.week and new.spent_hours >= old.spent_hours",
     ),
     db_rules.on_delete("worked_week_is_kept", "bench_week", "old.spent_hours = 0"),
+
+    // A lent accessory stays off its donor until that borrows another. The two lists that say so
+    // have to match the borrowings, which are final.
+    db.step(
+      "add_lending_check",
+      "alter table unit add constraint lent_stays_missing check (lent <@ (missing || borrowed)) not valid",
+    ),
+    db.step("validate_lending_check", "alter table unit validate constraint lent_stays_missing"),
+    db.step(
+      "index_borrowing_by_recipient",
+      "create index concurrently if not exists borrowing_by_recipient on borrowing (recipient_id)",
+    ),
+    db_rules.always(
+      "trades_match_borrowings",
+      "unit",
+      """
+        lent <@ array(select accessory from borrowing where borrowing.donor_id = unit.id)
+        and borrowed <@ array(select accessory from borrowing where borrowing.recipient_id = unit.id)
+        and not exists (
+          select 1 from borrowing
+          where borrowing.donor_id = unit.id and borrowing.accessory <> all (unit.lent))
+        and not exists (
+          select 1 from borrowing
+          where borrowing.recipient_id = unit.id and borrowing.accessory <> all (unit.borrowed))
+        """,
+    ),
+    db_rules.on_update("borrowing_is_final", "borrowing", "false"),
+    db_rules.on_delete("borrowing_is_kept", "borrowing", "false"),
+    db_rules.on_insert(
+      "loan_is_safe_and_fits",
+      "borrowing",
+      """
+        exists (
+          select 1 from unit donor, unit recipient
+          where donor.id = new.donor_id and recipient.id = new.recipient_id
+            and not donor.is_unsafe and donor.product_id = recipient.product_id
+            and new.accessory <> all (recipient.missing))
+        """,
+    ),
+    db_rules.on_update(
+      "unsafe_donor_recalls",
+      "unit",
+      """
+        old.is_unsafe or not new.is_unsafe or not exists (
+          select 1 from borrowing, unit recipient
+          where borrowing.donor_id = new.id and recipient.id = borrowing.recipient_id
+            and recipient.stage in ('waiting', 'routed'))
+        """,
+    ),
   ]
 }

@@ -131,3 +131,69 @@ test "the database refuses a routing that doesn't suit its unit" {
     expect is_saved("update unit set destination = 'clearance' where id = 4")
   })
 }
+
+test "the database keeps a lent accessory off its donor" {
+  with_planned_center(() => {
+    expect breaks("lent_stays_missing", "update unit set missing = array[]::text[] where id = 3")
+    expect breaks(
+      "trades_match_borrowings",
+      "update unit set missing = array[]::text[], lent = array[]::text[] where id = 3",
+    )
+    expect breaks(
+      "trades_match_borrowings",
+      "update unit set missing = array[]::text[], borrowed = lent where id = 3",
+    )
+    expect breaks(
+      "trades_match_borrowings",
+      "update unit set borrowed = array[]::text[] where id = 4",
+    )
+    expect breaks(
+      "trades_match_borrowings",
+      "update unit set missing = array['cable'], lent = array['cable'] where id = 5",
+    )
+    expect breaks("borrowing_is_final", "update borrowing set at = at + interval '1 day'")
+    expect breaks(
+      "borrowing_is_kept",
+      """
+        with gone as (delete from borrowing)
+        update unit set missing = array[]::text[], lent = array[]::text[], borrowed = array[]::text[]
+        """,
+    )
+    expect breaks("unsafe_donor_recalls", "update unit set is_unsafe = true where id = 3")
+  })
+}
+
+test "a donor that's found to work after all can borrow what it lent" {
+  with_planned_center(() => {
+    expect manager().patch("/products/1", `{"shelf_slots":9}`).status() == 200
+    _ = (regrade(3, graded(:like_new)), new_unit(1, graded(:broken)))
+    expect run_plan().json_at("borrowings")
+      == `[{"accessory":"cable","donor_id":6,"recipient_id":3}]`
+    expect scene.destination(3) == "restock"
+  })
+}
+
+// Has unit 3 lend its charger, and records that on both units.
+fn charger_loan(to: Int, is_unsafe: Bool = false, is_fitted: Bool = true) -> sql.Statement {
+  """
+    with donor as (
+      update unit set missing = array['cable', 'charger'], lent = array['cable', 'charger'], is_unsafe = {is_unsafe}
+      where id = 3
+    ), recipient as (
+      update unit set borrowed = array['charger'], missing = case when {is_fitted} then array[]::text[] else missing end
+      where id = {to}
+    )
+    insert into borrowing (accessory, donor_id, recipient_id, at) values ('charger', 3, {to}, now())
+    """
+}
+
+test "the database lets only a safe unit lend, and only to its own product" {
+  with_planned_center(() => {
+    drill = new_unit(new_product(1, Listing { sku: "drill" }), graded(:used, ["charger"]))
+    camera = new_unit(1, graded(:used, ["charger"]))
+    expect breaks("loan_is_safe_and_fits", charger_loan(to: drill))
+    expect breaks("loan_is_safe_and_fits", charger_loan(to: camera, is_unsafe: true))
+    expect breaks("loan_is_safe_and_fits", charger_loan(to: camera, is_fitted: false))
+    expect is_saved(charger_loan(to: camera))
+  })
+}
