@@ -310,5 +310,22 @@ pub Migrations is db.Schema {
             and recipient.stage in ('waiting', 'routed'))
         """,
     ),
+
+    // A manager may cut a shelf below what it holds, so this is about each unit that joins it. It
+    // doesn't read the unit's id, so a plan's units of one product share one count.
+    db_rules.on_update(
+      "restocks_fit_shelf",
+      "unit",
+      """
+        new.stage <> 'routed' or new.destination <> 'restock'
+        or (old.stage = 'routed' and old.destination = 'restock')
+        or exists (
+          select 1 from product
+          where product.id = new.product_id and product.shelf_slots >= (
+            select count(*) from unit
+            where unit.product_id = new.product_id
+              and unit.stage = 'routed' and unit.destination = 'restock'))
+        """,
+    ),
   ]
 }

@@ -1,12 +1,13 @@
 // Writes straight to the database, as a faulty route or another program might.
 import keys
 import sql
+import tasks
 import server/db { Db }
 import server/scenarios
 import server/test_db
 import ./sample { Listing, graded }
 import ./scene {
-  manager, new_allowance, new_product, new_unit, new_vendor, regrade, run_plan, set_bench,
+  manager, new_allowance, new_product, new_unit, new_vendor, recover, regrade, run_plan, set_bench,
   stock_center, with_server,
 }
 
@@ -195,5 +196,35 @@ test "the database lets only a safe unit lend, and only to its own product" {
     expect breaks("loan_is_safe_and_fits", charger_loan(to: camera, is_unsafe: true))
     expect breaks("loan_is_safe_and_fits", charger_loan(to: camera, is_fitted: false))
     expect is_saved(charger_loan(to: camera))
+  })
+}
+
+fn restocking(ids: [Int]) -> sql.Statement {
+  "update unit set stage = 'routed', destination = 'restock', expected = 80 where id = any({ids})"
+}
+
+test "the database lets a unit join a shelf only if there's room, even after the shelf is cut" {
+  with_planned_center(() => {
+    expect new_unit(1, graded(:used)) == 6
+    expect breaks("restocks_fit_shelf", restocking([5, 6]))
+    expect is_saved(restocking([5]))
+    expect breaks("restocks_fit_shelf", restocking([6]))
+
+    // What's already there may stay, but the first sale makes no room.
+    expect manager().patch("/products/1", `{"shelf_slots":1}`).status() == 200
+    expect is_saved(restocking([5]))
+    expect recover(4, 100).status() == 200
+    expect breaks("restocks_fit_shelf", restocking([6]))
+    expect recover(5, 80).status() == 200
+    expect is_saved(restocking([6]))
+  })
+}
+
+test "two writers that don't take the center's lock can't both have the last slot" {
+  with_planned_center(() => {
+    expect new_unit(1, graded(:used)) == 6
+    saved = simulate(only: [], () => tasks.map_index(2, at => is_saved(restocking([5 + at]))))
+    expect saved.count(each => each) == 1
+    expect manager().get("/units?destination=restock").int_at("items.size") == 2
   })
 }
