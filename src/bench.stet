@@ -16,7 +16,7 @@ pub fn add_routes(edit router: http.Router<Text>) {
   router.change("PUT /bench/:week", set_hours)
 }
 
-data BenchWeek is Json, Row {
+pub data BenchWeek is Json, Row {
   week: Date,
   hours: Hours,
   used: Hours,  // By repairs that are booked or finished.
@@ -32,14 +32,9 @@ fn all() -> Rows<BenchWeek> {
     """
 }
 
-// Returns the hours that are left in some weeks, from `first` on.
-pub fn free_hours(edit tx: Tx, first: Date, count: Int) -> Map<Date, Hours> {
-  weeks = tx.all<BenchWeek>(
-    "select * from {all()} bench where week >= {first} order by week limit {count}"
-  )
-  var free = Map<Date, Hours>()
-  for each in weeks { free[each.week] = each.hours - each.used }
-  free
+// Returns the first few weeks that have hours entered, from `first` on.
+pub fn weeks_from(edit tx: Tx, first: Date, count: Int) -> List<BenchWeek> {
+  tx.all<BenchWeek>("select * from {all()} bench where week >= {first} order by week limit {count}")
 }
 
 // Call this as a unit leaves the bench, so that its week isn't given those hours to book again.

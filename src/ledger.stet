@@ -3,17 +3,19 @@
 import time { Date }
 import server/row_ids { Id }
 import ./access { Allowances, Products }
-import ./fields { Amount, Budget, Hours, Time }
+import ./allowances { Allowance }
+import ./bench { BenchWeek }
+import ./fields { Money }
+import ./products { Shelved }
 import ./unit { Routing, Unit }
 
-pub data Credit { left: Budget, deadline: Date }
-
-// What earlier plans have left.
+// Each limit as it's stored, with what earlier plans have used of it. The ledger works from these,
+// and not from the solver's figures for what's left.
 pub data Limits {
   today: Date,
-  bench_hours: Hours,  // This week's.
-  credits: Map<Id<Allowances>, Credit>,
-  shelf_room: Map<Id<Products>, Size>,
+  products: Map<Id<Products>, Shelved>,
+  allowances: Map<Id<Allowances>, Allowance>,
+  bench: Map<Date, BenchWeek>,  // By each week's Monday.
 }
 
 // Some routed units, and what they use in all. Amounts are in hundredths.
@@ -24,29 +26,68 @@ pub type Ledger {
   credit_used: Map<Id<Allowances>, Int> = Map(),
   slots_used: Map<Id<Products>, Int> = Map(),
 }
-  // Vendor returns stay within their allowance, and none is made after its deadline.
-  claim every id, credit in @limits.credits { credit_claimed(@routed, id) <= credit.left.units }
-  claim every sent in @routed {
-    if sent.allowance_id is some(id) {
-      @limits.credits.get(id) is some(credit) and @limits.today <= credit.deadline
-    }
-  }
-
-  // Repairs are all for this week, and fit in its hours.
-  claim hours_booked(@routed) <= @limits.bench_hours.units
-  claim every sent in @routed {
-    if sent.destination == :repair { sent.week == @limits.today.monday() }
-  }
-
-  // No shelf gets more than it has room for.
-  claim every id: Id<Products> {
-    restocked(@routed, id) <= (@limits.shelf_room.get(id) else 0)
-  }
+  claim @limits.returns_fit(@routed)
+  claim @limits.repairs_fit(@routed)
+  claim @limits.restocks_fit(@routed)
 
   // The running totals are right.
   claim @hours_used == hours_booked(@routed)
   claim every id: Id<Allowances> { (@credit_used.get(id) else 0) == credit_claimed(@routed, id) }
   claim every id: Id<Products> { (@slots_used.get(id) else 0) == restocked(@routed, id) }
+
+// ## The rules
+
+// Each return is on its allowance's terms, and with the earlier ones they fit in its amount.
+pub spec fn Limits.returns_fit(self, units: [Unit]) -> Bool {
+  (every sent in units {
+    if sent.allowance_id is some(id) {
+      sent.expected is some(credit) and @is_on_terms(sent.product_id, id, credit)
+    }
+  }) and every id: Id<Allowances> { @has_credit(id, credit_claimed(units, id)) }
+}
+
+// Repairs are all for this week, and with the earlier ones they fit in its hours.
+pub spec fn Limits.repairs_fit(self, units: [Unit]) -> Bool {
+  (every sent in units {
+    if sent.destination == :repair { sent.week == @today.monday() }
+  }) and @has_hours(hours_booked(units))
+}
+
+// No unit joins a shelf that would then hold more than its size.
+pub spec fn Limits.restocks_fit(self, units: [Unit]) -> Bool {
+  every id: Id<Products> { @has_slots(id, restocked(units, id)) }
+}
+
+// The allowance is open and is from the product's vendor, and the amount is the product's credit.
+spec fn Limits.is_on_terms(
+  self,
+  product_id: Id<Products>,
+  id: Id<Allowances>,
+  credit: Money,
+) -> Bool {
+  @products.get(product_id) is some(shelved)
+    and @allowances.get(id) is some(allowance)
+    and allowance.vendor_id == shelved.product.vendor_id
+    and credit == shelved.product.vendor_credit
+    and @today <= allowance.deadline
+}
+
+spec fn Limits.has_credit(self, id: Id<Allowances>, more: Int) -> Bool {
+  more == 0
+    or (@allowances.get(id) is some(allowance)
+      and allowance.used.units + more <= allowance.amount.units)
+}
+
+spec fn Limits.has_hours(self, more: Int) -> Bool {
+  more == 0
+    or (@bench.get(@today.monday()) is some(week) and week.used.units + more <= week.hours.units)
+}
+
+spec fn Limits.has_slots(self, id: Id<Products>, more: Int) -> Bool {
+  more == 0
+    or (@products.get(id) is some(shelved)
+      and shelved.on_shelf + more <= shelved.product.shelf_slots)
+}
 
 spec fn credit_claimed(units: [Unit], id: Id<Allowances>) -> Int {
   units.sum(sent => if sent.allowance_id == id and sent.expected is some(credit) {
@@ -70,10 +111,31 @@ spec fn restocked(units: [Unit], id: Id<Products>) -> Int {
   units.count(sent => sent.destination == :restock and sent.product_id == id)
 }
 
+// Whether those rules would still hold with one more routing.
+spec fn Ledger.has_room(self, chosen: Unit, routing: Routing) -> Bool {
+  match routing.destination {
+    :vendor => routing.allowance_id is some(id)
+      and @limits.is_on_terms(chosen.product_id, id, routing.expected)
+      and @limits.has_credit(id, credit_claimed(@routed, id) + routing.expected.units)
+    :repair => routing.week == @limits.today.monday()
+      and chosen.condition.repair_hours is some(hours)
+      and @limits.has_hours(hours_booked(@routed) + hours.units)
+    :restock => @limits.has_slots(chosen.product_id, restocked(@routed, chosen.product_id) + 1)
+    :clearance | :scrap | :hold_for_shelf | :hold_for_bench => true
+  }
+}
+
+// ## Routing
+
 pub fn Ledger.new(take limits: Limits) -> Ledger { Ledger { limits } }
 
 // Returns false, and changes nothing, if the unit can't go there or there's no room for it.
 pub fn Ledger.route(edit self, edit chosen: Unit, routing: Routing) -> Bool {
+  // It refuses nothing else.
+  claim result
+    == ((old chosen).is_undecided()
+      and (old chosen).condition.may_go_to(routing.destination)
+      and (old self).has_room(old chosen, routing))
   claim identical(@limits, old @limits)
   claim @routed == if result { old @routed + [chosen] } else { old @routed }
   claim if result { chosen.destination == routing.destination } else { chosen == old chosen }
@@ -81,21 +143,31 @@ pub fn Ledger.route(edit self, edit chosen: Unit, routing: Routing) -> Bool {
   match routing.destination {
     :vendor => {
       id = routing.allowance_id else panic("a vendor's routing has an allowance")
-      credit = @limits.credits.get(id) else return false
+      allowance = @limits.allowances.get(id) else return false
+      product = (@limits.products.get(chosen.product_id) else return false).product
+      if allowance.vendor_id != product.vendor_id or @limits.today > allowance.deadline {
+        return false
+      }
+
+      if routing.expected != product.vendor_credit { return false }
+
       used = (@credit_used.get(id) else 0) + routing.expected.units
-      if @limits.today > credit.deadline or used > credit.left.units { return false }
+      if used > 0 and allowance.used.units + used > allowance.amount.units { return false }
       if not chosen.route(routing) { return false }
       @credit_used[id] = used
     }
     :repair => {
+      monday = @limits.today.monday()
+      week = @limits.bench.get(monday) else return false
       used = @hours_used + (chosen.condition.repair_hours else return false).units
-      if routing.week != @limits.today.monday() or used > @limits.bench_hours.units { return false }
+      if routing.week != monday or week.used.units + used > week.hours.units { return false }
       if not chosen.route(routing) { return false }
       @hours_used = used
     }
     :restock => {
+      shelved = @limits.products.get(chosen.product_id) else return false
       used = (@slots_used.get(chosen.product_id) else 0) + 1
-      if used > (@limits.shelf_room.get(chosen.product_id) else 0) { return false }
+      if shelved.on_shelf + used > shelved.product.shelf_slots { return false }
       if not chosen.route(routing) { return false }
       @slots_used[chosen.product_id] = used
     }

@@ -5,6 +5,7 @@ import server/row_ids { Id }
 import ./access { Allowances, Products }
 import ./allowances { Allowance }
 import ./fields { Accessory, Hours, Money }
+import ./ledger { Limits }
 import ./prices { Prices }
 import ./products { Product }
 import ./unit { Grade, Routing, Unit }
@@ -18,6 +19,17 @@ pub data Outlook {
   free_hours: Map<Date, Hours>,  // By each week's Monday.
 }
 
+pub fn Outlook.new(limits: Limits) -> Outlook {
+  (today, allowances) = (limits.today, limits.allowances.values())
+  var outlook = Outlook { today, goods: Map(), free_hours: Map() }
+  for id, shelved in limits.products {
+    outlook.goods[id] = Goods(shelved.product, shelved.on_shelf, allowances, today)
+  }
+
+  for monday, week in limits.bench { outlook.free_hours[monday] = week.hours - week.used }
+  outlook
+}
+
 pub data Goods {
   product: Product,
   prices: List<Prices>,  // In each week.
@@ -25,12 +37,7 @@ pub data Goods {
   allowances: List<Allowance>,  // The vendor's open ones, with the first to end first.
 }
 
-pub fn Goods.new(
-  take product: Product,
-  on_shelf: Size,
-  allowances: [Allowance],
-  today: Date,
-) -> Goods {
+fn Goods.new(take product: Product, on_shelf: Size, allowances: [Allowance], today: Date) -> Goods {
   now = product.prices_on(today)
   open = allowances.filter(each => each.vendor_id == product.vendor_id and today <= each.deadline)
   Goods {

@@ -10,7 +10,7 @@ test "sales free a shelf's slots, week by week" {
 }
 
 fn offers(center: Center, condition: Condition) -> List<Text> {
-  prospects = center.outlook().prospects(sample.received(condition), is_complete: true)
+  prospects = Outlook(center.limits()).prospects(sample.received(condition), is_complete: true)
   prospects.map(prospect => "{prospect.routing.destination.name} {prospect.routing.expected}")
 }
 

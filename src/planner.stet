@@ -1,6 +1,6 @@
 // Chooses where each unit goes. The solver picks among each one's prospects, and the ledger has the
 // last word.
-import ./ledger { Credit, Ledger, Limits }
+import ./ledger { Ledger, Limits }
 import ./outlook { Need, Outlook, Prospect, Resource }
 import ./packing { Choice, Item, Use }
 import ./spares { Borrowing, Spares }
@@ -18,7 +18,9 @@ pub data Plan {
   borrowings: List<Borrowing>,
 }
 
-pub fn plan(outlook: Outlook, stock: Stock) -> Plan {
+pub fn plan(limits: Limits, stock: Stock) -> Plan {
+  outlook = Outlook(limits)
+
   // Those that were scrapped earlier come first, so that they lend first.
   var units = stock.scrapped + stock.undecided
   var pool = Spares(outlook, units, spares.wanted(stock.undecided))
@@ -42,7 +44,7 @@ pub fn plan(outlook: Outlook, stock: Stock) -> Plan {
   order = List
     .filled_by(chosen.size, at => at)
     .sorted_by(at => chosen[at].routing.destination is not :scrap)
-  var book = Ledger(limits(outlook)), borrowings = List<Borrowing>()
+  var book = Ledger(limits), borrowings = List<Borrowing>()
   for at in order {
     position = stock.scrapped.size + at
     if chosen[at].is_for_shelf { borrowings.append(pool.complete(edit units, position)) }
@@ -93,22 +95,4 @@ fn Problem.solve(self, supplies: Map<Resource, Int>) -> List<Size> {
 fn score(prospect: Prospect, resource_count: Size) -> Int {
   if prospect.routing.destination is :scrap { return 0 }
   100 * prospect.routing.expected.units + max(99 - prospect.reluctance - resource_count, 1)
-}
-
-fn limits(outlook: Outlook) -> Limits {
-  var limits = Limits {
-    today: outlook.today,
-    bench_hours: outlook.hours_in(0),
-    credits: Map(),
-    shelf_room: Map(),
-  }
-
-  for id, goods in outlook.goods {
-    limits.shelf_room[id] = goods.openings[0]
-    for allowance in goods.allowances {
-      limits.credits[allowance.id] = Credit { left: allowance.left(), deadline: allowance.deadline }
-    }
-  }
-
-  limits
 }

@@ -17,7 +17,7 @@ fn describe(routed: Unit) -> Text {
 }
 
 fn outcomes(center: Center, conditions: [Condition]) -> List<Text> {
-  plan(center.outlook(), Stock { undecided: numbered(conditions) }).routed.map(describe)
+  plan(center.limits(), Stock { undecided: numbered(conditions) }).routed.map(describe)
 }
 
 const one_slot = Listing { shelf_slots: 1, weekly_sales: 0 }
@@ -57,7 +57,7 @@ test "an allowance is spent on the units that have nothing better" {
 
 test "the allowance that ends first is used first" {
   center = Center { allowances: [(500, 30), (500, 3), (500, -1)] }
-  routed = plan(center.outlook(), Stock { undecided: numbered([graded(:broken)]) }).routed
+  routed = plan(center.limits(), Stock { undecided: numbered([graded(:broken)]) }).routed
   expect routed[0].allowance_id?.value == some(2)
 }
 
@@ -73,7 +73,7 @@ test "nothing is repaired for a slot that a unit at the bench will need" {
   prices = Prices { ..sample.usual_prices, clearance_used: 5 }
   center = Center { listing: Listing { ..one_slot, prices }, free_hours: [8] }
   stock = Stock { undecided: numbered([faulty(1)]), at_bench: numbered([faulty(1)], 2) }
-  expect plan(center.outlook(), stock).routed.map(describe) == ["clearance 10.00"]
+  expect plan(center.limits(), stock).routed.map(describe) == ["clearance 10.00"]
   expect outcomes(center, [faulty(1)]) == ["repair 72.00"]
 }
 
@@ -101,7 +101,7 @@ test "a broken unit's accessories complete the units that gain most by them" {
     graded(:broken),
     unsafe(:broken),
   ]
-  made = plan(Center { listing: wide_shelf }.outlook(), Stock { undecided: numbered(conditions) })
+  made = plan(Center { listing: wide_shelf }.limits(), Stock { undecided: numbered(conditions) })
   expect made.routed.map(describe)
     == ["clearance 30.00", "restock 100.00", "restock 80.00", "scrap 0.00", "scrap 0.00"]
   expect loans(made) == ["cable from 4 to 2", "charger from 4 to 3"]
@@ -122,14 +122,14 @@ test "a unit that's worth something is scrapped only if its accessories are wort
 
 test "nothing is borrowed for a unit that would still be incomplete" {
   conditions = [graded(:like_new, ["cable", "charger"]), graded(:broken, ["charger"])]
-  made = plan(Center {}.outlook(), Stock { undecided: numbered(conditions) })
+  made = plan(Center {}.limits(), Stock { undecided: numbered(conditions) })
   expect describe(made.routed[0]) == "clearance 40.00" and made.borrowings.is_empty()
 }
 
 test "units that were scrapped earlier lend before another is scrapped" {
-  outlook = Center { free_hours: [1] }.outlook()
-  scrapped = plan(outlook, Stock { undecided: numbered([graded(:broken)], 9) }).routed
-  made = plan(outlook, Stock { undecided: numbered([faulty(2), faulty(1, ["cable"])]), scrapped })
+  limits = Center { free_hours: [1] }.limits()
+  scrapped = plan(limits, Stock { undecided: numbered([graded(:broken)], 9) }).routed
+  made = plan(limits, Stock { undecided: numbered([faulty(2), faulty(1, ["cable"])]), scrapped })
   expect made.routed.map(describe) == ["clearance 10.00", "repair 72.00"]
   expect loans(made) == ["cable from 9 to 2"]
   expect made.scrapped[0].lent == ["cable"]
@@ -158,7 +158,7 @@ test "any backlog gets a plan, and a unit that could be sold is only scrapped fo
     }
   })
 
-  made = plan(center.outlook(), Stock { undecided: numbered(conditions) })
+  made = plan(center.limits(), Stock { undecided: numbered(conditions) })
   expect made.routed.map(routed => routed.id) == numbered(conditions).map(fresh => fresh.id)
   for routed in made.routed {
     expect routed.stage is :routed

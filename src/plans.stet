@@ -1,7 +1,7 @@
 // The routes that make a plan. They load what the planner needs, and save what it decides.
 import format
 import json { Json }
-import sql { Row, Rows }
+import sql { Rows }
 import time { Date }
 import server/db { Tx }
 import server/http
@@ -14,9 +14,10 @@ import ./bench
 import ./borrowings
 import ./fields { Amount }
 import ./history { Event }
-import ./outlook { Goods, Outlook }
+import ./ledger { Limits }
+import ./outlook
 import ./planner { Plan, Stock }
-import ./products { Product }
+import ./products
 import ./spares { Borrowing }
 import ./unit { Routing, Unit }
 
@@ -85,7 +86,7 @@ fn draft(edit tx: Tx, today: Date) -> Draft {
     """)
   donors = borrowings.find_donors(edit tx, spares.wanted(undecided))
   stock = Stock { undecided, at_bench, scrapped: donors }
-  plan = planner.plan(load_outlook(edit tx, today, product_ids), stock)
+  plan = planner.plan(load_limits(edit tx, today, product_ids), stock)
   Draft { units_left_out: count - before.size, before, donors, plan }
 }
 
@@ -100,23 +101,15 @@ fn to_decide(today: Date) -> Rows<Units> {
   ])
 }
 
-data Shelved is Row { product: Product, on_shelf: Size }
-
-fn load_outlook(edit tx: Tx, today: Date, product_ids: [Id<Products>]) -> Outlook {
-  shelved = tx.all<Shelved>("""
-    select *, (
-      select count(*) from {access.units()}
-      where unit.product_id = product.id and stage = 'routed' and destination = 'restock'
-    ) as on_shelf
-    from {access.products()} where id = any({product_ids}) order by id
-    """)
+fn load_limits(edit tx: Tx, today: Date, product_ids: [Id<Products>]) -> Limits {
+  shelved = products.find_shelved(edit tx, product_ids)
   open = allowances.open_on(edit tx, today)
-  goods =
-    Map.of(shelved, each => (each.product.id, Goods(each.product, each.on_shelf, open, today)))
-  Outlook {
+  weeks = bench.weeks_from(edit tx, today.monday(), outlook.weeks_ahead)
+  Limits {
     today,
-    goods,
-    free_hours: bench.free_hours(edit tx, today.monday(), outlook.weeks_ahead),
+    products: Map.of(shelved, each => (each.product.id, copy each)),
+    allowances: Map.of(open, each => (each.id, each)),
+    bench: Map.of(weeks, each => (each.week, each)),
   }
 }
 

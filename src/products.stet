@@ -39,6 +39,18 @@ pub fn Product.prices_on(self, day: Date) -> Prices {
   @prices.after(prices.weeks_since(@priced_on, day))
 }
 
+pub data Shelved is Row { product: Product, on_shelf: Size }
+
+pub fn find_shelved(edit tx: Tx, ids: [Id<Products>]) -> List<Shelved> {
+  tx.all<Shelved>("""
+    select *, (
+      select count(*) from {access.units()}
+      where unit.product_id = product.id and stage = 'routed' and destination = 'restock'
+    ) as on_shelf
+    from {access.products()} where id = any({ids}) order by id
+    """)
+}
+
 data Filter is http.Query { sku: Text? = none }
 
 fn list_products(_: Worker, filter: Filter, paging: Paging) -> Page<Product> {

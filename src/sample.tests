@@ -3,10 +3,11 @@ import time { Date }
 import server/row_ids { Id }
 import ./access { Allowances, Products, Units, Vendors }
 import ./allowances { Allowance }
+import ./bench { BenchWeek }
 import ./fields { Accessories, Budget, Count, Hours, Money }
-import ./outlook { Goods, Outlook }
+import ./ledger { Limits }
 import ./prices { Prices }
-import ./products { Product }
+import ./products { Product, Shelved }
 import ./unit { Condition, Grade, Unit }
 
 pub const today = Date { year: 2027, month: 3, day: 1 }
@@ -54,7 +55,7 @@ pub data Center {
   allowances: List<(Budget, Int)> = [],  // What's left of each, and the days to its deadline.
 }
 
-pub fn Center.outlook(self) -> Outlook {
+pub fn Center.limits(self) -> Limits {
   vendor_id = Id<Vendors>(1)
   product = Product {
     id: Id<Products>(1),
@@ -74,10 +75,16 @@ pub fn Center.outlook(self) -> Outlook {
     Allowance { id: Id<Allowances>(at + 1), vendor_id, amount, deadline: in_days(days), used: 0 }
   })
 
-  var free_hours = Map<Date, Hours>()
-  for week, hours in @free_hours { free_hours[in_days(7 * week)] = hours }
-  goods = Map.of_pairs([(product.id, Goods(product, @on_shelf, allowances, today))])
-  Outlook { today, goods, free_hours }
+  weeks = List.filled_by(@free_hours.size, at => {
+    BenchWeek { week: in_days(7 * at), hours: @free_hours[at], used: 0 }
+  })
+
+  Limits {
+    today,
+    products: Map.of_pairs([(product.id, Shelved { product, on_shelf: @on_shelf })]),
+    allowances: Map.of(allowances, each => (each.id, each)),
+    bench: Map.of(weeks, each => (each.week, each)),
+  }
 }
 
 pub fn received(take condition: Condition, id: Int = 1) -> Unit {
