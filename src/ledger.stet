@@ -5,7 +5,7 @@ import server/row_ids { Id }
 import ./access { Allowances, Products }
 import ./allowances { Allowance }
 import ./bench { BenchWeek }
-import ./fields { Money }
+import ./fields { Accessory, Money }
 import ./products { Shelved }
 import ./unit { Routing, Unit }
 
@@ -18,22 +18,25 @@ pub data Limits {
   bench: Map<Date, BenchWeek>,  // By each week's Monday.
 }
 
-// Some routed units, and what they use in all. Amounts are in hundredths.
+// The units of one plan, and what their routings use in all. Amounts are in hundredths.
 pub type Ledger {
   pub readonly limits: Limits,
-  pub readonly routed: List<Unit> = [],
+  pub readonly units: List<Unit>,
   hours_used: Int = 0,
   credit_used: Map<Id<Allowances>, Int> = Map(),
   slots_used: Map<Id<Products>, Int> = Map(),
 }
-  claim @limits.returns_fit(@routed)
-  claim @limits.repairs_fit(@routed)
-  claim @limits.restocks_fit(@routed)
+  claim @limits.returns_fit(@units)
+  claim @limits.repairs_fit(@units)
+  claim @limits.restocks_fit(@units)
 
   // The running totals are right.
-  claim @hours_used == hours_booked(@routed)
-  claim every id: Id<Allowances> { (@credit_used.get(id) else 0) == credit_claimed(@routed, id) }
-  claim every id: Id<Products> { (@slots_used.get(id) else 0) == restocked(@routed, id) }
+  claim @hours_used == hours_booked(@units)
+  claim every id: Id<Allowances> { (@credit_used.get(id) else 0) == credit_claimed(@units, id) }
+  claim every id: Id<Products> { (@slots_used.get(id) else 0) == restocked(@units, id) }
+
+  claim every method { identical(@limits, old @limits) }
+  claim every method { are_same_goods(old @units, @units) }
 
 // ## The rules
 
@@ -89,6 +92,27 @@ spec fn Limits.has_slots(self, id: Id<Products>, more: Int) -> Bool {
       and shelved.on_shelf + more <= shelved.product.shelf_slots)
 }
 
+// No unit is added, dropped, moved or regraded, and no accessory is made or lost.
+pub spec fn are_same_goods(before: [Unit], after: [Unit]) -> Bool {
+  after.size == before.size
+    and (every at in 0..before.size { is_same_unit(before[at], after[at]) })
+    and every id: Id<Products> {
+      every name: Accessory { lacking(after, id, name) == lacking(before, id, name) }
+    }
+}
+
+spec fn is_same_unit(before: Unit, after: Unit) -> Bool {
+  after.id == before.id
+    and after.product_id == before.product_id
+    and after.condition.grade == before.condition.grade
+    and after.condition.is_unsafe == before.condition.is_unsafe
+    and after.condition.repair_hours == before.condition.repair_hours
+}
+
+spec fn lacking(units: [Unit], id: Id<Products>, name: Accessory) -> Int {
+  units.count(each => each.product_id == id and each.condition.missing.has(name))
+}
+
 spec fn credit_claimed(units: [Unit], id: Id<Allowances>) -> Int {
   units.sum(sent => if sent.allowance_id == id and sent.expected is some(credit) {
     credit.units
@@ -116,30 +140,38 @@ spec fn Ledger.has_room(self, chosen: Unit, routing: Routing) -> Bool {
   match routing.destination {
     :vendor => routing.allowance_id is some(id)
       and @limits.is_on_terms(chosen.product_id, id, routing.expected)
-      and @limits.has_credit(id, credit_claimed(@routed, id) + routing.expected.units)
+      and @limits.has_credit(id, credit_claimed(@units, id) + routing.expected.units)
     :repair => routing.week == @limits.today.monday()
       and chosen.condition.repair_hours is some(hours)
-      and @limits.has_hours(hours_booked(@routed) + hours.units)
-    :restock => @limits.has_slots(chosen.product_id, restocked(@routed, chosen.product_id) + 1)
+      and @limits.has_hours(hours_booked(@units) + hours.units)
+    :restock => @limits.has_slots(chosen.product_id, restocked(@units, chosen.product_id) + 1)
     :clearance | :scrap | :hold_for_shelf | :hold_for_bench => true
   }
 }
 
 // ## Routing
 
-pub fn Ledger.new(take limits: Limits) -> Ledger { Ledger { limits } }
+// What the units have reserved would be counted in the limits already, so they mustn't have any.
+pub fn Ledger.new(take limits: Limits, take units: List<Unit>) -> Ledger {
+  require units.all(each => each.destination is not some(:vendor | :repair | :restock))
 
-// Returns false, and changes nothing, if the unit can't go there or there's no room for it.
-pub fn Ledger.route(edit self, edit chosen: Unit, routing: Routing) -> Bool {
+  Ledger { limits, units }
+}
+
+// Routes the unit at this position. Returns false, and changes nothing, if it can't go there or
+// there's no room for it.
+pub fn Ledger.route(edit self, at: Size, routing: Routing) -> Bool {
+  require at < @units.size
+
   // It refuses nothing else.
   claim result
-    == ((old chosen).is_undecided()
-      and (old chosen).condition.may_go_to(routing.destination)
-      and (old self).has_room(old chosen, routing))
-  claim identical(@limits, old @limits)
-  claim @routed == if result { old @routed + [chosen] } else { old @routed }
-  claim if result { chosen.destination == routing.destination } else { chosen == old chosen }
+    == ((old @units)[at].is_undecided()
+      and (old @units)[at].condition.may_go_to(routing.destination)
+      and (old self).has_room((old @units)[at], routing))
+  claim if result { @units[at].routing() == routing } else { @units == old @units }
+  claim every other in 0..@units.size { other == at or @units[other] == (old @units)[other] }
 
+  edit chosen = @units[at]
   match routing.destination {
     :vendor => {
       id = routing.allowance_id else panic("a vendor's routing has an allowance")
@@ -176,6 +208,14 @@ pub fn Ledger.route(edit self, edit chosen: Unit, routing: Routing) -> Bool {
     }
   }
 
-  @routed.push(chosen)
   true
+}
+
+// Moves an accessory between the units at these positions. Returns false if it can't.
+pub fn Ledger.lend(edit self, name: Accessory, from: Size, to: Size) -> Bool {
+  require from < @units.size and to < @units.size and from != to
+  claim result == (old @units)[from].can_lend(name, (old @units)[to])
+  claim every at in 0..@units.size { @units[at].destination == (old @units)[at].destination }
+
+  @units.edit_two(from, to, (donor, recipient) => donor.lend(name, edit recipient))
 }

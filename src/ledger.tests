@@ -1,7 +1,6 @@
 import ./access { Units, Vendors }
 import ./fields { Hours }
-import ./sample { Center, Listing }
-import ./unit { Condition }
+import ./sample { Center, Listing, faulty, graded }
 
 const monday = Date { year: 2027, month: 3, day: 1 }
 const wednesday = Date { year: 2027, month: 3, day: 3 }
@@ -23,65 +22,61 @@ fn limits_on(today: Date) -> Limits {
   limits
 }
 
-fn ledger_on(today: Date) -> Ledger { Ledger(limits_on(today)) }
-
-// Routes a new unit, which is faulty if it has repair hours.
-fn Ledger.accepts(
-  edit self,
-  routing: Routing,
-  repair_hours: Hours? = none,
-  product_id: Int = 1,
-) -> Bool {
-  grade = if repair_hours is none { unit.Grade.used } else { :faulty }
-  condition = Condition { grade, is_unsafe: false, missing: [], repair_hours }
-  var fresh = Unit(Id<Units>(@routed.size), Id<Products>(product_id), :other, monday, condition)
-  @route(edit fresh, routing)
+// Three units that work, one of an unknown product, and then faulty ones that need these hours.
+fn ledger_of(take limits: Limits, repair_hours: List<Hours> = []) -> Ledger {
+  var units = List.filled_by(3, at => sample.received(graded(:used), at + 1))
+  units.push(Unit(Id<Units>(4), Id<Products>(2), :other, monday, graded(:used)))
+  for hours in repair_hours { units.push(sample.received(faulty(hours), units.size + 1)) }
+  Ledger(limits, units)
 }
+
+const unknown_product = 3
+const first_faulty = 4
 
 fn to_vendor(expected: Money, id: Int = 1) -> Routing {
   Routing { destination: :vendor, expected, allowance_id: Id<Allowances>(id) }
 }
 
 test "an allowance can be used to its last cent and on its last day, and no further" {
-  var ledger = ledger_on(wednesday)
-  for _ in 0..2 { expect ledger.accepts(to_vendor(50)) }
-  expect not ledger.accepts(to_vendor(50))
+  var ledger = ledger_of(limits_on(wednesday))
+  for at in 0..2 { expect ledger.route(at, to_vendor(50)) }
+  expect not ledger.route(2, to_vendor(50))
 
   var limits = limits_on(wednesday)
   limits.allowances[Id<Allowances>(1)].used = 30.01
-  var short = Ledger(limits)
-  expect short.accepts(to_vendor(50))
-  expect not short.accepts(to_vendor(50))
+  var short = ledger_of(limits)
+  expect short.route(0, to_vendor(50))
+  expect not short.route(1, to_vendor(50))
 
-  var late = ledger_on(Date { year: 2027, month: 3, day: 4 })
-  expect not late.accepts(to_vendor(50))
+  var late = ledger_of(limits_on(Date { year: 2027, month: 3, day: 4 }))
+  expect not late.route(0, to_vendor(50))
 }
 
 test "a return is for its product's credit, on an allowance of its own vendor's" {
-  var ledger = ledger_on(monday)
-  expect not ledger.accepts(to_vendor(each(0, 49.99, 50.01)))
-  expect not ledger.accepts(to_vendor(50, id: each(2, 3)))
-  expect not ledger.accepts(to_vendor(50), product_id: 2)
+  var ledger = ledger_of(limits_on(monday))
+  expect not ledger.route(0, to_vendor(each(0, 49.99, 50.01)))
+  expect not ledger.route(0, to_vendor(50, id: each(2, 3)))
+  expect not ledger.route(unknown_product, to_vendor(50))
 }
 
 test "this week's bench can be filled, and no more" {
-  var ledger = ledger_on(wednesday)
+  var ledger = ledger_of(limits_on(wednesday), [2, 1.01, 1])
   repair = Routing { destination: :repair, expected: 70, week: monday }
-  expect not ledger.accepts(Routing { ..repair, week: Date { year: 2027, month: 3, day: 8 } }, 1)
-  expect ledger.accepts(repair, 2)
-  expect not ledger.accepts(repair, 1.01)
-  expect ledger.accepts(repair, 1)
+  expect not ledger.route(first_faulty, Routing { ..repair, week: sample.in_days(7) })
+  expect ledger.route(first_faulty, repair)
+  expect not ledger.route(first_faulty + 1, repair)
+  expect ledger.route(first_faulty + 2, repair)
 
   unstaffed = sample.in_days(14)
-  var later = ledger_on(unstaffed)
-  expect not later.accepts(Routing { ..repair, week: unstaffed }, 0.01)
+  var later = ledger_of(limits_on(unstaffed), [0.01])
+  expect not later.route(first_faulty, Routing { ..repair, week: unstaffed })
 }
 
 test "a shelf can be filled, and no more" {
-  var ledger = ledger_on(monday)
+  var ledger = ledger_of(limits_on(monday), [1])
   restock = Routing { destination: :restock, expected: 80 }
-  expect not ledger.accepts(restock, repair_hours: 1)
-  expect not ledger.accepts(restock, product_id: 2)
-  for _ in 0..2 { expect ledger.accepts(restock) }
-  expect not ledger.accepts(restock)
+  expect not ledger.route(first_faulty, restock)
+  expect not ledger.route(unknown_product, restock)
+  for at in 0..2 { expect ledger.route(at, restock) }
+  expect not ledger.route(2, restock)
 }

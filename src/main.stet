@@ -16,11 +16,19 @@ import ./bench
 import ./borrowings
 import ./database
 import ./history
+import ./ledger
+import ./planner
 import ./plans
 import ./products
 import ./reports
+import ./unit
 import ./units
 import ./vendors
+
+// Only a ledger routes a unit or moves an accessory, and only `planner.plan` makes a ledger.
+claim never uses unit.Unit.route except [ledger.Ledger.route]
+claim never uses unit.Unit.lend except [ledger.Ledger.lend]
+claim never uses ledger.Ledger.new except [planner.plan]
 
 fn add_routes(edit router: http.Router<Text>) {
   accounts.add_routes(edit router)

@@ -18,12 +18,54 @@ pub data Plan {
   borrowings: List<Borrowing>,
 }
 
+// These hold whatever the solver picks, because the units that it returns are the ledger's.
 pub fn plan(limits: Limits, stock: Stock) -> Plan {
-  outlook = Outlook(limits)
+  claim limits.returns_fit(result.scrapped + result.routed)
+  claim limits.repairs_fit(result.scrapped + result.routed)
+  claim limits.restocks_fit(result.scrapped + result.routed)
+  claim result.routed.size == stock.undecided.size
+  claim ledger.are_same_goods(stock.scrapped + stock.undecided, result.scrapped + result.routed)
+
+  // Every unit gets a routing, and one that came in unsafe doesn't go out for sale.
+  claim every routed in result.routed { routed.destination is not none }
+  claim every at in 0..stock.undecided.size {
+    if stock.undecided[at].condition.is_unsafe {
+      result.routed[at].destination is some(:vendor | :scrap)
+    }
+  }
 
   // Those that were scrapped earlier come first, so that they lend first.
-  var units = stock.scrapped + stock.undecided
-  var pool = Spares(outlook, units, spares.wanted(stock.undecided))
+  var book = Ledger(limits, stock.scrapped + stock.undecided)
+  outlook = Outlook(limits)
+  var pool = Spares(outlook, book.units, spares.wanted(stock.undecided))
+  chosen = choose(outlook, stock, pool)
+
+  // A unit has to be scrapped before it can lend.
+  order = List
+    .filled_by(chosen.size, at => at)
+    .sorted_by(at => chosen[at].routing.destination is not :scrap)
+  var borrowings = List<Borrowing>()
+  for done, at in order {
+    invariant every earlier in order[..done] {
+      book.units[stock.scrapped.size + earlier].destination is not none
+    }
+
+    position = stock.scrapped.size + at
+    if chosen[at].is_for_shelf { borrowings.append(pool.complete(edit book, position)) }
+    if not book.route(position, chosen[at].routing) {
+      panic("the ledger refused a routing that the solver chose")
+    }
+  }
+
+  Plan {
+    scrapped: copy book.units[..stock.scrapped.size],
+    routed: copy book.units[stock.scrapped.size..],
+    borrowings,
+  }
+}
+
+// Returns the solver's pick for each undecided unit.
+fn choose(outlook: Outlook, stock: Stock, pool: Spares) -> List<Prospect> {
   var supplies = outlook.supplies()
   pool.add_supplies(edit supplies)
 
@@ -38,23 +80,7 @@ pub fn plan(limits: Limits, stock: Stock) -> Plan {
   }
 
   picks = problem.solve(supplies)
-  chosen = List.filled_by(menus.size, at => copy menus[at][picks[at]])
-
-  // A unit has to be scrapped before it can lend.
-  order = List
-    .filled_by(chosen.size, at => at)
-    .sorted_by(at => chosen[at].routing.destination is not :scrap)
-  var book = Ledger(limits), borrowings = List<Borrowing>()
-  for at in order {
-    position = stock.scrapped.size + at
-    if chosen[at].is_for_shelf { borrowings.append(pool.complete(edit units, position)) }
-    if not book.route(edit units[position], chosen[at].routing) {
-      panic("the ledger refused a routing that the solver chose")
-    }
-  }
-
-  routed = units.split_off(stock.scrapped.size)
-  Plan { scrapped: units, routed, borrowings }
+  List.filled_by(menus.size, at => copy menus[at][picks[at]])
 }
 
 // The units' prospects in the solver's terms. It only hears of the resources that something needs.

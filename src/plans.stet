@@ -47,6 +47,22 @@ data Summary is Json {
 fn preview(_: Manager, edit tx: Tx) -> Summary { draft(edit tx, time.date(Clock.now())).summary() }
 
 fn carry_out(manager: Manager, edit tx: Tx) -> Summary {
+  // It makes one plan, from limits that it read after taking its turn, and for that turn's day.
+  claim planner.plan.calls.size <= 1
+  claim before load_limits(_, today, _) {
+    last access.take_turn returned held and today == held.today()
+  }
+
+  claim before planner.plan(limits, _) {
+    last load_limits returned loaded and identical(limits, loaded)
+  }
+
+  // It saves no unit but that plan's.
+  claim before save_units(_, _, changed) {
+    last planner.plan returned made
+      and every saved in changed { made.routed.has(saved) or made.scrapped.has(saved) }
+  }
+
   turn = access.take_turn(edit tx, manager.id)
   drafted = draft(edit tx, turn.today())
   drafted.save(edit tx, turn)
@@ -102,6 +118,8 @@ fn to_decide(today: Date) -> Rows<Units> {
 }
 
 fn load_limits(edit tx: Tx, today: Date, product_ids: [Id<Products>]) -> Limits {
+  claim if succeeds { result.today == today }
+
   shelved = products.find_shelved(edit tx, product_ids)
   open = allowances.open_on(edit tx, today)
   weeks = bench.weeks_from(edit tx, today.monday(), outlook.weeks_ahead)

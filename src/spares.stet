@@ -6,6 +6,7 @@ import sql { Row }
 import server/row_ids { Id }
 import ./access { Products, Units }
 import ./fields { Accessory }
+import ./ledger { Ledger }
 import ./outlook { Need, Outlook, Resource }
 import ./unit { Unit }
 
@@ -79,17 +80,24 @@ pub data Borrowing is Json, Row {
 pub Borrowing is row_ids.Searchable { skip accessory }
 
 // Gives the unit at this position all that it lacks, from the first scrapped units that have it.
-pub fn Spares.complete(edit self, edit units: List<Unit>, at: Size) -> List<Borrowing> {
+pub fn Spares.complete(edit self, edit book: Ledger, at: Size) -> List<Borrowing> {
+  claim identical(book.limits, (old book).limits)
+  claim ledger.are_same_goods((old book).units, book.units)
+  claim every other in 0..book.units.size {
+    book.units[other].destination == (old book).units[other].destination
+  }
+
   var borrowings = List<Borrowing>()
-  for accessory in copy units[at].condition.missing {
-    edit list = @donors.get((units[at].product_id, accessory)) else panic("what it lacks is wanted")
+  for accessory in copy book.units[at].condition.missing {
+    edit list =
+      @donors.get((book.units[at].product_id, accessory)) else panic("what it lacks is wanted")
     loop {
       from = list.pop() else panic("the solver left enough in scrapped units")
-      if units.edit_two(from, at, (donor, recipient) => donor.lend(accessory, edit recipient)) {
+      if book.lend(accessory, from, at) {
         borrowings.push(Borrowing {
           accessory,
-          donor_id: units[from].id,
-          recipient_id: units[at].id,
+          donor_id: book.units[from].id,
+          recipient_id: book.units[at].id,
         })
 
         break
