@@ -1,17 +1,19 @@
 // Works a center at random for some weeks, and checks NOTES.md's rules after every step. It keeps
 // its own tallies from the server's replies, and calls none of the code that keeps those rules.
+import format
 import json { Json }
 import keys
 import random
 import time { Date }
 import server/scenarios { day }
 import ./fields { Accessories, Amount, Hours, Money, Time }
+import ./prices { Percent, Prices }
 import ./sample { Listing }
 import ./scene {
   manager, new_allowance, new_product, new_unit, new_vendor, recover, regrade, run_plan, set_bench,
   skip, with_server,
 }
-import ./unit { Condition, Grade }
+import ./unit { Condition, Grade, Reason }
 
 with scenarios
 with Keys, keys.KeyChecks = scene.fake_keys()
@@ -21,6 +23,8 @@ data Found is Json { grade: Text, missing: List<Text>, repair_hours: Time? }
 data Seen is Json {
   id: Int,
   product_id: Int,
+  reason: Text,
+  received_on: Date,
   condition: Found,
   lent: List<Text>,
   stage: Text,
@@ -37,7 +41,24 @@ fn Seen.is_on_shelf(self) -> Bool { @stage == "routed" and @destination == "rest
 data Loan is Json { accessory: Text, donor_id: Int, recipient_id: Int }
 
 // What the managers last entered.
-data Goods { vendor_id: Int, credit: Amount = 50, slots: Int = 2 }
+data Goods {
+  vendor_id: Int,
+  credit: Amount = 50,
+  slots: Int = 2,
+  prices: Prices = sample.usual_prices,
+  priced_on: Date = sample.today,
+}
+
+// Returns what one of the entered prices will be, some weeks from today.
+fn Goods.price(self, entered: Amount, weeks_ahead: Int = 0) -> Amount {
+  var cents = entered.units
+  for _ in 0..time.days_between(@priced_on, today()) / 7 + weeks_ahead {
+    cents -= (cents * @prices.weekly_drop_percent.units).ceil_div(10_000)
+  }
+
+  Amount.units(cents)
+}
+
 data Grant { vendor_id: Int, amount: Amount, deadline: Date }
 
 type Tallies {
@@ -49,6 +70,7 @@ type Tallies {
   traded: Set<(Int, Text)> = Set(),  // Each unit's accessories that it has lent or borrowed.
   loans: List<Loan> = [],
   recalled: Set<Int> = Set(),
+  first_expected: Map<Int, Amount> = Map(),
   recovered: Map<Int, Amount> = Map(),
 }
 
@@ -115,6 +137,9 @@ fn Tallies.plan(edit self, before: [Seen]) {
     expect each.stage != "waiting"
     if @is_to_decide(before[at]) {
       @check_routing(each, after)
+      @check_expected(each)
+      @check_nothing_better(each, after)
+      _ = @first_expected.get_or_insert(each.id, each.expected else panic("it's routed"))
     } else {
       expect each == Seen { ..copy before[at], condition: each.condition, lent: each.lent }
     }
@@ -126,18 +151,71 @@ fn Tallies.check_routing(self, seen: Seen, units: [Seen]) {
   goods = @goods[seen.product_id]
   if seen.allowance_id is some(id) {
     expect @grants[id].vendor_id == goods.vendor_id and today() <= @grants[id].deadline
-    expect seen.expected == goods.credit
   }
 
   if seen.destination == "repair" { expect seen.week == today().monday() }
   if seen.is_on_shelf() { expect on_shelf(units, seen.product_id) <= goods.slots }
+}
 
-  // A plan that thought less was left of an allowance would pass over a better return.
-  if seen.lent.is_empty() and seen.expected is some(expected) and expected < goods.credit {
-    for id, grant in @grants {
-      if grant.vendor_id != goods.vendor_id or grant.deadline < today() { continue }
-      expect claimed(units, id) + goods.credit > grant.amount
+fn Tallies.check_expected(self, seen: Seen) {
+  goods = @goods[seen.product_id]
+  wait = time.days_between(today().monday(), seen.week else today().monday()) / 7
+  amounts: List<Amount> = match seen.destination else panic("it's routed") {
+    "vendor" => [goods.credit]
+    "scrap" => [0]
+    "clearance" => [goods.price(clearance_price(goods.prices, seen))]
+    "restock" | "hold_for_shelf" => [goods.price(restock_price(goods.prices, seen), wait)]
+
+    // It's cleared in the week after its repair, or restocked then or later.
+    else => List.filled_by(
+      8 - wait,
+      more => goods.price(goods.prices.restock_used, wait + 1 + more),
+    ) + [goods.price(goods.prices.clearance_used, wait + 1)]
+  }
+
+  expect seen.expected is some(expected) and amounts.has(expected)
+  expect (wait > 0) == (seen.destination is some("hold_for_shelf" | "hold_for_bench"))
+}
+
+fn clearance_price(prices: Prices, seen: Seen) -> Amount {
+  match seen.condition.grade {
+    "like_new" => prices.clearance_like_new
+    "used" => prices.clearance_used
+    else => prices.clearance_faulty
+  }
+}
+
+fn restock_price(prices: Prices, seen: Seen) -> Amount {
+  if seen.condition.grade == "like_new" { prices.restock_like_new } else { prices.restock_used }
+}
+
+// A plan that thought less was left of a limit would keep every rule, but pass over better places.
+fn Tallies.check_nothing_better(self, seen: Seen, units: [Seen]) {
+  if not seen.lent.is_empty() { return }  // It may earn less so that another earns more.
+  goods = @goods[seen.product_id]
+  expected = seen.expected else panic("it's routed")
+  for id, grant in @grants {
+    is_open = grant.vendor_id == goods.vendor_id and today() <= grant.deadline
+    if is_open and claimed(units, id) + goods.credit <= grant.amount {
+      expect expected >= goods.credit
     }
+  }
+
+  if @ever_unsafe.has(seen.id) { return }
+  monday = today().monday()
+  if seen.condition.repair_hours is some(hours)
+      and @booked(units, monday) + hours <= (@hours.get(monday) else 0) {
+    expect expected >= goods.price(goods.prices.clearance_used, 1)
+  }
+
+  // A free slot may be kept for a unit that's being repaired.
+  is_kept = units.any(
+    each => each.product_id == seen.product_id
+      and each.destination is some("repair" | "hold_for_bench")
+  )
+  is_fit = seen.condition.grade is "like_new" | "used" and seen.condition.missing.is_empty()
+  if is_fit and not is_kept and on_shelf(units, seen.product_id) < goods.slots {
+    expect expected >= goods.price(restock_price(goods.prices, seen))
   }
 }
 
@@ -153,7 +231,7 @@ fn Tallies.leave_bench(edit self, before: Seen) {
 
 fn Tallies.receive(edit self, edit rng: random.Rng) {
   found = random_condition(edit rng)
-  id = new_unit(rng.between(1, @goods.size), found)
+  id = new_unit(rng.between(1, @goods.size), found, Reason.all[rng.below(3)])
   if found.is_unsafe { @ever_unsafe.add(id) }
 }
 
@@ -239,13 +317,31 @@ fn Tallies.change_product(edit self, edit rng: random.Rng) {
   expect manager().patch("/products/{id}", body.finish()).status() == 200
 }
 
+// They're in no order, so clearance may pay more than the shelf.
+fn Tallies.set_prices(edit self, edit rng: random.Rng) {
+  id = rng.between(1, @goods.size)
+  drops: List<Percent> = [0, 2.5, 10, 33.33]
+  prices = Prices {
+    restock_like_new: Amount.units(rng.below(15_000)),
+    restock_used: Amount.units(rng.below(12_000)),
+    clearance_like_new: Amount.units(rng.below(6_000)),
+    clearance_used: Amount.units(rng.below(5_000)),
+    clearance_faulty: Amount.units(rng.below(2_000)),
+    weekly_drop_percent: drops[rng.below(drops.size)],
+  }
+
+  expect manager().put("/products/{id}/prices", json.encode(prices)).status() == 200
+  @goods[id] = Goods { ..@goods[id], prices, priced_on: today() }
+}
+
 // None of these may change a unit.
 fn Tallies.change_terms(edit self, edit rng: random.Rng, units: [Seen]) {
-  match rng.below(5) {
+  match rng.below(6) {
     0 => @add_allowance(edit rng)
     1 => @change_allowance(edit rng, units)
     2 => @set_hours(today().monday(), Time(rng.below(5)), units)
     3 => @set_hours(days_after(today().monday(), 7 * rng.between(1, 2)), Time(rng.below(5)), units)
+    4 => @set_prices(edit rng)
     else => @change_product(edit rng)
   }
 
@@ -315,11 +411,57 @@ fn Tallies.check_limits(self, units: [Seen]) {
   }
 }
 
-fn Tallies.check_report(self, units: [Seen]) {
-  report = manager().get("/reports/recovery")
-  expect report.json_at("total.recovered") == "{@recovered.values().sum()}"
-  expect report.int_at("total.settled_units") == @recovered.size
-  expect report.int_at("total.open_units") == units.size - @recovered.size
+// ## The report
+
+data Figures is Json {
+  settled_units: Int = 0,
+  first_expected: Amount = 0,
+  expected: Amount = 0,
+  recovered: Amount = 0,
+  difference: Amount = 0,
+  open_units: Int = 0,
+  open_expected: Amount = 0,
+}
+
+data ReasonLine is Json { reason: Text, figures: format.Flat<Figures> }
+data Report is Json { product_id: Int? = none, total: Figures, by_reason: List<ReasonLine> }
+
+fn Tallies.figures(self, units: [Seen]) -> Figures {
+  var sums = Figures {}
+  for each in units {
+    expected = each.expected else 0
+    if @recovered.get(each.id) is some(recovered) {
+      sums.settled_units += 1
+      sums.first_expected += @first_expected[each.id]
+      sums.expected += expected
+      sums.recovered += recovered
+    } else {
+      sums.open_units += 1
+      sums.open_expected += expected
+    }
+  }
+
+  Figures { ..sums, difference: sums.recovered - sums.expected }
+}
+
+fn Tallies.report(self, units: [Seen], product_id: Int? = none) -> Report {
+  reasons = Set.of(units.map(each => copy each.reason)).keys().sorted()
+  by_reason = reasons.map(reason => ReasonLine {
+    reason,
+    figures: format.Flat(@figures(units.filter(each => each.reason == reason))),
+  })
+
+  Report { product_id, total: @figures(units), by_reason }
+}
+
+// `units` are those that the query's period covers.
+fn Tallies.check_reports(self, units: [Seen], query: Str = "") {
+  expect json.decode<Report>(manager().get("/reports/recovery{query}").body) == @report(units)
+
+  ids = Set.of(units.map(each => each.product_id)).keys().sorted()
+  expect json.decode<List<Report>>(
+    manager().get("/reports/recovery/products{query}").json_at("items")
+  ) == ids.map(id => @report(units.filter(each => each.product_id == id), id))
 }
 
 test "the rules hold through weeks of random work" {
@@ -338,7 +480,13 @@ test "the rules hold through weeks of random work" {
       units = all_units()
       tallies.check_units(units)
       tallies.check_limits(units)
-      tallies.check_report(units)
+      tallies.check_reports(units)
     }
+
+    (from, to) = (units[units.size / 3].received_on, units[2 * units.size / 3].received_on)
+    tallies.check_reports(
+      units.filter(each => from <= each.received_on <= to),
+      "?from={from}&to={to}",
+    )
   })
 }
