@@ -1,4 +1,5 @@
 import keys
+import tasks
 import server/scenarios { day }
 import ./sample { Listing, faulty, graded, unsafe }
 import ./scene {
@@ -83,11 +84,27 @@ test "a return ships until the last second of its deadline, and then is final" {
     expect is_conflict(regrade(prompt, graded(:used)), "has_left")
     expect is_conflict(manager().delete("/units/{prompt}/routing"), "has_left")
     expect is_conflict(manager().patch(path, `{"deadline":"2027-03-01"}`), "already_shipped")
+    expect manager().patch(path, `{"deadline":"2027-03-02"}`).status() == 200
 
     // What the vendor pays doesn't change what was claimed.
     expect recover(prompt, 45).text_at("stage") == "settled"
     expect run_plan().int_at("decisions.size") == 1
     expect manager().get(path).json_at("used") == "50.00"
+  })
+}
+
+test "of a shipment and an earlier deadline that arrive at once, just one is saved" {
+  with_server(() => {
+    acme = new_vendor()
+    path = "/allowances/{new_allowance(acme, 50, "2027-03-05")}"
+    id = new_unit(new_product(acme), graded(:broken))
+    _ = run_plan()
+    statuses = simulate(only: [], () => tasks.map_index(2, at => match at {
+      0 => manager().post("/units/{id}/shipment", "").status()
+      else => manager().patch(path, `{"deadline":"2027-02-28"}`).status()
+    }))
+
+    expect statuses.sorted() == [200, 409]
   })
 }
 
