@@ -11,7 +11,7 @@
 ## Rules that must always hold
 
 1. A unit that was ever marked unsafe is never routed to resale, and comes off sale the moment it's marked.
-2. We never claim more from a vendor than the allowance, and never ship after its deadline.
+2. We never claim more from a vendor than the allowance, and never ship after its deadline. Each return is on an allowance from its product's vendor.
 3. A week's repairs never take more than that week's bench hours.
 4. An accessory that's taken from a unit is gone from it, and completes just one other unit.
 5. Only a complete, working unit is restocked, and only where the shelf has room.
@@ -32,5 +32,6 @@
 - A routed unit keeps its expected amount, and its claim on an allowance, if the product's prices or credit change.
 - Only a faulty or broken unit lends, and only until it's settled. Accessories are borrowed only for a unit that's bound for the shelf, and move at once, even if it's held or repaired first.
 - If a unit is marked unsafe after it has lent, the units that borrowed from it and haven't left are `recalled`. They lose their routings until they're inspected.
+- A shelf can be cut below what it holds. Those units stay on sale, and no more join them until there's room.
 - A restocked unit holds its slot until it's settled, withdrawn or regraded. A unit that's shipped or settled can't be inspected or rerouted, and one that comes back is a new unit.
 - The report compares only settled units, and lists the others as open.

@@ -70,11 +70,31 @@ A plan takes up to 5,000 units, held ones last, and `units_left_out` counts the 
 **Proved** of every unit, whatever is done to it (src/unit.stet):
 - An unsafe unit is only ever routed to the vendor or to scrap, and the mark is never lifted.
 - A unit that's routed to restocking works and is complete. One that works is never routed to scrap.
+- An inspection records the grade, the repair hours, an unsafe mark and each accessory that it found missing. If that changes anything, the unit loses its routing.
 - Lending moves just that accessory, from a safe, scrapped unit that has it to a unit of the same product. Neither can lend it again, and an inspection can't put it back.
-- A unit ships only on or before the deadline that's passed in. Looking that up is only tested.
+- A recalled unit has no routing, so it's off sale, until it's inspected. Finding the units to recall isn't proved.
+- A unit ships only on or before the deadline that's passed in, and a return can't be settled until it has shipped. Looking up the deadline isn't proved.
 
-**Proved** of the ledger that every routing goes through (src/ledger.stet): one plan's routings stay within the allowances, their deadlines, this week's bench hours and the shelf room that the ledger was given. So the planner's choices are checked on every plan, and if one is refused, nothing is saved. Working out what earlier plans have left is only tested.
+**Proved** of every plan that's made, whatever the solver picks (src/planner.stet, src/ledger.stet):
+- Each return is on an open allowance of its product's vendor, for that product's credit.
+- Added to what was already used, its returns fit their allowances, its repairs fit this week's hours, and its restocked units fit their shelves.
+- Each unit that it's given gets a routing, none is regraded, and no accessory is made or lost.
 
-**Checked by the database** at each commit (src/database.stet): unsafe units stay unsafe and off sale, returns fit their allowance and ship by its deadline, repairs fit their week, and a lent accessory is removed and lent once.
+Those hold because each of the solver's picks is checked on every plan, by a ledger that's proved to accept just what fits. If it refuses one, the request fails and nothing is saved. That the solver never picks such a thing is only tested.
 
-**Only tested:** that plans are good, the prices and expected amounts, recalls, the report, roles, and saving through crashes and races. The solver is a heuristic. In tests it finds the best answer to small problems, and on trial backlogs it came within 2% of the most that any plan could expect, but nothing guarantees that. test/backlog.py runs the largest plan on two real servers at once.
+Only that ledger gives a unit a routing or moves an accessory, which the compiler checks (src/main.stet). `POST /plans` is proved to make one plan, from limits that it read after taking the center's lock, and to pass only that plan's units to be saved (src/plans.stet). No proof sees into SQL, so none covers the lock itself, the sums of what was already used, or what's written. For those, the database counts again from the rows.
+
+**Checked by the database** at each commit, whoever writes (src/database.stet):
+- An unsafe unit stays unsafe and off sale. When a donor is marked unsafe, the units that borrowed from it and haven't left are recalled.
+- A routing suits its unit's condition, and is final once the unit has left.
+- Each return has an allowance from its own vendor, is for the credit that its product had when it was routed, fits the allowance and has a shipping day no later than the deadline.
+- Each repair is in a week that has hours entered, and fits them along with the hours that were spent.
+- A unit joins a shelf only if there's room.
+- An accessory is lent once, by a safe, scrapped unit to one of the same product, and stays off its donor until that borrows another. A borrowing can't be changed or deleted.
+
+The database doesn't read the clock, and can't tell a finished repair from a withdrawn one. So it doesn't check that a shipping day is the real one, or that a finished repair's hours were added to those spent.
+
+**Only tested:** those last two, that plans are good, the prices and expected amounts, the history, the report, roles, and saving through crashes and races.
+- src/weeks.tests works a center at random while its allowances, hours, shelves and prices change. It compares each limit's use, each expected amount and every figure of both reports with its own tallies. A repair's expected amount only has to be one that its sale could bring.
+- The solver is a heuristic. In tests it finds the best answer to small problems, and on trial backlogs it came within 2% of the most that any plan could expect, but nothing guarantees that.
+- test/backlog.py runs the largest plan on two real servers at once.
