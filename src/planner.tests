@@ -77,6 +77,15 @@ test "nothing is repaired for a slot that a unit at the bench will need" {
   expect outcomes(center, [faulty(1)]) == ["repair 72.00"]
 }
 
+test "repaired units go on sale no faster than the shelf can take them" {
+  listing = Listing { shelf_slots: 1, vendor_credit: 60 }
+  center = Center { listing, free_hours: [8], allowances: [(500, 0)] }
+
+  // A third repair would have to wait until it sold for 58.32.
+  expect outcomes(center, List.filled(4, faulty(1))).sorted()
+    == ["repair 64.80", "repair 72.00", "vendor 60.00", "vendor 60.00"]
+}
+
 test "on a tie, a unit doesn't wait, isn't repaired and isn't scrapped" {
   steady = Listing { prices: Prices { ..sample.usual_prices, weekly_drop_percent: 0 } }
   expect outcomes(Center { listing: steady, free_hours: [1, 1] }, [graded(:used), faulty(1)])
