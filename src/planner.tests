@@ -176,3 +176,28 @@ test "any backlog gets a plan, and a unit that could be sold is only scrapped fo
     }
   }
 }
+
+// Returns the week whose shelf price a unit is expected to earn, if it's bound for the shelf. A
+// grade's usual prices are all different, in any weeks.
+fn week_on_sale(routed: Unit) -> Int? {
+  if routed.destination == :clearance { return none }
+  List.filled_by(20, week => sample.usual_prices.after(week)).find_where(prices => {
+    is_like_new = routed.condition.grade is :like_new
+    routed.expected == if is_like_new { prices.restock_like_new } else { prices.restock_used }
+  })
+}
+
+test "if a shelf sells as expected, it has room for each unit in the week that its plan expects" {
+  listing = Listing { shelf_slots: each(1..=3), weekly_sales: each(0..=2) }
+  center = Center { listing, on_shelf: each(0, 1, 4), free_hours: each([4], [1, 0, 0, 3]) }
+  undecided = numbered(List.filled(each(0, 1), graded(:like_new)) + List.filled(4, faulty(1)))
+  weeks = plan(center.limits(), Stock { undecided }).routed.filter_map(week_on_sale)
+
+  var on_shelf = center.on_shelf
+  for week in 0..20 {
+    joining = weeks.count(each => each == week)
+    on_shelf += joining
+    expect joining == 0 or on_shelf <= listing.shelf_slots
+    on_shelf = max(on_shelf - listing.weekly_sales, 0)
+  }
+}
