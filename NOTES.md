@@ -25,6 +25,7 @@
 - A product's sku, vendor and accessories are fixed once it's added.
 - A week with no hours entered has none. A past week's hours can't be changed.
 - A unit is expected to earn its price on the day that it goes on sale. A repaired one is expected to be `used`, and ready a week after its repair. Repairs cost only their hours.
+- A plan expects a shelf to sell its `weekly_sales` each week, but never more than it holds. It puts no more on it in a later week than would then fit.
 - A repair counts against the week that it was booked for, at the inspector's estimate. This week's free hours can be booked on any day of it.
 - Of two choices that earn the same, a plan prefers the sooner, the one that uses less, and the allowance that ends first. It scraps last.
 - An allowance is used up by the credit that was claimed, whatever the vendor then pays. Neither it nor a week's hours can be cut below what's used, so withdraw those routings first. A deadline can't be moved to before a shipment.

@@ -33,7 +33,7 @@ pub fn Outlook.new(limits: Limits) -> Outlook {
 pub data Goods {
   product: Product,
   prices: List<Prices>,  // In each week.
-  openings: List<Size>,  // The shelf slots that are free now, and that come free in each week.
+  openings: List<Opening>,
   allowances: List<Allowance>,  // The vendor's open ones, with the first to end first.
 }
 
@@ -48,16 +48,27 @@ fn Goods.new(take product: Product, on_shelf: Size, allowances: [Allowance], tod
   }
 }
 
-// A shelf can be over its limit, if that was lowered. Its first sales then free nothing.
-fn openings(slots: Size, weekly_sales: Size, on_shelf: Size) -> List<Size> {
-  var counts = List<Size>(), opened = 0
-  for week in 0..=weeks_ahead {
-    room = max(slots - on_shelf + week * min(weekly_sales, slots), 0)
-    counts.push(room - opened)
-    opened = room
+// Room for some units on a shelf. Each may join it in any of these weeks.
+pub data Opening { count: Size, first_week: Size, last_week: Size }
+
+// A shelf is a queue, whose places are numbered in the order that they sell. A place opens once
+// it's within `slots` of the front. It closes when its turn to sell has passed, even if it's empty,
+// since a week with nothing to sell makes no more room for later. A shelf can be over its limit, if
+// that was lowered, and its first sales then open nothing.
+fn openings(slots: Size, weekly_sales: Size, on_shelf: Size) -> List<Opening> {
+  sales = min(weekly_sales, slots)
+  var found = List<Opening>(), next_place = on_shelf
+  for first_week in 0..=weeks_ahead {
+    opened = slots + first_week * sales
+    for last_week in first_week..=weeks_ahead {
+      end = if last_week == weeks_ahead { opened } else { min(opened, (last_week + 1) * sales) }
+      if end <= next_place { continue }
+      found.push(Opening { count: end - next_place, first_week, last_week })
+      next_place = end
+    }
   }
 
-  counts
+  found
 }
 
 pub fn Outlook.goods_of(self, returned: Unit) -> read Goods {
@@ -72,7 +83,7 @@ pub fn Outlook.hours_in(self, week: Int) -> Hours { @free_hours.get(@monday(week
 
 // Something that units compete for.
 pub type Resource =
-  | shelf(Id<Products>, Size)
+  | shelf(Id<Products>, Size)  // By its position in the product's openings.
   | bench(Size)
   | credit(Id<Allowances>)
   | accessory(Id<Products>, Accessory)
@@ -88,19 +99,21 @@ pub data Prospect {
   reluctance: Int = 0,         // Of two that earn the same, the lower is preferred.
 }
 
-// A sale from the shelf, in the slot that opens in a certain week, or else in clearance.
-data Sale { price: Money, week: Size, slot: Size? }
+// A sale from the shelf, by the opening at a certain position, or else in clearance.
+data Sale { price: Money, week: Size, opening: Size? }
 
 // Returns the ways to sell a working unit that's ready in the week `ready`.
 fn Goods.sales(self, grade: Grade, is_complete: Bool, ready: Size) -> List<Sale> {
   cleared = clearance_price(@prices[ready], grade)
-  var sales: List<Sale> = [Sale { price: cleared, week: ready, slot: none }]
+  var sales: List<Sale> = [Sale { price: cleared, week: ready, opening: none }]
   if not is_complete { return sales }
 
-  for slot, count in @openings {
-    week = max(slot, ready)
+  for at, opening in @openings {
+    week = max(opening.first_week, ready)
     price = restock_price(@prices[week], grade)
-    if count > 0 and price > cleared { sales.push(Sale { price, week, slot }) }
+    if week <= opening.last_week and price > cleared {
+      sales.push(Sale { price, week, opening: at })
+    }
   }
 
   sales
@@ -115,8 +128,8 @@ fn restock_price(prices: Prices, grade: Grade) -> Money {
 }
 
 fn Sale.needs(self, returned: Unit) -> List<Need> {
-  slot = @slot else return []
-  [(:shelf(returned.product_id, slot), 1)]
+  opening = @opening else return []
+  [(:shelf(returned.product_id, opening), 1)]
 }
 
 // Returns all that could be done with a unit. One of them needs nothing. `is_complete` says
@@ -149,7 +162,7 @@ pub fn Outlook.prospects_after_repair(self, returned: Unit) -> List<Prospect> {
 }
 
 fn Outlook.selling(self, returned: Unit, sale: Sale) -> Prospect {
-  routing = if sale.slot is none {
+  routing = if sale.opening is none {
     Routing { destination: :clearance, expected: sale.price }
   } else if sale.week == 0 {
     Routing { destination: :restock, expected: sale.price }
@@ -160,7 +173,7 @@ fn Outlook.selling(self, returned: Unit, sale: Sale) -> Prospect {
   Prospect {
     routing,
     needs: sale.needs(returned),
-    is_for_shelf: sale.slot is not none,
+    is_for_shelf: sale.opening is not none,
     reluctance: sale.week,
   }
 }
@@ -177,7 +190,7 @@ fn Outlook.repairs(self, returned: Unit, hours: Hours, is_complete: Bool) -> Lis
       prospects.push(Prospect {
         routing: Routing { destination, expected: sale.price, week: @monday(week) },
         needs: sale.needs(returned) + [(:bench(week), hours.units)],
-        is_for_shelf: sale.slot is not none,
+        is_for_shelf: sale.opening is not none,
         reluctance: week + sale.week,
       })
     }
@@ -206,7 +219,7 @@ pub fn Outlook.supplies(self) -> Map<Resource, Int> {
   var supplies = Map<Resource, Int>()
   for week in 0..weeks_ahead { supplies[:bench(week)] = @hours_in(week).units }
   for id, goods in @goods {
-    for week, count in goods.openings { supplies[:shelf(id, week)] = count }
+    for at, opening in goods.openings { supplies[:shelf(id, at)] = opening.count }
     for allowance in goods.allowances { supplies[:credit(allowance.id)] = allowance.left().units }
   }
 

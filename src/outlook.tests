@@ -1,17 +1,47 @@
 import ./sample { Center, Listing, faulty, graded, unsafe }
 import ./unit { Condition }
 
+fn freed(slots: Size, weekly_sales: Size, on_shelf: Size) -> List<Int> {
+  found = openings(slots, weekly_sales, on_shelf)
+  List.filled_by(
+    weeks_ahead + 1,
+    week => found.filter(each => each.first_week == week).sum(each => each.count),
+  )
+}
+
 test "sales free a shelf's slots, week by week" {
-  expect openings(5, 2, 4) == [1, 2, 2, 2, 2, 2, 2, 2, 2]
-  expect openings(5, 0, 5) == [0, 0, 0, 0, 0, 0, 0, 0, 0]
-  expect openings(2, 2, 7) == [0, 0, 0, 1, 2, 2, 2, 2, 2]  // It's 5 over its limit.
-  expect openings(1, 9, 0) == [1, 1, 1, 1, 1, 1, 1, 1, 1]
-  expect openings(0, 9, 0) == [0, 0, 0, 0, 0, 0, 0, 0, 0]
+  expect freed(5, 2, 4) == [1, 2, 2, 2, 2, 2, 2, 2, 2]
+  expect freed(5, 0, 5) == [0, 0, 0, 0, 0, 0, 0, 0, 0]
+  expect freed(2, 2, 7) == [0, 0, 0, 1, 2, 2, 2, 2, 2]  // It's 5 over its limit.
+  expect freed(1, 9, 0) == [1, 1, 1, 1, 1, 1, 1, 1, 1]
+  expect freed(0, 9, 0) == [0, 0, 0, 0, 0, 0, 0, 0, 0]
+}
+
+test "the openings in any run of weeks are just what the shelf could take, if it had no others" {
+  (slots, weekly_sales, at_first) = (each(0..=5), each(0, 1, 2, 3, 9), each(0, 1, 4, 7))
+  for from in 0..=weeks_ahead {
+    var on_shelf = at_first, taken = 0
+    for week in 0..=weeks_ahead {
+      if week >= from {
+        joining = max(slots - on_shelf, 0)
+        (on_shelf, taken) = (on_shelf + joining, taken + joining)
+        expect taken
+          == openings(slots, weekly_sales, at_first)
+            .filter(opening => opening.first_week <= week and from <= opening.last_week)
+            .sum(opening => opening.count)
+      }
+
+      // No more sell in a week than the shelf has slots.
+      on_shelf = max(on_shelf - min(weekly_sales, slots), 0)
+    }
+  }
 }
 
 fn offers(center: Center, condition: Condition) -> List<Text> {
   prospects = Outlook(center.limits()).prospects(sample.received(condition), is_complete: true)
-  prospects.map(prospect => "{prospect.routing.destination.name} {prospect.routing.expected}")
+  var found = prospects.map(each => "{each.routing.destination.name} {each.routing.expected}")
+  found.dedup()  // Several of a shelf's openings can lead to the same sale.
+  found
 }
 
 test "a working unit can wait for the shelf while that beats clearance" {
