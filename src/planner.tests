@@ -86,6 +86,25 @@ test "repaired units go on sale no faster than the shelf can take them" {
     == ["repair 64.80", "repair 72.00", "vendor 60.00", "vendor 60.00"]
 }
 
+test "a few units get the best plan, even if they could be repaired in many weeks" {
+  center = Center {
+    listing: Listing { shelf_slots: 3, weekly_sales: 2, vendor_credit: 89 },
+    on_shelf: 1,
+    free_hours: [2, 1, 3, 2, 1, 0, 2, 2],
+    allowances: [(137, 1), (97, 9)],
+  }
+
+  few = [
+    faulty(1),
+    faulty(3, ["cable", "charger"]),
+    faulty(1, ["cable"]),
+    faulty(1),
+    graded(:broken),
+  ]
+  expect outcomes(center, few).sorted()
+    == ["hold_for_bench 24.30", "repair 72.00", "repair 72.00", "vendor 89.00", "vendor 89.00"]
+}
+
 test "on a tie, a unit doesn't wait, isn't repaired and isn't scrapped" {
   steady = Listing { prices: Prices { ..sample.usual_prices, weekly_drop_percent: 0 } }
   expect outcomes(Center { listing: steady, free_hours: [1, 1] }, [graded(:used), faulty(1)])
