@@ -53,6 +53,20 @@ test "a small problem gets the best answer there is" (seed: u32) {
   expect worth(items, solve(items, capacities), capacities) == best_worth(items, [], capacities)
 }
 
+// A unit has many choices that are nearly as good as each other, such as a repair in a later week.
+test "so does one whose choices are too many to try every combination" {
+  var rng = random.new(3)
+  for _ in 0..60 {
+    items = random_items(edit rng, rng.between(4, 7), 2)
+    capacities = [rng.between(3, 9), rng.between(3, 9)]
+    padded = items.map(item => Item {
+      choices: item.choices.flat_map(choice => List.filled(25, copy choice)),
+    })
+
+    expect worth(padded, solve(padded, capacities), capacities) == best_worth(items, [], capacities)
+  }
+}
+
 test "problems that are larger than a group come within 0.5% of the best answers" {
   var rng = random.new(1), found = 0, best = 0
   for _ in 0..40 {
