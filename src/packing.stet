@@ -150,7 +150,10 @@ fn steps_per_group(item_count: Size) -> Int { (1_000_000 / max(item_count, 1)).c
 const group_budget = 30_000
 
 fn Packing.trade(edit self, menus: [Menu]) {
-  if menus.size <= group_size { return @rearrange(menus, positions(menus.size)) }
+  // A small problem is one group. But with long menus, its search runs out of steps before it has
+  // tried other choices for the first members, so it needs the rounds below too.
+  if menus.size <= group_size { @rearrange(menus, positions(menus.size)) }
+  if menus.is_empty() { return }
 
   var rng = random.new(0)
   wanted_by = users(menus, @room.size, (_, _) => true)
