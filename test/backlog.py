@@ -6,57 +6,14 @@ accessories, and everything is scarce. Both copies plan at once while units are 
 the rules are then checked from the units that the server lists.
 """
 import collections
-import concurrent.futures
 import datetime
-import http.client
-import json
-import os
 import random
-import subprocess
-import time
-from decimal import Decimal
 
-TOKEN = "a-token-for-this-script-alone"
-PORTS = [int(os.environ["PORT"]), int(os.environ["PORT"]) + 1]
+from harness import call, list_all, timed, with_servers
+
 PLAN_SIZE, UNITS, MARKED, PRODUCTS = 5000, 5200, 10, 40
 ACCESSORIES = [f"part-{n}" for n in range(20)]
 BENCH_HOURS, ALLOWANCE, SHELF_SLOTS = 300, 20000, 15
-
-
-def call(method, path, body=None, copy=0):
-    connection = http.client.HTTPConnection("127.0.0.1", PORTS[copy], timeout=120)
-    headers = {"authorization": f"Bearer {TOKEN}", "content-type": "application/json"}
-    connection.request(method, path, None if body is None else json.dumps(body, default=float), headers)
-    reply = connection.getresponse()
-    text = reply.read()
-    connection.close()
-    assert reply.status < 300, (method, path, reply.status, text)
-    return json.loads(text, parse_float=Decimal)
-
-
-def list_all(path):
-    page = call("GET", path)
-    items = page["items"]
-    while page.get("next"):
-        page = call("GET", f"{path}?after={page['next']}")
-        items += page["items"]
-    return items
-
-
-def timed(name, action):
-    start = time.monotonic()
-    result = action()
-    print(f"{name}: {time.monotonic() - start:.1f} s", flush=True)
-    return result
-
-
-def wait_until_up(copy):
-    for _ in range(600):
-        try:
-            return call("GET", "/vendors", copy=copy)
-        except (OSError, AssertionError):
-            time.sleep(0.1)
-    raise SystemExit("the server didn't start")
 
 
 def set_up(rng, pool):
@@ -130,8 +87,6 @@ def check_rules(received, marked):
 
 
 def run(pool):
-    for copy in range(2):
-        wait_until_up(copy)
     received = timed("receiving", lambda: set_up(random.Random(1), pool))
 
     preview = timed("preview", lambda: call("GET", "/plans/preview"))
@@ -149,14 +104,4 @@ def run(pool):
     check_rules(received, [unit["id"] for unit in marked])
 
 
-servers = [
-    subprocess.Popen([os.environ["PROGRAM"]], env={**os.environ, "PORT": str(port), "ADMIN_TOKEN": TOKEN})
-    for port in PORTS
-]
-try:
-    with concurrent.futures.ThreadPoolExecutor(4) as threads:
-        run(threads)
-finally:
-    for server in servers:
-        server.terminate()
-        server.wait()
+with_servers(2, run)
