@@ -1,5 +1,5 @@
 #!/usr/bin/env python3
-"""Plans a backlog while one vendor has a great many allowances open, such as one for each invoice.
+"""Plans a full backlog while one vendor has more and more allowances, such as one for each invoice.
 
 A plan weighs each unit against each of them. These units are the costliest to weigh, since they
 can be repaired in any week and have many accessories to lend.
@@ -9,7 +9,7 @@ import random
 
 from harness import call, list_all, timed, with_servers
 
-UNITS, ALLOWANCES = 1200, 1200
+UNITS, ALLOWANCE_COUNTS = 5000, [50, 120, 1200]
 ACCESSORIES = [f"part-{n}" for n in range(20)]
 TODAY = datetime.datetime.now(datetime.timezone.utc).date()
 
@@ -36,23 +36,25 @@ def receive(pool):
 
 
 def add_allowances(pool, count):
-    """Each has room for one unit."""
-    allowance = {"vendor_id": 1, "amount": 50, "deadline": str(TODAY + datetime.timedelta(days=30))}
+    """Each has room for five units."""
+    allowance = {"vendor_id": 1, "amount": 250, "deadline": str(TODAY + datetime.timedelta(days=30))}
     list(pool.map(lambda _: call("POST", "/allowances", allowance), range(count)))
 
 
 def run(pool):
-    receive(pool)
-    add_allowances(pool, ALLOWANCES)
+    timed("receiving", lambda: receive(pool))
+    for before, count in zip([0] + ALLOWANCE_COUNTS, ALLOWANCE_COUNTS):
+        add_allowances(pool, count - before)
+        preview = timed(f"preview with {count}", lambda: call("GET", "/plans/preview"))
+        assert preview["decisions"] and len(preview["decisions"]) + preview["units_left_out"] == UNITS
 
-    for _ in range(10):
-        if timed("plan", lambda: call("POST", "/plans"))["units_left_out"] == 0:
-            break
+    plan = timed("plan", lambda: call("POST", "/plans"))
+    assert plan == preview
 
     # The vendor has room for them all, so none should have had to take less.
     units = list_all("/units")
-    assert len(units) == UNITS and all(unit["stage"] == "routed" for unit in units)
-    assert all(unit["expected"] >= 50 or unit["lent"] for unit in units)
+    assert sum(unit["stage"] == "waiting" for unit in units) == plan["units_left_out"]
+    assert all(unit["stage"] == "waiting" or unit["expected"] >= 50 or unit["lent"] for unit in units)
 
 
 with_servers(1, run)
