@@ -63,7 +63,9 @@ Run a plan as often as you like, such as each morning. It decides for the units 
 
 An inspection that finds a change sends the unit back to wait for the next plan. So does any inspection of a unit that's routed to repair, which is how a repair is finished.
 
-A plan takes up to 5,000 units, held ones last, and `units_left_out` counts the rest. Other writes wait for it. Working out that many took under half a second for a mixed backlog, and 3 s for the hardest that was tried.
+A plan takes up to 5,000 units, held ones last, and `units_left_out` counts the rest. It takes fewer if a vendor has over 50 open allowances: 250,000 divided by their number.
+
+Other writes wait for a plan. One of 5,000 units took about 3 s for a mixed backlog, and 8 s for the hardest that was tried. Each thousand accessories that it moves add about 0.2 s.
 
 ## What's proved, checked and tested
 
@@ -97,4 +99,4 @@ The database doesn't read the clock, and can't tell a finished repair from a wit
 **Only tested:** those last two, that plans are good, the prices and expected amounts, the history, the report, roles, and saving through crashes and races.
 - src/weeks.tests works a center at random while its allowances, hours, shelves and prices change. It compares each limit's use, each expected amount and every figure of both reports with its own tallies. A repair's expected amount only has to be one that its sale could bring.
 - The solver is a heuristic. In tests it finds the best answer to small problems, and on trial backlogs it came within 2% of the most that any plan could expect, but nothing guarantees that.
-- test/backlog.py runs the largest plan on two real servers at once.
+- test/backlog.py runs the largest plan on two real servers at once, and test/allowances.py runs it with up to 1,200 allowances.

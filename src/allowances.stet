@@ -44,6 +44,15 @@ pub fn open_on(edit tx: Tx, today: Date) -> List<Allowance> {
   tx.all<Allowance>("select * from {all()} allowance where deadline >= {today} order by id")
 }
 
+// Returns the most open allowances that any one vendor has.
+pub fn most_open_on(edit tx: Tx, today: Date) -> Int {
+  tx.one<Int>("""
+    select count(*) from {access.allowances()} where deadline >= {today}
+    group by vendor_id order by 1 desc limit 1
+    """)
+    else 0
+}
+
 data Filter is http.Query { vendor_id: Id<Vendors>? = none }
 
 fn list_allowances(_: Worker, filter: Filter, paging: Paging) -> Page<Allowance> {

@@ -31,6 +31,14 @@ pub fn add_routes(edit router: http.Router<Text>) {
 // Other writes wait for a plan, so a larger backlog takes several.
 const max_units_per_plan = 5_000
 
+// A plan weighs each unit against each of its vendor's open allowances. For the hardest backlogs,
+// it runs out of memory at a little over twice this many.
+const max_pairs_per_plan = 250_000
+
+fn units_per_plan(allowances_per_vendor: Int) -> Int {
+  (max_pairs_per_plan / max(allowances_per_vendor, 1)).clamp(1, max_units_per_plan)
+}
+
 data Decision is Json {
   unit_id: Id<Units>,
   product_id: Id<Products>,
@@ -79,11 +87,13 @@ type Draft {
 }
 
 fn draft(edit tx: Tx, today: Date) -> Draft {
+  most_units = units_per_plan(allowances.most_open_on(edit tx, today))
+
   // Held units come last, so that however many there are, new ones get their turn.
   before = tx.all<Unit>("""
     select * from {to_decide(today)}
     order by coalesce(destination in ('hold_for_shelf', 'hold_for_bench'), false), id
-    limit {max_units_per_plan}
+    limit {most_units}
     """)
   count = row.required(tx.one<Int>("select count(*) from {to_decide(today)}"))
 
