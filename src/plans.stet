@@ -87,14 +87,7 @@ type Draft {
 }
 
 fn draft(edit tx: Tx, today: Date) -> Draft {
-  most_units = units_per_plan(allowances.most_open_on(edit tx, today))
-
-  // Held units come last, so that however many there are, new ones get their turn.
-  before = tx.all<Unit>("""
-    select * from {to_decide(today)}
-    order by coalesce(destination in ('hold_for_shelf', 'hold_for_bench'), false), id
-    limit {most_units}
-    """)
+  before = first_to_decide(edit tx, today, units_per_plan(allowances.most_open_on(edit tx, today)))
   count = row.required(tx.one<Int>("select count(*) from {to_decide(today)}"))
 
   var undecided = copy before
@@ -114,6 +107,16 @@ fn draft(edit tx: Tx, today: Date) -> Draft {
   stock = Stock { undecided, at_bench, scrapped: donors }
   plan = planner.plan(load_limits(edit tx, today, product_ids), stock)
   Draft { units_left_out: count - before.size, before, donors, plan }
+}
+
+// Held units come last, so that however many there are, new ones get their turn. The holds that end
+// soonest come first among them, or the same ones would be left out of every plan.
+fn first_to_decide(edit tx: Tx, today: Date, count: Int) -> List<Unit> {
+  tx.all<Unit>("""
+    select * from {to_decide(today)}
+    order by case when destination in ('hold_for_shelf', 'hold_for_bench') then week end nulls first, id
+    limit {count}
+    """)
 }
 
 // The units that are waiting or held, or whose routing has lapsed because its time ran out.

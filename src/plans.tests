@@ -1,6 +1,8 @@
 import keys
 import tasks
+import server/db { Db }
 import server/scenarios { day }
+import server/test_db
 import ./sample { Listing, faulty, graded, unsafe }
 import ./scene {
   destination, event_types, is_conflict, manager, new_allowance, new_inspector, new_product,
@@ -106,6 +108,23 @@ test "a repair that wasn't done in its week has to find hours in another" {
     skip(day * 7)
     _ = run_plan()
     expect destination(id) == "repair"
+  })
+}
+
+fn first_ids(count: Int) -> List<Int> {
+  with db.Pool = db.new_pool(), Db = test_db.of_scene() {
+    db.snapshot(tx => first_to_decide(edit tx, sample.today, count)).map(each => each.id.value)
+  }
+}
+
+test "a plan that can't take every unit takes new ones, and then the holds that end soonest" {
+  with_server(() => {
+    camera = new_product(new_vendor(), Listing { shelf_slots: 1 })
+    _ = (new_unit(camera, graded(:used)), run_plan())
+    (later, sooner) = (new_unit(camera, graded(:used)), new_unit(camera, graded(:like_new)))
+    _ = run_plan()
+    fresh = new_unit(camera, graded(:used))
+    expect first_ids(2) == [fresh, sooner] and first_ids(9) == [fresh, sooner, later]
   })
 }
 
