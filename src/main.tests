@@ -21,6 +21,13 @@ test "only managers hand out tokens, and a new token ends the last one" {
   })
 }
 
+test "the first manager isn't issued a token, since that wouldn't end ADMIN_TOKEN" {
+  with_server(() => {
+    expect scene.is_conflict(manager().post("/accounts/1/token", ""), "token_is_a_setting")
+    expect manager().get("/accounts").status() == 200
+  })
+}
+
 test "whatever fails, a plan is saved whole or not at all, and a retry doesn't add to it" {
   set_time_limit(120s)
   with_server(() => {
