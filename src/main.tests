@@ -2,7 +2,7 @@
 import keys
 import server/access_test { Customer }
 import server/request_search
-import server/scenarios { anonymous }
+import server/scenarios { TestClient, anonymous }
 import ./scene { manager, new_inspector, recover, run_plan, stock_center, with_server }
 
 with scenarios
@@ -18,6 +18,29 @@ test "only managers hand out tokens, and a new token ends the last one" {
     expect ann.post("/accounts/2/token", "").status() == 403
     expect manager().post("/accounts/2/token", "").status() == 201
     expect ann.get("/vendors").status() == 401
+  })
+}
+
+test "whoever issues tokens, and to whom, each account has just one that works" {
+  with_server(() => {
+    _ = manager().post("/accounts", `{"name":"bob","role":"manager"}`)
+    _ = manager().post("/accounts", `{"name":"ann","role":"inspector"}`)
+    var holders: List<(Int, TestClient)> = [(1, manager())]
+    for id in [2, 1, 3, 1, 2, 3] {
+      for issuer in [1, 2] {
+        (_, client) = holders.last_where(holder => holder.0 == issuer) else panic("it has one")
+        reply = client.post("/accounts/{id}/token", "")
+        if reply.status() == 201 {
+          holders.push((id, scene.with_token("holder {holders.size}", reply.text_at("token"))))
+        }
+
+        working = holders.filter(holder => holder.1.get("/vendors").status() == 200)
+        expect working.map(holder => holder.0).sorted()
+          == Set.of(holders.map(holder => holder.0)).keys().sorted()
+      }
+    }
+
+    expect holders.count(holder => holder.0 != 1) == 8
   })
 }
 
