@@ -34,7 +34,7 @@ Every route but `/healthz` needs a bearer token. Those marked M are for managers
 | Route | | What it does |
 |-|-|-|
 | `GET`, `POST /accounts` | M | Lists accounts, or adds `{name, role}`. A role is `inspector` or `manager` |
-| `POST /accounts/:id/token` | M | Issues a token, and ends the account's last one |
+| `POST /accounts/:id/token` | M | Issues a token, and ends the account's last one. For the first manager, change ADMIN_TOKEN instead |
 | `POST /vendors` | M | Adds `{name}` |
 | `POST /products` | M | Adds a product, as above. `weekly_sales` is how many its shelf is expected to sell |
 | `PATCH /products/:id` | M | Changes `name`, `vendor_credit`, `shelf_slots` or `weekly_sales` |

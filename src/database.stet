@@ -327,5 +327,15 @@ pub Migrations is db.Schema {
               and unit.stage = 'routed' and unit.destination = 'restock'))
         """,
     ),
+
+    // The first manager's one token is ADMIN_TOKEN, so changing that has to shut out everyone else.
+    db.step(
+      "admin_has_no_stored_token",
+      """
+        update account set token_hash = null where id = 1;
+        alter table account
+          add constraint admin_has_no_stored_token check (id <> 1 or token_hash is null)
+        """,
+    ),
   ]
 }

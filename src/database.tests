@@ -5,6 +5,7 @@ import tasks
 import server/db { Db }
 import server/scenarios
 import server/test_db
+import ./main
 import ./sample { Listing, graded }
 import ./scene {
   manager, new_allowance, new_product, new_unit, new_vendor, recover, regrade, run_plan, set_bench,
@@ -226,5 +227,14 @@ test "two writers that don't take the center's lock can't both have the last slo
     saved = simulate(only: [], () => tasks.map_index(2, at => is_saved(restocking([5 + at]))))
     expect saved.count(each => each) == 1
     expect manager().get("/units?destination=restock").int_at("items.size") == 2
+  })
+}
+
+test "the database keeps no token for the first manager, even one that an older build issued" {
+  older = Migrations.steps[..3]  // These end with the accounts' table.
+  issued: Sql = "update account set token_hash = sha256('old') where id = 1"
+  test_db.run(main.main, older, inserts: [issued], () => {
+    expect scene.with_token("bob", "old").get("/accounts").status() == 401
+    expect breaks("admin_has_no_stored_token", "update account set token_hash = sha256('new')")
   })
 }
