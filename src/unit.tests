@@ -78,6 +78,18 @@ test "an accessory leaves its donor, and completes just one other unit" {
   expect not first.lend("cable", edit second)
 }
 
+test "once a donor has borrowed what it lent, an inspector can correct a note that it's missing" {
+  var camera = scrapped(condition(:broken)), other = scrapped(condition(:broken))
+  var first = received(condition(:used, missing: ["cable"]))
+  expect camera.lend("cable", edit first)
+  camera.inspect(condition(:used))
+  expect other.lend("cable", edit camera)
+
+  camera.inspect(condition(:used, missing: ["cable"]))
+  camera.inspect(condition(:used))
+  expect camera.condition.missing.is_empty()
+}
+
 test "only a safe unit that's scrapped and still here lends, and only to its own product" {
   var lacking = received(condition(:used, missing: ["cable"]))
   var disposed = scrapped(condition(:broken))
