@@ -124,6 +124,10 @@ pub type Unit {
     @condition.is_unsafe or @condition.grade is :faulty | :broken
   }
 
+  // What was taken for another unit is gone from it, whatever an inspection says.
+  // allow(slow-guard): each list has at most its product's 20 accessories.
+  claim every name in @lent { @condition.missing.has(name) or @borrowed.has(name) }
+
   claim every method {
     if old @condition.is_unsafe { @condition.is_unsafe }
   }
@@ -142,6 +146,9 @@ pub type Unit {
 
   // What it lacks changes only by an inspection or a loan.
   claim every method except [inspect, lend] { @condition == old @condition }
+
+  // Only a loan changes what it has lent or borrowed.
+  claim every method except [lend] { @lent == old @lent and @borrowed == old @borrowed }
 
   // It never forgets that an accessory has changed hands, so none can be lent twice.
   claim every method {
@@ -168,6 +175,10 @@ pub spec fn Unit.keeps_routing_of(self, earlier: Unit) -> Bool {
     and @week == earlier.week
     and @product_id == earlier.product_id
     and @condition.repair_hours == earlier.condition.repair_hours
+}
+
+spec fn Unit.has_given_up(self, name: Accessory) -> Bool {
+  @lent.has(name) and not @borrowed.has(name)
 }
 
 pub Unit is Json
@@ -215,11 +226,10 @@ pub fn Unit.inspect(edit self, found: Condition) {
     @condition.is_unsafe == (found.is_unsafe or old @condition.is_unsafe)
   }
 
-  // It lacks all that was found missing, and otherwise only what it had lent and still lacked.
+  // It lacks all that was found missing, and otherwise only what it has lent and not replaced.
   claim if succeeds {
     every name: Accessory {
-      @condition.missing.has(name)
-        == (found.missing.has(name) or (@lent.has(name) and (old @condition).missing.has(name)))
+      @condition.missing.has(name) == (found.missing.has(name) or @has_given_up(name))
     }
   }
 
@@ -230,11 +240,6 @@ pub fn Unit.inspect(edit self, found: Condition) {
 
   // It ends a recall or a repair, whatever it finds.
   claim if old @stage is :recalled or old @destination == :repair { @stage is :waiting }
-
-  // An inspection can't put back what was taken for another unit.
-  claim every name in @lent {
-    if (old @condition).missing.has(name) { @condition.missing.has(name) }
-  }
 
   if @has_left() { fail Refusal.has_left }
   taken = @condition.missing.filter(name => @lent.has(name) and not found.missing.has(name))
@@ -382,6 +387,15 @@ pub fn Unit.lend(edit self, name: Accessory, edit to: Unit) -> Bool {
       @condition.missing.has(other) == (other == name or (old self).condition.missing.has(other))
         and to.condition.missing.has(other)
           == (other != name and (old to).condition.missing.has(other))
+    }
+  }
+
+  // Each records its own side of the loan, and nothing else.
+  claim @borrowed == old @borrowed and to.lent == (old to).lent
+  claim if result {
+    every other: Accessory {
+      @lent.has(other) == (other == name or (old self).lent.has(other))
+        and to.borrowed.has(other) == (other == name or (old to).borrowed.has(other))
     }
   }
 
