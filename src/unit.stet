@@ -242,7 +242,9 @@ pub fn Unit.inspect(edit self, found: Condition) {
   claim if old @stage is :recalled or old @destination == :repair { @stage is :waiting }
 
   if @has_left() { fail Refusal.has_left }
-  taken = @condition.missing.filter(name => @lent.has(name) and not found.missing.has(name))
+  taken = @condition.missing.filter(
+    name => @lent.has(name) and not @borrowed.has(name) and not found.missing.has(name)
+  )
   condition = Condition {
     ..copy found,
     is_unsafe: found.is_unsafe or @condition.is_unsafe,
