@@ -73,9 +73,11 @@ Other writes wait for a plan. One of 5,000 units took about 3 s for a mixed back
 - An unsafe unit is only ever routed to the vendor or to scrap, and the mark is never lifted.
 - A unit that's routed to restocking works and is complete. One that works is never routed to scrap.
 - An inspection records the grade, the repair hours, an unsafe mark and each accessory that it found missing. If that changes anything, the unit loses its routing.
-- Lending moves just that accessory, from a safe, scrapped unit that has it to a unit of the same product. Neither can lend it again, and an inspection can't put it back.
+- Lending moves just that accessory, from a safe, scrapped unit that has it to a unit of the same product. Neither can lend it again, and the donor lacks it, whatever an inspection says, until it borrows another.
 - A recalled unit has no routing, so it's off sale, until it's inspected. Finding the units to recall isn't proved.
 - A unit ships only on or before the deadline that's passed in, and a return can't be settled until it has shipped. Looking up the deadline isn't proved.
+
+That each route hands a unit what was sent, and saves the result, is only tested.
 
 **Proved** of every plan that's made, whatever the solver picks (src/planner.stet, src/ledger.stet):
 - Each return is on an open allowance of its product's vendor, for that product's credit.
@@ -84,7 +86,7 @@ Other writes wait for a plan. One of 5,000 units took about 3 s for a mixed back
 
 Those hold because each of the solver's picks is checked on every plan, by a ledger that's proved to accept just what fits. If it refuses one, the request fails and nothing is saved. That the solver never picks such a thing is only tested.
 
-Only that ledger gives a unit a routing or moves an accessory, which the compiler checks (src/main.stet). `POST /plans` is proved to make one plan, from limits that it read after taking the center's lock, and to pass only that plan's units to be saved (src/plans.stet). No proof sees into SQL, so none covers the lock itself, the sums of what was already used, or what's written. For those, the database counts again from the rows.
+Only that ledger gives a unit a routing or moves an accessory, which the compiler checks (src/main.stet). `POST /plans` is proved to make at most one plan, from limits that it read after taking the center's lock, and to pass only that plan's units to be saved (src/plans.stet). No proof sees into SQL, so none covers the lock itself, the sums of what was already used, or what's written. Nor is the plan's list of borrowings proved to match what moved. For those, the database counts again from the rows.
 
 **Checked by the database** at each commit, whoever writes (src/database.stet):
 - An unsafe unit stays unsafe and off sale. When a donor is marked unsafe, the units that borrowed from it and haven't left are recalled.
@@ -96,7 +98,7 @@ Only that ledger gives a unit a routing or moves an accessory, which the compile
 
 The database doesn't read the clock, and can't tell a finished repair from a withdrawn one. So it doesn't check that a shipping day is the real one, or that a finished repair's hours were added to those spent.
 
-**Only tested:** those last two, that plans are good, the prices and expected amounts, the history, the report, roles, and saving through crashes and races.
+**Only tested:** those last two, that plans are good and are saved whole, the forecast of shelf room, the prices and expected amounts, the history, the report, roles, and saving through crashes and races.
 - src/weeks.tests works a center at random while its allowances, hours, shelves and prices change. It compares each limit's use, each expected amount and every figure of both reports with its own tallies. A repair's expected amount only has to be one that its sale could bring.
-- The solver is a heuristic. In tests it finds the best answer to small problems, and on trial backlogs it came within 2% of the most that any plan could expect, but nothing guarantees that.
+- The solver is a heuristic. On trial backlogs it found the best plan for up to eight units, and for 150 or more it came within 2% of the most that any plan could expect. Nothing guarantees that, and those in between may fall further short.
 - test/backlog.py runs the largest plan on two real servers at once, and test/allowances.py runs it with up to 1,200 allowances.
