@@ -63,7 +63,7 @@ Run a plan as often as you like, such as each morning. It decides for the units 
 
 An inspection that finds a change sends the unit back to wait for the next plan. So does any inspection of a unit that's routed to repair, which is how a repair is finished.
 
-A plan takes up to 5,000 units, and `units_left_out` counts the rest. Held units come last, in the order that their holds end. It takes fewer if a vendor has over 50 open allowances: 250,000 divided by their number.
+A plan takes up to 5,000 units, and `units_left_out` counts the rest. If a vendor has over 50 open allowances, the limit is 250,000 divided by their number. Held units come last, in the order that their holds end.
 
 Other writes wait for a plan. One of 5,000 units took about 3 s for a mixed backlog, and 8 s for the hardest that was tried. Each thousand accessories that it moves add about 0.2 s.
 
