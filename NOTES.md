@@ -2,19 +2,12 @@
 
 ## Open questions about the spec
 
-- **Is a vendor's allowance money or a number of units?** Taken as money, for all of that vendor's products. Each unit uses up its product's `vendor_credit`, whatever its grade and whatever it lacks.
-- **Is the deadline for shipping or for arrival?** Taken as the last day to ship. If the vendor means arrival, enter an earlier day.
-- **Can an unsafe mark be lifted, as after a repair?** Taken as no, since the spec says "never". Clearance counts as resale. An unsafe unit goes to the vendor or to scrap, and lends no accessories.
-- **Does value fall with the unit's age or with the calendar?** Taken as the calendar: a price falls for each full week since a manager entered it, so two like units are worth the same today.
-- **Which expectation is the recovered money set against?** The report gives two: the first that a plan made for the unit, and the last.
-- **Which week pays for a repair that's inspected after its own week?** Taken as the week that it was booked for, since the work may have been done then. It stays on the work list until the next plan. If it's really done in the new week, that week's hours can still all be booked, so the bench works more than its hours. The other way is to charge the week of the inspection, and refuse it if that's full. Until then, run a plan before work starts on Monday.
 - **How long may a unit be held?** Taken as without limit. If a shelf sells less than its `weekly_sales`, each plan holds the unit again while its value falls, so managers have to lower that figure. The other way is to clear it after so many weeks, or to go by real sales.
 - **How far should a recall reach?** Only units that haven't left are recalled, and any inspection puts one back on sale, even with the unsafe donor's accessory in it. Nothing warns of those already sold. A donor that has been disposed of or shipped can't be marked unsafe, so its borrowers stay on sale. The other way is to accept that mark, and to count the accessory as missing.
-- **Should a new allowance reopen scrap and clearance?** Taken as no, since the floor may have acted on them. A manager has to withdraw each unit for the vendor to get it.
 
 ## Rules that must always hold
 
-1. A unit that was ever marked unsafe is never routed to resale, and comes off sale the moment it's marked.
+1. A unit that was ever marked unsafe is never routed to resale, and comes off sale the moment it's marked. The mark is never lifted.
 2. We never claim more from a vendor than the allowance, and never ship after its deadline. Each return is on an allowance from its product's vendor.
 3. A week's repairs never take more than that week's bench hours.
 4. An accessory that's taken from a unit is gone from it, and completes just one other unit.
@@ -25,14 +18,18 @@
 ## Other rules
 
 - Days are in UTC, and a week starts on Monday.
+- Clearance counts as resale. So an unsafe unit goes to the vendor or to scrap, and it lends no accessories.
+- Value falls by the calendar, for each full week since a manager entered the price, so two like units are worth the same today.
 - A price is rounded down to a cent after each week's drop. A vendor's credit doesn't fall.
 - Any manager can issue any account's token, apart from the first manager's. A write that had begun before its token was ended can still be saved, for up to about 30 s.
 - A product's sku, vendor and accessories are fixed once it's added.
 - A week with no hours entered has none. A past week's hours can't be changed.
 - A unit is expected to earn its price on the day that it goes on sale. A repaired one is expected to be `used`, and ready a week after its repair. Repairs cost only their hours.
 - A plan expects a shelf to sell its `weekly_sales` each week, but never more than it holds. It puts no more on it in a later week than would then fit.
-- A repair counts against the week that it was booked for, at the inspector's estimate. This week's free hours can be booked on any day of it.
+- A repair counts against the week that it was booked for, at the inspector's estimate, even if it's inspected in a later one. It stays on the work list until then, or until a plan in a later week. This week's free hours can be booked on any day of it.
 - Of two choices that earn the same, a plan prefers the sooner, the one that uses less, and the allowance that ends first. It scraps last.
+- An allowance is money, for all of its vendor's products, and its deadline is the last day to ship. Each unit takes its product's `vendor_credit`, whatever its grade and whatever it lacks.
+- A new allowance doesn't reopen scrap or clearance. A manager has to withdraw each unit for the vendor to get it.
 - An allowance is used up by the credit that was claimed, whatever the vendor then pays. Neither it nor a week's hours can be cut below what's used, so withdraw those routings first. A deadline can't be moved to before a shipment.
 - An accessory that a unit has lent stays missing, whatever a later inspection says, until the unit borrows another. One that was borrowed is never lent on.
 - A routed unit keeps its expected amount, and its claim on an allowance, if the product's prices or credit change.
@@ -40,4 +37,4 @@
 - If a unit is marked unsafe after it has lent, the units that borrowed from it and haven't left are `recalled`. They lose their routings until they're inspected, and a repair that was booked counts as spent.
 - A shelf can be cut below what it holds. Those units stay on sale, and no more join them until there's room.
 - A restocked unit holds its slot until it's settled, withdrawn or regraded. A unit that's shipped or settled can't be inspected or rerouted, and one that comes back is a new unit.
-- The report compares only settled units, and lists the others as open.
+- The report compares only settled units, and lists the others as open. It gives two expectations: the first that a plan made for each unit, and the last.

@@ -61,6 +61,8 @@ A *condition* is `{grade, is_unsafe, missing}`. A grade is `like_new`, `used`, `
 
 Run a plan as often as you like, such as each morning. It decides for the units that are waiting or held, and for those that missed their vendor's deadline or their week at the bench. It weighs them all together, since they compete for shelf slots, bench hours, allowances and spare accessories, and it looks eight weeks ahead. If waiting still beats clearance, a unit gets `hold_for_shelf` or `hold_for_bench`. A faulty unit is scrapped if its accessories are worth more in others.
 
+The bench keeps within its hours only if each week's first plan is run before its work starts. Until then, last week's unfinished repairs are still on the work list, and count against last week.
+
 An inspection that finds a change sends the unit back to wait for the next plan. So does any inspection of a unit that's routed to repair, which is how a repair is finished.
 
 A plan takes up to 5,000 units, and `units_left_out` counts the rest. If a vendor has over 50 open allowances, the limit is 250,000 divided by their number. Held units come last, in the order that their holds end.
