@@ -4,13 +4,13 @@ import server/scenarios
 import ./sample { Listing, graded, unsafe }
 import ./scene {
   destination, event_types, manager, new_product, new_unit, new_vendor, recover, regrade, run_plan,
-  with_server,
+  show, with_server,
 }
 
 with scenarios
 with Keys, keys.KeyChecks = scene.fake_keys()
 
-fn missing(id: Int) -> Text { manager().get("/units/{id}").json_at("condition.missing") }
+fn missing(id: Int) -> Text { show(id).json_at("condition.missing") }
 
 test "a scrapped unit lends each accessory once, across plans, until it's disposed of" {
   with_server(() => {
@@ -84,5 +84,56 @@ test "if a donor turns out to be unsafe, what it completed is off sale until it'
     _ = regrade(unsold, graded(:used))
     _ = run_plan()
     expect destination(unsold) == "restock"
+  })
+}
+
+// Unit 1 is like new, and has been restocked with the charger of unit 2, which is broken.
+fn with_lent_charger(steps: fn()) {
+  scene.with_readme_camera(2, () => {
+    _ = (new_unit(1, graded(:like_new, ["charger"])), new_unit(1, graded(:broken)), run_plan())
+    expect routing(1) == "restock 100.00" and missing(2) == `["charger"]`
+    steps()
+  })
+}
+
+fn routing(id: Int) -> Text { "{destination(id)} {show(id).json_at("expected")}" }
+
+fn lacks_charger(id: Int, stage: Str) -> Bool {
+  show(id).text_at("stage") == stage and missing(id) == `["charger"]`
+}
+
+test "an unsafe donor's charger counts as missing, whatever an inspection says" {
+  with_lent_charger(() => {
+    _ = regrade(2, unsafe(:broken))
+    expect lacks_charger(1, "recalled")
+    _ = regrade(1, graded(:like_new))
+    expect lacks_charger(1, "waiting")
+    _ = run_plan()
+    expect routing(1) == "clearance 40.00" and show(1).json_at("first_expected") == "100.00"
+  })
+}
+
+test "a recalled charger can be replaced, and only its donor's first mark recalls it" {
+  with_lent_charger(() => {
+    _ = (regrade(2, unsafe(:broken)), regrade(1, graded(:like_new)), new_unit(1, graded(:broken)))
+    expect run_plan().json_at("borrowings")
+      == `[{"accessory":"charger","donor_id":3,"recipient_id":1}]`
+    expect routing(3) == "scrap 0.00" and routing(1) == "restock 100.00"
+
+    expect regrade(1, graded(:like_new)).status() == 200
+    expect regrade(2, unsafe(:broken)).status() == 200
+    expect routing(1) == "restock 100.00" and missing(1) == "[]"
+
+    _ = regrade(3, unsafe(:broken))
+    expect lacks_charger(1, "recalled")
+  })
+}
+
+test "a recall reaches an accessory even if the unit has borrowed another since" {
+  with_lent_charger(() => {
+    _ = (regrade(1, graded(:like_new, ["charger"])), new_unit(1, graded(:broken)), run_plan())
+    expect routing(1) == "restock 100.00"
+    _ = (regrade(2, unsafe(:broken)), regrade(1, graded(:like_new)))
+    expect lacks_charger(1, "waiting")
   })
 }

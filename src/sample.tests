@@ -23,9 +23,9 @@ pub const usual_prices = Prices {
   weekly_drop_percent: 10,
 }
 
-// A product, which comes with a charger and a cable.
 pub data Listing {
   sku: Text = "cam",
+  accessories: Accessories = ["charger", "cable"],
   vendor_credit: Money = 50,
   shelf_slots: Count = 2,
   weekly_sales: Count = 1,
@@ -61,7 +61,7 @@ pub fn Center.limits(self) -> Limits {
     id: Id<Products>(1),
     sku: @listing.sku,
     name: "Camera",
-    accessories: ["charger", "cable"],
+    accessories: @listing.accessories,
     vendor_id,
     vendor_credit: @listing.vendor_credit,
     shelf_slots: @listing.shelf_slots,

@@ -2,12 +2,14 @@
 // on Monday 2027-03-01.
 import json
 import keys { FakeKeys }
+import time { Date }
 import server/db { Schema }
-import server/scenarios { Reply, TestClient, as_user, kill, start, wait }
+import server/scenarios { Reply, TestClient, as_user, kill, move_clock, start, wait }
 import server/test_db
 import ./database
-import ./fields { Budget, Hours, Money }
+import ./fields { Budget, Count, Hours, Money }
 import ./main
+import ./prices { Prices }
 import ./sample { Listing, faulty, graded, unsafe }
 import ./unit { Condition, Reason }
 
@@ -40,7 +42,7 @@ pub fn product_json(vendor_id: Int, listing: Listing) -> Text {
   json.object()
     .put("sku", listing.sku)
     .put("name", "Camera")
-    .put("accessories", ["charger", "cable"])
+    .put("accessories", listing.accessories)
     .put("vendor_id", vendor_id)
     .put("vendor_credit", listing.vendor_credit)
     .put("shelf_slots", listing.shelf_slots)
@@ -51,6 +53,21 @@ pub fn product_json(vendor_id: Int, listing: Listing) -> Text {
 
 pub fn new_product(vendor_id: Int, listing: Listing = Listing {}) -> Int {
   manager().post("/products", product_json(vendor_id, listing)).int_at("id")
+}
+
+// Starts on Monday 2027-01-04, with README.md's camera as product 1.
+pub fn with_readme_camera(shelf_slots: Count, scene: fn()) {
+  with_server(() => {
+    set_date("2027-01-04")
+    prices = Prices { ..sample.usual_prices, weekly_drop_percent: 3 }
+    expect new_product(new_vendor(), Listing { accessories: ["charger"], shelf_slots, prices }) == 1
+    scene()
+  })
+}
+
+pub fn set_date(text: Str) {
+  date = Date.parse(text) else panic("that's a date")
+  move_clock(date.start_of_day() - time.date(Clock.now()).start_of_day())
 }
 
 pub fn new_allowance(vendor_id: Int, amount: Budget, deadline: Str) -> Int {
@@ -112,8 +129,10 @@ pub fn run_plan() -> Reply {
   reply
 }
 
+pub fn show(id: Int) -> Reply { manager().get("/units/{id}") }
+
 pub fn destination(id: Int) -> Text {
-  shown = manager().get("/units/{id}")
+  shown = show(id)
   if shown.text_at("stage") is "waiting" | "recalled" {
     "none"
   } else {
