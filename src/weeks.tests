@@ -70,6 +70,7 @@ type Tallies {
   traded: Set<(Int, Text)> = Set(),  // Each unit's accessories that it has lent or borrowed.
   loans: List<Loan> = [],
   recalled: Set<Int> = Set(),
+  to_replace: Set<(Int, Text)> = Set(),  // What each unit still has from an unsafe donor.
   first_expected: Map<Int, Amount> = Map(),
   recovered: Map<Int, Amount> = Map(),
 }
@@ -128,6 +129,7 @@ fn Tallies.plan(edit self, before: [Seen]) {
     expect not before[donor.id - 1].condition.missing.has(loan.accessory)
     expect donor.condition.missing.has(loan.accessory) and recipient.condition.missing.is_empty()
     @traded.extend([(donor.id, copy loan.accessory), (recipient.id, copy loan.accessory)])
+    _ = @to_replace.swap_remove((recipient.id, loan.accessory))
   }
 
   @loans.extend(loans)
@@ -242,18 +244,20 @@ fn Tallies.inspect(edit self, before: Seen, found: Condition, units: [Seen]) {
 
   missing = json.decode<List<Text>>(reply.json_at("condition.missing"))
   expect found.missing.all(name => missing.has(name))
+  expect missing.all(
+    name => found.missing.has(name) or before.lent.has(name) or @to_replace.has((before.id, name))
+  )
   @leave_bench(before)
   _ = @recalled.swap_remove(before.id)
   if not found.is_unsafe or @ever_unsafe.has(before.id) { return }
 
   @ever_unsafe.add(before.id)
   for recipient in units {
-    has_borrowed =
-      @loans.any(loan => loan.donor_id == before.id and loan.recipient_id == recipient.id)
-    if has_borrowed and not recipient.has_left() {
-      @leave_bench(recipient)
-      @recalled.add(recipient.id)
-    }
+    loans = @loans.filter(loan => loan.donor_id == before.id and loan.recipient_id == recipient.id)
+    if loans.is_empty() or recipient.has_left() { continue }
+    @leave_bench(recipient)
+    @recalled.add(recipient.id)
+    @to_replace.extend(loans.map(loan => (recipient.id, copy loan.accessory)))
   }
 }
 
@@ -394,6 +398,9 @@ fn Tallies.check_units(self, units: [Seen]) {
     expect (each.stage == "recalled") == @recalled.has(each.id)
     if @recalled.has(each.id) { expect each.destination is none }
   }
+
+  // No unit is completed by an unsafe donor's accessory.
+  for (id, name) in @to_replace { expect units[id - 1].condition.missing.has(name) }
 }
 
 // What the server shows as used is also what it gives the next plan.
@@ -489,4 +496,61 @@ test "the rules hold through weeks of random work" {
       "?from={from}&to={to}",
     )
   })
+}
+
+// ## Runs that dwell on one rule
+
+// Checks the units after each of one kind of step, in a center with one product.
+fn dwell(listing: Listing, step_count: Int, step: fn(edit Tallies, [Seen])) {
+  with_server(() => {
+    var tallies = Tallies {}, units = List<Seen>()
+    vendor_id = new_vendor()
+    tallies.goods[new_product(vendor_id, listing)] = Goods {
+      vendor_id,
+      slots: listing.shelf_slots,
+      prices: listing.prices,
+    }
+
+    for _ in 0..step_count {
+      step(edit tallies, units)
+      units = all_units()
+      tallies.check_units(units)
+    }
+
+    tallies.check_limits(units)
+    tallies.check_reports(units)
+  })
+}
+
+fn Tallies.has_borrowed(self, seen: Seen) -> Bool {
+  @loans.any(loan => loan.recipient_id == seen.id)
+}
+
+// The usual mix of steps seldom recalls a unit, and hardly ever twice.
+fn Tallies.lending_step(edit self, edit rng: random.Rng, units: [Seen]) {
+  found = random_condition(edit rng)
+  match rng.below(16) {
+    0..=3 => @plan(units)
+    4..=6 => {
+      seen = rng.choice(units.filter(each => @has_borrowed(each))) else return
+      @inspect(seen, found, units)
+    }
+    7..=8 => {
+      seen = rng.choice(units.filter(each => not each.lent.is_empty())) else return
+      @inspect(seen, Condition { ..found, is_unsafe: rng.chance(0.7) }, units)
+    }
+    9 => @settle(rng.choice(units) else return, Amount.units(rng.below(10_000)))
+    10 => @set_hours(today().monday(), Time(rng.below(9)), units)
+    11..=12 => _ = new_unit(1, sample.graded(:broken))
+    else => {
+      gaps: List<Accessories> = [["cable"], ["charger"], ["cable", "charger"]]
+      _ = new_unit(1, Condition { ..found, is_unsafe: false, missing: gaps[rng.below(3)] })
+    }
+  }
+}
+
+test "the rules hold while units borrow from donors that turn out to be unsafe" {
+  set_time_limit(120s)
+  var rng = random.new(each(0..8))
+  dwell(Listing { shelf_slots: 9 }, 100, (tallies, units) => tallies.lending_step(edit rng, units))
 }
