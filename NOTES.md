@@ -3,7 +3,7 @@
 ## Open questions about the spec
 
 - **How long may a unit be held?** Taken as without limit. If a shelf sells less than its `weekly_sales`, each plan holds the unit again while its value falls, so managers have to lower that figure. The other way is to clear it after so many weeks, or to go by real sales.
-- **How far should a recall reach?** Only units that haven't left are recalled, and any inspection puts one back on sale, even with the unsafe donor's accessory in it. Nothing warns of those already sold. A donor that has been disposed of or shipped can't be marked unsafe, so its borrowers stay on sale. The other way is to accept that mark, and to count the accessory as missing.
+- **How far should a recall reach?** Nothing warns of units already sold. A donor that has been disposed of or shipped can't be marked unsafe, so its borrowers stay on sale.
 
 ## Rules that must always hold
 
@@ -14,6 +14,7 @@
 5. Only a complete, working unit is restocked, and only where the shelf has room.
 6. A working unit is never scrapped.
 7. Each unit's money is counted once in the report.
+8. Once a donor is marked unsafe, none of its accessories completes a unit that's still here. Units that were recalled before this rule came in are left as they were.
 
 ## Other rules
 
@@ -34,7 +35,8 @@
 - An accessory that a unit has lent stays missing, whatever a later inspection says, until the unit borrows another. One that was borrowed is never lent on.
 - A routed unit keeps its expected amount, and its claim on an allowance, if the product's prices or credit change.
 - Only a faulty or broken unit lends, and only until it's settled. Accessories are borrowed only for a unit that's bound for the shelf, and move at once, even if it's held or repaired first.
-- If a unit is marked unsafe after it has lent, the units that borrowed from it and haven't left are `recalled`. They lose their routings until they're inspected, and a repair that was booked counts as spent.
+- When a unit is first marked unsafe after it has lent, the units that borrowed from it and haven't left are `recalled`. They lose their routings until they're inspected, and a repair that was booked counts as spent.
+- Each accessory that a recalled unit got from that donor counts as missing, even if it has borrowed another since. It stays missing, whatever an inspection says, until a later plan lends it another.
 - A shelf can be cut below what it holds. Those units stay on sale, and no more join them until there's room.
 - A restocked unit holds its slot until it's settled, withdrawn or regraded. A unit that's shipped or settled can't be inspected or rerouted, and one that comes back is a new unit.
 - The report compares only settled units, and lists the others as open. It gives two expectations: the first that a plan made for each unit, and the last.

@@ -76,7 +76,7 @@ Other writes wait for a plan. One of 5,000 units took about 3 s for a mixed back
 - A unit that's routed to restocking works and is complete. One that works is never routed to scrap.
 - An inspection records the grade, the repair hours, an unsafe mark and each accessory that it found missing. If that changes anything, the unit loses its routing.
 - Lending moves just that accessory, from a safe, scrapped unit that has it to a unit of the same product. Neither can lend it again, and the donor lacks it, whatever an inspection says, until it borrows another.
-- A recalled unit has no routing, so it's off sale, until it's inspected. Finding the units to recall isn't proved.
+- A recalled unit has no routing, so it's off sale, until it's inspected. It lacks each accessory that was recalled, whatever an inspection says, until it borrows another. Finding the units and accessories to recall isn't proved.
 - A unit ships only on or before the deadline that's passed in, and a return can't be settled until it has shipped. Looking up the deadline isn't proved.
 
 That each route hands a unit what was sent, and saves the result, is only tested.
@@ -91,7 +91,7 @@ Those hold because each of the solver's picks is checked on every plan, by a led
 Only that ledger gives a unit a routing or moves an accessory, which the compiler checks (src/main.stet). `POST /plans` is proved to make at most one plan, from limits that it read after taking the center's lock, and to pass only that plan's units to be saved (src/plans.stet). No proof sees into SQL, so none covers the lock itself, the sums of what was already used, or what's written. Nor is the plan's list of borrowings proved to match what moved. For those, the database counts again from the rows.
 
 **Checked by the database** at each commit, whoever writes (src/database.stet):
-- An unsafe unit stays unsafe and off sale. When a donor is marked unsafe, the units that borrowed from it and haven't left are recalled.
+- An unsafe unit stays unsafe and off sale. When a donor is marked unsafe, the units that borrowed from it and haven't left are recalled, and what they borrowed is missing.
 - A routing suits its unit's condition, and is final once the unit has left.
 - Each return has an allowance from its own vendor, is for the credit that its product had when it was routed, fits the allowance and has a shipping day no later than the deadline.
 - Each repair is in a week that has hours entered, and fits them along with the hours that were spent.

@@ -41,12 +41,10 @@ pub fn find_donors(edit tx: Tx, wanted: Map<Kind, Int>) -> List<Unit> {
     """)
 }
 
-pub fn find_recipients(edit tx: Tx, donor: Unit) -> List<Unit> {
-  tx.all<Unit>("""
-    select * from {access.units()}
-    where id in (select recipient_id from {access.borrowings()} where donor_id = {donor.id})
-    order by id
-    """)
+pub fn lent_by(edit tx: Tx, donor: Unit) -> List<Borrowing> {
+  tx.all<Borrowing>(
+    "select * from {access.borrowings()} where donor_id = {donor.id} order by recipient_id"
+  )
 }
 
 data NewEntry is Row { borrowing: Borrowing, at: Moment }

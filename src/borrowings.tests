@@ -83,7 +83,8 @@ test "if a donor turns out to be unsafe, what it completed is off sale until it'
 
     _ = regrade(unsold, graded(:used))
     _ = run_plan()
-    expect destination(unsold) == "restock"
+    expect destination(unsold) == "clearance"
+    expect missing(unsold) == `["cable"]` and missing(sold) == "[]"
   })
 }
 
@@ -135,5 +136,21 @@ test "a recall reaches an accessory even if the unit has borrowed another since"
     expect routing(1) == "restock 100.00"
     _ = (regrade(2, unsafe(:broken)), regrade(1, graded(:like_new)))
     expect lacks_charger(1, "waiting")
+  })
+}
+
+test "a plan and an unsafe mark that arrive at once leave no unit with that donor's accessory" {
+  with_server(() => {
+    camera = new_product(new_vendor())
+    donor = new_unit(camera, graded(:broken))
+    _ = run_plan()
+    lacking = new_unit(camera, graded(:used, ["cable"]))
+    statuses = simulate(only: [], () => tasks.map_index(2, at => match at {
+      0 => manager().post("/plans", "").status()
+      else => regrade(donor, unsafe(:broken)).status()
+    }))
+
+    expect statuses == [200, 200]
+    expect missing(lacking) == `["cable"]` and destination(lacking) != "restock"
   })
 }

@@ -337,5 +337,27 @@ pub Migrations is db.Schema {
           add constraint admin_has_no_stored_token check (id <> 1 or token_hash is null)
         """,
     ),
+
+    // A recalled accessory is missing until it's replaced. Earlier recalls are left as they were.
+    db.step(
+      "add_to_replace",
+      """
+        alter table unit
+          add column to_replace text[] not null default array[]::text[],
+          add constraint recalled_stays_missing check (to_replace <@ missing) not valid
+        """,
+    ),
+    db.step("validate_to_replace", "alter table unit validate constraint recalled_stays_missing"),
+    db_rules.on_update(
+      "recall_reaches_accessory",
+      "unit",
+      """
+        old.is_unsafe or not new.is_unsafe or not exists (
+          select 1 from borrowing, unit recipient
+          where borrowing.donor_id = new.id and recipient.id = borrowing.recipient_id
+            and recipient.stage not in ('shipped', 'settled')
+            and borrowing.accessory <> all (recipient.to_replace))
+        """,
+    ),
   ]
 }

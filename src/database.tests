@@ -165,6 +165,26 @@ test "the database keeps a lent accessory off its donor" {
   })
 }
 
+test "the database keeps an unsafe donor's accessory out of the unit that borrowed it" {
+  with_planned_center(() => {
+    expect breaks(
+      "recall_reaches_accessory",
+      """
+        with recipient as (
+          update unit set stage = 'recalled', destination = null, expected = null where id = 4
+        )
+        update unit set is_unsafe = true where id = 3
+        """,
+    )
+
+    expect regrade(3, sample.unsafe(:broken)).status() == 200
+    expect breaks(
+      "recalled_stays_missing",
+      "update unit set missing = array[]::text[] where id = 4",
+    )
+  })
+}
+
 test "a donor that's found to work after all can borrow what it lent" {
   with_planned_center(() => {
     expect manager().patch("/products/1", `{"shelf_slots":9}`).status() == 200
@@ -236,5 +256,37 @@ test "the database keeps no token for the first manager, even one that an older 
   test_db.run(main.main, older, inserts: [issued], () => {
     expect scene.with_token("bob", "old").get("/accounts").status() == 401
     expect breaks("admin_has_no_stored_token", "update account set token_hash = sha256('new')")
+  })
+}
+
+// These are the migrations from before recalls reached accessories, and holds had limits.
+const older_step_count = 40
+
+const older_camera: Sql = """
+  insert into vendor (name) values ('Acme');
+  insert into product values
+    (1, 'cam', 'Camera', array['charger'], 1, 50, 1, 1, 100, 80, 40, 30, 10, 10, '2027-03-01');
+  insert into unit (id, product_id, reason, received_on, grade, is_unsafe, missing) values
+    (1, 1, 'other', '2027-01-04', 'used', false, array[]::text[]),
+    (2, 1, 'other', '2027-01-04', 'like_new', false, array[]::text[])
+  """
+
+// Unit 2 lends its charger to unit 1, and is then marked unsafe.
+const older_recall: Sql = """
+  with recipient as (update unit set borrowed = array['charger'] where id = 1), donor as (
+    update unit set grade = 'broken', missing = array['charger'], lent = array['charger'],
+      stage = 'routed', destination = 'scrap', expected = 0
+    where id = 2)
+  insert into borrowing (accessory, donor_id, recipient_id, at) values ('charger', 2, 1, now());
+  with recipient as (update unit set stage = 'recalled' where id = 1)
+  update unit set is_unsafe = true where id = 2
+  """
+
+test "a unit that an older build recalled is left as it is" {
+  older = Migrations.steps[..older_step_count]
+  test_db.run(main.main, older, inserts: [older_camera, older_recall], () => {
+    expect regrade(2, sample.unsafe(:broken)).status() == 200
+    expect scene.show(1).text_at("stage") == "recalled"
+    expect regrade(1, graded(:used)).json_at("condition.missing") == "[]"
   })
 }

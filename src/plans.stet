@@ -174,7 +174,8 @@ fn save_units(edit tx: Tx, turn: Turn, changed: [Unit]) {
       stage = excluded.stage, destination = excluded.destination, expected = excluded.expected,
       allowance_id = excluded.allowance_id, week = excluded.week,
       first_expected = excluded.first_expected,
-      missing = excluded.missing, lent = excluded.lent, borrowed = excluded.borrowed
+      missing = excluded.missing, lent = excluded.lent, borrowed = excluded.borrowed,
+      to_replace = excluded.to_replace
     """)
 }
 

@@ -85,8 +85,9 @@ pub type Unit {
   pub readonly reason: Reason,
   pub readonly received_on: Date,
   pub readonly condition: Condition,
-  pub readonly lent: List<Accessory> = [],      // Taken from it for other units.
-  pub readonly borrowed: List<Accessory> = [],  // Given to it from other units.
+  pub readonly lent: List<Accessory> = [],        // Taken from it for other units.
+  pub readonly borrowed: List<Accessory> = [],    // Given to it from other units.
+  pub readonly to_replace: List<Accessory> = [],  // Recalled, and not borrowed again since.
   pub readonly stage: Stage = :waiting,
 
   // These four are its Routing, while it has one.
@@ -128,6 +129,13 @@ pub type Unit {
   // allow(slow-guard): each list has at most its product's 20 accessories.
   claim every name in @lent { @condition.missing.has(name) or @borrowed.has(name) }
 
+  // What it had from an unsafe donor doesn't complete it, whatever an inspection says.
+  // allow(slow-guard): likewise.
+  claim every name in @to_replace { @condition.missing.has(name) }
+
+  // Only a recall adds to those, and only borrowing another takes one off, as `lend` claims.
+  claim every method except [recall] { @to_replace == old @to_replace }
+
   claim every method {
     if old @condition.is_unsafe { @condition.is_unsafe }
   }
@@ -144,8 +152,8 @@ pub type Unit {
   // Only `route` gives it a routing, or changes what that reserves. The others can only end one.
   claim every method except [route] { @destination is none or @keeps_routing_of(old self) }
 
-  // What it lacks changes only by an inspection or a loan.
-  claim every method except [inspect, lend] { @condition == old @condition }
+  // What it lacks changes only by an inspection, a loan or a recall.
+  claim every method except [inspect, lend, recall] { @condition == old @condition }
 
   // Only a loan changes what it has lent or borrowed.
   claim every method except [lend] { @lent == old @lent and @borrowed == old @borrowed }
@@ -181,7 +189,9 @@ spec fn Unit.has_given_up(self, name: Accessory) -> Bool {
   @lent.has(name) and not @borrowed.has(name)
 }
 
-pub Unit is Json
+// A reply shows what's to be replaced only as missing.
+pub Unit is Json { skip to_replace }
+pub Unit is row_ids.Searchable
 pub Unit is Row
 
 // A condition's only text is its accessories' names, which belong to the unit around it.
@@ -226,10 +236,12 @@ pub fn Unit.inspect(edit self, found: Condition) {
     @condition.is_unsafe == (found.is_unsafe or old @condition.is_unsafe)
   }
 
-  // It lacks all that was found missing, and otherwise only what it has lent and not replaced.
+  // It lacks all that was found missing, and otherwise only what was lent or recalled, and hasn't
+  // been replaced.
   claim if succeeds {
     every name: Accessory {
-      @condition.missing.has(name) == (found.missing.has(name) or @has_given_up(name))
+      @condition.missing.has(name)
+        == (found.missing.has(name) or @has_given_up(name) or @to_replace.has(name))
     }
   }
 
@@ -242,9 +254,7 @@ pub fn Unit.inspect(edit self, found: Condition) {
   claim if old @stage is :recalled or old @destination == :repair { @stage is :waiting }
 
   if @has_left() { fail Refusal.has_left }
-  taken = @condition.missing.filter(
-    name => @lent.has(name) and not @borrowed.has(name) and not found.missing.has(name)
-  )
+  taken = @condition.missing.filter(name => @stays_missing(name) and not found.missing.has(name))
   condition = Condition {
     ..copy found,
     is_unsafe: found.is_unsafe or @condition.is_unsafe,
@@ -254,6 +264,10 @@ pub fn Unit.inspect(edit self, found: Condition) {
 
   if condition != @condition or @destination == :repair or @stage is :recalled { @clear_routing() }
   @condition = condition
+}
+
+fn Unit.stays_missing(self, name: Accessory) -> Bool {
+  (@lent.has(name) and not @borrowed.has(name)) or @to_replace.has(name)
 }
 
 // Whether a plan may give it a new routing.
@@ -302,14 +316,33 @@ pub fn Unit.withdraw(edit self) {
   @clear_routing()
 }
 
-// Sends it back to an inspector.
-pub fn Unit.recall(edit self) {
+// Sends it back to an inspector, without the accessories that it got from an unsafe donor.
+pub fn Unit.recall(edit self, names: [Accessory]) {
   claim fails == (old @stage is :shipped | :settled)
+  claim if fails { self == old self }
   claim if succeeds { @stage is :recalled and @destination is none }
+
+  // It lacks those until they're replaced, and is otherwise as it was.
+  claim if succeeds {
+    every name: Accessory {
+      @condition.missing.has(name) == (names.has(name) or (old self).condition.missing.has(name))
+        and @to_replace.has(name) == (names.has(name) or (old self).to_replace.has(name))
+    }
+  }
+
+  claim @condition.grade == old @condition.grade
+    and @condition.is_unsafe == old @condition.is_unsafe
+    and @condition.repair_hours == old @condition.repair_hours
 
   if @has_left() { fail Refusal.has_left }
   @clear_routing()
   @stage = :recalled
+
+  kept = @condition.missing.filter(name => not names.has(name))
+
+  // allow(slow-guard): these are some of its product's accessories, so there are at most 20.
+  @condition.missing = (kept + names).sorted()
+  @to_replace = @to_replace.filter(name => not names.has(name)) + names
 }
 
 fn Unit.clear_routing(edit self) {
@@ -401,6 +434,13 @@ pub fn Unit.lend(edit self, name: Accessory, edit to: Unit) -> Bool {
     }
   }
 
+  // It replaces one that was recalled, and no other.
+  claim if result {
+    every other: Accessory {
+      to.to_replace.has(other) == (other != name and (old to).to_replace.has(other))
+    }
+  }
+
   // Neither can ever lend it again, and neither is rerouted.
   claim if result { @has_traded(name) and to.has_traded(name) }
   claim every other: Accessory {
@@ -423,5 +463,6 @@ pub fn Unit.lend(edit self, name: Accessory, edit to: Unit) -> Bool {
   // allow(slow-guard): there are at most 20.
   to.condition.missing = to.condition.missing.filter(other => other != name)
   to.borrowed.push_unique(name)
+  to.to_replace = to.to_replace.filter(other => other != name)
   true
 }

@@ -108,11 +108,13 @@ fn inspect(worker: Worker, edit tx: Tx, id: Id<Units>, found: Condition) -> Unit
 
 // What made a unit unsafe may be an accessory that it has already lent.
 fn recall_recipients(edit tx: Tx, turn: Turn, donor: Unit) {
-  for recipient in borrowings.find_recipients(edit tx, donor) {
+  for recipient_id, loans in borrowings.lent_by(edit tx, donor)
+      .group_by(loan => loan.recipient_id) {
+    recipient = find(edit tx, recipient_id)
     if recipient.has_left() { continue }
     bench.keep_hours_of(edit tx, turn, recipient)
     _ = update(edit tx, turn, recipient, after => {
-      after.recall()
+      after.recall(loans.map(loan => loan.accessory))
       :recalled
     })
   }
