@@ -3,9 +3,10 @@ import tasks
 import server/scenarios
 import ./sample { Listing, graded, unsafe }
 import ./scene {
-  destination, event_types, manager, new_product, new_unit, new_vendor, recover, regrade, run_plan,
-  show, with_server,
+  destination, event_types, is_conflict, manager, new_product, new_unit, new_vendor, recover,
+  regrade, run_plan, show, with_server,
 }
+import ./unit { Condition }
 
 with scenarios
 with Keys, keys.KeyChecks = scene.fake_keys()
@@ -152,5 +153,54 @@ test "a plan and an unsafe mark that arrive at once leave no unit with that dono
 
     expect statuses == [200, 200]
     expect missing(lacking) == `["cable"]` and destination(lacking) != "restock"
+  })
+}
+
+test "a donor that was disposed of can be marked unsafe, which recalls its charger" {
+  with_lent_charger(() => {
+    disposed = recover(2, 0)
+    expect is_conflict(regrade(2, graded(:broken)), "has_left")
+    expect regrade(2, Condition { ..unsafe(:used), missing: ["strap"] }).status() == 400
+    expect show(2).body == disposed.body and routing(1) == "restock 100.00"
+
+    expect regrade(2, unsafe(:used)).status() == 200
+    expect show(2).body == disposed.body.replace(`"is_unsafe":false`, `"is_unsafe":true`)
+    expect lacks_charger(2, "settled") and routing(2) == "scrap 0.00"
+    expect event_types(2) == ["received", "routed", "lent", "settled", "inspected"]
+    expect manager().get("/units/2/history").json_at("items.4.event")
+      == `{"type":"inspected","grade":"broken","is_unsafe":true,"missing":["charger"]}`
+    expect lacks_charger(1, "recalled")
+  })
+}
+
+test "so can one that was shipped to its vendor, and its money and its allowance stay as they were" {
+  with_lent_charger(() => {
+    path = "/allowances/{scene.new_allowance(1, 50, "2027-01-04")}"
+    _ = (manager().delete("/units/2/routing"), run_plan())
+    expect manager().post("/units/2/shipment", "").status() == 200
+    if each(false, true) { expect recover(2, 45).status() == 200 }
+    shipped = show(2)
+    scene.set_date("2027-01-05")
+    expect manager().patch("/products/1", `{"vendor_credit":70}`).status() == 200
+
+    expect regrade(2, unsafe(:faulty)).body
+      == shipped.body.replace(`"is_unsafe":false`, `"is_unsafe":true`)
+    expect manager().get(path).json_at("used") == "50.00"
+    expect lacks_charger(1, "recalled")
+
+    // Another mark is accepted too, but recalls nothing.
+    _ = regrade(1, graded(:like_new))
+    expect regrade(2, unsafe(:broken)).status() == 200
+    expect is_conflict(regrade(2, graded(:broken)), "has_left")
+    expect lacks_charger(1, "waiting")
+  })
+}
+
+test "a donor that was sold can't be marked unsafe, and nothing is recalled" {
+  with_lent_charger(() => {
+    _ = (regrade(2, graded(:used)), run_plan())
+    expect routing(2) == "clearance 30.00" and recover(2, 30).status() == 200
+    expect is_conflict(regrade(2, unsafe(:used)), "has_left")
+    expect routing(1) == "restock 100.00"
   })
 }
