@@ -226,19 +226,27 @@ pub fn Unit.has_left(self) -> Bool { @stage is :shipped | :settled }
 
 // A unit loses its routing if anything about it has changed, or if it's back from the bench.
 pub fn Unit.inspect(edit self, found: Condition) {
-  claim fails == (old self).has_left()
-  claim if fails { self == old self }
-  claim if succeeds {
-    @condition.grade == found.grade and @condition.repair_hours == found.repair_hours
-  }
+  spec was_here = not (old self).has_left()
 
+  // Only a sale makes it too late to mark a unit unsafe.
+  claim succeeds == (was_here or (found.is_unsafe and old @destination is some(:scrap | :vendor)))
+  claim if fails { self == old self }
   claim if succeeds {
     @condition.is_unsafe == (found.is_unsafe or old @condition.is_unsafe)
   }
 
+  // If it has left, nothing else changes, including its money and its claim on an allowance.
+  claim if succeeds and not was_here {
+    self == Unit { ..old self, condition: Condition { ..old @condition, is_unsafe: true } }
+  }
+
+  claim if was_here {
+    @condition.grade == found.grade and @condition.repair_hours == found.repair_hours
+  }
+
   // It lacks all that was found missing, and otherwise only what was lent or recalled, and hasn't
   // been replaced.
-  claim if succeeds {
+  claim if was_here {
     every name: Accessory {
       @condition.missing.has(name)
         == (found.missing.has(name) or @has_given_up(name) or @to_replace.has(name))
@@ -248,7 +256,7 @@ pub fn Unit.inspect(edit self, found: Condition) {
   // A unit that's found to lack anything isn't left on the shelf.
   claim if succeeds and not found.missing.is_empty() { @destination != :restock }
 
-  claim if @condition != old @condition { @destination is none }
+  claim if was_here and @condition != old @condition { @destination is none }
 
   // It ends a recall or a repair, whatever it finds.
   claim if old @stage is :recalled or old @destination == :repair { @stage is :waiting }

@@ -239,14 +239,21 @@ fn Tallies.receive(edit self, edit rng: random.Rng) {
 
 fn Tallies.inspect(edit self, before: Seen, found: Condition, units: [Seen]) {
   reply = regrade(before.id, found)
-  expect reply.status() == if before.has_left() { 409 } else { 200 }
-  if reply.status() != 200 { return }
+  was_sold = before.has_left() and before.destination is some("restock" | "clearance")
+  is_refused = was_sold or (before.has_left() and not found.is_unsafe)
+  expect reply.status() == if is_refused { 409 } else { 200 }
+  if is_refused { return }
 
-  missing = json.decode<List<Text>>(reply.json_at("condition.missing"))
-  expect found.missing.all(name => missing.has(name))
-  expect missing.all(
-    name => found.missing.has(name) or before.lent.has(name) or @to_replace.has((before.id, name))
-  )
+  after = json.decode<Seen>(reply.body)
+  if before.has_left() {
+    expect after == before
+  } else {
+    expect found.missing.all(name => after.condition.missing.has(name))
+    expect after.condition.missing.all(
+      name => found.missing.has(name) or before.lent.has(name) or @to_replace.has((before.id, name))
+    )
+  }
+
   @leave_bench(before)
   _ = @recalled.swap_remove(before.id)
   if not found.is_unsafe or @ever_unsafe.has(before.id) { return }
