@@ -3,7 +3,7 @@
 ## Open questions about the spec
 
 - **How long may a unit be held?** Taken as without limit. If a shelf sells less than its `weekly_sales`, each plan holds the unit again while its value falls, so managers have to lower that figure. The other way is to clear it after so many weeks, or to go by real sales.
-- **How far should a recall reach?** Nothing warns of units already sold. A donor that has been disposed of or shipped can't be marked unsafe, so its borrowers stay on sale.
+- **How far should a recall reach?** Nothing warns of units already sold.
 
 ## Rules that must always hold
 
@@ -15,6 +15,7 @@
 6. A working unit is never scrapped.
 7. Each unit's money is counted once in the report.
 8. Once a donor is marked unsafe, none of its accessories completes a unit that's still here. Units that were recalled before this rule came in are left as they were.
+9. Marking a unit that has left changes neither its money nor what it used of an allowance.
 
 ## Other rules
 
@@ -38,5 +39,6 @@
 - When a unit is first marked unsafe after it has lent, the units that borrowed from it and haven't left are `recalled`. They lose their routings until they're inspected, and a repair that was booked counts as spent.
 - Each accessory that a recalled unit got from that donor counts as missing, even if it has borrowed another since. It stays missing, whatever an inspection says, until a later plan lends it another.
 - A shelf can be cut below what it holds. Those units stay on sale, and no more join them until there's room.
-- A restocked unit holds its slot until it's settled, withdrawn or regraded. A unit that's shipped or settled can't be inspected or rerouted, and one that comes back is a new unit.
+- A restocked unit holds its slot until it's settled, withdrawn or regraded. A unit that's shipped or settled can't be rerouted, and one that comes back is a new unit.
+- A unit that was disposed of or shipped to its vendor accepts a valid inspection whose `is_unsafe` is true, even if it's already marked. That sets the mark and recalls as usual. The rest is ignored, so the history shows the condition that it left in, with the mark. Any other inspection of a unit that has left is a 409 `has_left`.
 - The report compares only settled units, and lists the others as open. It gives two expectations: the first that a plan made for each unit, and the last.

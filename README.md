@@ -44,7 +44,7 @@ Every route but `/healthz` needs a bearer token. Those marked M are for managers
 | `PUT /bench/:monday` | M | Sets a week's `{hours}` |
 | `GET /vendors`, `/products?sku`, `/products/:id`, `/allowances?vendor_id`, `/allowances/:id`, `/bench?from` | | Shows those, with today's prices for one product, and how much of each limit is `used` |
 | `POST /units` | | Receives `{product_id, reason, condition}` |
-| `POST /units/:id/inspections` | | Records a new condition |
+| `POST /units/:id/inspections` | | Records a new condition. Of a unit that was disposed of or shipped, it records only an unsafe mark. A sold unit can't be marked unsafe |
 | `GET /units?product_id&stage&destination` | | Lists units. With `stage=routed` and a destination, it's a work list |
 | `GET /units/:id`, `/units/:id/history` | | Shows a unit, or each of its grades, routings and borrowings |
 | `GET /plans/preview`, `POST /plans` | M | Shows a plan, or carries it out |
@@ -74,7 +74,8 @@ Other writes wait for a plan. One of 5,000 units took about 3 s for a mixed back
 **Proved** of every unit, whatever is done to it (src/unit.stet):
 - An unsafe unit is only ever routed to the vendor or to scrap, and the mark is never lifted.
 - A unit that's routed to restocking works and is complete. One that works is never routed to scrap.
-- An inspection records the grade, the repair hours, an unsafe mark and each accessory that it found missing. If that changes anything, the unit loses its routing.
+- An inspection of a unit that's still here records the grade, the repair hours, an unsafe mark and each accessory that it found missing. If that changes anything, the unit loses its routing.
+- A unit that was disposed of or shipped can still be marked unsafe, and that changes nothing else about it. Any other inspection of a unit that has left is refused.
 - Lending moves just that accessory, from a safe, scrapped unit that has it to a unit of the same product. Neither can lend it again, and the donor lacks it, whatever an inspection says, until it borrows another.
 - A recalled unit has no routing, so it's off sale, until it's inspected. It lacks each accessory that was recalled, whatever an inspection says, until it borrows another. Finding the units and accessories to recall isn't proved.
 - A unit ships only on or before the deadline that's passed in, and a return can't be settled until it has shipped. Looking up the deadline isn't proved.

@@ -224,7 +224,8 @@ pub fn Unit.new(
 
 pub fn Unit.has_left(self) -> Bool { @stage is :shipped | :settled }
 
-// A unit loses its routing if anything about it has changed, or if it's back from the bench.
+// A unit loses its routing if anything about it has changed, or if it's back from the bench. One
+// that was disposed of or shipped can still be marked unsafe, since it may have lent accessories.
 pub fn Unit.inspect(edit self, found: Condition) {
   spec was_here = not (old self).has_left()
 
@@ -261,7 +262,12 @@ pub fn Unit.inspect(edit self, found: Condition) {
   // It ends a recall or a repair, whatever it finds.
   claim if old @stage is :recalled or old @destination == :repair { @stage is :waiting }
 
-  if @has_left() { fail Refusal.has_left }
+  if @has_left() {
+    if not found.is_unsafe or @destination is some(:restock | :clearance) { fail Refusal.has_left }
+    @condition.is_unsafe = true
+    return
+  }
+
   taken = @condition.missing.filter(name => @stays_missing(name) and not found.missing.has(name))
   condition = Condition {
     ..copy found,
