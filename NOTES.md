@@ -3,7 +3,6 @@
 ## Open questions about the spec
 
 - **How long may a unit be held?** Taken as without limit. If a shelf sells less than its `weekly_sales`, each plan holds the unit again while its value falls, so managers have to lower that figure. The other way is to clear it after so many weeks, or to go by real sales.
-- **How far should a recall reach?** Nothing warns of units already sold.
 
 ## Rules that must always hold
 

@@ -49,6 +49,7 @@ Every route but `/healthz` needs a bearer token. Those marked M are for managers
 | `GET /units/:id`, `/units/:id/history` | | Shows a unit, or each of its grades, routings and borrowings |
 | `GET /plans/preview`, `POST /plans` | M | Shows a plan, or carries it out |
 | `GET /borrowings` | | Lists the accessories that plans have moved, newest first |
+| `GET /recalls` | | Lists those whose donor is marked unsafe, each with today's `recipient_stage` and any `recipient_destination`. It says which buyers to contact, and what to take out of which box |
 | `DELETE /units/:id/routing` | M | Sends a unit back to wait, and frees what it had reserved |
 | `POST /units/:id/shipment` | | Ships a unit to its vendor |
 | `PUT /units/:id/recovery` | M | Settles a unit for `{amount}`, or corrects that. For scrap, it records the disposal |
@@ -101,7 +102,7 @@ Only that ledger gives a unit a routing or moves an accessory, which the compile
 
 The database doesn't read the clock, and can't tell a finished repair from a withdrawn one. So it doesn't check that a shipping day is the real one, or that a finished repair's hours were added to those spent.
 
-**Only tested:** those last two, that plans are good and are saved whole, the forecast of shelf room, the prices and expected amounts, the history, the report, roles, and saving through crashes and races.
+**Only tested:** those last two, that plans are good and are saved whole, the forecast of shelf room, the prices and expected amounts, the history, the list of recalls, the report, roles, and saving through crashes and races.
 - src/weeks.tests works a center at random while its allowances, hours, shelves and prices change. It compares each limit's use, each expected amount and every figure of both reports with its own tallies. A repair's expected amount only has to be one that its sale could bring.
 - The solver is a heuristic. On trial backlogs it found the best plan for up to eight units, and for 150 or more it came within 2% of the most that any plan could expect. Nothing guarantees that, and those in between may fall further short.
 - test/backlog.py runs the largest plan on two real servers at once, and test/allowances.py runs it with up to 1,200 allowances.

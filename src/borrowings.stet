@@ -1,7 +1,8 @@
-// The accessories that plans have moved, which is also the floor's list of what to move.
+// The accessories that plans have moved, which is also the floor's list of what to move, and of
+// what to take out again.
 import format
 import json { Json }
-import sql { Row }
+import sql { Row, Rows }
 import server/db { Page, Tx }
 import server/http
 import server/verbs { Verbs }
@@ -9,16 +10,34 @@ import ./access { Turn, Worker }
 import ./fields { Paging }
 import ./history
 import ./spares { Borrowing, Kind }
-import ./unit { Unit }
+import ./unit { Destination, Stage, Unit }
 
 pub fn add_routes(edit router: http.Router<Text>) {
   router.read("GET /borrowings", list_borrowings)
+  router.read("GET /recalls", list_recalls)
 }
 
 data Entry is Json, Row { id: Int, borrowing: format.Flat<Borrowing>, at: Moment }
 
 fn list_borrowings(_: Worker, paging: Paging) -> Page<Entry> {
   db.page<Entry>(access.borrowings(), "id desc", paging.page())
+}
+
+data Recall is Json, Row {
+  id: Int,
+  borrowing: format.Flat<Borrowing>,
+  at: Moment,
+  recipient_stage: Stage,
+  recipient_destination: Destination?,
+}
+
+fn list_recalls(_: Worker, paging: Paging) -> Page<Recall> {
+  recalls: Rows<Recall> = """
+    select borrowing.*, unit.stage as recipient_stage, unit.destination as recipient_destination
+    from {access.borrowings()} join {access.units()} on unit.id = borrowing.recipient_id
+    where borrowing.donor_id in (select id from {access.units()} where is_unsafe)
+    """
+  db.page<Recall>(recalls, "id desc", paging.page())
 }
 
 // Returns enough of the oldest scrapped units to supply what's wanted, as far as they can.

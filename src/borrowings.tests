@@ -104,6 +104,11 @@ fn lacks_charger(id: Int, stage: Str) -> Bool {
   show(id).text_at("stage") == stage and missing(id) == `["charger"]`
 }
 
+fn recalled_donors() -> List<Int> {
+  listed = manager().get("/recalls")
+  List.filled_by(listed.int_at("items.size"), at => listed.int_at("items.{at}.donor_id"))
+}
+
 test "an unsafe donor's charger counts as missing, whatever an inspection says" {
   with_lent_charger(() => {
     _ = regrade(2, unsafe(:broken))
@@ -126,8 +131,9 @@ test "a recalled charger can be replaced, and only its donor's first mark recall
     expect regrade(2, unsafe(:broken)).status() == 200
     expect routing(1) == "restock 100.00" and missing(1) == "[]"
 
+    expect recalled_donors() == [2]
     _ = regrade(3, unsafe(:broken))
-    expect lacks_charger(1, "recalled")
+    expect lacks_charger(1, "recalled") and recalled_donors() == [3, 2]
   })
 }
 
@@ -202,5 +208,49 @@ test "a donor that was sold can't be marked unsafe, and nothing is recalled" {
     expect routing(2) == "clearance 30.00" and recover(2, 30).status() == 200
     expect is_conflict(regrade(2, unsafe(:used)), "has_left")
     expect routing(1) == "restock 100.00"
+  })
+}
+
+// The first borrowing as GET /borrowings has it, with more fields.
+fn borrowing_with(fields: Str) -> Text {
+  manager().get("/borrowings").json_at("items.0").replace("}", ",{fields}}")
+}
+
+test "a unit that was sold with an unsafe donor's charger is listed, and isn't changed" {
+  with_lent_charger(() => {
+    sold = recover(1, 95)
+    expect recalled_donors().is_empty()
+
+    _ = regrade(2, unsafe(:broken))
+    expect show(1).body == sold.body and event_types(1).last() == "settled"
+    recall = borrowing_with(`"recipient_stage":"settled","recipient_destination":"restock"`)
+    expect recall.contains(`"accessory":"charger","donor_id":2,"recipient_id":1`)
+    expect scene.new_inspector("ann").get("/recalls").json_at("items") == "[{recall}]"
+    expect is_conflict(regrade(1, unsafe(:like_new)), "has_left")
+  })
+}
+
+test "the list of recalls shows where each recipient is today" {
+  with_lent_charger(() => {
+    _ = regrade(2, unsafe(:broken))
+    expect manager().get("/recalls").json_at("items.0")
+      == borrowing_with(`"recipient_stage":"recalled"`)
+    _ = (regrade(1, graded(:like_new)), run_plan())
+    expect manager().get("/recalls").json_at("items.0")
+      == borrowing_with(`"recipient_stage":"routed","recipient_destination":"clearance"`)
+  })
+}
+
+test "the list of recalls comes in pages, which pass over safe donors" {
+  scene.with_readme_camera(3, () => {
+    for _ in 0..3 {
+      _ = (new_unit(1, graded(:used, ["charger"])), new_unit(1, graded(:broken)), run_plan())
+    }
+
+    for donor in [6, 2] { _ = regrade(donor, unsafe(:broken)) }
+    first = manager().get("/recalls?limit=1")
+    second = manager().get("/recalls?limit=1&after={first.text_at("next")}")
+    expect first.int_at("items.0.donor_id") == 6 and second.int_at("items.0.donor_id") == 2
+    expect recalled_donors() == [6, 2]
   })
 }

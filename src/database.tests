@@ -282,9 +282,10 @@ const older_recall: Sql = """
   update unit set is_unsafe = true where id = 2
   """
 
-test "a unit that an older build recalled is left as it is" {
+test "an older build's recall is listed, and its unit is left as it is" {
   older = Migrations.steps[..older_step_count]
   test_db.run(main.main, older, inserts: [older_camera, older_recall], () => {
+    expect manager().get("/recalls").int_at("items.0.recipient_id") == 1
     expect regrade(2, sample.unsafe(:broken)).status() == 200
     expect scene.show(1).text_at("stage") == "recalled"
     expect regrade(1, graded(:used)).json_at("condition.missing") == "[]"

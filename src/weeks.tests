@@ -40,6 +40,8 @@ fn Seen.is_on_shelf(self) -> Bool { @stage == "routed" and @destination == "rest
 
 data Loan is Json { accessory: Text, donor_id: Int, recipient_id: Int }
 
+data Recall is Json { loan: format.Flat<Loan>, recipient_stage: Text, recipient_destination: Text? }
+
 // What the managers last entered.
 data Goods {
   vendor_id: Int,
@@ -410,6 +412,16 @@ fn Tallies.check_units(self, units: [Seen]) {
   for (id, name) in @to_replace { expect units[id - 1].condition.missing.has(name) }
 }
 
+fn Tallies.check_recalls(self, units: [Seen]) {
+  unsafe_loans = @loans.reversed().filter(loan => @ever_unsafe.has(loan.donor_id))
+  expect json.decode<List<Recall>>(manager().get("/recalls?limit=200").json_at("items"))
+    == unsafe_loans.map(loan => Recall {
+      loan: format.Flat(loan),
+      recipient_stage: units[loan.recipient_id - 1].stage,
+      recipient_destination: units[loan.recipient_id - 1].destination,
+    })
+}
+
 // What the server shows as used is also what it gives the next plan.
 fn Tallies.check_limits(self, units: [Seen]) {
   allowances = manager().get("/allowances?limit=200")
@@ -559,5 +571,8 @@ fn Tallies.lending_step(edit self, edit rng: random.Rng, units: [Seen]) {
 test "the rules hold while units borrow from donors that turn out to be unsafe" {
   set_time_limit(120s)
   var rng = random.new(each(0..8))
-  dwell(Listing { shelf_slots: 9 }, 100, (tallies, units) => tallies.lending_step(edit rng, units))
+  dwell(Listing { shelf_slots: 9 }, 100, (tallies, units) => {
+    tallies.check_recalls(units)
+    tallies.lending_step(edit rng, units)
+  })
 }
