@@ -4,7 +4,7 @@ import server/scenarios
 import ./sample { Listing, graded, unsafe }
 import ./scene {
   destination, event_types, is_conflict, manager, new_product, new_unit, new_vendor, recover,
-  regrade, run_plan, show, with_server,
+  regrade, routing, run_plan, show, with_server,
 }
 import ./unit { Condition }
 
@@ -97,8 +97,6 @@ fn with_lent_charger(steps: fn()) {
     steps()
   })
 }
-
-fn routing(id: Int) -> Text { "{destination(id)} {show(id).json_at("expected")}" }
 
 fn lacks_charger(id: Int, stage: Str) -> Bool {
   show(id).text_at("stage") == stage and missing(id) == `["charger"]`

@@ -140,6 +140,8 @@ pub fn destination(id: Int) -> Text {
   }
 }
 
+pub fn routing(id: Int) -> Text { "{destination(id)} {show(id).json_at("expected")}" }
+
 pub fn recover(id: Int, amount: Money) -> Reply {
   manager().put("/units/{id}/recovery", json.object().put("amount", amount).finish())
 }
