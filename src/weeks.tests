@@ -36,6 +36,7 @@ data Seen is Json {
 }
 
 fn Seen.has_left(self) -> Bool { @stage is "shipped" | "settled" }
+fn Seen.is_held(self) -> Bool { @destination is some("hold_for_shelf" | "hold_for_bench") }
 fn Seen.is_on_shelf(self) -> Bool { @stage == "routed" and @destination == "restock" }
 
 data Loan is Json { accessory: Text, donor_id: Int, recipient_id: Int }
@@ -73,6 +74,7 @@ type Tallies {
   loans: List<Loan> = [],
   recalled: Set<Int> = Set(),
   to_replace: Set<(Int, Text)> = Set(),  // What each unit still has from an unsafe donor.
+  hold_limits: Map<Int, Date> = Map(),
   first_expected: Map<Int, Amount> = Map(),
   recovered: Map<Int, Amount> = Map(),
 }
@@ -118,7 +120,7 @@ fn Tallies.is_to_decide(self, seen: Seen) -> Bool {
   if seen.stage != "routed" { return seen.stage == "waiting" }
   if seen.allowance_id is some(id) { return @grants[id].deadline < today() }
   if seen.destination == "repair" { return seen.week != today().monday() }
-  seen.destination is some("hold_for_shelf" | "hold_for_bench")
+  seen.is_held()
 }
 
 fn Tallies.plan(edit self, before: [Seen]) {
@@ -144,6 +146,9 @@ fn Tallies.plan(edit self, before: [Seen]) {
       @check_expected(each)
       @check_nothing_better(each, after)
       _ = @first_expected.get_or_insert(each.id, each.expected else panic("it's routed"))
+      if each.is_held() {
+        _ = @hold_limits.get_or_insert(each.id, days_after(today().monday(), 56))
+      }
     } else {
       expect each == Seen { ..copy before[at], condition: each.condition, lent: each.lent }
     }
@@ -178,7 +183,7 @@ fn Tallies.check_expected(self, seen: Seen) {
   }
 
   expect seen.expected is some(expected) and amounts.has(expected)
-  expect (wait > 0) == (seen.destination is some("hold_for_shelf" | "hold_for_bench"))
+  expect (wait > 0) == seen.is_held()
 }
 
 fn clearance_price(prices: Prices, seen: Seen) -> Amount {
@@ -257,6 +262,7 @@ fn Tallies.inspect(edit self, before: Seen, found: Condition, units: [Seen]) {
   }
 
   @leave_bench(before)
+  if before.destination == "repair" { _ = @hold_limits.swap_remove(before.id) }
   _ = @recalled.swap_remove(before.id)
   if not found.is_unsafe or @ever_unsafe.has(before.id) { return }
 
@@ -402,6 +408,10 @@ fn Tallies.check_units(self, units: [Seen]) {
     if each.destination == "repair" { expect each.week is some(week) and @hours.has(week) }
     if each.shipped_on is some(shipped) {
       expect each.allowance_id is some(id) and shipped <= @grants[id].deadline
+    }
+
+    if each.is_held() {
+      expect each.week is some(week) and week <= @hold_limits[each.id]
     }
 
     expect (each.stage == "recalled") == @recalled.has(each.id)
@@ -575,4 +585,37 @@ test "the rules hold while units borrow from donors that turn out to be unsafe" 
     tallies.check_recalls(units)
     tallies.lending_step(edit rng, units)
   })
+}
+
+// The usual mix of steps seldom lasts eight weeks. Here the shelf hardly sells, and the bench's
+// hours keep being put off.
+fn Tallies.waiting_step(edit self, edit rng: random.Rng, units: [Seen]) {
+  found = Condition { ..random_condition(edit rng), is_unsafe: false, missing: [] }
+  match rng.below(20) {
+    0..=5 => @plan(units)
+    6..=9 => scenarios.move_clock(day * rng.between(1, 14))
+    10..=12 => {
+      week = days_after(today().monday(), 7 * rng.below(8))
+      @set_hours(week, Time(rng.below(3)), units)
+    }
+    13..=14 => {
+      seen =
+        pick(edit rng, units, each => each.is_held() or each.destination == "repair") else return
+      @inspect(seen, found, units)
+    }
+    15 => withdraw(rng.choice(units) else return)
+    16 => @settle(rng.choice(units) else return, Amount.units(rng.below(10_000)))
+    else => _ = new_unit(1, found)
+  }
+}
+
+test "the rules hold while units wait for months" {
+  set_time_limit(120s)
+  var rng = random.new(each(0..8))
+  listing = Listing {
+    shelf_slots: 1,
+    prices: Prices { ..sample.usual_prices, weekly_drop_percent: 3 },
+  }
+
+  dwell(listing, 100, (tallies, units) => tallies.waiting_step(edit rng, units))
 }
