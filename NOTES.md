@@ -2,7 +2,7 @@
 
 ## Open questions about the spec
 
-- **How long may a unit be held?** Taken as without limit. If a shelf sells less than its `weekly_sales`, each plan holds the unit again while its value falls, so managers have to lower that figure. The other way is to clear it after so many weeks, or to go by real sales.
+None.
 
 ## Rules that must always hold
 
@@ -15,6 +15,7 @@
 7. Each unit's money is counted once in the report.
 8. Once a donor is marked unsafe, none of its accessories completes a unit that's still here. Units that were recalled before this rule came in are left as they were.
 9. Marking a unit that has left changes neither its money nor what it used of an allowance.
+10. No hold ends after its unit's hold limit.
 
 ## Other rules
 
@@ -28,6 +29,8 @@
 - A unit is expected to earn its price on the day that it goes on sale. A repaired one is expected to be `used`, and ready a week after its repair. Repairs cost only their hours.
 - A plan expects a shelf to sell its `weekly_sales` each week, but never more than it holds. It puts no more on it in a later week than would then fit.
 - A repair counts against the week that it was booked for, at the inspector's estimate, even if it's inspected in a later one. It stays on the work list until then, or until a plan in a later week. This week's free hours can be booked on any day of it.
+- A hold limit outlasts regrading, withdrawal, lapses and recalls. Only the inspection of a unit that's routed to repair removes it, and a later hold then sets a new one. A preview sets none. A unit that was held before there were limits gets one from the next plan that holds it.
+- The limit is on a hold's `week` alone, so a repair in that week may still count on a later sale.
 - Of two choices that earn the same, a plan prefers the sooner, the one that uses less, and the allowance that ends first. It scraps last.
 - An allowance is money, for all of its vendor's products, and its deadline is the last day to ship. Each unit takes its product's `vendor_credit`, whatever its grade and whatever it lacks.
 - A new allowance doesn't reopen scrap or clearance. A manager has to withdraw each unit for the vendor to get it.

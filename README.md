@@ -62,6 +62,8 @@ A *condition* is `{grade, is_unsafe, missing}`. A grade is `like_new`, `used`, `
 
 Run a plan as often as you like, such as each morning. It decides for the units that are waiting or held, and for those that missed their vendor's deadline or their week at the bench. It weighs them all together, since they compete for shelf slots, bench hours, allowances and spare accessories, and it looks eight weeks ahead. If waiting still beats clearance, a unit gets `hold_for_shelf` or `hold_for_bench`. A faulty unit is scrapped if its accessories are worth more in others.
 
+A unit's first hold gives it a `hold_limit`, which is the Monday eight weeks after that of the plan's week. No plan holds it for a later week, so from that Monday it's restocked, repaired, returned, cleared or scrapped.
+
 The bench keeps within its hours only if each week's first plan is run before its work starts. Until then, last week's unfinished repairs are still on the work list, and count against last week.
 
 An inspection that finds a change sends the unit back to wait for the next plan. So does any inspection of a unit that's routed to repair, which is how a repair is finished.
@@ -79,6 +81,7 @@ Other writes wait for a plan. One of 5,000 units took about 3 s for a mixed back
 - A unit that was disposed of or shipped can still be marked unsafe, and that changes nothing else about it. Any other inspection of a unit that has left is refused.
 - Lending moves just that accessory, from a safe, scrapped unit that has it to a unit of the same product. Neither can lend it again, and the donor lacks it, whatever an inspection says, until it borrows another.
 - A recalled unit has no routing, so it's off sale, until it's inspected. It lacks each accessory that was recalled, whatever an inspection says, until it borrows another. Finding the units and accessories to recall isn't proved.
+- No hold ends after its unit's hold limit. A hold sets the limit if there's none, eight weeks from the Monday of the day that's passed in, and only an inspection at the bench removes it.
 - A unit ships only on or before the deadline that's passed in, and a return can't be settled until it has shipped. Looking up the deadline isn't proved.
 
 That each route hands a unit what was sent, and saves the result, is only tested.
@@ -98,6 +101,7 @@ Only that ledger gives a unit a routing or moves an accessory, which the compile
 - Each return has an allowance from its own vendor, is for the credit that its product had when it was routed, fits the allowance and has a shipping day no later than the deadline.
 - Each repair is in a week that has hours entered, and fits them along with the hours that were spent.
 - A unit joins a shelf only if there's room.
+- No hold ends after its unit's hold limit, and a limit stays as it is unless the unit comes off the bench.
 - An accessory is lent once, by a safe, scrapped unit to one of the same product, and stays off its donor until that borrows another. A borrowing can't be changed or deleted.
 
 The database doesn't read the clock, and can't tell a finished repair from a withdrawn one. So it doesn't check that a shipping day is the real one, or that a finished repair's hours were added to those spent.

@@ -359,5 +359,27 @@ pub Migrations is db.Schema {
             and borrowing.accessory <> all (recipient.to_replace))
         """,
     ),
+
+    // A unit that's already held has no limit until a plan holds it again.
+    db.step(
+      "add_hold_limit",
+      """
+        alter table unit
+          add column hold_limit date,
+          add constraint hold_ends_by_limit check (
+            hold_limit is null or destination is null
+            or destination not in ('hold_for_shelf', 'hold_for_bench')
+            or (week is not null and week <= hold_limit)) not valid
+        """,
+    ),
+    db.step("validate_hold_limit", "alter table unit validate constraint hold_ends_by_limit"),
+    db_rules.on_update(
+      "hold_limit_is_kept",
+      "unit",
+      """
+        old.hold_limit is null or new.hold_limit is not distinct from old.hold_limit
+        or (new.hold_limit is null and old.destination = 'repair' and new.stage = 'waiting')
+        """,
+    ),
   ]
 }

@@ -134,6 +134,24 @@ test "the database refuses a routing that doesn't suit its unit" {
   })
 }
 
+test "the database keeps a hold within its limit, until the unit is back from the bench" {
+  with_planned_center(() => {
+    expect is_saved("""
+      update unit set stage = 'routed', destination = 'hold_for_shelf', expected = 72,
+        week = '2027-04-26', hold_limit = '2027-04-26'
+      where id = 5
+      """)
+    expect breaks("hold_ends_by_limit", "update unit set week = '2027-05-03' where id = 5")
+    expect breaks("hold_ends_by_limit", "update unit set week = null where id = 5")
+    expect breaks("hold_limit_is_kept", "update unit set hold_limit = '2027-05-03' where id = 5")
+    expect breaks("hold_limit_is_kept", "update unit set hold_limit = null where id = 5")
+
+    expect is_saved("update unit set hold_limit = '2027-04-26' where id = 2")
+    expect breaks("hold_limit_is_kept", "update unit set hold_limit = null where id = 2")
+    expect not regrade(2, graded(:used)).contains("hold_limit")
+  })
+}
+
 test "the database keeps a lent accessory off its donor" {
   with_planned_center(() => {
     expect breaks("lent_stays_missing", "update unit set missing = array[]::text[] where id = 3")
@@ -289,5 +307,24 @@ test "an older build's recall is listed, and its unit is left as it is" {
     expect regrade(2, sample.unsafe(:broken)).status() == 200
     expect scene.show(1).text_at("stage") == "recalled"
     expect regrade(1, graded(:used)).json_at("condition.missing") == "[]"
+  })
+}
+
+// Unit 2 fills the shelf, and unit 1 has been held behind it since January.
+const older_hold: Sql = """
+  update unit set stage = 'routed', destination = 'restock', expected = 100, first_expected = 100
+  where id = 2;
+  update unit set stage = 'routed', destination = 'hold_for_shelf', expected = 72,
+    first_expected = 80, week = '2027-03-08'
+  where id = 1
+  """
+
+test "an older build's hold has no limit until the next plan, even if that only keeps it" {
+  older = Migrations.steps[..older_step_count]
+  test_db.run(main.main, older, inserts: [older_camera, older_hold], () => {
+    expect not scene.show(1).contains("hold_limit")
+    expect run_plan().text_at("decisions.0.week") == "2027-03-08"
+    expect scene.show(1).text_at("hold_limit") == "2027-04-26"
+    expect scene.event_types(1).is_empty()
   })
 }

@@ -145,7 +145,8 @@ spec fn Ledger.has_room(self, chosen: Unit, routing: Routing) -> Bool {
       and chosen.condition.repair_hours is some(hours)
       and @limits.has_hours(hours_booked(@units) + hours.units)
     :restock => @limits.has_slots(chosen.product_id, restocked(@units, chosen.product_id) + 1)
-    :clearance | :scrap | :hold_for_shelf | :hold_for_bench => true
+    :hold_for_shelf | :hold_for_bench => not routing.holds_past(chosen.hold_limit_on(@limits.today))
+    :clearance | :scrap => true
   }
 }
 
@@ -185,7 +186,7 @@ pub fn Ledger.route(edit self, at: Size, routing: Routing) -> Bool {
 
       used = (@credit_used.get(id) else 0) + routing.expected.units
       if used > 0 and allowance.used.units + used > allowance.amount.units { return false }
-      if not chosen.route(routing) { return false }
+      if not chosen.route(routing, @limits.today) { return false }
       @credit_used[id] = used
     }
     :repair => {
@@ -193,17 +194,19 @@ pub fn Ledger.route(edit self, at: Size, routing: Routing) -> Bool {
       week = @limits.bench.get(monday) else return false
       used = @hours_used + (chosen.condition.repair_hours else return false).units
       if routing.week != monday or week.used.units + used > week.hours.units { return false }
-      if not chosen.route(routing) { return false }
+      if not chosen.route(routing, @limits.today) { return false }
       @hours_used = used
     }
     :restock => {
       shelved = @limits.products.get(chosen.product_id) else return false
       used = (@slots_used.get(chosen.product_id) else 0) + 1
       if shelved.on_shelf + used > shelved.product.shelf_slots { return false }
-      if not chosen.route(routing) { return false }
+      if not chosen.route(routing, @limits.today) { return false }
       @slots_used[chosen.product_id] = used
     }
-    :clearance | :scrap | :hold_for_shelf | :hold_for_bench => if not chosen.route(routing) {
+    :clearance | :scrap | :hold_for_shelf | :hold_for_bench => if not chosen.route(
+      routing, @limits.today,
+    ) {
       return false
     }
   }

@@ -135,6 +135,13 @@ fn Sale.needs(self, returned: Unit) -> List<Need> {
 // Returns all that could be done with a unit. One of them needs nothing. `is_complete` says
 // whether it has all of its accessories, or could borrow them.
 pub fn Outlook.prospects(self, returned: Unit, is_complete: Bool) -> List<Prospect> {
+  limit = returned.hold_limit_on(@today)
+  var prospects = @prospects_with_any_hold(returned, is_complete)
+  prospects.retain(prospect => not prospect.routing.holds_past(limit))
+  prospects
+}
+
+fn Outlook.prospects_with_any_hold(self, returned: Unit, is_complete: Bool) -> List<Prospect> {
   goods = @goods_of(returned)
   condition = returned.condition
   var prospects = goods.vendor_returns()

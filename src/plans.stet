@@ -150,9 +150,9 @@ fn Draft.save(self, edit tx: Tx, turn: Turn) {
   var changed = List<Unit>(), events = List<(Id<Units>, Event)>()
   for at, after in @plan.routed {
     before = @before[at]
-    if after == before { continue }  // It's still on the same hold.
+    if after != before { changed.push(after) }
+    if after.routing() == before.routing() { continue }  // It's still on the same hold.
 
-    changed.push(after)
     if not before.is_undecided() { events.push((after.id, :lapsed)) }
     events.push((after.id, :routed(routing_of(after))))
   }
@@ -173,7 +173,7 @@ fn save_units(edit tx: Tx, turn: Turn, changed: [Unit]) {
     (id) do update set
       stage = excluded.stage, destination = excluded.destination, expected = excluded.expected,
       allowance_id = excluded.allowance_id, week = excluded.week,
-      first_expected = excluded.first_expected,
+      hold_limit = excluded.hold_limit, first_expected = excluded.first_expected,
       missing = excluded.missing, lent = excluded.lent, borrowed = excluded.borrowed,
       to_replace = excluded.to_replace
     """)

@@ -51,6 +51,8 @@ pub type Destination =
 pub Destination is Json
 pub Destination is Row
 
+pub fn Destination.is_hold(self) -> Bool { self is :hold_for_shelf | :hold_for_bench }
+
 pub fn Condition.may_go_to(self, destination: Destination) -> Bool {
   match destination {
     :restock | :hold_for_shelf => @works() and @missing.is_empty()
@@ -70,6 +72,10 @@ pub data Routing is Json {
 }
   where (@destination is :vendor) == (@allowance_id is not none),
     (@destination is :repair | :hold_for_shelf | :hold_for_bench) == (@week is not none)
+
+pub fn Routing.holds_past(self, limit: Date) -> Bool {
+  @destination.is_hold() and @week is some(week) and week > limit
+}
 
 // A plan passes over a recalled unit until it's inspected. Only a vendor's return is shipped, and a
 // unit is settled once its money is known.
@@ -96,6 +102,7 @@ pub type Unit {
   pub readonly allowance_id: Id<Allowances>? = none,
   pub readonly week: Date? = none,
 
+  pub readonly hold_limit: Date? = none,
   pub readonly first_expected: Money? = none,
   pub readonly shipped_on: Date? = none,
   pub readonly recovered: Money? = none,
@@ -124,6 +131,14 @@ pub type Unit {
   claim if @destination == :scrap {
     @condition.is_unsafe or @condition.grade is :faulty | :broken
   }
+
+  // No hold ends after its limit. One from before there were limits has none.
+  claim if @destination is some(:hold_for_shelf | :hold_for_bench) and @hold_limit is some(limit) {
+    @week is some(week) and week <= limit
+  }
+
+  // Only a hold sets the limit, and only coming back from the bench removes it.
+  claim every method except [route, inspect] { @hold_limit == old @hold_limit }
 
   // What was taken for another unit is gone from it, whatever an inspection says.
   // allow(slow-guard): each list has at most its product's 20 accessories.
@@ -261,6 +276,7 @@ pub fn Unit.inspect(edit self, found: Condition) {
 
   // It ends a recall or a repair, whatever it finds.
   claim if old @stage is :recalled or old @destination == :repair { @stage is :waiting }
+  claim @hold_limit == if old @destination == :repair { none } else { old @hold_limit }
 
   if @has_left() {
     if not found.is_unsafe or @destination is some(:restock | :clearance) { fail Refusal.has_left }
@@ -276,7 +292,9 @@ pub fn Unit.inspect(edit self, found: Condition) {
     missing: (found.missing + taken).sorted(),
   }
 
-  if condition != @condition or @destination == :repair or @stage is :recalled { @clear_routing() }
+  is_back_from_bench = @destination == :repair
+  if condition != @condition or is_back_from_bench or @stage is :recalled { @clear_routing() }
+  if is_back_from_bench { @hold_limit = none }
   @condition = condition
 }
 
@@ -290,9 +308,31 @@ pub fn Unit.is_undecided(self) -> Bool {
     or (@stage is :routed and @destination is some(:hold_for_shelf | :hold_for_bench))
 }
 
-// Returns false, and changes nothing, if the unit can't go there.
-pub fn Unit.route(edit self, routing: Routing) -> Bool {
-  claim result == ((old self).is_undecided() and @condition.may_go_to(routing.destination))
+// Returns its hold limit, or else the one that a hold would give it today.
+pub fn Unit.hold_limit_on(self, today: Date) -> Date {
+  claim if @hold_limit is some(limit) {
+    result == limit
+  } else {
+    time.days_between(today.monday(), result) == 8 * 7
+  }
+
+  if @hold_limit is some(limit) { return limit }
+  today.monday().plus_days(56) else panic("the calendar doesn't end for centuries")
+}
+
+// Returns false, and changes nothing, if the unit can't go there, or can't be held for that long.
+pub fn Unit.route(edit self, routing: Routing, today: Date) -> Bool {
+  claim result
+    == ((old self).is_undecided()
+      and @condition.may_go_to(routing.destination)
+      and not routing.holds_past((old self).hold_limit_on(today)))
+  claim @hold_limit
+    == if result and routing.destination is :hold_for_shelf | :hold_for_bench {
+      some((old self).hold_limit_on(today))
+    } else {
+      old @hold_limit
+    }
+
   claim if result {
     @stage is :routed
       and @destination == routing.destination
@@ -305,6 +345,9 @@ pub fn Unit.route(edit self, routing: Routing) -> Bool {
   }
 
   if not @is_undecided() or not @condition.may_go_to(routing.destination) { return false }
+  limit = @hold_limit_on(today)
+  if routing.holds_past(limit) { return false }
+  if routing.destination.is_hold() { @hold_limit = limit }
   (@stage, @destination, @expected) = (:routed, routing.destination, routing.expected)
   (@allowance_id, @week) = (routing.allowance_id, routing.week)
   if @first_expected is none { @first_expected = routing.expected }
@@ -463,6 +506,7 @@ pub fn Unit.lend(edit self, name: Accessory, edit to: Unit) -> Bool {
 
   // The claims on every method only cover the donor, so these say as much of the recipient.
   claim to.keeps_routing_of(old to) and to.stage == (old to).stage and to.id == (old to).id
+  claim to.hold_limit == (old to).hold_limit
   claim to.condition.is_unsafe == (old to).condition.is_unsafe
     and to.condition.grade == (old to).condition.grade
 

@@ -1,3 +1,5 @@
+import ./sample
+
 const monday = Date { year: 2027, month: 3, day: 1 }
 
 fn condition(grade: Grade, is_unsafe: Bool = false, missing: Accessories = []) -> Condition {
@@ -20,7 +22,7 @@ fn to(destination: Destination, expected: Money = 10) -> Routing {
 fn open_to(found: Condition) -> List<Destination> {
   Destination.all.filter(destination => {
     var fresh = received(found)
-    fresh.route(to(destination))
+    fresh.route(to(destination), monday)
   })
 }
 
@@ -35,27 +37,27 @@ test "each condition has its own destinations" {
 
 test "a unit keeps its routing until an inspection finds a change" {
   var camera = received(condition(:used))
-  expect camera.route(to(:restock, 80))
-  expect not camera.route(to(:clearance))
+  expect camera.route(to(:restock, 80), monday)
+  expect not camera.route(to(:clearance), monday)
   camera.inspect(condition(:used))
   expect camera.destination == :restock
 
   camera.inspect(condition(:used, is_unsafe: true))
   expect camera.stage is :waiting and camera.expected is none
-  expect camera.route(to(:vendor, 50))
+  expect camera.route(to(:vendor, 50), monday)
   expect camera.expected == some(50) and camera.first_expected == some(80)
 }
 
 test "an inspection ends a repair, even if the unit is no better" {
   var camera = received(condition(:faulty))
-  expect camera.route(to(:repair))
+  expect camera.route(to(:repair), monday)
   camera.inspect(condition(:faulty))
   expect camera.stage is :waiting
 }
 
 fn scrapped(take found: Condition) -> Unit {
   var donor = received(found)
-  expect donor.route(to(:scrap))
+  expect donor.route(to(:scrap), monday)
   donor
 }
 
@@ -74,7 +76,7 @@ test "an accessory leaves its donor, and completes just one other unit" {
 
   // Nor can it move on, when the unit that borrowed it is scrapped in turn.
   first.inspect(condition(:broken))
-  expect first.route(to(:scrap))
+  expect first.route(to(:scrap), monday)
   expect not first.lend("cable", edit second)
 }
 
@@ -105,7 +107,21 @@ test "only a safe unit that's scrapped and still here lends, and only to its own
 
 test "the order of the missing accessories isn't a change" {
   var camera = received(condition(:used, missing: ["charger", "cable"]))
-  expect camera.route(to(:clearance))
+  expect camera.route(to(:clearance), monday)
   camera.inspect(condition(:used, missing: each(["cable", "charger"], ["charger", "cable"])))
   expect camera.destination == :clearance
+}
+
+fn held_until(days: Int) -> Routing {
+  Routing { ..to(:hold_for_shelf), week: sample.in_days(days) }
+}
+
+test "a unit refuses a hold that ends after its limit, even as its first" {
+  var camera = received(condition(:used))
+  expect not camera.route(held_until(63), sample.in_days(6)) and camera.hold_limit is none
+  expect camera.route(held_until(7), sample.in_days(6))
+  camera.inspect(condition(:like_new))
+  expect not camera.route(held_until(63), sample.in_days(49))
+  expect camera.route(held_until(56), sample.in_days(49))
+  expect camera.hold_limit == sample.in_days(56)
 }

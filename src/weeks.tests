@@ -32,6 +32,7 @@ data Seen is Json {
   expected: Amount?,
   allowance_id: Int?,
   week: Date?,
+  hold_limit: Date?,
   shipped_on: Date?,
 }
 
@@ -414,6 +415,7 @@ fn Tallies.check_units(self, units: [Seen]) {
       expect each.week is some(week) and week <= @hold_limits[each.id]
     }
 
+    expect each.hold_limit == @hold_limits.get(each.id)
     expect (each.stage == "recalled") == @recalled.has(each.id)
     if @recalled.has(each.id) { expect each.destination is none }
   }
