@@ -3,7 +3,7 @@
 
 It's made to be the planner's hardest case: nearly every unit is repairable in any week, most lack
 accessories, and everything is scarce. Both copies plan at once while units are marked unsafe, and
-the rules are then checked from the units that the server lists.
+the rules are then checked from the units that the server lists. Last, every donor is marked unsafe.
 """
 import collections
 import datetime
@@ -72,6 +72,9 @@ def check_rules(received, marked):
     assert all(0.9 * ALLOWANCE < amount <= ALLOWANCE for amount in credit.values()), credit
     assert len(credit) == 3
 
+    held = [unit for unit in units.values() if unit["destination"].startswith("hold_")]
+    assert held and all(unit["week"] <= unit["hold_limit"] for unit in held)
+
     def count_missing(some):
         return collections.Counter(
             (unit["product_id"], name) for unit in some for name in unit["condition"]["missing"])
@@ -84,6 +87,28 @@ def check_rules(received, marked):
     report = timed("report", lambda: call("GET", "/reports/recovery/products"))
     assert sum(line["total"]["open_expected"] for line in report["items"]) == sum(
         unit["expected"] for unit in units.values())
+
+
+def recall_everything(pool):
+    """Half of the donors are disposed of first. Some had borrowed before a later plan scrapped them."""
+    borrowings = list_all("/borrowings")
+    assert list_all("/recalls") == []
+    donors = sorted({each["donor_id"] for each in borrowings})
+    disposed = set(donors[::2])
+    list(pool.map(lambda id: call("PUT", f"/units/{id}/recovery", {"amount": 0}), disposed))
+
+    unsafe = {"grade": "broken", "is_unsafe": True, "missing": []}
+    timed(f"marking {len(donors)} donors", lambda: list(pool.map(
+        lambda id: call("POST", f"/units/{id}/inspections", unsafe, id % 2), donors)))
+
+    recalls = timed(f"listing {len(borrowings)} recalls", lambda: list_all("/recalls"))
+    assert [each["id"] for each in recalls] == [each["id"] for each in borrowings]
+    units = {unit["id"]: unit for unit in list_all("/units")}
+    for each in recalls:
+        recipient = units[each["recipient_id"]]
+        assert each["recipient_stage"] == recipient["stage"]
+        assert recipient["id"] in donors or recipient["stage"] == "recalled"
+        assert recipient["id"] in disposed or each["accessory"] in recipient["condition"]["missing"]
 
 
 def run(pool):
@@ -102,6 +127,7 @@ def run(pool):
 
     assert timed("last plan", lambda: call("POST", "/plans"))["units_left_out"] == 0
     check_rules(received, [unit["id"] for unit in marked])
+    recall_everything(pool)
 
 
 with_servers(2, run)
