@@ -1,6 +1,6 @@
 # Best Use of a Return
 
-An HTTP service for a returns center, with its data in Postgres. Inspectors grade units, and managers enter prices, vendor allowances and bench hours. A *plan* then sends each unit to restocking, repair, the vendor, clearance or scrap, or holds it back, so as to recover the most money. A report sets what was recovered against what was expected. NOTES.md has the rules, and the questions that SPEC.md leaves open.
+An HTTP service for a returns center, with its data in Postgres. Inspectors grade units, and managers enter prices, vendor allowances and bench hours. A *plan* then sends each unit to restocking, repair, the vendor, clearance or scrap, or holds it back, so as to recover the most money. A report sets what was recovered against what was expected. NOTES.md has the rules.
 
 ## Running it
 
@@ -44,7 +44,7 @@ Every route but `/healthz` needs a bearer token. Those marked M are for managers
 | `PUT /bench/:monday` | M | Sets a week's `{hours}` |
 | `GET /vendors`, `/products?sku`, `/products/:id`, `/allowances?vendor_id`, `/allowances/:id`, `/bench?from` | | Shows those, with today's prices for one product, and how much of each limit is `used` |
 | `POST /units` | | Receives `{product_id, reason, condition}` |
-| `POST /units/:id/inspections` | | Records a new condition. Of a unit that was disposed of or shipped, it records only an unsafe mark. A sold unit can't be marked unsafe |
+| `POST /units/:id/inspections` | | Records a new condition. Of a unit that was disposed of or shipped, it records only an unsafe mark |
 | `GET /units?product_id&stage&destination` | | Lists units. With `stage=routed` and a destination, it's a work list |
 | `GET /units/:id`, `/units/:id/history` | | Shows a unit, or each of its grades, routings and borrowings |
 | `GET /plans/preview`, `POST /plans` | M | Shows a plan, or carries it out |
@@ -62,15 +62,18 @@ A *condition* is `{grade, is_unsafe, missing}`. A grade is `like_new`, `used`, `
 
 Run a plan as often as you like, such as each morning. It decides for the units that are waiting or held, and for those that missed their vendor's deadline or their week at the bench. It weighs them all together, since they compete for shelf slots, bench hours, allowances and spare accessories, and it looks eight weeks ahead. If waiting still beats clearance, a unit gets `hold_for_shelf` or `hold_for_bench`. A faulty unit is scrapped if its accessories are worth more in others.
 
-A unit's first hold gives it a `hold_limit`, which is the Monday eight weeks after that of the plan's week. No plan holds it for a later week, so from that Monday it's restocked, repaired, returned, cleared or scrapped.
-
-The bench keeps within its hours only if each week's first plan is run before its work starts. Until then, last week's unfinished repairs are still on the work list, and count against last week.
+A unit's first hold gives it a `hold_limit`, which is the Monday eight weeks after that of the plan's week. No plan holds it for a later week, so from that Monday any plan that takes it restocks, repairs, returns, clears or scraps it.
 
 An inspection that finds a change sends the unit back to wait for the next plan. So does any inspection of a unit that's routed to repair, which is how a repair is finished.
 
 A plan takes up to 5,000 units, and `units_left_out` counts the rest. If a vendor has over 50 open allowances, the limit is 250,000 divided by their number. Held units come last, in the order that their holds end.
 
 Other writes wait for a plan. One of 5,000 units took about 3 s for a mixed backlog, and 8 s for the hardest that was tried. Each thousand accessories that it moves add about 0.2 s.
+
+## Limits
+
+- The bench keeps within its hours only if each week's first plan is run before its work starts. Until then, last week's unfinished repairs are still on the work list, and count against last week.
+- A sold unit can't be marked unsafe. So if it had lent an accessory, that can't be recalled.
 
 ## What's proved, checked and tested
 
@@ -81,7 +84,7 @@ Other writes wait for a plan. One of 5,000 units took about 3 s for a mixed back
 - A unit that was disposed of or shipped can still be marked unsafe, and that changes nothing else about it. Any other inspection of a unit that has left is refused.
 - Lending moves just that accessory, from a safe, scrapped unit that has it to a unit of the same product. Neither can lend it again, and the donor lacks it, whatever an inspection says, until it borrows another.
 - A recalled unit has no routing, so it's off sale, until it's inspected. It lacks each accessory that was recalled, whatever an inspection says, until it borrows another. Finding the units and accessories to recall isn't proved.
-- No hold ends after its unit's hold limit. A hold sets the limit if there's none, eight weeks from the Monday of the day that's passed in, and only an inspection at the bench removes it.
+- No hold ends after its unit's hold limit. A hold sets the limit if there's none, eight weeks from the Monday of the day that's passed in, and only the inspection of a unit that's routed to repair removes it.
 - A unit ships only on or before the deadline that's passed in, and a return can't be settled until it has shipped. Looking up the deadline isn't proved.
 
 That each route hands a unit what was sent, and saves the result, is only tested.
@@ -106,7 +109,7 @@ Only that ledger gives a unit a routing or moves an accessory, which the compile
 
 The database doesn't read the clock, and can't tell a finished repair from a withdrawn one. So it doesn't check that a shipping day is the real one, or that a finished repair's hours were added to those spent.
 
-**Only tested:** those last two, that plans are good and are saved whole, the forecast of shelf room, the prices and expected amounts, the history, the list of recalls, the report, roles, and saving through crashes and races.
-- src/weeks.tests works a center at random while its allowances, hours, shelves and prices change. It compares each limit's use, each expected amount and every figure of both reports with its own tallies. A repair's expected amount only has to be one that its sale could bring.
+**Only tested:** those last two, that plans are good and are saved whole, that none holds a unit from its limit's Monday on, the forecast of shelf room, the prices and expected amounts, the history, the list of recalls, the report, roles, and saving through crashes and races.
+- src/weeks.tests works a center at random while its allowances, hours, shelves and prices change. It compares each limit's use, each expected amount and every figure of both reports with its own tallies. A repair's expected amount only has to be one that its sale could bring. Two more mixes of steps dwell on recalls and on long holds.
 - The solver is a heuristic. On trial backlogs it found the best plan for up to eight units, and for 150 or more it came within 2% of the most that any plan could expect. Nothing guarantees that, and those in between may fall further short.
-- test/backlog.py runs the largest plan on two real servers at once, and test/allowances.py runs it with up to 1,200 allowances.
+- test/backlog.py runs the largest plan on two real servers at once, and then recalls all that was lent. test/allowances.py runs it with up to 1,200 allowances.
