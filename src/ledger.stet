@@ -204,10 +204,8 @@ pub fn Ledger.route(edit self, at: Size, routing: Routing) -> Bool {
       if not chosen.route(routing, @limits.today) { return false }
       @slots_used[chosen.product_id] = used
     }
-    :clearance | :scrap | :hold_for_shelf | :hold_for_bench => if not chosen.route(
-      routing, @limits.today,
-    ) {
-      return false
+    :clearance | :scrap | :hold_for_shelf | :hold_for_bench => {
+      if not chosen.route(routing, @limits.today) { return false }
     }
   }
 

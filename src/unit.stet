@@ -145,7 +145,7 @@ pub type Unit {
   claim every name in @lent { @condition.missing.has(name) or @borrowed.has(name) }
 
   // What it had from an unsafe donor doesn't complete it, whatever an inspection says.
-  // allow(slow-guard): likewise.
+  // allow(slow-guard): each list has at most its product's 20 accessories.
   claim every name in @to_replace { @condition.missing.has(name) }
 
   // Only a recall adds to those, and only borrowing another takes one off, as `lend` claims.

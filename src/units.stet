@@ -108,8 +108,8 @@ fn inspect(worker: Worker, edit tx: Tx, id: Id<Units>, found: Condition) -> Unit
 
 // What made a unit unsafe may be an accessory that it has already lent.
 fn recall_recipients(edit tx: Tx, turn: Turn, donor: Unit) {
-  for recipient_id, loans in borrowings.lent_by(edit tx, donor)
-      .group_by(loan => loan.recipient_id) {
+  by_recipient = borrowings.lent_by(edit tx, donor).group_by(loan => loan.recipient_id)
+  for recipient_id, loans in by_recipient {
     recipient = find(edit tx, recipient_id)
     if recipient.has_left() { continue }
     bench.keep_hours_of(edit tx, turn, recipient)
