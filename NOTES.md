@@ -2,7 +2,7 @@
 
 ## Open questions about the spec
 
-None.
+- Should a replan's `gain` count what a repair loses when another unit takes its place on the shelf? The repair keeps its expected amount, so by the report alone its place is free to take, and would be counted twice. For now a replan weighs that loss as a plan does, and takes the place only for a use that gains more. `gain` is still the report's figure, which leaves the loss out.
 
 ## Rules that must always hold
 
@@ -16,6 +16,9 @@ None.
 8. Once a donor is marked unsafe, none of its accessories completes a unit that's still here. Units that were recalled before this rule came in are left as they were.
 9. Marking a unit that has left changes neither its money nor what it used of an allowance.
 10. No hold ends after its unit's hold limit.
+11. A replan moves only open routings, so never started work, goods on sale or scrap that had lent.
+12. A replan either gains more than `min_gain` times its moves, or does just what a plain plan would.
+13. A started repair's hours are never given back.
 
 ## Other rules
 
@@ -28,12 +31,18 @@ None.
 - A week with no hours entered has none. A past week's hours can't be changed.
 - A unit is expected to earn its price on the day that it goes on sale. A repaired one is expected to be `used`, and ready a week after its repair. Repairs cost only their hours.
 - A plan expects a shelf to sell its `weekly_sales` each week, but never more than it holds. It puts no more on it in a later week than would then fit.
-- A repair counts against the week that it was booked for, at the inspector's estimate, even if it's inspected in a later one. It stays on the work list until then, or until a plan in a later week. This week's free hours can be booked on any day of it.
+- A repair counts against the week that it was booked for, at the inspector's estimate, even if it's inspected in a later one. It stays on the work list until then or, unless it's started, until a plan in a later week. This week's free hours can be booked on any day of it.
+- A started repair's hours count as spent if it's withdrawn, and plans go on leaving shelf room for it after its week. A started return lapses or is withdrawn like any other.
+- A unit loses `started_on` only with its routing, so a return still has it once it's shipped.
+- A start is answered by the first of these that applies: 409 `has_left`, 409 `wrong_destination`, 200 with no change if it's already started, and 409 `too_late` if its bench week or its deadline is over.
 - A hold limit outlasts regrading, withdrawal, lapses and recalls. Only the inspection of a unit that's routed to repair removes it, and a later hold then sets a new one. A preview sets none. A unit that was held before there were limits gets one from the next plan that holds it.
 - The limit is on a hold's `week` alone, so a repair in that week may still count on a later sale.
 - Of two choices that earn the same, a plan prefers the sooner, the one that uses less, and the allowance that ends first. It scraps last.
 - An allowance is money, for all of its vendor's products, and its deadline is the last day to ship. Each unit takes its product's `vendor_credit`, whatever its grade and whatever it lacks.
-- A new allowance doesn't reopen scrap or clearance. A manager has to withdraw each unit for the vendor to get it.
+- A plain plan doesn't reopen scrap or clearance for a new allowance. A replan reopens scrap that has lent nothing, and a manager has to withdraw any other unit for the vendor to get it.
+- Of two replans that gain the same after `min_gain`, the one with fewer moves is preferred. Deciding afresh for a held or lapsed unit isn't a move.
+- A replan can't give a unit the same destination and allowance for a new amount. So a repair that's kept borrows nothing more, though scrap that's kept can lend.
+- A moved unit keeps its `first_expected`, any hold limit and what it borrowed. Its history gains `replanned` and then `routed`. A kept unit's shows no new routing.
 - An allowance is used up by the credit that was claimed, whatever the vendor then pays. Neither it nor a week's hours can be cut below what's used, so withdraw those routings first. A deadline can't be moved to before a shipment.
 - An accessory that a unit has lent stays missing, whatever a later inspection says, until the unit borrows another. One that was borrowed is never lent on.
 - A routed unit keeps its expected amount, and its claim on an allowance, if the product's prices or credit change.
