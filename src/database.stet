@@ -381,5 +381,17 @@ pub Migrations is db.Schema {
         or (new.hold_limit is null and old.destination = 'repair' and new.stage = 'waiting')
         """,
     ),
+
+    // No unit that's already routed counts as started.
+    db.step(
+      "add_started_on",
+      """
+        alter table unit
+          add column started_on date,
+          add constraint only_work_is_started check (
+            started_on is null or coalesce(destination in ('repair', 'vendor'), false)) not valid
+        """,
+    ),
+    db.step("validate_started_on", "alter table unit validate constraint only_work_is_started"),
   ]
 }

@@ -24,6 +24,7 @@ pub type Event =
   | routed(Routing)
   | lent(Borrowing)
   | borrowed(Borrowing)
+  | started
   | lapsed
   | withdrawn
   | recalled

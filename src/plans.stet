@@ -172,7 +172,7 @@ fn save_units(edit tx: Tx, turn: Turn, changed: [Unit]) {
   _ = tx.insert_all(turn.units(), changed, on_conflict: """
     (id) do update set
       stage = excluded.stage, destination = excluded.destination, expected = excluded.expected,
-      allowance_id = excluded.allowance_id, week = excluded.week,
+      allowance_id = excluded.allowance_id, week = excluded.week, started_on = excluded.started_on,
       hold_limit = excluded.hold_limit, first_expected = excluded.first_expected,
       missing = excluded.missing, lent = excluded.lent, borrowed = excluded.borrowed,
       to_replace = excluded.to_replace

@@ -145,3 +145,27 @@ pub fn routing(id: Int) -> Text { "{destination(id)} {show(id).json_at("expected
 pub fn recover(id: Int, amount: Money) -> Reply {
   manager().put("/units/{id}/recovery", json.object().put("amount", amount).finish())
 }
+
+pub fn start_work(id: Int, place: Str, client: TestClient = manager()) -> Reply {
+  client.post("/units/{id}/start", json.object().put("destination", place).finish())
+}
+
+// With README.md's camera, unit 1 takes all of allowance 1, which ends on 2027-01-08. Unit 2 then
+// arrives, and has no other use.
+pub fn with_contested_allowance(steps: fn()) {
+  with_readme_camera(2, () => {
+    _ = (new_allowance(1, 50, "2027-01-08"), new_unit(1, graded(:used, ["charger"])), run_plan())
+    expect routing(1) == "vendor 50.00" and new_unit(1, graded(:broken, ["charger"])) == 2
+    steps()
+  })
+}
+
+// Likewise, unit 1 takes both of this week's bench hours. Units 2 and 3 then need one each.
+pub fn with_contested_bench(steps: fn()) {
+  with_readme_camera(2, () => {
+    _ = (set_bench("2027-01-04", 2), new_unit(1, faulty(2)), run_plan())
+    expect routing(1) == "repair 77.60"
+    for _ in 0..2 { _ = new_unit(1, faulty(1)) }
+    steps()
+  })
+}

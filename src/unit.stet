@@ -53,6 +53,9 @@ pub Destination is Row
 
 pub fn Destination.is_hold(self) -> Bool { self is :hold_for_shelf | :hold_for_bench }
 
+// Where the floor has work that it can start.
+pub type Work = Destination where it is :repair | :vendor, "must be repair or vendor"
+
 pub fn Condition.may_go_to(self, destination: Destination) -> Bool {
   match destination {
     :restock | :hold_for_shelf => @works() and @missing.is_empty()
@@ -83,7 +86,14 @@ pub type Stage = waiting | recalled | routed | shipped | settled
 pub Stage is Json
 pub Stage is Row
 
-pub type Refusal = has_left | not_routed | not_for_vendor | past_deadline | not_ready
+pub type Refusal =
+  | has_left
+  | not_routed
+  | not_for_vendor
+  | past_deadline
+  | not_ready
+  | wrong_destination
+  | too_late
 
 pub type Unit {
   pub readonly id: Id<Units>,
@@ -102,6 +112,7 @@ pub type Unit {
   pub readonly allowance_id: Id<Allowances>? = none,
   pub readonly week: Date? = none,
 
+  pub readonly started_on: Date? = none,
   pub readonly hold_limit: Date? = none,
   pub readonly first_expected: Money? = none,
   pub readonly shipped_on: Date? = none,
@@ -166,6 +177,12 @@ pub type Unit {
 
   // Only `route` gives it a routing, or changes what that reserves. The others can only end one.
   claim every method except [route] { @destination is none or @keeps_routing_of(old self) }
+
+  // Only a repair or a return is started, and it stays so for just as long as it has that routing.
+  claim if @started_on is not none { @destination is some(:repair | :vendor) }
+  claim every method except [start] {
+    @started_on == if @destination is none { none } else { old @started_on }
+  }
 
   // What it lacks changes only by an inspection, a loan or a recall.
   claim every method except [inspect, lend, recall] { @condition == old @condition }
@@ -406,6 +423,30 @@ fn Unit.clear_routing(edit self) {
   proved require not @has_left()
 
   (@stage, @destination, @expected, @allowance_id, @week) = (:waiting, none, none, none, none)
+  @started_on = none
+}
+
+// Records that the floor has begun its repair or its return. `deadline` is that of its allowance,
+// if it has one.
+pub fn Unit.start(edit self, work: Work, today: Date, deadline: Date?) {
+  spec is_in_time = not (old @week is some(week) and week < today.monday())
+    and not (deadline is some(last_day) and last_day < today)
+  claim succeeds
+    == (old @stage is :routed
+      and @destination == work
+      and (old @started_on is not none or is_in_time))
+  claim if succeeds {
+    self == Unit { ..old self, started_on: old @started_on else today }
+  } else {
+    self == old self
+  }
+
+  if @has_left() { fail Refusal.has_left }
+  if @destination != work { fail Refusal.wrong_destination }
+  if @started_on is not none { return }
+  if @week is some(week) and week < today.monday() { fail Refusal.too_late }
+  if deadline is some(last_day) and last_day < today { fail Refusal.too_late }
+  @started_on = today
 }
 
 // `deadline` is that of its allowance.
@@ -506,7 +547,7 @@ pub fn Unit.lend(edit self, name: Accessory, edit to: Unit) -> Bool {
 
   // The claims on every method only cover the donor, so these say as much of the recipient.
   claim to.keeps_routing_of(old to) and to.stage == (old to).stage and to.id == (old to).id
-  claim to.hold_limit == (old to).hold_limit
+  claim to.hold_limit == (old to).hold_limit and to.started_on == (old to).started_on
   claim to.condition.is_unsafe == (old to).condition.is_unsafe
     and to.condition.grade == (old to).condition.grade
 

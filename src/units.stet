@@ -13,7 +13,7 @@ import ./borrowings
 import ./fields { Paging }
 import ./history { Event, Recovery }
 import ./products { Product }
-import ./unit { Condition, Destination, Reason, Refusal, Stage, Unit }
+import ./unit { Condition, Destination, Reason, Refusal, Stage, Unit, Work }
 
 pub fn add_routes(edit router: http.Router<Text>) {
   router.read("GET /units", list_units)
@@ -21,6 +21,7 @@ pub fn add_routes(edit router: http.Router<Text>) {
   router.change("POST /units", receive)
   router.change("POST /units/:id/inspections", inspect)
   router.change("DELETE /units/:id/routing", withdraw)
+  router.change("POST /units/:id/start", start)
   router.change("POST /units/:id/shipment", ship)
   router.change("PUT /units/:id/recovery", settle)
 }
@@ -29,6 +30,7 @@ data Filter is http.Query {
   product_id: Id<Products>? = none,
   stage: Stage? = none,
   destination: Destination? = none,
+  started: Bool? = none,
 }
 
 fn list_units(_: Worker, filter: Filter, paging: Paging) -> Page<Unit> {
@@ -36,6 +38,7 @@ fn list_units(_: Worker, filter: Filter, paging: Paging) -> Page<Unit> {
   if filter.product_id is some(id) { rows = rows.where("product_id = {id}") }
   if filter.stage is some(stage) { rows = rows.where("stage = {stage}") }
   if filter.destination is some(destination) { rows = rows.where("destination = {destination}") }
+  if filter.started is some(started) { rows = rows.where("(started_on is not null) = {started}") }
   db.page<Unit>(rows, "id", paging.page())
 }
 
@@ -43,17 +46,17 @@ fn show_unit(_: Worker, edit tx: Tx, id: Id<Units>) -> Unit { find(edit tx, id) 
 
 fn find(edit tx: Tx, id: Id<Units>) -> Unit { error.found(tx.find<Unit>(access.units(), id)) }
 
-// Makes one change to a unit, and adds the event that it returns to the unit's history.
+// Makes one change to a unit, and adds any event that it returns to the unit's history.
 fn update(
   edit tx: Tx,
   turn: Turn,
   before: Unit,
-  change: fn(edit Unit) -> Event fails Refusal,
+  change: fn(edit Unit) -> Event? fails Refusal,
 ) -> Unit {
   var after = copy before
   event = change(edit after) catch refusal { fail explain(refusal) }
   tx.save(turn.units(), before, after)
-  history.record(edit tx, turn, [(after.id, event)])
+  if event is some(happened) { history.record(edit tx, turn, [(after.id, happened)]) }
   after
 }
 
@@ -64,6 +67,8 @@ fn explain(refusal: Refusal) -> error.Error {
     :not_for_vendor => error.conflict("the unit isn't routed to its vendor", code: "not_for_vendor")
     :past_deadline => error.conflict("the allowance's deadline has passed", code: "past_deadline")
     :not_ready => error.conflict("the unit isn't on sale, shipped or scrapped", code: "not_ready")
+    :wrong_destination => error.conflict("the unit isn't routed there", code: "wrong_destination")
+    :too_late => error.conflict("the unit's bench week or deadline is over", code: "too_late")
   }
 }
 
@@ -127,6 +132,18 @@ fn withdraw(manager: Manager, edit tx: Tx, id: Id<Units>) -> Unit {
   update(edit tx, turn, before, after => {
     after.withdraw()
     :withdrawn
+  })
+}
+
+data Start is Json { destination: Work }
+
+fn start(worker: Worker, edit tx: Tx, id: Id<Units>, asked: Start) -> Unit {
+  turn = access.take_turn(edit tx, worker.id)
+  before = find(edit tx, id)
+  allowance = before.allowance_id.map(its_id => row.required(allowances.find(edit tx, its_id)))
+  update(edit tx, turn, before, after => {
+    after.start(asked.destination, turn.today(), allowance?.deadline)
+    if before.started_on is none { :started } else { none }
   })
 }
 
