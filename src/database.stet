@@ -393,5 +393,19 @@ pub Migrations is db.Schema {
         """,
     ),
     db.step("validate_started_on", "alter table unit validate constraint only_work_is_started"),
+
+    // A rule can't see how many hours were spent before, so it only checks that there are enough.
+    db_rules.on_update(
+      "started_repair_keeps_hours",
+      "unit",
+      """
+        old.started_on is null or old.destination <> 'repair'
+        or (new.started_on = old.started_on and new.destination = 'repair'
+          and new.week = old.week and new.repair_hours = old.repair_hours)
+        or (new.destination is null and exists (
+          select 1 from bench_week
+          where bench_week.week = old.week and bench_week.spent_hours >= old.repair_hours))
+        """,
+    ),
   ]
 }

@@ -107,6 +107,23 @@ test "the database counts every repair, against a week that has hours" {
   })
 }
 
+test "the database keeps a started repair at the bench, until its hours are spent" {
+  with_planned_center(() => {
+    _ = (scene.start_work(2, "repair"), set_bench("2027-03-08", 1))
+    expect breaks("only_work_is_started", "update unit set started_on = '2027-03-01' where id = 4")
+    expect breaks("only_work_is_started", "update unit set started_on = '2027-03-01' where id = 5")
+
+    rule = "started_repair_keeps_hours"
+    expect breaks(rule, "update unit set started_on = null where id = 2")
+    expect breaks(rule, "update unit set week = '2027-03-08' where id = 2")
+    expect breaks(rule, "update unit set repair_hours = 0.5 where id = 2")
+    expect breaks(rule, """
+      update unit set stage = 'waiting', destination = null, expected = null, week = null, started_on = null
+      where id = 2
+      """)
+  })
+}
+
 test "the database refuses a routing that doesn't suit its unit" {
   with_planned_center(() => {
     expect new_product(1, Listing { sku: "drill" }) == 2

@@ -100,7 +100,8 @@ fn draft(edit tx: Tx, today: Date) -> Draft {
   product_ids = Set.of(before.map(returned => returned.product_id)).keys()
   at_bench = tx.all<Unit>("""
     select * from {access.units()}
-    where destination = 'repair' and week = {today.monday()} and product_id = any({product_ids})
+    where destination = 'repair' and (week = {today.monday()} or started_on is not null)
+      and product_id = any({product_ids})
     order by id
     """)
   donors = borrowings.find_donors(edit tx, spares.wanted(undecided))
@@ -119,13 +120,14 @@ fn first_to_decide(edit tx: Tx, today: Date, count: Int) -> List<Unit> {
     """)
 }
 
-// The units that are waiting or held, or whose routing has lapsed because its time ran out.
+// The units that are waiting or held, or whose routing has lapsed because its time ran out. A
+// started repair doesn't lapse.
 fn to_decide(today: Date) -> Rows<Units> {
   expired = access.allowances().where("deadline < {today}")
   access.units().where_any([
     "stage = 'waiting'",
     "stage = 'routed' and destination in ('hold_for_shelf', 'hold_for_bench')",
-    "stage = 'routed' and destination = 'repair' and week < {today.monday()}",
+    "stage = 'routed' and destination = 'repair' and week < {today.monday()} and started_on is null",
     "stage = 'routed' and destination = 'vendor' and unit.allowance_id in (select allowance.id from {expired})",
   ])
 }

@@ -4,8 +4,9 @@ import keys
 import server/scenarios
 import ./sample { faulty, graded }
 import ./scene {
-  event_types, is_conflict, manager, new_allowance, new_inspector, recover, regrade, routing,
-  run_plan, set_date, show, start_work, with_contested_allowance, with_contested_bench,
+  event_types, is_conflict, manager, new_allowance, new_inspector, new_unit, set_bench, recover,
+  regrade, routing, run_plan, set_date, show, start_work, with_contested_allowance,
+  with_contested_bench,
 }
 
 with scenarios
@@ -89,5 +90,37 @@ test "a started return lapses, and isn't started on its next allowance" {
     _ = run_plan()
     expect show(1).int_at("allowance_id") == 2 and not show(1).contains("started_on")
     expect event_types(1) == ["received", "routed", "started", "lapsed", "routed"]
+  })
+}
+
+fn hours_used() -> Text {
+  manager().get("/bench?from=2027-01-04").json_at("items.0.used")
+}
+
+test "a started repair doesn't lapse, and its hours are spent once, however it leaves the bench" {
+  with_contested_bench(() => {
+    started = start_work(1, "repair")
+    set_date(each("2027-01-04", "2027-01-11"))
+    expect run_plan().int_at("decisions.size") == 2
+    expect show(1).body == started.body and hours_used() == "2.00"
+
+    reply = if each(true, false) {
+      manager().delete("/units/1/routing")
+    } else {
+      regrade(1, faulty(2))
+    }
+
+    expect reply.text_at("stage") == "waiting" and not reply.contains("started_on")
+    expect run_plan().text_at("decisions.0.destination") == "clearance" and hours_used() == "2.00"
+  })
+}
+
+test "a repair that was started in an earlier week still has shelf room left for it" {
+  scene.with_readme_camera(1, () => {
+    _ = manager().patch("/products/1", `{"weekly_sales":0}`)
+    _ = (set_bench("2027-01-04", 1), new_unit(1, faulty(1)), run_plan(), start_work(1, "repair"))
+    set_date("2027-01-11")
+    _ = (new_allowance(1, 50, "2027-01-15"), new_unit(1, graded(:used)), run_plan())
+    expect routing(2) == "vendor 50.00"
   })
 }

@@ -125,10 +125,11 @@ fn recall_recipients(edit tx: Tx, turn: Turn, donor: Unit) {
   }
 }
 
-// A repair that's withdrawn is taken not to have begun, so its hours are freed.
+// A repair's hours are freed only if it wasn't started.
 fn withdraw(manager: Manager, edit tx: Tx, id: Id<Units>) -> Unit {
   turn = access.take_turn(edit tx, manager.id)
   before = find(edit tx, id)
+  if before.started_on is not none { bench.keep_hours_of(edit tx, turn, before) }
   update(edit tx, turn, before, after => {
     after.withdraw()
     :withdrawn

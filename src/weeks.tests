@@ -32,6 +32,7 @@ data Seen is Json {
   expected: Amount?,
   allowance_id: Int?,
   week: Date?,
+  started_on: Date?,
   hold_limit: Date?,
   shipped_on: Date?,
 }
@@ -75,6 +76,7 @@ type Tallies {
   loans: List<Loan> = [],
   recalled: Set<Int> = Set(),
   to_replace: Set<(Int, Text)> = Set(),  // What each unit still has from an unsafe donor.
+  started: Map<Int, Date> = Map(),
   hold_limits: Map<Int, Date> = Map(),
   first_expected: Map<Int, Amount> = Map(),
   recovered: Map<Int, Amount> = Map(),
@@ -120,7 +122,10 @@ fn random_condition(edit rng: random.Rng) -> Condition {
 fn Tallies.is_to_decide(self, seen: Seen) -> Bool {
   if seen.stage != "routed" { return seen.stage == "waiting" }
   if seen.allowance_id is some(id) { return @grants[id].deadline < today() }
-  if seen.destination == "repair" { return seen.week != today().monday() }
+  if seen.destination == "repair" {
+    return seen.week != today().monday() and not @started.has(seen.id)
+  }
+
   seen.is_held()
 }
 
@@ -143,6 +148,7 @@ fn Tallies.plan(edit self, before: [Seen]) {
   for at, each in after {
     expect each.stage != "waiting"
     if @is_to_decide(before[at]) {
+      _ = @started.swap_remove(each.id)
       @check_routing(each, after)
       @check_expected(each)
       @check_nothing_better(each, after)
@@ -264,6 +270,7 @@ fn Tallies.inspect(edit self, before: Seen, found: Condition, units: [Seen]) {
 
   @leave_bench(before)
   if before.destination == "repair" { _ = @hold_limits.swap_remove(before.id) }
+  if after.destination is none { _ = @started.swap_remove(before.id) }
   _ = @recalled.swap_remove(before.id)
   if not found.is_unsafe or @ever_unsafe.has(before.id) { return }
 
@@ -272,9 +279,35 @@ fn Tallies.inspect(edit self, before: Seen, found: Condition, units: [Seen]) {
     loans = @loans.filter(loan => loan.donor_id == before.id and loan.recipient_id == recipient.id)
     if loans.is_empty() or recipient.has_left() { continue }
     @leave_bench(recipient)
+    _ = @started.swap_remove(recipient.id)
     @recalled.add(recipient.id)
     @to_replace.extend(loans.map(loan => (recipient.id, copy loan.accessory)))
   }
+}
+
+fn Tallies.start(edit self, seen: Seen, place: Str) {
+  reply = scene.start_work(seen.id, place)
+  is_late = if seen.allowance_id is some(id) {
+    @grants[id].deadline < today()
+  } else {
+    seen.week != today().monday()
+  }
+
+  if seen.has_left() {
+    expect scene.is_conflict(reply, "has_left")
+  } else if seen.destination != place {
+    expect scene.is_conflict(reply, "wrong_destination")
+  } else if is_late and not @started.has(seen.id) {
+    expect scene.is_conflict(reply, "too_late")
+  } else {
+    expect reply.status() == 200
+    _ = @started.get_or_insert(seen.id, today())
+  }
+}
+
+fn Tallies.start_one(edit self, edit rng: random.Rng, units: [Seen]) {
+  place = if rng.chance(0.5) { "repair" } else { "vendor" }
+  @start(pick(edit rng, units, each => each.destination == place) else return, place)
 }
 
 fn Tallies.ship(self, seen: Seen) {
@@ -290,7 +323,8 @@ fn Tallies.settle(edit self, seen: Seen, amount: Money) {
   if is_ready { @recovered[seen.id] = amount }
 }
 
-fn withdraw(seen: Seen) {
+fn Tallies.withdraw(edit self, seen: Seen) {
+  if seen.stage == "routed" and @started.swap_remove(seen.id) is not none { @leave_bench(seen) }
   expect manager().delete("/units/{seen.id}/routing").status()
     == if seen.stage == "routed" { 200 } else { 409 }
 }
@@ -376,7 +410,7 @@ fn pick(edit rng: random.Rng, units: [Seen], suits: fn(Seen) -> Bool) -> Seen? {
 }
 
 fn Tallies.step(edit self, edit rng: random.Rng, units: [Seen]) {
-  match rng.below(30) {
+  match rng.below(32) {
     0..=4 => @plan(units)
     5..=8 => {
       seen = pick(
@@ -393,9 +427,10 @@ fn Tallies.step(edit self, edit rng: random.Rng, units: [Seen]) {
       seen = pick(edit rng, units, each => each.is_on_shelf() or each.has_left()) else return
       @settle(seen, Amount.units(rng.below(10_000)))
     }
-    13 => withdraw(rng.choice(units) else return)
+    13 => @withdraw(rng.choice(units) else return)
     14 => skip(day * rng.between(1, 7))
     15..=21 => @change_terms(edit rng, units)
+    22..=23 => @start_one(edit rng, units)
     else => @receive(edit rng)
   }
 }
@@ -415,6 +450,7 @@ fn Tallies.check_units(self, units: [Seen]) {
       expect each.week is some(week) and week <= @hold_limits[each.id]
     }
 
+    expect each.started_on == @started.get(each.id)
     expect each.hold_limit == @hold_limits.get(each.id)
     expect (each.stage == "recalled") == @recalled.has(each.id)
     if @recalled.has(each.id) { expect each.destination is none }
@@ -605,7 +641,7 @@ fn Tallies.waiting_step(edit self, edit rng: random.Rng, units: [Seen]) {
         pick(edit rng, units, each => each.is_held() or each.destination == "repair") else return
       @inspect(seen, found, units)
     }
-    15 => withdraw(rng.choice(units) else return)
+    15 => @withdraw(rng.choice(units) else return)
     16 => @settle(rng.choice(units) else return, Amount.units(rng.below(10_000)))
     else => _ = new_unit(1, found)
   }
