@@ -25,10 +25,10 @@ import ./unit
 import ./units
 import ./vendors
 
-// Only a ledger routes a unit or moves an accessory, and only `planner.plan` makes a ledger.
+// Only a ledger routes a unit or moves an accessory, and only `planner.follow` makes a ledger.
 claim never uses unit.Unit.route except [ledger.Ledger.route]
 claim never uses unit.Unit.lend except [ledger.Ledger.lend]
-claim never uses ledger.Ledger.new except [planner.plan]
+claim never uses ledger.Ledger.new except [planner.follow]
 
 fn add_routes(edit router: http.Router<Text>) {
   accounts.add_routes(edit router)

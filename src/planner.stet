@@ -1,8 +1,8 @@
 // Chooses where each unit goes. The solver picks among each one's prospects, and the ledger has the
 // last word.
 import ./ledger { Ledger, Limits }
-import ./outlook { Need, Outlook, Prospect, Resource }
-import ./packing { Choice, Item, Use }
+import ./outlook { Outlook, Prospect }
+import ./problem { Problem }
 import ./spares { Borrowing, Spares }
 import ./unit { Unit }
 
@@ -13,32 +13,44 @@ pub data Stock {
 }
 
 pub data Plan {
-  scrapped: List<Unit>,  // The stock's scrapped units, in the same order, less what they've lent.
-  routed: List<Unit>,    // Its undecided units, in the same order.
+  scrapped: List<Unit>,    // The stock's scrapped units, in the same order, less what they've lent.
+  routed: List<Unit>,      // Its undecided units, in the same order.
+  chosen: List<Prospect>,  // What each of those is routed for.
   borrowings: List<Borrowing>,
 }
 
-// These hold whatever the solver picks, because the units that it returns are the ledger's.
-pub fn plan(limits: Limits, stock: Stock) -> Plan {
-  claim limits.returns_fit(result.scrapped + result.routed)
-  claim limits.repairs_fit(result.scrapped + result.routed)
-  claim limits.restocks_fit(result.scrapped + result.routed)
-  claim result.routed.size == stock.undecided.size
-  claim ledger.are_same_goods(stock.scrapped + stock.undecided, result.scrapped + result.routed)
-
-  // Every unit gets a routing, and one that came in unsafe doesn't go out for sale.
-  claim every routed in result.routed { routed.destination is not none }
-  claim every at in 0..stock.undecided.size {
-    if stock.undecided[at].condition.is_unsafe {
-      result.routed[at].destination is some(:vendor | :scrap)
+// These hold whatever the solver picks, because a plan's units are the ledger's.
+pub spec fn Plan.keeps_rules(self, limits: Limits, stock: Stock) -> Bool {
+  limits.returns_fit(@scrapped + @routed)
+    and limits.repairs_fit(@scrapped + @routed)
+    and limits.restocks_fit(@scrapped + @routed)
+    and @routed.size == stock.undecided.size
+    and ledger.are_same_goods(stock.scrapped + stock.undecided, @scrapped + @routed)
+    // Every unit gets a routing, and one that came in unsafe doesn't go out for sale.
+    and (every routed in @routed { routed.destination is not none })
+    and every at in 0..stock.undecided.size {
+      if stock.undecided[at].condition.is_unsafe {
+        @routed[at].destination is some(:vendor | :scrap)
+      }
     }
-  }
+}
+
+pub fn plan(limits: Limits, stock: Stock) -> Plan {
+  claim result.keeps_rules(limits, stock)
+
+  outlook = Outlook(limits)
+  follow(limits, outlook, stock, choose(outlook, stock))
+}
+
+// Routes each undecided unit by the prospect that was chosen for it, and moves the accessories that
+// those need.
+pub fn follow(limits: Limits, outlook: Outlook, stock: Stock, take chosen: List<Prospect>) -> Plan {
+  require chosen.size == stock.undecided.size
+  claim result.keeps_rules(limits, stock)
 
   // Those that were scrapped earlier come first, so that they lend first.
   var book = Ledger(limits, stock.scrapped + stock.undecided)
-  outlook = Outlook(limits)
   var pool = Spares(outlook, book.units, spares.wanted(stock.undecided))
-  chosen = choose(outlook, stock, pool)
 
   // A unit has to be scrapped before it can lend.
   order = List
@@ -60,12 +72,14 @@ pub fn plan(limits: Limits, stock: Stock) -> Plan {
   Plan {
     scrapped: copy book.units[..stock.scrapped.size],
     routed: copy book.units[stock.scrapped.size..],
+    chosen,
     borrowings,
   }
 }
 
 // Returns the solver's pick for each undecided unit.
-fn choose(outlook: Outlook, stock: Stock, pool: Spares) -> List<Prospect> {
+fn choose(outlook: Outlook, stock: Stock) -> List<Prospect> {
+  pool = Spares(outlook, stock.scrapped + stock.undecided, spares.wanted(stock.undecided))
   var supplies = outlook.supplies()
   pool.add_supplies(edit supplies)
 
@@ -81,44 +95,4 @@ fn choose(outlook: Outlook, stock: Stock, pool: Spares) -> List<Prospect> {
 
   picks = problem.solve(supplies)
   List.filled_by(menus.size, at => copy menus[at][picks[at]])
-}
-
-// The units' prospects in the solver's terms. It only hears of the resources that something needs.
-type Problem { items: List<Item> = [], numbers: Map<Resource, Size> = Map() }
-
-// Adds a unit, which also needs `kept` unless it's scrapped, and `borrowed` to reach the shelf.
-fn Problem.add(edit self, prospects: [Prospect], kept: [Need], borrowed: [Need]) {
-  (keeping, borrowing) = (@uses(kept), @uses(borrowed))
-  var choices = List<Choice>()
-  for prospect in prospects {
-    var uses = @uses(prospect.needs)
-    if prospect.is_for_shelf { uses.extend(borrowing) }
-    if prospect.routing.destination is not :scrap { uses.extend(keeping) }
-    choices.push(Choice { value: score(prospect, uses.size), uses })
-  }
-
-  @items.push(Item { choices })
-}
-
-fn Problem.uses(edit self, needs: [Need]) -> List<Use> {
-  var uses = List<Use>()
-  for (resource, amount) in needs {
-    next = @numbers.size
-    uses.push(Use { resource: @numbers.get_or_insert(resource, next), amount })
-  }
-
-  uses
-}
-
-// Returns the position of each unit's chosen prospect.
-fn Problem.solve(self, supplies: Map<Resource, Int>) -> List<Size> {
-  capacities =
-    @numbers.map((resource, _) => supplies.get(resource) else panic("each need has a supply"))
-  packing.solve(@items, capacities)
-}
-
-// A prospect's worth in hundredths of a cent. The fraction only breaks ties, and puts scrap last.
-fn score(prospect: Prospect, resource_count: Size) -> Int {
-  if prospect.routing.destination is :scrap { return 0 }
-  100 * prospect.routing.expected.units + max(99 - prospect.reluctance - resource_count, 1)
 }
