@@ -14,13 +14,35 @@ pub data Item { choices: List<Choice> } where @choices.any(choice => choice.uses
 
 // Returns the position of each item's choice. No item is left with a better one that would fit.
 pub fn solve(items: [Item], capacities: [Int]) -> List<Size> {
+  pack(items, capacities, (packing, menus, _) => {
+    // At the full price, the last items that a resource has room for would gain nothing by it.
+    packing.choose_at_prices(menus, estimate_prices(menus, capacities).map(price => 0.95 * price))
+  })
+}
+
+// Like `solve`, but its answer is worth no less than the choices at `start`, which have to fit.
+pub fn improve(items: [Item], capacities: [Int], start: [Size]) -> List<Size> {
+  pack(items, capacities, (packing, menus, ranks) => {
+    for item, menu in menus {
+      // A choice that isn't on the menu is no better than the last, which uses nothing.
+      packing.picks[item] = ranks[item].find(start[item]) else continue
+      occupy(edit packing.room, menu[packing.picks[item]])
+    }
+  })
+}
+
+// Searches on from the picks that `begin` makes. That's given each item's menu, and the positions
+// that the menu's choices have in the item.
+fn pack(
+  items: [Item],
+  capacities: [Int],
+  begin: fn(edit Packing, [Menu], [List<Size>]),
+) -> List<Size> {
   ranks = items.map(item => worth_trying(item, capacities))
   menus = List.filled_by(items.size, i => ranks[i].map(at => copy items[i].choices[at]))
 
   var packing = Packing { picks: menus.map(menu => menu.size - 1), room: copy capacities }
-
-  // At the full price, the last items that a resource has room for would gain nothing by it.
-  packing.choose_at_prices(menus, estimate_prices(menus, capacities).map(price => 0.95 * price))
+  begin(edit packing, menus, ranks)
   packing.trade(menus)
   packing.use_up_room(menus)
   List.filled_by(items.size, i => ranks[i][packing.picks[i]])

@@ -94,6 +94,32 @@ test "the answer fits, and no item could do better by itself" (seed: u32) {
   }
 }
 
+// Returns picks that fit, though they may be poor ones.
+fn random_start(edit rng: random.Rng, items: [Item], capacities: [Int]) -> List<Size> {
+  var room = copy capacities, start = List<Size>()
+  for item in items {
+    fitting = positions(item.choices.size).filter(at => item.choices[at].fits(room))
+    pick = rng.choice(fitting) else panic("one choice uses nothing")
+    occupy(edit room, item.choices[pick])
+    start.push(pick)
+  }
+
+  start
+}
+
+test "an improved answer fits, is no worse than its start, and is the best if the problem is small" (
+  seed: u32,
+) {
+  var rng = random.new(seed)
+  items = random_items(edit rng, rng.below(each(6, 30)), 3)
+  capacities = [rng.below(20), rng.below(20), rng.below(10)]
+  start = random_start(edit rng, items, capacities)
+  found =
+    worth(items, improve(items, capacities, start), capacities) else panic("the answer doesn't fit")
+  expect worth(items, start, capacities) is some(at_first) and found >= at_first
+  if items.size < 6 { expect found == best_worth(items, [], capacities) }
+}
+
 // No answer can be worth more than the resources would cost, plus each item's best surplus. That
 // holds for any prices that aren't negative, so it doesn't matter that these are the solver's.
 fn is_near_ceiling(items: [Item], capacities: [Int]) -> Bool {
