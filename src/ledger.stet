@@ -18,6 +18,24 @@ pub data Limits {
   bench: Map<Date, BenchWeek>,  // By each week's Monday.
 }
 
+// Returns the limits as they'd be if these routings were withdrawn.
+pub fn Limits.without(self, routed: [Unit]) -> Limits {
+  require routed.all(each => each.destination != :repair or each.week == @today.monday())
+
+  var freed = copy self
+  for each in routed {
+    if each.allowance_id is some(id) and each.expected is some(credit) {
+      freed.allowances[id].used -= credit
+    }
+
+    if each.destination == :repair and each.condition.repair_hours is some(hours) {
+      freed.bench[@today.monday()].used -= hours
+    }
+  }
+
+  freed
+}
+
 // The units of one plan, and what their routings use in all. Amounts are in hundredths.
 pub type Ledger {
   pub readonly limits: Limits,

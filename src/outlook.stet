@@ -97,6 +97,7 @@ pub data Prospect {
   needs: List<Need> = [],      // Apart from accessories, which spares.stet works out.
   is_for_shelf: Bool = false,  // Whether it ends in restocking, for which it has to be complete.
   reluctance: Int = 0,         // Of two that earn the same, the lower is preferred.
+  penalty: Int = 0,            // What a replan holds against it, in the solver's points.
 }
 
 // A sale from the shelf, by the opening at a certain position, or else in clearance.

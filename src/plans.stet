@@ -90,13 +90,7 @@ fn draft(edit tx: Tx, today: Date) -> Draft {
   before = first_to_decide(edit tx, today, units_per_plan(allowances.most_open_on(edit tx, today)))
   count = row.required(tx.one<Int>("select count(*) from {to_decide(today)}"))
 
-  var undecided = copy before
-  for edit returned in undecided {
-    if not returned.is_undecided() {
-      returned.withdraw() catch _ { panic("a lapsed unit is routed") }
-    }
-  }
-
+  undecided = before.map(each => if each.is_undecided() { copy each } else { each.withdrawn() })
   product_ids = Set.of(before.map(returned => returned.product_id)).keys()
   at_bench = tx.all<Unit>("""
     select * from {access.units()}
@@ -156,7 +150,7 @@ fn Draft.save(self, edit tx: Tx, turn: Turn) {
     if after.routing() == before.routing() { continue }  // It's still on the same hold.
 
     if not before.is_undecided() { events.push((after.id, :lapsed)) }
-    events.push((after.id, :routed(routing_of(after))))
+    events.push((after.id, :routed(after.current_routing())))
   }
 
   for at, after in @plan.scrapped {
@@ -181,15 +175,11 @@ fn save_units(edit tx: Tx, turn: Turn, changed: [Unit]) {
     """)
 }
 
-fn routing_of(routed: Unit) -> Routing {
-  routed.routing() else panic("a plan routes each of its units")
-}
-
 fn Draft.summary(self) -> Summary {
   decisions = @plan.routed.map(routed => Decision {
     unit_id: routed.id,
     product_id: routed.product_id,
-    routing: format.Flat(routing_of(routed)),
+    routing: format.Flat(routed.current_routing()),
   })
 
   expected = decisions.sum(decision => decision.routing.value.expected)

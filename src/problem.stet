@@ -2,7 +2,11 @@
 import ./outlook { Need, Prospect, Resource }
 import ./packing { Choice, Item, Use }
 
-pub data Problem { items: List<Item> = [], numbers: Map<Resource, Size> = Map() }
+pub data Problem {
+  points_per_cent: Int = 100,
+  items: List<Item> = [],
+  numbers: Map<Resource, Size> = Map(),
+}
 
 // Adds a unit, which also needs `kept` unless it's scrapped, and `borrowed` to reach the shelf.
 pub fn Problem.add(edit self, prospects: [Prospect], kept: [Need], borrowed: [Need]) {
@@ -12,7 +16,7 @@ pub fn Problem.add(edit self, prospects: [Prospect], kept: [Need], borrowed: [Ne
     var uses = @uses(prospect.needs)
     if prospect.is_for_shelf { uses.extend(borrowing) }
     if prospect.routing.destination is not :scrap { uses.extend(keeping) }
-    choices.push(Choice { value: score(prospect, uses.size), uses })
+    choices.push(Choice { value: @score(prospect, uses.size) - prospect.penalty, uses })
   }
 
   @items.push(Item { choices })
@@ -30,13 +34,21 @@ fn Problem.uses(edit self, needs: [Need]) -> List<Use> {
 
 // Returns the position of each unit's chosen prospect.
 pub fn Problem.solve(self, supplies: Map<Resource, Int>) -> List<Size> {
-  capacities =
-    @numbers.map((resource, _) => supplies.get(resource) else panic("each need has a supply"))
-  packing.solve(@items, capacities)
+  packing.solve(@items, @capacities(supplies))
 }
 
-// A prospect's worth in hundredths of a cent. The fraction only breaks ties, and puts scrap last.
-fn score(prospect: Prospect, resource_count: Size) -> Int {
+// Likewise, but does no worse than the prospects at `start`, which have to fit.
+pub fn Problem.improve(self, supplies: Map<Resource, Int>, start: [Size]) -> List<Size> {
+  packing.improve(@items, @capacities(supplies), start)
+}
+
+fn Problem.capacities(self, supplies: Map<Resource, Int>) -> List<Int> {
+  @numbers.map((resource, _) => supplies.get(resource) else panic("each need has a supply"))
+}
+
+// A prospect's worth in points. The fraction of a cent only breaks ties, and puts scrap last.
+fn Problem.score(self, prospect: Prospect, resource_count: Size) -> Int {
   if prospect.routing.destination is :scrap { return 0 }
-  100 * prospect.routing.expected.units + max(99 - prospect.reluctance - resource_count, 1)
+  @points_per_cent * prospect.routing.expected.units
+    + max(99 - prospect.reluctance - resource_count, 1)
 }

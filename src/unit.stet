@@ -80,6 +80,11 @@ pub fn Routing.holds_past(self, limit: Date) -> Bool {
   @destination.is_hold() and @week is some(week) and week > limit
 }
 
+// Whether a unit could go from the one to the other without moving.
+pub fn Routing.is_same_place(self, other: Routing) -> Bool {
+  @destination == other.destination and @allowance_id == other.allowance_id
+}
+
 // A plan passes over a recalled unit until it's inspected. Only a vendor's return is shipped, and a
 // unit is settled once its money is known.
 pub type Stage = waiting | recalled | routed | shipped | settled
@@ -325,6 +330,15 @@ pub fn Unit.is_undecided(self) -> Bool {
     or (@stage is :routed and @destination is some(:hold_for_shelf | :hold_for_bench))
 }
 
+// Whether a replan may move it, if its routing hasn't lapsed.
+pub fn Unit.is_open(self) -> Bool {
+  @stage is :routed and match @destination {
+    some(:repair | :vendor) => @started_on is none
+    some(:scrap) => @lent.is_empty()
+    else => false
+  }
+}
+
 // Returns its hold limit, or else the one that a hold would give it today.
 pub fn Unit.hold_limit_on(self, today: Date) -> Date {
   claim if @hold_limit is some(limit) {
@@ -380,6 +394,8 @@ pub fn Unit.routing(self) -> Routing? {
   }
 }
 
+pub fn Unit.current_routing(self) -> Routing { @routing() else panic("the unit has a routing") }
+
 // Sends it back to wait for a plan, which frees what it had reserved.
 pub fn Unit.withdraw(edit self) {
   claim succeeds == (old @stage is :routed)
@@ -388,6 +404,13 @@ pub fn Unit.withdraw(edit self) {
   if @has_left() { fail Refusal.has_left }
   if @stage is not :routed { fail Refusal.not_routed }
   @clear_routing()
+}
+
+// Returns a routed unit as it would be if it were waiting.
+pub fn Unit.withdrawn(self) -> Unit {
+  var waiting = copy self
+  waiting.withdraw() catch _ { panic("the unit is routed") }
+  waiting
 }
 
 // Sends it back to an inspector, without the accessories that it got from an unsafe donor.

@@ -1,0 +1,154 @@
+// Looks for a way to beat a plain plan by moving open routings. The solver weighs keeping each one
+// against all that its unit could do if it were waiting. Those that it moves are withdrawn, and go
+// through the ledger with the plan's own units.
+import server/row_ids { Id }
+import ./access { Units }
+import ./fields { Amount, Money }
+import ./ledger { Limits }
+import ./outlook { Need, Outlook, Prospect }
+import ./planner { Plan, Stock }
+import ./problem { Problem }
+import ./spares { Spares }
+import ./unit { Unit }
+
+pub data Replan {
+  moved: List<Unit>,  // As they were before they moved.
+  stock: Stock,       // The plan's. Those that moved are the last of its undecided units.
+  plan: Plan,
+  gain: Amount,
+}
+
+// `plain` is the plain plan for the stock's undecided units. The stock has none of the `open` ones,
+// but the limits count what they've reserved. Returns none if the plain plan should stand.
+pub fn replan(limits: Limits, stock: Stock, open: [Unit], plain: Plan, min_gain: Money) -> Replan? {
+  require open.all(each => each.is_open())
+
+  outlook = Outlook(limits.without(open))
+  var chosen = choose(outlook, stock, open, plain, min_gain)
+  var moved = List<Unit>(), taken = copy stock
+  for at, prospect in chosen.split_off(stock.undecided.size) {
+    if not prospect.routing.is_same_place(open[at].current_routing()) {
+      moved.push(open[at])
+      taken.undecided.push(open[at].withdrawn())
+      chosen.push(prospect)
+    } else if open[at].destination == :scrap {
+      taken.scrapped.push(open[at])
+    }
+  }
+
+  plan = planner.follow(limits.without(moved), outlook, taken, chosen)
+  gain = total_expected(plan.routed) - total_expected(plain.routed) - total_expected(moved)
+  if gain.units <= min_gain.units * moved.size { return none }
+  Replan { moved, stock: taken, plan, gain }
+}
+
+fn total_expected(units: [Unit]) -> Amount { units.sum(each => each.current_routing().expected) }
+
+// The solver trades a few units at a time. Among those, a cent outweighs all of their moves, and a
+// move outweighs all of their other ties.
+const points_per_cent = 10_000
+const points_per_move = 1_000
+
+// Returns the solver's pick for each undecided unit, and then for each open one.
+fn choose(
+  outlook: Outlook,
+  stock: Stock,
+  open: [Unit],
+  plain: Plan,
+  min_gain: Money,
+) -> List<Prospect> {
+  weighed = stock.undecided + open
+  pool = Spares(outlook, stock.scrapped + weighed, spares.wanted(weighed))
+  var supplies = outlook.supplies()
+  pool.add_supplies(edit supplies)
+  sales =
+    sales_after(plain, outlook, stock.at_bench + open.filter(each => each.destination == :repair))
+
+  // The search starts from the plain plan, with every open routing kept.
+  var problem = Problem { points_per_cent }, menus = List<List<Prospect>>(), start = List<Size>()
+  for at, returned in weighed {
+    var menu = outlook.prospects(returned, pool.can_complete(returned))
+    if at < stock.undecided.size {
+      start.push(position(menu, plain.chosen[at]))
+    } else {
+      menu = ways_to_stay(outlook, returned, sales) + moves(returned, menu, min_gain)
+      start.push(0)
+    }
+
+    problem.add(menu, pool.kept_by(outlook, returned), pool.borrowed_by(returned))
+    menus.push(menu)
+  }
+
+  for returned in stock.at_bench {
+    problem.add(ways_to_stay(outlook, returned, sales), [], [])
+    start.push(0)
+  }
+
+  picks = problem.improve(supplies, start)
+  List.filled_by(menus.size, at => copy menus[at][picks[at]])
+}
+
+// A prospect's reluctance may differ from the plain plan's, since more allowances now have room.
+fn position(menu: [Prospect], wanted: Prospect) -> Size {
+  menu.find_where(each => each.routing == wanted.routing and each.needs == wanted.needs)
+    else panic("a replan has all that its plain plan had")
+}
+
+fn moves(routed: Unit, take prospects: List<Prospect>, min_gain: Money) -> List<Prospect> {
+  routing = routed.current_routing()
+  prospects.retain(prospect => not prospect.routing.is_same_place(routing))
+  for edit prospect in prospects {
+    prospect.penalty = points_per_cent * min_gain.units + points_per_move
+  }
+
+  prospects
+}
+
+// ## Staying
+
+// How each unit at the bench would be sold, once it's repaired.
+type Sales = Map<Id<Units>, Prospect>
+
+// Shares out the shelf room that the plain plan leaves. Those that expect most get the best of it.
+fn sales_after(plain: Plan, outlook: Outlook, at_bench: [Unit]) -> Sales {
+  var room = outlook.supplies(), sales = Sales()
+  for prospect in plain.chosen {
+    for (resource, amount) in prospect.needs { room[resource] -= amount }
+  }
+
+  for returned in at_bench.sorted_by(each => -each.current_routing().expected.units) {
+    possible = outlook.prospects_after_repair(returned)
+      .filter(sale => sale.needs.all(((resource, amount)) => amount <= room[resource]))
+    best = possible.max_by(sale => sale.routing.expected) else panic("clearance needs nothing")
+    for (resource, amount) in best.needs { room[resource] -= amount }
+    sales[returned.id] = best
+  }
+
+  sales
+}
+
+// Returns the ways for a unit to keep its routing, with the plain plan's first. A repair has one
+// for each later sale. It expects the same by any of them, so a sale that's worse than the plain
+// plan left it has a penalty, or its place on the shelf would look free to take.
+fn ways_to_stay(outlook: Outlook, routed: Unit, sales: Sales) -> List<Prospect> {
+  routing = routed.current_routing()
+  needs = if routed.is_open() { reserved_by(routed) } else { [] }
+  planned = sales.get(routed.id) else return [Prospect { routing, needs }]
+  outlook.prospects_after_repair(routed).sorted_by(sale => sale != planned).map(sale => Prospect {
+    routing,
+    needs: needs + sale.needs,
+    penalty: points_per_cent * max(planned.routing.expected.units - sale.routing.expected.units, 0),
+  })
+}
+
+fn reserved_by(open: Unit) -> List<Need> {
+  if open.allowance_id is some(id) {
+    return [(:credit(id), open.current_routing().expected.units)]
+  }
+
+  if open.destination == :repair and open.condition.repair_hours is some(hours) {
+    return [(:bench(0), hours.units)]
+  }
+
+  []
+}

@@ -1,0 +1,139 @@
+// The camera is planner.tests's: it restocks at 100 like new and 80 used, clears at 40, 30 or 10 if
+// it's faulty, and loses 10% a week. The vendor pays 50.
+import ./access { Products }
+import ./sample { Center, Listing, faulty, graded }
+import ./unit { Condition }
+
+// A center's units. It stands in for the database.
+type Floor { center: Center, units: List<Unit> = [] }
+
+fn Floor.receive(edit self, conditions: [Condition]) {
+  for found in conditions { @units.push(sample.received(found, @units.size + 1)) }
+}
+
+fn Floor.limits(self) -> Limits {
+  var limits = @center.limits()
+  for each in @units {
+    if each.allowance_id is some(id) {
+      limits.allowances[id].used += each.current_routing().expected
+    }
+
+    if each.destination == :restock { limits.products[Id<Products>(1)].on_shelf += 1 }
+    if each.destination == :repair {
+      limits.bench[sample.today].used += each.condition.repair_hours else panic("it's faulty")
+    }
+  }
+
+  limits
+}
+
+fn stock_of(units: [Unit]) -> Stock {
+  Stock {
+    undecided: units.filter(each => each.is_undecided()),
+    at_bench: units.filter(each => each.destination == :repair),
+    scrapped: units.filter(each => each.destination == :scrap),
+  }
+}
+
+fn Floor.save(edit self, made: Plan) {
+  for each in made.scrapped + made.routed {
+    at = @units.find_where(stored => stored.id == each.id) else panic("it was received")
+    @units[at] = each
+  }
+}
+
+fn Floor.plan(edit self, arriving: [Condition]) {
+  @receive(arriving)
+  @save(planner.plan(@limits(), stock_of(@units)))
+}
+
+// Returns the gain, and how many units moved.
+fn Floor.replan(edit self, arriving: [Condition], min_gain: Money = 0) -> (Amount, Int) {
+  @receive(arriving)
+  plain = planner.plan(@limits(), stock_of(@units))
+  (open, others) =
+    (@units.filter(each => each.is_open()), @units.filter(each => not each.is_open()))
+  better = replan(@limits(), stock_of(others), open, plain, min_gain) else {
+    @save(plain)
+    return (0, 0)
+  }
+
+  @save(better.plan)
+  (better.gain, better.moved.size)
+}
+
+fn Floor.routings(self) -> List<Text> {
+  @units.map(each => "{each.current_routing().destination.name} {each.current_routing().expected}")
+}
+
+const no_shelf = Listing { shelf_slots: 0 }
+const one_slot = Listing { shelf_slots: 1, weekly_sales: 0 }
+
+test "a return isn't moved to an allowance that ends sooner, but is for more credit" {
+  var floor = Floor { center: Center { allowances: [(60, 9)] } }
+  floor.plan([graded(:broken), graded(:broken)])
+  floor.center.allowances.push((200, 1))
+  expect floor.replan([]) == (50, 1)
+
+  // The other return would gain too, if it could have the first one's place.
+  floor.center.listing.vendor_credit = 61
+  expect floor.replan([]) == (11, 1)
+  expect floor.routings().sorted() == ["vendor 50.00", "vendor 61.00"]
+}
+
+test "a repair is weighed at what it expects, though prices have since fallen" {
+  var floor = Floor { center: Center { free_hours: [1] } }
+  floor.plan([faulty(1), graded(:broken)])
+  floor.center.listing.prices = sample.usual_prices.after(9)
+  floor.center.allowances.push((100, 1))
+  expect floor.replan([]) == (50, 1)
+  expect floor.routings() == ["repair 72.00", "vendor 50.00"]
+}
+
+test "a repair's place on the shelf only goes to a unit that gains more by it" {
+  is_like_new = each(false, true)
+  var floor = Floor { center: Center { listing: no_shelf, free_hours: [1], allowances: [(50, 1)] } }
+  floor.plan([graded(if is_like_new { :like_new } else { :used })])
+  floor.center.listing = Listing { ..one_slot, vendor_credit: 0 }
+  floor.plan([faulty(1)])
+  if each(false, true) { floor.units[1].start(:repair, sample.today, none) }
+
+  // The repair would lose 45 in clearance.
+  expect floor.replan([]) == if is_like_new { (50, 1) } else { (0, 0) }
+  expect floor.routings()[1] == "repair 72.00"
+}
+
+test "a repair that was booked for clearance has no place on the shelf to give up" {
+  var floor = Floor { center: Center { listing: one_slot, free_hours: [2, 2] } }
+  floor.plan([faulty(1), faulty(1)])
+  expect floor.routings().sorted() == ["repair 27.00", "repair 72.00"]
+  if each(false, true) { floor.units.reverse() }
+  expect floor.replan([]) == (0, 0)
+}
+
+test "scrap that's kept can lend, and scrap that moves can't" {
+  var floor = Floor { center: Center {} }
+  floor.plan([graded(:broken), graded(:broken)])
+  floor.center.allowances.push((100, 1))
+  expect floor.replan([graded(:like_new, ["cable"]), graded(:like_new, ["charger"])]) == (50, 1)
+  for each in floor.units[..2] {
+    expect each.lent.size == if each.destination == :scrap { 2 } else { 0 }
+  }
+}
+
+test "a unit that moves can borrow, or be scrapped to lend" {
+  var floor = Floor {
+    center: Center {
+      listing: Listing { ..no_shelf, vendor_credit: 41 },
+      free_hours: [1],
+      allowances: [(41, 1)],
+    },
+  }
+
+  floor.plan([graded(:like_new, ["cable"])])
+  floor.plan([faulty(1)])
+  expect floor.routings() == ["vendor 41.00", "repair 27.00"]
+  floor.center.listing.shelf_slots = 1
+  expect floor.replan([]) == (32, 2)
+  expect floor.routings() == ["restock 100.00", "scrap 0.00"] and floor.units[1].lent == ["cable"]
+}
