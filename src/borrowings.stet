@@ -6,7 +6,7 @@ import sql { Row, Rows }
 import server/db { Page, Tx }
 import server/http
 import server/verbs { Verbs }
-import ./access { Turn, Worker }
+import ./access { Turn, Units, Worker }
 import ./fields { Paging }
 import ./history
 import ./spares { Borrowing, Kind }
@@ -41,7 +41,7 @@ fn list_recalls(_: Worker, paging: Paging) -> Page<Recall> {
 }
 
 // Returns enough of the oldest scrapped units to supply what's wanted, as far as they can.
-pub fn find_donors(edit tx: Tx, wanted: Map<Kind, Int>) -> List<Unit> {
+pub fn find_donors(edit tx: Tx, among: Rows<Units>, wanted: Map<Kind, Int>) -> List<Unit> {
   product_ids = wanted.map(((product_id, _), _) => product_id)
   names = wanted.map(((_, name), _) => copy name)
   counts = wanted.values()
@@ -51,7 +51,7 @@ pub fn find_donors(edit tx: Tx, wanted: Map<Kind, Int>) -> List<Unit> {
       from unnest({product_ids}::bigint[], {names}::text[], {counts}::bigint[])
         as wanted (product_id, name, count),
       lateral (
-        select unit.id from {access.units()}
+        select unit.id from {among}
         where unit.product_id = wanted.product_id
           and stage = 'routed' and destination = 'scrap' and not is_unsafe
           and wanted.name <> all (missing || lent || borrowed)

@@ -26,6 +26,7 @@ pub type Event =
   | borrowed(Borrowing)
   | started
   | lapsed
+  | replanned
   | withdrawn
   | recalled
   | shipped

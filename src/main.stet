@@ -20,6 +20,7 @@ import ./ledger
 import ./planner
 import ./plans
 import ./products
+import ./replans
 import ./reports
 import ./unit
 import ./units
@@ -39,6 +40,7 @@ fn add_routes(edit router: http.Router<Text>) {
   allowances.add_routes(edit router)
   bench.add_routes(edit router)
   plans.add_routes(edit router)
+  replans.add_routes(edit router)
   borrowings.add_routes(edit router)
   reports.add_routes(edit router)
   router.health("/healthz", () => true)

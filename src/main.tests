@@ -85,6 +85,7 @@ fn set_up_workers(name: Str) -> Customer {
         "POST PUT PATCH DELETE /* except /units /units/:id/inspections /units/:id/start /units/:id/shipment",
       ),
       (inspector, "/plans/*"),
+      (inspector, "/replans/*"),
       (inspector, "/reports/*"),
     ],
   }

@@ -22,11 +22,13 @@ import ./spares { Borrowing }
 import ./unit { Routing, Unit }
 
 pub fn add_routes(edit router: http.Router<Text>) {
-  router.with(http.Options { cpu: 30s, memory: 1 << 30 }, group => {
+  router.with(request_limits(), group => {
     group.query("GET /plans/preview", preview)
     group.change("POST /plans", carry_out)
   })
 }
+
+pub fn request_limits() -> http.Options { http.Options { cpu: 30s, memory: 1 << 30 } }
 
 // Other writes wait for a plan, so a larger backlog takes several.
 const max_units_per_plan = 5_000
@@ -39,13 +41,14 @@ fn units_per_plan(allowances_per_vendor: Int) -> Int {
   (max_pairs_per_plan / max(allowances_per_vendor, 1)).clamp(1, max_units_per_plan)
 }
 
-data Decision is Json {
+pub data Decision is Json {
   unit_id: Id<Units>,
   product_id: Id<Products>,
   routing: format.Flat<Routing>,
+  was: Routing?,  // Where to fetch it from, if a replan moved it.
 }
 
-data Summary is Json {
+pub data Summary is Json {
   expected: Amount,
   decisions: List<Decision>,
   borrowings: List<Borrowing>,
@@ -79,29 +82,43 @@ fn carry_out(manager: Manager, edit tx: Tx) -> Summary {
 
 // ## Loading
 
-type Draft {
-  before: List<Unit>,  // The plan's routed units as they're stored, in the same order.
+pub data Draft {
+  before: List<Unit>,  // The plan's own units as they're stored, in the order that it routes them.
+  moved: List<Unit> = [],  // Likewise, those that a replan moves, which it routes after them.
   donors: List<Unit>,  // Likewise, its scrapped units.
   plan: Plan,
+  unit_limit: Int,
   units_left_out: Int,
 }
 
-fn draft(edit tx: Tx, today: Date) -> Draft {
-  before = first_to_decide(edit tx, today, units_per_plan(allowances.most_open_on(edit tx, today)))
+pub fn draft(edit tx: Tx, today: Date) -> Draft {
+  unit_limit = units_per_plan(allowances.most_open_on(edit tx, today))
+  before = first_to_decide(edit tx, today, unit_limit)
   count = row.required(tx.one<Int>("select count(*) from {to_decide(today)}"))
 
-  undecided = before.map(each => if each.is_undecided() { copy each } else { each.withdrawn() })
-  product_ids = Set.of(before.map(returned => returned.product_id)).keys()
+  stock = load_stock(edit tx, today, before, open: [])
+  plan = planner.plan(load_limits(edit tx, today, products_of(before)), stock)
+  Draft { unit_limit, units_left_out: count - before.size, before, donors: stock.scrapped, plan }
+}
+
+pub fn products_of(units: [Unit]) -> List<Id<Products>> {
+  Set.of(units.map(returned => returned.product_id)).keys()
+}
+
+// Returns the plan's `own` units, with those that stay where they are but bear on it. A replan's
+// `open` units may move, so they aren't among those.
+pub fn load_stock(edit tx: Tx, today: Date, own: [Unit], open: [Unit]) -> Stock {
+  undecided = own.map(each => if each.is_undecided() { copy each } else { each.withdrawn() })
+  open_ids = open.map(each => each.id)
+  staying = access.units().where("unit.id not in (select unnest({open_ids}::bigint[]))")
   at_bench = tx.all<Unit>("""
-    select * from {access.units()}
+    select * from {staying}
     where destination = 'repair' and (week = {today.monday()} or started_on is not null)
-      and product_id = any({product_ids})
+      and stage = 'routed' and product_id = any({products_of(own + open)})
     order by id
     """)
-  donors = borrowings.find_donors(edit tx, spares.wanted(undecided))
-  stock = Stock { undecided, at_bench, scrapped: donors }
-  plan = planner.plan(load_limits(edit tx, today, product_ids), stock)
-  Draft { units_left_out: count - before.size, before, donors, plan }
+  scrapped = borrowings.find_donors(edit tx, staying, spares.wanted(undecided + open))
+  Stock { undecided, at_bench, scrapped }
 }
 
 // Held units come last, so that however many there are, new ones get their turn. The holds that end
@@ -126,7 +143,7 @@ fn to_decide(today: Date) -> Rows<Units> {
   ])
 }
 
-fn load_limits(edit tx: Tx, today: Date, product_ids: [Id<Products>]) -> Limits {
+pub fn load_limits(edit tx: Tx, today: Date, product_ids: [Id<Products>]) -> Limits {
   claim if succeeds { result.today == today }
 
   shelved = products.find_shelved(edit tx, product_ids)
@@ -142,14 +159,18 @@ fn load_limits(edit tx: Tx, today: Date, product_ids: [Id<Products>]) -> Limits 
 
 // ## Saving
 
-fn Draft.save(self, edit tx: Tx, turn: Turn) {
+pub fn Draft.save(self, edit tx: Tx, turn: Turn) {
   var changed = List<Unit>(), events = List<(Id<Units>, Event)>()
   for at, after in @plan.routed {
-    before = @before[at]
+    is_move = at >= @before.size
+    before = if is_move { @moved[at - @before.size] } else { @before[at] }
     if after != before { changed.push(after) }
     if after.routing() == before.routing() { continue }  // It's still on the same hold.
 
-    if not before.is_undecided() { events.push((after.id, :lapsed)) }
+    if not before.is_undecided() {
+      events.push((after.id, if is_move { :replanned } else { :lapsed }))
+    }
+
     events.push((after.id, :routed(after.current_routing())))
   }
 
@@ -175,11 +196,15 @@ fn save_units(edit tx: Tx, turn: Turn, changed: [Unit]) {
     """)
 }
 
-fn Draft.summary(self) -> Summary {
-  decisions = @plan.routed.map(routed => Decision {
-    unit_id: routed.id,
-    product_id: routed.product_id,
-    routing: format.Flat(routed.current_routing()),
+pub fn Draft.summary(self) -> Summary {
+  decisions = List.filled_by(@plan.routed.size, at => {
+    routed = @plan.routed[at]
+    Decision {
+      unit_id: routed.id,
+      product_id: routed.product_id,
+      routing: format.Flat(routed.current_routing()),
+      was: if at >= @before.size { @moved[at - @before.size].current_routing() } else { none },
+    }
   })
 
   expected = decisions.sum(decision => decision.routing.value.expected)

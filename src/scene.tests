@@ -169,3 +169,8 @@ pub fn with_contested_bench(steps: fn()) {
     steps()
   })
 }
+
+// Of that week.
+pub fn hours_used() -> Text {
+  manager().get("/bench?from=2027-01-04").json_at("items.0.used")
+}

@@ -4,8 +4,8 @@ import keys
 import server/scenarios
 import ./sample { faulty, graded }
 import ./scene {
-  event_types, is_conflict, manager, new_allowance, new_inspector, new_unit, set_bench, recover,
-  regrade, routing, run_plan, set_date, show, start_work, with_contested_allowance,
+  event_types, hours_used, is_conflict, manager, new_allowance, new_inspector, new_unit, set_bench,
+  recover, regrade, routing, run_plan, set_date, show, start_work, with_contested_allowance,
   with_contested_bench,
 }
 
@@ -91,10 +91,6 @@ test "a started return lapses, and isn't started on its next allowance" {
     expect show(1).int_at("allowance_id") == 2 and not show(1).contains("started_on")
     expect event_types(1) == ["received", "routed", "started", "lapsed", "routed"]
   })
-}
-
-fn hours_used() -> Text {
-  manager().get("/bench?from=2027-01-04").json_at("items.0.used")
 }
 
 test "a started repair doesn't lapse, and its hours are spent once, however it leaves the bench" {
