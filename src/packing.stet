@@ -17,33 +17,38 @@ pub fn solve(items: [Item], capacities: [Int]) -> List<Size> {
   pack(items, capacities, (packing, menus, _) => {
     // At the full price, the last items that a resource has room for would gain nothing by it.
     packing.choose_at_prices(menus, estimate_prices(menus, capacities).map(price => 0.95 * price))
+    packing.trade(menus)
   })
 }
 
-// Like `solve`, but its answer is worth no less than the choices at `start`, which have to fit.
+// Like `solve`, but it begins with the choices at `start`, which have to fit, and changes them only
+// to gain by it.
 pub fn improve(items: [Item], capacities: [Int], start: [Size]) -> List<Size> {
   pack(items, capacities, (packing, menus, ranks) => {
     for item, menu in menus {
       // A choice that isn't on the menu is no better than the last, which uses nothing.
-      packing.picks[item] = ranks[item].find(start[item]) else continue
-      occupy(edit packing.room, menu[packing.picks[item]])
+      packing.repick(menu, item, ranks[item].find(start[item]) else continue)
     }
+
+    first_picks = copy packing.picks
+    packing.auction_each(menus)
+    packing.trade(menus)
+    packing.trade_back(menus, first_picks)
   })
 }
 
-// Searches on from the picks that `begin` makes. That's given each item's menu, and the positions
+// `search` starts with the picks that use nothing. It's given each item's menu, and the positions
 // that the menu's choices have in the item.
 fn pack(
   items: [Item],
   capacities: [Int],
-  begin: fn(edit Packing, [Menu], [List<Size>]),
+  search: fn(edit Packing, [Menu], [List<Size>]),
 ) -> List<Size> {
   ranks = items.map(item => worth_trying(item, capacities))
   menus = List.filled_by(items.size, i => ranks[i].map(at => copy items[i].choices[at]))
 
   var packing = Packing { picks: menus.map(menu => menu.size - 1), room: copy capacities }
-  begin(edit packing, menus, ranks)
-  packing.trade(menus)
+  search(edit packing, menus, ranks)
   packing.use_up_room(menus)
   List.filled_by(items.size, i => ranks[i][packing.picks[i]])
 }
@@ -64,6 +69,10 @@ fn worth_trying(item: Item, capacities: [Int]) -> List<Size> {
 fn positions(count: Size) -> List<Size> { List.filled_by(count, at => at) }
 
 fn Choice.fits(self, room: [Int]) -> Bool { @uses.all(use => use.amount <= room[use.resource]) }
+
+fn Choice.amount_of(self, resource: Size) -> Int? {
+  @uses.first_where(use => use.resource == resource)?.amount
+}
 
 // ## Prices
 
@@ -133,6 +142,20 @@ fn vacate(edit room: List<Int>, choice: Choice) {
   for use in choice.uses { room[use.resource] += use.amount }
 }
 
+fn Packing.repick(edit self, menu: Menu, item: Size, pick: Size) {
+  vacate(edit @room, menu[@picks[item]])
+  occupy(edit @room, menu[pick])
+  @picks[item] = pick
+}
+
+// Returns the item's best choice that's allowed, and would fit in place of the one that it has.
+fn Packing.best_fit(edit self, menu: Menu, item: Size, is_allowed: fn(Choice) -> Bool) -> Size {
+  vacate(edit @room, menu[@picks[item]])
+  best = menu.find_where(choice => choice.fits(@room) and is_allowed(choice))
+  occupy(edit @room, menu[@picks[item]])
+  best else panic("the last choice always fits")
+}
+
 // Every item starts with the choice that uses nothing. Those with most to gain choose first.
 fn Packing.choose_at_prices(edit self, menus: [Menu], prices: [F64]) {
   gains = menus.map(menu => {
@@ -150,14 +173,71 @@ fn Packing.use_up_room(edit self, menus: [Menu]) {
   loop {
     var has_changed = false
     for item, menu in menus {
-      vacate(edit @room, menu[@picks[item]])
-      best = menu.find_where(choice => choice.fits(@room)) else panic("the last choice always fits")
-      occupy(edit @room, menu[best])
+      best = @best_fit(menu, item, _ => true)
       if best != @picks[item] { has_changed = true }
-      @picks[item] = best
+      @repick(menu, item, best)
     }
 
     if not has_changed { return }
+  }
+}
+
+// ## Auctions
+
+// A group is too small to trade one large use of a resource for many small ones, or the reverse. So
+// each resource whose uses differ in size is shared out afresh, wherever that's better.
+fn Packing.auction_each(edit self, menus: [Menu]) {
+  for resource, bidders in users(menus, @room.size, (_, _) => true) {
+    if not has_mixed_sizes(menus, resource, bidders) { continue }
+    for is_by_rate in [true, false] {
+      var trial = copy self
+      trial.auction(menus, resource, bidders, is_by_rate)
+      if trial.value_of(menus, bidders) > @value_of(menus, bidders) { self = trial }
+    }
+  }
+}
+
+// An item's choices all use the same amount of a resource in practice, so its first will do.
+fn has_mixed_sizes(menus: [Menu], resource: Size, bidders: [Size]) -> Bool {
+  var sizes = Set<Int>()
+  for item in bidders {
+    for choice in menus[item] {
+      sizes.add(choice.amount_of(resource) else continue)
+      break
+    }
+
+    if sizes.size > 1 { return true }
+  }
+
+  false
+}
+
+fn Packing.value_of(self, menus: [Menu], bidders: [Size]) -> i128 {
+  bidders.sum(item => i128(menus[item][@picks[item]].value))
+}
+
+// Takes a resource from all who have it. They and its other bidders then choose in order of what
+// they'd gain, either in all or for each unit of it.
+fn Packing.auction(edit self, menus: [Menu], resource: Size, bidders: [Size], is_by_rate: Bool) {
+  for item in bidders {
+    if menus[item][@picks[item]].amount_of(resource) is none { continue }
+    @repick(
+      menus[item],
+      item,
+      @best_fit(menus[item], item, choice => choice.amount_of(resource) is none),
+    )
+  }
+
+  var bids = List<(F64, Size)>()
+  for item in bidders {
+    best = menus[item][@best_fit(menus[item], item, _ => true)]
+    amount = best.amount_of(resource) else continue
+    gain = F64(best.value - menus[item][@picks[item]].value)
+    bids.push((if is_by_rate { gain / F64(amount) } else { gain }, item))
+  }
+
+  for (_, item) in bids.sorted_by(((bid, _)) => -bid) {
+    @repick(menus[item], item, @best_fit(menus[item], item, _ => true))
   }
 }
 
@@ -185,6 +265,28 @@ fn Packing.trade(edit self, menus: [Menu]) {
       if @picks[item] > 0 {
         @rearrange(menus, rivals(menus, item, held_by, wanted_by, edit rng))
       }
+    }
+  }
+}
+
+// A run of trades can push an item out of its first pick and into one just like it, which whoever
+// took its place could have had. So each that's worse off is grouped with some of those.
+fn Packing.trade_back(edit self, menus: [Menu], first_picks: [Size]) {
+  var rng = random.new(0)
+  for _ in 0..3 {
+    taken_by =
+      users(menus, @room.size, (item, at) => at == @picks[item] and at != first_picks[item])
+    for item, first in first_picks {
+      if @picks[item] <= first { continue }
+      var group: List<Size> = [item]
+      for use in menus[item][first].uses {
+        others = taken_by[use.resource]
+        for other in rng.sample(others, min(others.size, group_size - group.size)) {
+          group.push_unique(other)
+        }
+      }
+
+      @rearrange(menus, group)
     }
   }
 }

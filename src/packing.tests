@@ -160,3 +160,30 @@ test "so does one whose items are alike, and whose resources stand in for each o
 
   expect is_near_ceiling(items, List.filled(9, 15))
 }
+
+// Its first choice uses resource 0, and its second uses nothing.
+fn bidder(value: Int, amount: Int) -> Item {
+  Item { choices: [Choice { value, uses: [Use { resource: 0, amount }] }, Choice { value: 0 }] }
+}
+
+test "one large use is traded for more small ones than a group has, and the reverse" {
+  (large, has_it) = (each(199, 201), each(true, false))
+  items = [bidder(large, 20)] + List.filled(19, bidder(9, 1)) + [bidder(29, 1)]
+  start = List.filled_by(items.size, at => if (at == 0) == has_it { Size(0) } else { Size(1) })
+  expect worth(items, improve(items, [20], start), [20]) == max(large, 200)
+}
+
+test "no item is pushed into a resource that whoever took its place could have had" {
+  // Each of 300 resources has room for one. A holder gains a little by staying where it is.
+  items = List.filled_by(400, at => {
+    slots = List.filled_by(300, resource => Choice {
+      value: if resource == at { 10_001 } else { 10_000 },
+      uses: [Use { resource, amount: 10 + at % 2 }],
+    })
+
+    Item { choices: slots + [Choice { value: if at < 300 { 10 * (at + 1) } else { 0 } }] }
+  })
+
+  picks = improve(items, List.filled(300, 11), List.filled_by(400, at => min(at, 300)))
+  expect picks[..300] == positions(200) + List.filled(100, Size(300))
+}
