@@ -44,10 +44,12 @@ pub fn replan(limits: Limits, stock: Stock, open: [Unit], plain: Plan, min_gain:
 
 fn total_expected(units: [Unit]) -> Amount { units.sum(each => each.current_routing().expected) }
 
-// The solver trades a few units at a time. Among those, a cent outweighs all of their moves, and a
-// move outweighs all of their other ties.
-const points_per_cent = 10_000
-const points_per_move = 1_000
+// For up to 10,000 units, a cent outweighs all of their moves, and a move all of their other ties.
+const points_per_cent = 10_000_000_000
+const points_per_move = 1_000_000
+
+// Returns a penalty that only a gain of more than this amount makes up for.
+fn just_over(amount: Money) -> Int { points_per_cent * amount.units + points_per_move }
 
 // Returns the solver's pick for each undecided unit, and then for each open one.
 fn choose(
@@ -97,10 +99,7 @@ fn position(menu: [Prospect], wanted: Prospect) -> Size {
 fn moves(routed: Unit, take prospects: List<Prospect>, min_gain: Money) -> List<Prospect> {
   routing = routed.current_routing()
   prospects.retain(prospect => not prospect.routing.is_same_place(routing))
-  for edit prospect in prospects {
-    prospect.penalty = points_per_cent * min_gain.units + points_per_move
-  }
-
+  for edit prospect in prospects { prospect.penalty = just_over(min_gain) }
   prospects
 }
 
@@ -134,10 +133,13 @@ fn ways_to_stay(outlook: Outlook, routed: Unit, sales: Sales) -> List<Prospect> 
   routing = routed.current_routing()
   needs = if routed.is_open() { reserved_by(routed) } else { [] }
   planned = sales.get(routed.id) else return [Prospect { routing, needs }]
-  outlook.prospects_after_repair(routed).sorted_by(sale => sale != planned).map(sale => Prospect {
-    routing,
-    needs: needs + sale.needs,
-    penalty: points_per_cent * max(planned.routing.expected.units - sale.routing.expected.units, 0),
+  outlook.prospects_after_repair(routed).sorted_by(sale => sale != planned).map(sale => {
+    loss = planned.routing.expected - sale.routing.expected
+    Prospect {
+      routing,
+      needs: needs + sale.needs,
+      penalty: if loss > 0 { just_over(loss) } else { 0 },
+    }
   })
 }
 

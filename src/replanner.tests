@@ -1,8 +1,10 @@
 // The camera is planner.tests's: it restocks at 100 like new and 80 used, clears at 40, 30 or 10 if
 // it's faulty, and loses 10% a week. The vendor pays 50.
+import random
 import ./access { Products }
+import ./fields { Time }
 import ./sample { Center, Listing, faulty, graded }
-import ./unit { Condition }
+import ./unit { Condition, Grade }
 
 // A center's units. It stands in for the database.
 type Floor { center: Center, units: List<Unit> = [] }
@@ -103,6 +105,12 @@ test "a repair's place on the shelf only goes to a unit that gains more by it" {
   expect floor.routings()[1] == "repair 72.00"
 }
 
+test "a repair isn't put back a week just so that one like it can expect more" {
+  var floor = Floor { center: Center { listing: Listing { shelf_slots: 1 }, free_hours: [2] } }
+  floor.plan([faulty(1)])
+  expect floor.replan([faulty(1)]) == (0, 0)
+}
+
 test "a repair that was booked for clearance has no place on the shelf to give up" {
   var floor = Floor { center: Center { listing: one_slot, free_hours: [2, 2] } }
   floor.plan([faulty(1), faulty(1)])
@@ -136,4 +144,116 @@ test "a unit that moves can borrow, or be scrapped to lend" {
   floor.center.listing.shelf_slots = 1
   expect floor.replan([]) == (32, 2)
   expect floor.routings() == ["restock 100.00", "scrap 0.00"] and floor.units[1].lent == ["cable"]
+}
+
+test "a cent is worth any number of moves, and nothing moves for less" {
+  var floor = Floor { center: Center { allowances: [(1_500.01, 1)] } }
+  floor.plan(List.filled(30, graded(:broken)))
+  floor.center.listing.vendor_credit = 1_500
+  expect floor.replan([graded(:broken)]) == (0, 0)
+  floor.center.listing.vendor_credit = 1_500.01
+  expect floor.replan([]) == (0.01, 31)
+}
+
+test "the largest amounts are weighed to the cent" {
+  var floor = Floor { center: Center { listing: Listing { vendor_credit: 1_000_000 } } }
+  floor.plan(List.filled(30, graded(:broken)))
+  floor.center.allowances.push((20_000_000, 1))
+  expect floor.replan([], 1_000_000) == (0, 0)
+  expect floor.replan([], 999_999.99) == (20_000_000, 20)
+  floor.center.listing.vendor_credit = 999_999.99
+  expect floor.replan(List.filled(30, graded(:broken)), each(0, 1_000_000)) == (0, 0)
+}
+
+// ## A slow model, from the ticket's words, of a center with no shelf
+
+// It takes `amount` of a limit. Those are two allowances and then two bench weeks.
+data Way { cents: Int, limit: Size = 0, amount: Int = 0, is_move: Bool }
+
+fn ways(returned: Unit, credit: Money) -> List<Way> {
+  is_move = not returned.is_undecided()
+  (grade, hours) = (returned.condition.grade, returned.condition.repair_hours?.units)
+  var found = List<Way>()
+  if is_move {
+    cents = returned.current_routing().expected.units
+    found.push(
+      if returned.allowance_id is some(id) {
+        Way { cents, limit: id.value - 1, amount: cents, is_move: false }
+      } else if returned.destination == :repair and hours is some(amount) {
+        Way { cents, limit: 2, amount, is_move: false }
+      } else {
+        Way { cents, is_move: false }
+      }
+    )
+
+    if returned.destination == :clearance or returned.started_on is not none { return found }
+  }
+
+  found.push(Way { cents: [4_000, 3_000, 1_000, 0][Int(grade)], is_move })
+  for limit in 0..2 {
+    if returned.allowance_id?.value == some(limit + 1) { continue }
+    found.push(Way { cents: credit.units, limit, amount: credit.units, is_move })
+  }
+
+  if hours is some(amount) {
+    found.push(Way { cents: 2_700, limit: 2, amount, is_move })
+    found.push(Way { cents: 2_430, limit: 3, amount, is_move })
+  }
+
+  found
+}
+
+// Returns the most cents after `min_gain`, and the fewest moves that reach it, as a negative
+// number.
+fn best(units: [List<Way>], room: [Int], min_gain: Money) -> (Int, Int) {
+  first = units.first() else return (0, 0)
+  outcomes = first.filter(way => way.amount <= room[way.limit]).map(way => {
+    var left = copy room
+    left[way.limit] -= way.amount
+    (cents, moves) = best(units[1..], left, min_gain)
+    if way.is_move {
+      (cents + way.cents - min_gain.units, moves - 1)
+    } else {
+      (cents + way.cents, moves)
+    }
+  })
+
+  outcomes.max() else (-1_000_000_000, 0)  // Started work has no other way, so this is a dead end.
+}
+
+fn random_conditions(edit rng: random.Rng, count: Size) -> List<Condition> {
+  List.filled_by(count, _ => if rng.chance(0.4) {
+    faulty(Time(rng.between(1, 3)))
+  } else {
+    graded(Grade.all[rng.below(4)])
+  })
+}
+
+test "a few units get the most gain after min_gain, by the fewest moves" {
+  var rng = random.new(0)
+  for _ in 0..300 {
+    center = Center {
+      listing: no_shelf,
+      free_hours: [Time(rng.below(5)), Time(rng.below(3))],
+      allowances: [(Amount(10 * rng.below(12)), 3), (0, rng.below(6))],
+    }
+
+    var floor = Floor { center }
+    floor.plan(random_conditions(edit rng, 4))
+    for edit each in floor.units {
+      if each.destination is some(place) and place is :repair | :vendor and rng.chance(0.2) {
+        each.start(place, sample.today, none)
+      }
+    }
+
+    (credit, min_gain) = (Amount(10 * rng.between(2, 6)), Amount(10 * rng.below(3)))
+    floor.center.listing.vendor_credit = credit
+    floor.center.allowances[1].0 = Amount(10 * rng.below(8))
+    floor.receive(random_conditions(edit rng, rng.below(4)))
+    room =
+      floor.center.allowances.map(each => each.0.units) + center.free_hours.map(each => each.units)
+    wanted = best(floor.units.map(each => ways(each, credit)), room, min_gain)
+    (_, moves) = floor.replan([], min_gain)
+    expect (total_expected(floor.units).units - moves * min_gain.units, -moves) == wanted
+  }
 }
