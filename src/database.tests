@@ -345,3 +345,18 @@ test "an older build's hold has no limit until the next plan, even if that only 
     expect scene.event_types(1).is_empty()
   })
 }
+
+const older_return: Sql = """
+  insert into allowance (vendor_id, amount, deadline) values (1, 50, '2027-03-05');
+  update unit set stage = 'routed', destination = 'vendor', allowance_id = 1, expected = 50,
+    first_expected = 50
+  where id = 2
+  """
+
+test "an older build's return isn't started, so a replan can move it" {
+  older = Migrations.steps[..older_step_count]
+  test_db.run(main.main, older, inserts: [older_camera, older_return], () => {
+    expect manager().get("/units?started=false").int_at("items.size") == 2
+    expect manager().post("/replans", "").text_at("decisions.1.was.destination") == "vendor"
+  })
+}

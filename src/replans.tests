@@ -1,7 +1,10 @@
 // Replanning, with README.md's camera.
 import keys
+import tasks
+import server/db { Db }
 import server/scenarios { Reply }
-import ./sample { graded }
+import server/test_db
+import ./sample { faulty, graded }
 import ./scene {
   event_types, hours_used, is_conflict, manager, new_allowance, new_inspector, new_unit, routing,
   run_plan, set_bench, set_date, show, start_work, with_contested_allowance, with_contested_bench,
@@ -151,5 +154,89 @@ test "a new allowance reopens scrap, unless it has lent" {
     reply = run_replan()
     expect decisions(reply) == ["3 vendor 50.00"] and gain(reply) == "50.00"
     expect routing(2) == "scrap 0.00"
+  })
+}
+
+test "a moved unit keeps its hold limit, and what it borrowed" {
+  with_readme_camera(2, () => {
+    _ = (
+      set_bench("2027-01-11", 2),
+      new_unit(1, faulty(2, ["charger"])),
+      new_unit(1, graded(:broken)),
+      run_plan(),
+    )
+    set_date("2027-01-11")
+    _ = (run_plan(), new_unit(1, faulty(1)), new_unit(1, faulty(1)), run_replan())
+    expect routing(1) == "clearance 9.70" and show(1).json_at("borrowed") == `["charger"]`
+    expect show(1).text_at("hold_limit") == "2027-03-01"
+      and show(1).json_at("first_expected") == "75.27"
+  })
+}
+
+test "scrap that can't move lends in place of older scrap that can" {
+  scene.with_server(() => {
+    camera = scene.new_product(scene.new_vendor())
+    for found in [graded(:broken, ["cable"]), graded(:broken), graded(:used, ["cable"])] {
+      _ = new_unit(camera, found)
+    }
+
+    _ = (
+      run_plan(),
+      new_allowance(1, 50, "2027-03-05"),
+      new_unit(camera, graded(:like_new, ["charger"])),
+    )
+    expect manager().get("/plans/preview").int_at("borrowings.0.donor_id") == 1
+    reply = run_replan()
+    expect decisions(reply) == ["4 restock 100.00", "1 vendor 50.00"]
+    expect reply.int_at("borrowings.0.donor_id") == 2
+  })
+}
+
+fn first_ids(count: Int) -> List<Int> {
+  with db.Pool = db.new_pool(), Db = test_db.of_scene() {
+    db.snapshot(tx => first_open(edit tx, sample.today, count)).map(each => each.id.value)
+  }
+}
+
+test "a replan that can't take every open routing takes repairs, then returns, then scrap" {
+  scene.with_server(() => {
+    _ = scene.stock_center("cam")
+    _ = run_plan()
+    for _ in 0..2 { _ = new_unit(1, graded(:broken)) }
+    _ = (set_bench("2027-03-01", 2), new_unit(1, faulty(1)), run_plan())
+    expect first_ids(9) == [2, 7, 1, 5, 6] and first_ids(3) == [2, 7, 1]
+  })
+}
+
+test "of a start and two replans that arrive at once, either the start or one move is saved" {
+  with_contested_bench(() => {
+    replies = simulate(only: [], () => tasks.map_index(3, at => match at {
+      0 => start_work(1, "repair")
+      else => manager().post("/replans", "")
+    }))
+
+    gains = replies[1..].map(gain).sorted()
+    if replies[0].status() == 200 {
+      expect gains == ["0.00", "0.00"] and routing(1) == "repair 77.60"
+    } else {
+      expect is_conflict(replies[0], "wrong_destination")
+      expect gains == ["0.00", "67.60"] and routing(1) == "clearance 10.00"
+    }
+
+    expect hours_used() == "2.00"
+  })
+}
+
+test "whatever fails, a replan is saved whole or not at all, and a retry gets its reply" {
+  set_time_limit(120s)
+  with_contested_allowance(() => {
+    shown = manager().get("/replans/preview")
+    client = manager().with_header("idempotency-key", "k")
+    _ = simulate(() => client.post("/replans", ""))
+    saved = "{scene.destination(1)} {scene.destination(2)} {event_types(1).size}"
+    expect saved is "vendor none 2" | "clearance vendor 4"
+
+    expect client.post("/replans", "").body == shown.body
+    expect event_types(1) == ["received", "routed", "replanned", "routed"]
   })
 }

@@ -80,6 +80,7 @@ type Tallies {
   hold_limits: Map<Int, Date> = Map(),
   first_expected: Map<Int, Amount> = Map(),
   recovered: Map<Int, Amount> = Map(),
+  moves: Int = 0,
 }
 
 fn all_units() -> List<Seen> {
@@ -129,9 +130,55 @@ fn Tallies.is_to_decide(self, seen: Seen) -> Bool {
   seen.is_held()
 }
 
+data Place is Json { destination: Text?, expected: Amount?, allowance_id: Int?, week: Date? }
+data Decision is Json { unit_id: Int, routing: format.Flat<Place>, was: Place? }
+data Made is Json { expected: Amount, decisions: List<Decision>, borrowings: List<Loan> }
+
+fn Seen.routing(self) -> Place {
+  Place { destination: @destination, expected: @expected, allowance_id: @allowance_id, week: @week }
+}
+
+fn Tallies.is_open(self, seen: Seen) -> Bool {
+  if seen.stage != "routed" or @is_to_decide(seen) or @started.has(seen.id) { return false }
+  seen.destination is some("repair" | "vendor")
+    or (seen.destination == "scrap" and seen.lent.is_empty())
+}
+
+fn open_expected() -> Amount {
+  json.decode<Report>(manager().get("/reports/recovery").body).total.open_expected
+}
+
+fn Tallies.replan(edit self, before: [Seen], min_gain: Amount) {
+  plain = json.decode<Made>(manager().get("/plans/preview").body)
+  replaced = before.filter(each => @is_to_decide(each)).sum(each => each.expected else 0)
+  after_plain = open_expected() - replaced + plain.expected
+
+  reply = manager().post("/replans?min_gain={min_gain}", "")
+  (made, gain) = (json.decode<Made>(reply.body), json.decode<Amount>(reply.json_at("gain")))
+  moves = made.decisions.filter(each => each.was is not none)
+  expect gain == open_expected() - after_plain
+  expect gain.units > min_gain.units * moves.size or made == plain
+  for move in moves {
+    (seen, now) = (before[move.unit_id - 1], move.routing.value)
+    expect @is_open(seen) and move.was == seen.routing()
+    expect now.destination != seen.destination or now.allowance_id != seen.allowance_id
+    expect scene.event_types(seen.id).join(" ").contains("replanned routed")
+  }
+
+  @moves += moves.size
+  @check_plan(before, made)
+}
+
 fn Tallies.plan(edit self, before: [Seen]) {
-  loans = json.decode<List<Loan>>(run_plan().json_at("borrowings"))
-  after = all_units()
+  made = json.decode<Made>(run_plan().body)
+  expect made.decisions.all(each => each.was is none)
+  @check_plan(before, made)
+}
+
+fn Tallies.check_plan(edit self, before: [Seen], made: Made) {
+  (loans, after) = (made.borrowings, all_units())
+  expect made.expected
+    == made.decisions.sum(each => after[each.unit_id - 1].expected else panic("it's routed"))
   for loan in loans {
     (donor, recipient) = (after[loan.donor_id - 1], after[loan.recipient_id - 1])
     expect donor.destination == "scrap" and donor.product_id == recipient.product_id
@@ -147,11 +194,14 @@ fn Tallies.plan(edit self, before: [Seen]) {
     == before.sum(each => each.condition.missing.size)
   for at, each in after {
     expect each.stage != "waiting"
-    if @is_to_decide(before[at]) {
+    decided = made.decisions.first_where(decision => decision.unit_id == each.id)
+    expect @is_to_decide(before[at]) == (decided is some(own) and own.was is none)
+    if decided is some(decision) {
+      expect decision.routing.value == each.routing()
       _ = @started.swap_remove(each.id)
       @check_routing(each, after)
       @check_expected(each)
-      @check_nothing_better(each, after)
+      if decision.was is none { @check_nothing_better(each, after) }
       _ = @first_expected.get_or_insert(each.id, each.expected else panic("it's routed"))
       if each.is_held() {
         _ = @hold_limits.get_or_insert(each.id, days_after(today().monday(), 56))
@@ -410,7 +460,7 @@ fn pick(edit rng: random.Rng, units: [Seen], suits: fn(Seen) -> Bool) -> Seen? {
 }
 
 fn Tallies.step(edit self, edit rng: random.Rng, units: [Seen]) {
-  match rng.below(32) {
+  match rng.below(35) {
     0..=4 => @plan(units)
     5..=8 => {
       seen = pick(
@@ -431,6 +481,7 @@ fn Tallies.step(edit self, edit rng: random.Rng, units: [Seen]) {
     14 => skip(day * rng.between(1, 7))
     15..=21 => @change_terms(edit rng, units)
     22..=23 => @start_one(edit rng, units)
+    24..=26 => @replan(units, Amount(5 * rng.below(3)))
     else => @receive(edit rng)
   }
 }
@@ -571,7 +622,7 @@ test "the rules hold through weeks of random work" {
 fn dwell(listing: Listing, step_count: Int, step: fn(edit Tallies, [Seen])) {
   with_server(() => {
     var tallies = Tallies {}, units = List<Seen>()
-    vendor_id = new_vendor()
+    (vendor_id, _) = (new_vendor("Acme"), new_vendor("Bolt"))
     tallies.goods[new_product(vendor_id, listing)] = Goods {
       vendor_id,
       slots: listing.shelf_slots,
@@ -656,4 +707,37 @@ test "the rules hold while units wait for months" {
   }
 
   dwell(listing, 100, (tallies, units) => tallies.waiting_step(edit rng, units))
+}
+
+// The usual mix of steps seldom has several units that want the same hours, credit or accessory.
+fn Tallies.replanning_step(edit self, edit rng: random.Rng, units: [Seen]) {
+  match rng.below(24) {
+    0..=1 => @plan(units)
+    2..=6 => @replan(units, Amount(5 * rng.below(3)))
+    7..=9 => @start_one(edit rng, units)
+    10 => @add_allowance(edit rng)
+    11..=12 => @set_hours(today().monday(), Time(rng.between(2, 6)), units)
+    13..=14 => @change_terms(edit rng, units)
+    15 => scenarios.move_clock(day * rng.between(1, 5))
+    16 => @withdraw(pick(edit rng, units, each => @started.has(each.id)) else return)
+    17 => {
+      seen =
+        pick(edit rng, units, each => @started.has(each.id) or not each.lent.is_empty()) else return
+      @inspect(seen, random_condition(edit rng), units)
+    }
+    18..=19 => _ = new_unit(1, sample.faulty(Time(rng.between(1, 3))))
+    else => @receive(edit rng)
+  }
+}
+
+test "the rules hold while work is started and replanned" {
+  set_time_limit(120s)
+  var rng = random.new(each(0..8)), moves = 0
+  dwell(Listing {}, 120, (tallies, units) => {
+    tallies.check_limits(units)
+    tallies.replanning_step(edit rng, units)
+    moves = tallies.moves
+  })
+
+  expect moves > 0
 }
