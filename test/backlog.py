@@ -3,7 +3,8 @@
 
 It's made to be the planner's hardest case: nearly every unit is repairable in any week, most lack
 accessories, and everything is scarce. Both copies plan at once while units are marked unsafe, and
-the rules are then checked from the units that the server lists. Last, every donor is marked unsafe.
+the rules are then checked from the units that the server lists, and again after both copies replan.
+Last, every donor is marked unsafe.
 """
 import collections
 import datetime
@@ -126,6 +127,9 @@ def run(pool):
         plan.result()
 
     assert timed("last plan", lambda: call("POST", "/plans"))["units_left_out"] == 0
+    check_rules(received, [unit["id"] for unit in marked])
+    replans = [pool.submit(call, "POST", "/replans", None, copy) for copy in range(2)]
+    print("gains:", timed("two replans", lambda: [replan.result()["gain"] for replan in replans]))
     check_rules(received, [unit["id"] for unit in marked])
     recall_everything(pool)
 
