@@ -70,10 +70,6 @@ fn positions(count: Size) -> List<Size> { List.filled_by(count, at => at) }
 
 fn Choice.fits(self, room: [Int]) -> Bool { @uses.all(use => use.amount <= room[use.resource]) }
 
-fn Choice.amount_of(self, resource: Size) -> Int? {
-  @uses.first_where(use => use.resource == resource)?.amount
-}
-
 // ## Prices
 
 // What's left of the value after paying for the resources.
@@ -184,60 +180,69 @@ fn Packing.use_up_room(edit self, menus: [Menu]) {
 
 // ## Auctions
 
+// One of an item's choices, and how much it would use of the resource that's auctioned.
+data Bid { item: Size, pick: Size, amount: Int }
+
 // A group is too small to trade one large use of a resource for many small ones, or the reverse. So
-// each resource whose uses differ in size is shared out afresh, wherever that's better.
+// each resource is shared out afresh, and that's kept if it's better.
 fn Packing.auction_each(edit self, menus: [Menu]) {
-  for resource, bidders in users(menus, @room.size, (_, _) => true) {
-    if not has_mixed_sizes(menus, resource, bidders) { continue }
+  for resource, bids in bids_by_resource(menus, @room.size) {
+    var bidders = bids.map(bid => bid.item)
+    bidders.dedup()
     for is_by_rate in [true, false] {
-      var trial = copy self
-      trial.auction(menus, resource, bidders, is_by_rate)
-      if trial.value_of(menus, bidders) > @value_of(menus, bidders) { self = trial }
+      (earlier, value) = (bidders.map(item => @picks[item]), @value_of(menus, bidders))
+      @auction(menus, resource, bids, is_by_rate)
+      if @value_of(menus, bidders) > value { continue }
+      for at, item in bidders { @repick(menus[item], item, earlier[at]) }
     }
   }
 }
 
-// An item's choices all use the same amount of a resource in practice, so its first will do.
-fn has_mixed_sizes(menus: [Menu], resource: Size, bidders: [Size]) -> Bool {
-  var sizes = Set<Int>()
-  for item in bidders {
-    for choice in menus[item] {
-      sizes.add(choice.amount_of(resource) else continue)
-      break
+// There are none for a resource whose uses are all the same size, since a group can swap those.
+fn bids_by_resource(menus: [Menu], resource_count: Size) -> List<List<Bid>> {
+  var sizes = List.filled(resource_count, 0), is_mixed = List.filled(resource_count, false)
+  each_bid(menus, (resource, bid) => {
+    if sizes[resource] != 0 and sizes[resource] != bid.amount { is_mixed[resource] = true }
+    sizes[resource] = bid.amount
+  })
+
+  var lists = List.filled(resource_count, List<Bid>())
+  each_bid(menus, (resource, bid) => if is_mixed[resource] { lists[resource].push(bid) })
+  lists
+}
+
+fn each_bid(menus: [Menu], visit: fn(Size, Bid)) {
+  for item, menu in menus {
+    for pick, choice in menu {
+      for use in choice.uses { visit(use.resource, Bid { item, pick, amount: use.amount }) }
     }
-
-    if sizes.size > 1 { return true }
   }
-
-  false
 }
 
 fn Packing.value_of(self, menus: [Menu], bidders: [Size]) -> i128 {
   bidders.sum(item => i128(menus[item][@picks[item]].value))
 }
 
-// Takes a resource from all who have it. They and its other bidders then choose in order of what
-// they'd gain, either in all or for each unit of it.
-fn Packing.auction(edit self, menus: [Menu], resource: Size, bidders: [Size], is_by_rate: Bool) {
-  for item in bidders {
-    if menus[item][@picks[item]].amount_of(resource) is none { continue }
-    @repick(
-      menus[item],
-      item,
-      @best_fit(menus[item], item, choice => choice.amount_of(resource) is none),
-    )
+// Takes a resource from all who have it, and then grants the bids that fit, in order of what they'd
+// gain. That's either in all, or for each unit of the resource.
+fn Packing.auction(edit self, menus: [Menu], resource: Size, bids: [Bid], is_by_rate: Bool) {
+  for Bid { item, pick, .. } in bids {
+    if pick != @picks[item] { continue }
+    without =
+      @best_fit(menus[item], item, choice => choice.uses.all(use => use.resource != resource))
+    @repick(menus[item], item, without)
   }
 
-  var bids = List<(F64, Size)>()
-  for item in bidders {
-    best = menus[item][@best_fit(menus[item], item, _ => true)]
-    amount = best.amount_of(resource) else continue
-    gain = F64(best.value - menus[item][@picks[item]].value)
-    bids.push((if is_by_rate { gain / F64(amount) } else { gain }, item))
-  }
+  ranked = bids.filter(bid => bid.pick < @picks[bid.item]).sorted_by(bid => {
+    gain = F64(menus[bid.item][bid.pick].value - menus[bid.item][@picks[bid.item]].value)
+    if is_by_rate { -gain / F64(bid.amount) } else { -gain }
+  })
 
-  for (_, item) in bids.sorted_by(((bid, _)) => -bid) {
-    @repick(menus[item], item, @best_fit(menus[item], item, _ => true))
+  for Bid { item, pick, amount } in ranked {
+    if pick >= @picks[item] or amount > @room[resource] { continue }
+    vacate(edit @room, menus[item][@picks[item]])
+    if menus[item][pick].fits(@room) { @picks[item] = pick }
+    occupy(edit @room, menus[item][@picks[item]])
   }
 }
 
