@@ -22,6 +22,22 @@ pub data Limits {
 pub fn Limits.without(self, routed: [Unit]) -> Limits {
   require routed.all(each => each.destination != :repair or each.week == @today.monday())
 
+  // It frees just what they had reserved.
+  claim result.today == @today and identical(result.products, @products)
+  claim every id: Id<Allowances> {
+    if result.allowances.get(id) is some(freed) {
+      @allowances.get(id) is some(before)
+        and freed == Allowance { ..before, used: freed.used }
+        and freed.used.units == before.used.units - credit_claimed(routed, id)
+    }
+  }
+
+  claim if result.bench.get(@today.monday()) is some(freed) {
+    @bench.get(@today.monday()) is some(before)
+      and freed.hours == before.hours
+      and freed.used.units == before.used.units - hours_booked(routed)
+  }
+
   var freed = copy self
   for each in routed {
     if each.allowance_id is some(id) and each.expected is some(credit) {

@@ -26,6 +26,9 @@ pub spec fn Plan.keeps_rules(self, limits: Limits, stock: Stock) -> Bool {
     and limits.restocks_fit(@scrapped + @routed)
     and @routed.size == stock.undecided.size
     and ledger.are_same_goods(stock.scrapped + stock.undecided, @scrapped + @routed)
+    and (every at in 0..@scrapped.size {
+      @scrapped[at].destination == stock.scrapped[at].destination
+    })
     // Every unit gets a routing, and one that came in unsafe doesn't go out for sale.
     and (every routed in @routed { routed.destination is not none })
     and every at in 0..stock.undecided.size {
@@ -62,6 +65,10 @@ pub fn follow(limits: Limits, outlook: Outlook, stock: Stock, take chosen: List<
       book.units[stock.scrapped.size + earlier].destination is not none
     }
 
+    invariant every donor in 0..stock.scrapped.size {
+      book.units[donor].destination == stock.scrapped[donor].destination
+    }
+
     position = stock.scrapped.size + at
     if chosen[at].is_for_shelf { borrowings.append(pool.complete(edit book, position)) }
     if not book.route(position, chosen[at].routing) {
@@ -69,12 +76,12 @@ pub fn follow(limits: Limits, outlook: Outlook, stock: Stock, take chosen: List<
     }
   }
 
-  Plan {
-    scrapped: copy book.units[..stock.scrapped.size],
-    routed: copy book.units[stock.scrapped.size..],
-    chosen,
-    borrowings,
-  }
+  scrapped = copy book.units[..stock.scrapped.size]
+  routed = copy book.units[stock.scrapped.size..]
+  prove scrapped + routed == book.units
+  prove ledger.are_same_goods(stock.scrapped + stock.undecided, scrapped + routed)
+  prove every each in routed { each.destination is not none }
+  Plan { scrapped, routed, chosen, borrowings }
 }
 
 // Returns the solver's pick for each undecided unit.

@@ -23,6 +23,24 @@ pub data Replan {
 pub fn replan(limits: Limits, stock: Stock, open: [Unit], plain: Plan, min_gain: Money) -> Replan? {
   require open.all(each => each.is_open())
 
+  // It moves only open routings, so no started work, no goods on sale and no scrap that had lent.
+  claim if result is some(better) {
+    every moved in better.moved { open.has(moved) and is_free_to_move(moved) }
+  }
+
+  // Its plan routes just the plain plan's units and those, in what's left once they're withdrawn.
+  claim if result is some(better) {
+    better.stock.undecided.map(each => each.id)
+        == (stock.undecided + better.moved).map(each => each.id)
+      and better.plan.keeps_rules(limits.without(better.moved), better.stock)
+  }
+
+  // Those units expect more than they would have, by over min_gain for each move.
+  claim if result is some(better) {
+    cents(better.plan.routed) == cents(plain.routed) + cents(better.moved) + better.gain.units
+      and better.gain.units > min_gain.units * better.moved.size
+  }
+
   outlook = Outlook(limits.without(open))
   var chosen = choose(outlook, stock, open, plain, min_gain)
   var moved = List<Unit>(), taken = copy stock
@@ -42,7 +60,20 @@ pub fn replan(limits: Limits, stock: Stock, open: [Unit], plain: Plan, min_gain:
   Replan { moved, stock: taken, plan, gain }
 }
 
-fn total_expected(units: [Unit]) -> Amount { units.sum(each => each.current_routing().expected) }
+spec fn is_free_to_move(routed: Unit) -> Bool {
+  routed.stage is :routed
+    and routed.started_on is none
+    and routed.destination is not some(:restock | :clearance)
+    and not (routed.destination == :scrap and routed.lent.size > 0)
+}
+
+spec fn cents(units: [Unit]) -> Int { units.sum(each => each.expected?.units else 0) }
+
+fn total_expected(units: [Unit]) -> Amount {
+  claim result.units == cents(units)
+
+  units.sum(each => each.current_routing().expected)
+}
 
 // For up to 10,000 units, a cent outweighs all of their moves, and a move all of their other ties.
 const points_per_cent = 10_000_000_000

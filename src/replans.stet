@@ -29,6 +29,28 @@ fn preview(_: Manager, edit tx: Tx, terms: Terms) -> Summary {
 }
 
 fn carry_out(manager: Manager, edit tx: Tx, terms: Terms) -> Summary {
+  // It works from limits that it read after taking its turn, and from the min_gain that was sent.
+  claim before plans.load_limits(_, today, _) {
+    last access.take_turn returned held and today == held.today()
+  }
+
+  claim before replanner.replan(limits, _, _, plain, min_gain) {
+    min_gain == terms.min_gain
+      and last plans.load_limits returned loaded
+      and identical(limits, loaded)
+      and last plans.draft returned drafted
+      and identical(plain, drafted.plan)
+  }
+
+  // It saves once, and either just what a plain plan would, or the replan that beat that.
+  claim Draft.save.calls.size <= 1
+  claim before Draft.save(saved, _, _) {
+    (last plans.draft returned plain and identical(saved, plain))
+      or (last replanner.replan returned some(better)
+        and identical(saved.plan, better.plan)
+        and identical(saved.moved, better.moved))
+  }
+
   turn = access.take_turn(edit tx, manager.id)
   redrafted = redraft(edit tx, turn.today(), terms.min_gain)
   redrafted.draft.save(edit tx, turn)

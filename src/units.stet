@@ -127,6 +127,10 @@ fn recall_recipients(edit tx: Tx, turn: Turn, donor: Unit) {
 
 // A repair's hours are freed only if it wasn't started.
 fn withdraw(manager: Manager, edit tx: Tx, id: Id<Units>) -> Unit {
+  claim before Unit.withdraw(leaving) {
+    leaving.started_on is none or bench.keep_hours_of(_, _, leaving) returned _
+  }
+
   turn = access.take_turn(edit tx, manager.id)
   before = find(edit tx, id)
   if before.started_on is not none { bench.keep_hours_of(edit tx, turn, before) }
