@@ -1,6 +1,6 @@
 # Best Use of a Return
 
-An HTTP service for a returns center, with its data in Postgres. Inspectors grade units, and managers enter prices, vendor allowances and bench hours. A *plan* then sends each unit to restocking, repair, the vendor, clearance or scrap, or holds it back, so as to recover the most money. A report sets what was recovered against what was expected. NOTES.md has the rules.
+An HTTP service for a returns center, with its data in Postgres. Inspectors grade units, and managers enter prices, vendor allowances and bench hours. A *plan* then sends each unit to restocking, repair, the vendor, clearance or scrap, or holds it back, so as to recover the most money. A *replan* also reconsiders work that the floor hasn't started. A report sets what was recovered against what was expected. NOTES.md has the rules.
 
 ## Running it
 
@@ -27,6 +27,23 @@ ADMIN_TOKEN is the first manager's. Once the server is listening, this has a bro
     api PUT /units/1/recovery '{"amount": 95}'
     api GET /reports/recovery/products
 
+A day's work goes on from there. The morning's plan sends units 3 and 4 to the vendor, which uses up its allowance, and the floor starts on unit 3:
+
+    api POST /allowances '{"vendor_id": 1, "amount": 100, "deadline": "'$(date -u +%F)'"}'
+    receive() { api POST /units '{"product_id": 1, "reason": "defective",
+      "condition": {"grade": "'$1'", "is_unsafe": false, "missing": ["charger"]}}'; }
+    receive used; receive used
+    api POST /plans
+    api GET '/units?stage=routed&destination=vendor&started=false'
+    api POST /units/3/start '{"destination": "vendor"}'
+
+Then two broken cameras arrive, which a plan would scrap. A replan gives unit 4's credit to one of them and sends unit 4 to clearance, for a gain of 30.00. Unit 3 stays where it is:
+
+    receive broken; receive broken
+    api GET '/replans/preview?min_gain=5'
+    api POST '/replans?min_gain=5'
+    api POST /units/3/shipment
+
 ## Routes
 
 Every route but `/healthz` needs a bearer token. Those marked M are for managers. Money and hours have up to two decimal places. A list is `{"items", "next"}`, and takes `limit` and `after`. A write that's repeated with the same `idempotency-key` header is done once, apart from issuing a token.
@@ -45,12 +62,14 @@ Every route but `/healthz` needs a bearer token. Those marked M are for managers
 | `GET /vendors`, `/products?sku`, `/products/:id`, `/allowances?vendor_id`, `/allowances/:id`, `/bench?from` | | Shows those, with today's prices for one product, and how much of each limit is `used` |
 | `POST /units` | | Receives `{product_id, reason, condition}` |
 | `POST /units/:id/inspections` | | Records a new condition. Of a unit that was disposed of or shipped, it records only an unsafe mark |
-| `GET /units?product_id&stage&destination` | | Lists units. With `stage=routed` and a destination, it's a work list |
+| `GET /units?product_id&stage&destination&started` | | Lists units. With `stage=routed` and a destination, it's a work list. `started` is `true` or `false` |
 | `GET /units/:id`, `/units/:id/history` | | Shows a unit, or each of its grades, routings and borrowings |
 | `GET /plans/preview`, `POST /plans` | M | Shows a plan, or carries it out |
+| `GET /replans/preview?min_gain`, `POST /replans?min_gain` | M | Shows a replan, or carries it out |
+| `POST /units/:id/start` | | Sets a unit's `started_on`, if it's routed to `{destination}`, which is `repair` or `vendor`. Shipping and finishing a repair need no start |
 | `GET /borrowings` | | Lists the accessories that plans have moved, newest first |
 | `GET /recalls` | | Lists those whose donor is marked unsafe, each with today's `recipient_stage` and any `recipient_destination`. It says which buyers to contact, and what to take out of which box |
-| `DELETE /units/:id/routing` | M | Sends a unit back to wait, and frees what it had reserved |
+| `DELETE /units/:id/routing` | M | Sends a unit back to wait, and frees what it had reserved, apart from a started repair's hours |
 | `POST /units/:id/shipment` | | Ships a unit to its vendor |
 | `PUT /units/:id/recovery` | M | Settles a unit for `{amount}`, or corrects that. For scrap, it records the disposal |
 | `GET /reports/recovery?from&to` | M | Reports in total and by reason, on the units that were received in those days |
@@ -60,7 +79,7 @@ A *condition* is `{grade, is_unsafe, missing}`. A grade is `like_new`, `used`, `
 
 ## How a plan works
 
-Run a plan as often as you like, such as each morning. It decides for the units that are waiting or held, and for those that missed their vendor's deadline or their week at the bench. It weighs them all together, since they compete for shelf slots, bench hours, allowances and spare accessories, and it looks eight weeks ahead. If waiting still beats clearance, a unit gets `hold_for_shelf` or `hold_for_bench`. A faulty unit is scrapped if its accessories are worth more in others.
+Run a plan as often as you like, such as each morning. It decides for the units that are waiting or held, and for those that missed their vendor's deadline or weren't started in their week at the bench. It weighs them all together, since they compete for shelf slots, bench hours, allowances and spare accessories, and it looks eight weeks ahead. If waiting still beats clearance, a unit gets `hold_for_shelf` or `hold_for_bench`. A faulty unit is scrapped if its accessories are worth more in others.
 
 A unit's first hold gives it a `hold_limit`, which is the Monday eight weeks after that of the plan's week. No plan holds it for a later week, so from that Monday any plan that takes it restocks, repairs, returns, clears or scraps it.
 
@@ -70,9 +89,24 @@ A plan takes up to 5,000 units, and `units_left_out` counts the rest. If a vendo
 
 Other writes wait for a plan. One of 5,000 units took about 3 s for a mixed backlog, and 8 s for the hardest that was tried. Each thousand accessories that it moves add about 0.2 s.
 
+## How a replan works
+
+A replan decides for the units that a plan would take, and weighs the *open* routings with them. Of those that a plan would leave alone, these are open:
+- a repair, or an unshipped return, that isn't started
+- scrap that isn't settled and has lent nothing.
+
+Such a unit may go wherever a waiting one could. It *moves* if its destination or allowance changes, and otherwise it keeps its routing and its expected amount.
+
+The *gain* is how much higher the report's total `open_expected` is than a plain plan would leave it. `min_gain` is what it's worth to leave one unit where it is, from 0 to 1,000,000, and is 0 if it's left out. A replan seeks the most gain less `min_gain` for each move. Unless it finds a way to bring that above 0, it does just what a plain plan would.
+
+The reply is a plan's, with `gain` and `routings_left_out`. Its `decisions` are for the plan's own units and then those that moved. Each of those has `was`, its old routing, which says where to fetch it from.
+
+A plan's limit covers both kinds of unit, so a replan takes 5,000 in all, or 250,000 divided by a vendor's open allowances if that's fewer. The plan's own come first, and then open repairs, returns and scrap, each by lowest id. Open routings that don't fit are kept, and `routings_left_out` counts them. A replan makes the plain plan first, so it takes up to about twice as long, and other writes wait for it too.
+
 ## Limits
 
-- The bench keeps within its hours only if each week's first plan is run before its work starts. Until then, last week's unfinished repairs are still on the work list, and count against last week.
+- The bench keeps within its hours only if each week's first plan is run before its work starts. Until then, last week's unstarted repairs are still on the work list, and count against last week.
+- A started repair counts against the week that it was booked for, however long it takes. To allow for one that runs over, enter fewer hours for the next week.
 - A sold unit can't be marked unsafe. So if it had lent an accessory, that can't be recalled.
 
 ## What's proved, checked and tested
@@ -85,16 +119,23 @@ Other writes wait for a plan. One of 5,000 units took about 3 s for a mixed back
 - Lending moves just that accessory, from a safe, scrapped unit that has it to a unit of the same product. Neither can lend it again, and the donor lacks it, whatever an inspection says, until it borrows another.
 - A recalled unit has no routing, so it's off sale, until it's inspected. It lacks each accessory that was recalled, whatever an inspection says, until it borrows another. Finding the units and accessories to recall isn't proved.
 - No hold ends after its unit's hold limit. A hold sets the limit if there's none, eight weeks from the Monday of the day that's passed in, and only the inspection of a unit that's routed to repair removes it.
+- Only a repair or an unshipped return can be started, and not after its week or the deadline that's passed in. It stays started for just as long as it has that routing.
 - A unit ships only on or before the deadline that's passed in, and a return can't be settled until it has shipped. Looking up the deadline isn't proved.
 
-That each route hands a unit what was sent, and saves the result, is only tested.
+That each route hands a unit what was sent, and saves the result, is only tested. Withdrawing a started unit is proved to call the step that counts a repair's hours as spent, but that step is only tested.
 
-**Proved** of every plan that's made, whatever the solver picks (src/planner.stet, src/ledger.stet):
+**Proved** of every plan or replan that's made, whatever the solver picks (src/planner.stet, src/ledger.stet):
 - Each return is on an open allowance of its product's vendor, for that product's credit.
-- Added to what was already used, its returns fit their allowances, its repairs fit this week's hours, and its restocked units fit their shelves.
+- Added to what was already used, its returns fit their allowances, its repairs fit this week's hours, and its restocked units fit their shelves. A replan first frees just what its moved units had reserved.
 - Each unit that it's given gets a routing, none is regraded, and no accessory is made or lost.
 
 Those hold because each of the solver's picks is checked on every plan, by a ledger that's proved to accept just what fits. If it refuses one, the request fails and nothing is saved. That the solver never picks such a thing is only tested.
+
+Two more rules are checked on every replan, and it's proved that none gets past the checks (src/replanner.stet):
+- Besides the plan's own units, it routes only the open ones that it's given, so no started work, goods on sale or scrap that had lent.
+- Those units together expect more than the plain plan would leave them with, by over `min_gain` for each move. Otherwise there's no replan.
+
+`POST /replans` is proved to save at most once, and either that replan or just the plain plan (src/replans.stet). Finding the open routings, and that the gain matches the report, are only tested.
 
 Only that ledger gives a unit a routing or moves an accessory, which the compiler checks (src/main.stet). `POST /plans` is proved to make at most one plan, from limits that it read after taking the center's lock, and to pass only that plan's units to be saved (src/plans.stet). No proof sees into SQL, so none covers the lock itself, the sums of what was already used, or what's written. Nor is the plan's list of borrowings proved to match what moved. For those, the database counts again from the rows.
 
@@ -103,13 +144,15 @@ Only that ledger gives a unit a routing or moves an accessory, which the compile
 - A routing suits its unit's condition, and is final once the unit has left.
 - Each return has an allowance from its own vendor, is for the credit that its product had when it was routed, fits the allowance and has a shipping day no later than the deadline.
 - Each repair is in a week that has hours entered, and fits them along with the hours that were spent.
+- Only a repair or a return is started. A started repair keeps its week and its hours until it loses its routing, and its week must then have at least that many spent.
 - A unit joins a shelf only if there's room.
 - No hold ends after its unit's hold limit, and a limit stays as it is unless the unit comes off the bench.
 - An accessory is lent once, by a safe, scrapped unit to one of the same product, and stays off its donor until that borrows another. A borrowing can't be changed or deleted.
 
-The database doesn't read the clock, and can't tell a finished repair from a withdrawn one. So it doesn't check that a shipping day is the real one, or that a finished repair's hours were added to those spent.
+The database doesn't read the clock, and can't tell a finished repair from a withdrawn one. So it doesn't check that a shipping day is the real one, or that a finished or started repair's hours were added to those spent.
 
-**Only tested:** those last two, that plans are good and are saved whole, that none holds a unit from its limit's Monday on, the forecast of shelf room, the prices and expected amounts, the history, the list of recalls, the report, roles, and saving through crashes and races.
-- src/weeks.tests works a center at random while its allowances, hours, shelves and prices change. It compares each limit's use, each expected amount and every figure of both reports with its own tallies. A repair's expected amount only has to be one that its sale could bring. Two more mixes of steps dwell on recalls and on long holds.
+**Only tested:** those last two, that plans and replans are good and are saved whole, that none holds a unit from its limit's Monday on, the forecast of shelf room, the prices and expected amounts, the history, the list of recalls, the report, roles, and saving through crashes and races.
+- src/weeks.tests works a center at random while its allowances, hours, shelves and prices change. It compares each limit's use, each expected amount and every figure of both reports with its own tallies. A repair's expected amount only has to be one that its sale could bring. Three more mixes of steps dwell on recalls, on long holds, and on starts and replans.
 - The solver is a heuristic. On trial backlogs it found the best plan for up to eight units, and for 150 or more it came within 2% of the most that any plan could expect. Nothing guarantees that, and those in between may fall further short.
-- test/backlog.py runs the largest plan on two real servers at once, and then recalls all that was lent. test/allowances.py runs it with up to 1,200 allowances.
+- So is a replan's search, and a second replan of a large backlog may gain a little more. For up to seven units and no shelf, src/replanner.tests compares its gain and its moves with the best there are.
+- test/backlog.py runs the largest plan on two real servers at once, replans, and then recalls all that was lent. test/allowances.py runs it with up to 1,200 allowances, and test/replans.py runs the largest replans.
