@@ -2,7 +2,8 @@
 
 ## Open questions about the spec
 
-- Should a replan's `gain` count what a repair loses when another unit takes its place on the shelf? The repair keeps its expected amount, so by the report alone its place is free to take, and would be counted twice. For now a replan weighs that loss as a plan does, and takes the place only for a use that gains more. `gain` is still the report's figure, which leaves the loss out.
+- Should a correction end a recall? The ticket has a corrected unit wait for the next plan, but a recalled one may still have the unsafe donor's accessory in its box. For now it stays `recalled` until it's inspected.
+- When a unit that has lent is corrected, should the units that borrowed from it be checked? What they got came out of another product's box, and may not fit. For now they keep it, and their routings. The donor's history lists them.
 
 ## Rules that must always hold
 
@@ -19,6 +20,8 @@
 11. A replan moves only open routings, so never started work, goods on sale or scrap that had lent.
 12. A replan either gains more than `min_gain` times its moves, or does just what a plain plan would.
 13. A started repair's hours are never given back.
+14. From its correction on, a unit is priced, routed and reported only as its new product.
+15. A correction is saved whole or not at all.
 
 ## Other rules
 
@@ -32,16 +35,17 @@
 - A unit is expected to earn its price on the day that it goes on sale. A repaired one is expected to be `used`, and ready a week after its repair. Repairs cost only their hours.
 - A plan expects a shelf to sell its `weekly_sales` each week, but never more than it holds. It puts no more on it in a later week than would then fit.
 - A repair counts against the week that it was booked for, at the inspector's estimate, even if it's inspected in a later one. It stays on the work list until then or, unless it's started, until a plan in a later week. This week's free hours can be booked on any day of it.
-- A started repair's hours count as spent if it's withdrawn, and plans go on leaving shelf room for it after its week. A started return lapses or is withdrawn like any other.
+- A started repair's hours count as spent if it's withdrawn or corrected, and plans go on leaving shelf room for it after its week. A started return lapses or is withdrawn like any other.
 - A unit loses `started_on` only with its routing, so a return still has it once it's shipped.
 - A start is answered by the first of these that applies: 409 `has_left`, 409 `wrong_destination`, 200 with no change if it's already started, and 409 `too_late` if its bench week or its deadline is over.
-- A hold limit outlasts regrading, withdrawal, lapses and recalls. Only the inspection of a unit that's routed to repair removes it, and a later hold then sets a new one. A preview sets none. A unit that was held before there were limits gets one from the next plan that holds it.
+- A hold limit outlasts regrading, correction, withdrawal, lapses and recalls. Only the inspection of a unit that's routed to repair removes it, and a later hold then sets a new one. A preview sets none. A unit that was held before there were limits gets one from the next plan that holds it.
 - The limit is on a hold's `week` alone, so a repair in that week may still count on a later sale.
 - Of two choices that earn the same, a plan prefers the sooner, the one that uses less, and the allowance that ends first. It scraps last.
 - An allowance is money, for all of its vendor's products, and its deadline is the last day to ship. Each unit takes its product's `vendor_credit`, whatever its grade and whatever it lacks.
 - A plain plan doesn't reopen scrap or clearance for a new allowance. A replan reopens scrap that has lent nothing, and a manager has to withdraw any other unit for the vendor to get it.
 - Of two replans that gain the same after `min_gain`, the one with fewer moves is preferred. Deciding afresh for a held or lapsed unit isn't a move.
 - A replan can't give a unit the same destination and allowance for a new amount. So a repair that's kept borrows nothing more, though scrap that's kept can lend.
+- A replan weighs a repair's later place on the shelf as a plan does, and takes it only for a use that gains more than the repair would lose. `gain` is the report's figure, which leaves that loss out.
 - A moved unit keeps its `first_expected`, any hold limit and what it borrowed. Its history gains `replanned` and then `routed`. A kept unit's shows no new routing.
 - An allowance is used up by the credit that was claimed, whatever the vendor then pays. Neither it nor a week's hours can be cut below what's used, so withdraw those routings first. A deadline can't be moved to before a shipment.
 - An accessory that a unit has lent stays missing, whatever a later inspection says, until the unit borrows another. One that was borrowed is never lent on.
@@ -52,4 +56,6 @@
 - A shelf can be cut below what it holds. Those units stay on sale, and no more join them until there's room.
 - A restocked unit holds its slot until it's settled, withdrawn or regraded. A unit that's shipped or settled can't be rerouted, and one that comes back is a new unit.
 - A unit that was disposed of or shipped to its vendor accepts a valid inspection whose `is_unsafe` is true, even if it's already marked. That sets the mark and recalls as usual. The rest is ignored, so the history shows the condition that it left in, with the mark. Any other inspection of a unit that has left is a 409 `has_left`.
-- The report compares only settled units, and lists the others as open. It gives two expectations: the first that a plan made for each unit, and the last.
+- A correction is answered by the first of these that applies: 400 if its body is malformed, 404, 400 for its product or an accessory, 409 `has_left`, and 409 `same_product`.
+- A corrected unit keeps its `lent` and `borrowed`, so it never lends those, and it recalls or is recalled as before. An accessory that it lent, or that was recalled, counts as missing just while its product comes with one of that name, whatever the correction says. The `corrected` entry shows what it then lacks.
+- The report compares only settled units, and lists the others as open. It gives two expectations: the first that a plan made for each unit since any correction, and the last.
