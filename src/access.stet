@@ -109,7 +109,7 @@ pub type Units {}
 
 Units is tables.Shared {
   name = "unit"
-  fixed = ["product_id", "reason", "received_on"]
+  fixed = ["reason", "received_on"]
 }
 
 pub Units is row_ids.Table {

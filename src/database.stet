@@ -407,5 +407,14 @@ pub Migrations is db.Schema {
           where bench_week.week = old.week and bench_week.spent_hours >= old.repair_hours))
         """,
     ),
+
+    // A unit's product can be corrected, if it's left with nothing that was planned for the old
+    // one. So the rules about updates still see every routing.
+    db_rules.on_update(
+      "new_product_starts_afresh",
+      "unit",
+      "new.product_id = old.product_id or (new.destination is null and new.first_expected is null)",
+    ),
+    db_rules.drop("unit_keeps_product"),
   ]
 }

@@ -139,7 +139,7 @@ test "the database refuses a routing that doesn't suit its unit" {
     )
     expect breaks("stage_fits_routing", "update unit set stage = 'recalled' where id = 4")
     expect breaks("stage_fits_routing", "update unit set recovered = 5 where id = 5")
-    expect breaks("unit_keeps_product", "update unit set product_id = 2 where id = 1")
+    expect breaks("new_product_starts_afresh", "update unit set product_id = 2 where id = 1")
     expect breaks(
       "unit_arrives_waiting",
       """
@@ -148,6 +148,27 @@ test "the database refuses a routing that doesn't suit its unit" {
         """,
     )
     expect is_saved("update unit set destination = 'clearance' where id = 4")
+  })
+}
+
+fn unrouting_as_product_2(id: Int, first_expected: Int? = none) -> sql.Statement {
+  """
+    update unit set product_id = 2, first_expected = {first_expected}::bigint,
+      stage = 'waiting', destination = null, expected = null, allowance_id = null, shipped_on = null
+    where id = {id}
+    """
+}
+
+test "the database lets a unit change product only if it's here, and keeps nothing of its plan" {
+  with_planned_center(() => {
+    expect new_product(1, Listing { sku: "drill" }) == 2
+    rule = "new_product_starts_afresh"
+    expect breaks(rule, "update unit set product_id = 2, first_expected = null where id = 4")
+    expect breaks(rule, unrouting_as_product_2(4, first_expected: 100))
+    expect is_saved(unrouting_as_product_2(4))
+
+    expect manager().post("/units/1/shipment", "").status() == 200
+    expect breaks("departure_is_final", unrouting_as_product_2(1))
   })
 }
 

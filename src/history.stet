@@ -6,8 +6,8 @@ import server/db { Page, Tx }
 import server/http
 import server/row_ids { Id }
 import server/verbs { Verbs }
-import ./access { Turn, Units, Worker }
-import ./fields { Money, Paging }
+import ./access { Products, Turn, Units, Worker }
+import ./fields { Accessories, Money, Paging }
 import ./spares { Borrowing }
 import ./unit { Condition, Routing, Unit }
 
@@ -17,10 +17,17 @@ pub fn add_routes(edit router: http.Router<Text>) {
 
 pub data Recovery is Json { amount: Money }
 
+pub data Correction is Json {
+  from_product_id: Id<Products>,
+  to_product_id: Id<Products>,
+  missing: Accessories,
+}
+
 pub type Event =
   | received(Condition)
   | inspected(Condition)
   | back_from_bench(Condition)
+  | corrected(Correction)
   | routed(Routing)
   | lent(Borrowing)
   | borrowed(Borrowing)

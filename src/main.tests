@@ -82,7 +82,7 @@ fn set_up_workers(name: Str) -> Customer {
     refused: [
       (
         inspector,
-        "POST PUT PATCH DELETE /* except /units /units/:id/inspections /units/:id/start /units/:id/shipment",
+        "POST PUT PATCH DELETE /* except /units /units/:id/inspections /units/:id/correction /units/:id/start /units/:id/shipment",
       ),
       (inspector, "/plans/*"),
       (inspector, "/replans/*"),
@@ -92,7 +92,7 @@ fn set_up_workers(name: Str) -> Customer {
 }
 
 // These two find each route by themselves, including any that's added later.
-test "an inspector can only receive, inspect, start and ship" {
+test "an inspector can only receive, inspect, correct, start and ship" {
   set_time_limit(5m)
   access_test.run(with_server, set_up_workers, [:shared("/*")])
 }

@@ -7,7 +7,7 @@ import server/db { Schema }
 import server/scenarios { Reply, TestClient, as_user, kill, move_clock, start, wait }
 import server/test_db
 import ./database
-import ./fields { Budget, Count, Hours, Money }
+import ./fields { Accessories, Budget, Count, Hours, Money }
 import ./main
 import ./prices { Prices }
 import ./sample { Listing, faulty, graded, unsafe }
@@ -105,6 +105,16 @@ pub fn stock_center(name: Str) -> List<Int> {
 
 pub fn regrade(id: Int, condition: Condition) -> Reply {
   manager().post("/units/{id}/inspections", json.encode(condition))
+}
+
+pub fn correct(
+  id: Int,
+  product_id: Int,
+  missing: Accessories = [],
+  client: TestClient = manager(),
+) -> Reply {
+  body = json.object().put("product_id", product_id).put("missing", missing)
+  client.post("/units/{id}/correction", body.finish())
 }
 
 pub fn event_types(id: Int) -> List<Text> {

@@ -99,6 +99,7 @@ pub type Refusal =
   | not_ready
   | wrong_destination
   | too_late
+  | same_product
 
 pub type Unit {
   pub readonly id: Id<Units>,
@@ -170,7 +171,10 @@ pub type Unit {
   claim every method {
     if old @condition.is_unsafe { @condition.is_unsafe }
   }
-  claim every method {
+
+  // Only a correction changes its product, or what was first expected of it.
+  claim every method except [correct] { @product_id == old @product_id }
+  claim every method except [correct] {
     if old @first_expected is not none { @first_expected == old @first_expected }
   }
 
@@ -189,8 +193,8 @@ pub type Unit {
     @started_on == if @destination is none { none } else { old @started_on }
   }
 
-  // What it lacks changes only by an inspection, a loan or a recall.
-  claim every method except [inspect, lend, recall] { @condition == old @condition }
+  // What it lacks changes only by an inspection, a correction, a loan or a recall.
+  claim every method except [inspect, correct, lend, recall] { @condition == old @condition }
 
   // Only a loan changes what it has lent or borrowed.
   claim every method except [lend] { @lent == old @lent and @borrowed == old @borrowed }
@@ -322,6 +326,16 @@ pub fn Unit.inspect(edit self, found: Condition) {
 
 fn Unit.stays_missing(self, name: Accessory) -> Bool {
   (@lent.has(name) and not @borrowed.has(name)) or @to_replace.has(name)
+}
+
+// Makes it the product that it really is. That's no inspection, so it doesn't end a recall.
+pub fn Unit.correct(edit self, product_id: Id<Products>, missing: Accessories) {
+  if @has_left() { fail Refusal.has_left }
+  if product_id == @product_id { fail Refusal.same_product }
+
+  if @stage is :routed { @clear_routing() }
+  (@product_id, @first_expected) = (product_id, none)
+  @condition.missing = missing.sorted()
 }
 
 // Whether a plan may give it a new routing.

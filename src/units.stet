@@ -10,8 +10,8 @@ import ./access { Manager, Products, Turn, Units, Worker }
 import ./allowances
 import ./bench
 import ./borrowings
-import ./fields { Paging }
-import ./history { Event, Recovery }
+import ./fields { Accessories, Accessory, Paging }
+import ./history { Correction, Event, Recovery }
 import ./products { Product }
 import ./unit { Condition, Destination, Reason, Refusal, Stage, Unit, Work }
 
@@ -20,6 +20,7 @@ pub fn add_routes(edit router: http.Router<Text>) {
   router.query("GET /units/:id", show_unit)
   router.change("POST /units", receive)
   router.change("POST /units/:id/inspections", inspect)
+  router.change("POST /units/:id/correction", correct)
   router.change("DELETE /units/:id/routing", withdraw)
   router.change("POST /units/:id/start", start)
   router.change("POST /units/:id/shipment", ship)
@@ -69,6 +70,7 @@ fn explain(refusal: Refusal) -> error.Error {
     :not_ready => error.conflict("the unit isn't on sale, shipped or scrapped", code: "not_ready")
     :wrong_destination => error.conflict("the unit isn't routed there", code: "wrong_destination")
     :too_late => error.conflict("the unit's bench week or deadline is over", code: "too_late")
+    :same_product => error.conflict("the unit is already that product", code: "same_product")
   }
 }
 
@@ -76,8 +78,7 @@ data NewUnit is Json { product_id: Id<Products>, reason: Reason, condition: Cond
 
 fn receive(worker: Worker, edit tx: Tx, new: NewUnit) -> Created<Unit> {
   turn = access.take_turn(edit tx, worker.id)
-  found = tx.find<Product>(access.products(), new.product_id)
-  check_accessories(error.check_field("product_id", found, "isn't a product's id"), new.condition)
+  check_accessories(named_product(edit tx, new.product_id), new.condition.missing)
 
   id = row.required(tx.one<Id<Units>>("select coalesce(max(id), 0) + 1 from {access.units()}"))
   received = Unit(id, new.product_id, new.reason, turn.today(), new.condition)
@@ -86,9 +87,14 @@ fn receive(worker: Worker, edit tx: Tx, new: NewUnit) -> Created<Unit> {
   Created(received)
 }
 
-fn check_accessories(product: Product, condition: Condition) {
+// Returns the product that a request's `product_id` names.
+fn named_product(edit tx: Tx, id: Id<Products>) -> Product {
+  error.check_field("product_id", tx.find<Product>(access.products(), id), "isn't a product's id")
+}
+
+fn check_accessories(product: Product, missing: [Accessory]) {
   error.check(
-    condition.missing.all(name => product.accessories.has(name)),
+    missing.all(name => product.accessories.has(name)),
     "the product doesn't come with one of those accessories",
     code: "unknown_accessory",
   )
@@ -97,7 +103,8 @@ fn check_accessories(product: Product, condition: Condition) {
 fn inspect(worker: Worker, edit tx: Tx, id: Id<Units>, found: Condition) -> Unit {
   turn = access.take_turn(edit tx, worker.id)
   before = find(edit tx, id)
-  check_accessories(row.required(tx.find<Product>(access.products(), before.product_id)), found)
+  product = row.required(tx.find<Product>(access.products(), before.product_id))
+  check_accessories(product, found.missing)
   if found.is_unsafe and not before.condition.is_unsafe { recall_recipients(edit tx, turn, before) }
 
   bench.keep_hours_of(edit tx, turn, before)
@@ -123,6 +130,26 @@ fn recall_recipients(edit tx: Tx, turn: Turn, donor: Unit) {
       :recalled
     })
   }
+}
+
+data RightProduct is Json { product_id: Id<Products>, missing: Accessories }
+
+// It frees what a withdrawal would, so not a started repair's hours.
+fn correct(worker: Worker, edit tx: Tx, id: Id<Units>, right: RightProduct) -> Unit {
+  turn = access.take_turn(edit tx, worker.id)
+  before = find(edit tx, id)
+  product = named_product(edit tx, right.product_id)
+  check_accessories(product, right.missing)
+
+  if before.started_on is not none { bench.keep_hours_of(edit tx, turn, before) }
+  update(edit tx, turn, before, after => {
+    after.correct(product.id, right.missing)
+    :corrected(Correction {
+      from_product_id: before.product_id,
+      to_product_id: after.product_id,
+      missing: after.condition.missing,
+    })
+  })
 }
 
 // A repair's hours are freed only if it wasn't started.
