@@ -1,11 +1,11 @@
 // Correcting a unit that was received as README.md's camera.
 import keys
-import server/scenarios
+import server/scenarios { Reply }
 import ./prices { Prices }
 import ./sample { Listing, faulty, graded, unsafe }
 import ./scene {
   correct, event_types, hours_used, is_conflict, manager, new_allowance, new_inspector, new_product,
-  new_unit, new_vendor, recover, routing, run_plan, set_bench, set_date, show, start_work,
+  new_unit, new_vendor, recover, regrade, routing, run_plan, set_bench, set_date, show, start_work,
 }
 import ./unit { Condition }
 
@@ -180,5 +180,95 @@ test "a correction that can't be made changes nothing, and says why" {
     expect recover(1, 80).status() == 200
     for product in [radio, camera] { expect is_conflict(correct(1, product), "has_left") }
     expect correct(1, 99).status() == 400 and correct(1, radio, ["charger"]).status() == 400
+  })
+}
+
+// ## Units that have lent or borrowed
+
+const drill = 3
+
+// Unit 1 is like new, and has been restocked with the charger of unit 2, which is broken. A drill
+// comes with a charger too.
+fn with_lent_charger(steps: fn()) {
+  with_camera_and_radio(() => {
+    expect new_product(1, Listing { sku: "drill", accessories: ["bit", "charger"] }) == drill
+    _ = (new_unit(camera, graded(:like_new, ["charger"])), new_unit(camera, graded(:broken)))
+    expect run_plan().int_at("borrowings.0.donor_id") == 2 and routing(1) == "restock 100.00"
+    steps()
+  })
+}
+
+fn missing(reply: Reply) -> Text { reply.json_at("condition.missing") }
+
+test "a donor that's corrected to a radio lacks no charger, and its loan stands" {
+  with_lent_charger(() => {
+    (recipient, loans) = (show(1), manager().get("/borrowings"))
+    reply = correct(2, radio)
+    expect missing(reply) == "[]" and reply.json_at("lent") == `["charger"]`
+    expect not reply.contains("unlisted")
+    expect show(1).body == recipient.body and manager().get("/borrowings").body == loans.body
+
+    expect missing(regrade(2, graded(:used))) == "[]"
+    _ = run_plan()
+    expect routing(2) == "restock 50.00"
+  })
+}
+
+test "no correction brings back a lent charger, or lets it be lent again" {
+  with_lent_charger(() => {
+    if each(false, true) { expect missing(correct(2, radio)) == "[]" }
+    expect missing(correct(2, drill, ["bit"])) == `["bit","charger"]`
+    expect manager()
+      .get("/units/2/history").body
+      .contains(`"to_product_id":3,"missing":["bit","charger"]`)
+    expect missing(regrade(2, graded(:broken))) == `["charger"]`
+
+    _ = new_unit(drill, graded(:like_new, ["charger"]))
+    expect run_plan().json_at("borrowings") == "[]"
+    expect missing(correct(2, camera)) == `["charger"]`
+  })
+}
+
+test "a corrected unit lends and borrows as its new product" {
+  with_lent_charger(() => {
+    _ = (correct(1, radio, ["antenna"]), correct(2, radio))
+    expect run_plan().json_at("borrowings")
+      == `[{"accessory":"antenna","donor_id":2,"recipient_id":1}]`
+    expect routing(1) == "restock 60.00" and missing(show(2)) == `["antenna"]`
+  })
+}
+
+test "a corrected donor that turns out to be unsafe still recalls what it lent" {
+  with_lent_charger(() => {
+    _ = (correct(2, radio), regrade(2, unsafe(:broken)))
+    expect show(1).text_at("stage") == "recalled" and missing(show(1)) == `["charger"]`
+  })
+}
+
+test "a radio with an unsafe donor's charger is recalled, and is complete without it" {
+  with_lent_charger(() => {
+    _ = (correct(1, radio), run_plan())
+    expect routing(1) == "restock 60.00" and regrade(2, unsafe(:broken)).status() == 200
+    expect show(1).text_at("stage") == "recalled" and missing(show(1)) == "[]"
+    expect manager().get("/recalls").int_at("items.0.recipient_id") == 1
+
+    _ = (regrade(1, graded(:like_new)), run_plan())
+    expect routing(1) == "restock 60.00"
+    expect missing(correct(1, camera)) == `["charger"]`
+  })
+}
+
+test "no correction ends a recall, or lets a recalled charger complete a unit" {
+  with_lent_charger(() => {
+    _ = regrade(2, unsafe(:broken))
+    if each(false, true) { expect missing(correct(1, radio)) == "[]" }
+    expect missing(correct(1, drill)) == `["charger"]`
+    _ = run_plan()
+    expect show(1).text_at("stage") == "recalled"
+
+    _ = (regrade(1, graded(:like_new)), run_plan())
+    expect routing(1) == "clearance 40.00"
+    _ = (new_unit(drill, graded(:broken)), manager().delete("/units/1/routing"), run_plan())
+    expect routing(1) == "restock 100.00" and missing(correct(1, camera)) == "[]"
   })
 }

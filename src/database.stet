@@ -416,5 +416,36 @@ pub Migrations is db.Schema {
       "new.product_id = old.product_id or (new.destination is null and new.first_expected is null)",
     ),
     db_rules.drop("unit_keeps_product"),
+
+    // A corrected unit can't lack what its product doesn't come with, even if it lent that or it
+    // was recalled.
+    db.step(
+      "add_unlisted",
+      """
+        alter table unit
+          add column unlisted text[] not null default array[]::text[],
+          drop constraint lent_stays_missing,
+          add constraint lent_stays_missing
+            check (lent <@ (missing || borrowed || unlisted)) not valid,
+          drop constraint recalled_stays_missing,
+          add constraint recalled_stays_missing check (to_replace <@ (missing || unlisted)) not valid
+        """,
+    ),
+    db.step(
+      "validate_unlisted",
+      """
+        alter table unit
+          validate constraint lent_stays_missing, validate constraint recalled_stays_missing
+        """,
+    ),
+    db_rules.always(
+      "product_lacks_unlisted",
+      "unit",
+      """
+        cardinality(unlisted) = 0 or not exists (
+          select 1 from product
+          where product.id = unit.product_id and product.accessories && unit.unlisted)
+        """,
+    ),
   ]
 }

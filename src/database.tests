@@ -241,6 +241,28 @@ test "the database keeps an unsafe donor's accessory out of the unit that borrow
   })
 }
 
+test "the database lets a unit do without an accessory only if its product doesn't come with it" {
+  with_planned_center(() => {
+    expect new_product(1, Listing { sku: "lamp", accessories: [] }) == 2
+    expect regrade(3, sample.unsafe(:broken)).status() == 200
+
+    // Unit 3 has lent its cable, and unit 4's is recalled.
+    (id, rule) = (each(3, 4), "product_lacks_unlisted")
+    expect breaks(
+      rule,
+      "update unit set missing = array[]::text[], unlisted = array['cable'] where id = {id}",
+    )
+
+    expect scene.correct(id, 2).json_at("condition.missing") == "[]"
+    expect breaks(rule, "update unit set product_id = 1 where id = {id}")
+    expect breaks(rule, "update product set accessories = array['cable'] where id = 2")
+    expect breaks(
+      if id == 3 { "lent_stays_missing" } else { "recalled_stays_missing" },
+      "update unit set product_id = 1, unlisted = array[]::text[] where id = {id}",
+    )
+  })
+}
+
 test "a donor that's found to work after all can borrow what it lent" {
   with_planned_center(() => {
     expect manager().patch("/products/1", `{"shelf_slots":9}`).status() == 200
@@ -345,6 +367,18 @@ test "an older build's recall is listed, and its unit is left as it is" {
     expect regrade(2, sample.unsafe(:broken)).status() == 200
     expect scene.show(1).text_at("stage") == "recalled"
     expect regrade(1, graded(:used)).json_at("condition.missing") == "[]"
+  })
+}
+
+test "an older build's recall outlasts a correction, and so does its loan" {
+  older = Migrations.steps[..older_step_count]
+  drill: Sql = """
+    insert into product values
+      (2, 'drill', 'Drill', array['charger'], 1, 50, 1, 1, 100, 80, 40, 30, 10, 10, '2027-03-01')
+    """
+  test_db.run(main.main, older, inserts: [older_camera, drill, older_recall], () => {
+    expect scene.correct(1, 2).text_at("stage") == "recalled"
+    expect scene.correct(2, 2).json_at("condition.missing") == `["charger"]`
   })
 }
 

@@ -110,6 +110,7 @@ pub type Unit {
   pub readonly lent: List<Accessory> = [],        // Taken from it for other units.
   pub readonly borrowed: List<Accessory> = [],    // Given to it from other units.
   pub readonly to_replace: List<Accessory> = [],  // Recalled, and not borrowed again since.
+  pub readonly unlisted: List<Accessory> = [],    // Of those, what its product doesn't come with.
   pub readonly stage: Stage = :waiting,
 
   // These four are its Routing, while it has one.
@@ -158,15 +159,20 @@ pub type Unit {
   claim every method except [route, inspect] { @hold_limit == old @hold_limit }
 
   // What was taken for another unit is gone from it, whatever an inspection says.
-  // allow(slow-guard): each list has at most its product's 20 accessories.
-  claim every name in @lent { @condition.missing.has(name) or @borrowed.has(name) }
+  // allow(slow-guard): each list has at most 20 accessories for each product that it has been.
+  claim every name in @lent {
+    @condition.missing.has(name) or @borrowed.has(name) or @unlisted.has(name)
+  }
 
   // What it had from an unsafe donor doesn't complete it, whatever an inspection says.
-  // allow(slow-guard): each list has at most its product's 20 accessories.
-  claim every name in @to_replace { @condition.missing.has(name) }
+  // allow(slow-guard): each list has at most 20 accessories for each product that it has been.
+  claim every name in @to_replace { @condition.missing.has(name) or @unlisted.has(name) }
 
   // Only a recall adds to those, and only borrowing another takes one off, as `lend` claims.
   claim every method except [recall] { @to_replace == old @to_replace }
+
+  // It can do without a lent or recalled accessory only as a product that doesn't come with it.
+  claim every method except [correct] { @unlisted == old @unlisted }
 
   claim every method {
     if old @condition.is_unsafe { @condition.is_unsafe }
@@ -231,7 +237,11 @@ spec fn Unit.has_given_up(self, name: Accessory) -> Bool {
 }
 
 // A reply shows what's to be replaced only as missing.
-pub Unit is Json { skip to_replace }
+pub Unit is Json {
+  skip to_replace
+  skip unlisted
+}
+
 pub Unit is row_ids.Searchable
 pub Unit is Row
 
@@ -287,11 +297,12 @@ pub fn Unit.inspect(edit self, found: Condition) {
   }
 
   // It lacks all that was found missing, and otherwise only what was lent or recalled, and hasn't
-  // been replaced.
+  // been replaced, of what its product comes with.
   claim if was_here {
     every name: Accessory {
       @condition.missing.has(name)
-        == (found.missing.has(name) or @has_given_up(name) or @to_replace.has(name))
+        == (found.missing.has(name)
+          or (not @unlisted.has(name) and (@has_given_up(name) or @to_replace.has(name))))
     }
   }
 
@@ -325,17 +336,28 @@ pub fn Unit.inspect(edit self, found: Condition) {
 }
 
 fn Unit.stays_missing(self, name: Accessory) -> Bool {
-  (@lent.has(name) and not @borrowed.has(name)) or @to_replace.has(name)
+  not @unlisted.has(name)
+    and ((@lent.has(name) and not @borrowed.has(name)) or @to_replace.has(name))
 }
 
 // Makes it the product that it really is. That's no inspection, so it doesn't end a recall.
-pub fn Unit.correct(edit self, product_id: Id<Products>, missing: Accessories) {
+// `accessories` are those that the product comes with.
+pub fn Unit.correct(
+  edit self,
+  product_id: Id<Products>,
+  accessories: Accessories,
+  missing: Accessories,
+) {
   if @has_left() { fail Refusal.has_left }
   if product_id == @product_id { fail Refusal.same_product }
 
   if @stage is :routed { @clear_routing() }
   (@product_id, @first_expected) = (product_id, none)
-  @condition.missing = missing.sorted()
+  @unlisted = (@lent + @borrowed + @to_replace).filter(name => not accessories.has(name))
+
+  // allow(slow-guard): there are at most 20.
+  @condition.missing =
+    accessories.filter(name => missing.has(name) or @stays_missing(name)).sorted()
 }
 
 // Whether a plan may give it a new routing.
@@ -433,10 +455,12 @@ pub fn Unit.recall(edit self, names: [Accessory]) {
   claim if fails { self == old self }
   claim if succeeds { @stage is :recalled and @destination is none }
 
-  // It lacks those until they're replaced, and is otherwise as it was.
+  // It lacks those that its product comes with until they're replaced, and is otherwise as it was.
   claim if succeeds {
     every name: Accessory {
-      @condition.missing.has(name) == (names.has(name) or (old self).condition.missing.has(name))
+      @condition.missing.has(name)
+          == ((names.has(name) and not @unlisted.has(name))
+            or (old self).condition.missing.has(name))
         and @to_replace.has(name) == (names.has(name) or (old self).to_replace.has(name))
     }
   }
@@ -449,10 +473,11 @@ pub fn Unit.recall(edit self, names: [Accessory]) {
   @clear_routing()
   @stage = :recalled
 
-  kept = @condition.missing.filter(name => not names.has(name))
+  lost = names.filter(name => not @unlisted.has(name))
+  kept = @condition.missing.filter(name => not lost.has(name))
 
   // allow(slow-guard): these are some of its product's accessories, so there are at most 20.
-  @condition.missing = (kept + names).sorted()
+  @condition.missing = (kept + lost).sorted()
   @to_replace = @to_replace.filter(name => not names.has(name)) + names
 }
 

@@ -143,7 +143,7 @@ fn correct(worker: Worker, edit tx: Tx, id: Id<Units>, right: RightProduct) -> U
 
   if before.started_on is not none { bench.keep_hours_of(edit tx, turn, before) }
   update(edit tx, turn, before, after => {
-    after.correct(product.id, right.missing)
+    after.correct(product.id, product.accessories, right.missing)
     :corrected(Correction {
       from_product_id: before.product_id,
       to_product_id: after.product_id,
