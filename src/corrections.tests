@@ -1,5 +1,6 @@
 // Correcting a unit that was received as README.md's camera.
 import keys
+import tasks
 import server/scenarios { Reply }
 import ./prices { Prices }
 import ./sample { Listing, faulty, graded, unsafe }
@@ -270,5 +271,60 @@ test "no correction ends a recall, or lets a recalled charger complete a unit" {
     expect routing(1) == "clearance 40.00"
     _ = (new_unit(drill, graded(:broken)), manager().delete("/units/1/routing"), run_plan())
     expect routing(1) == "restock 100.00" and missing(correct(1, camera)) == "[]"
+  })
+}
+
+// ## Races and failures
+
+test "of two corrections and a plan that arrive at once, none leaves a radio routed as a camera" {
+  with_camera_and_radio(() => {
+    _ = new_unit(camera, graded(:like_new))
+    statuses = simulate(only: [], () => tasks.map_index(3, at => match at {
+      0 => manager().post("/plans", "").status()
+      else => correct(1, radio).status()
+    }))
+
+    expect statuses[0] == 200 and statuses[1..].sorted() == [200, 409]
+    if event_types(1) == ["received", "corrected", "routed"] {
+      expect routing(1) == "restock 60.00"
+    } else {
+      expect event_types(1) == ["received", "routed", "corrected"]
+      expect show(1).text_at("stage") == "waiting" and not show(1).body.contains("expected")
+    }
+  })
+}
+
+test "of a correction and a shipment that arrive at once, just one is saved" {
+  with_camera_and_radio(() => {
+    _ = (new_allowance(1, 50, "2027-01-08"), new_unit(camera, graded(:broken)), run_plan())
+    statuses = simulate(only: [], () => tasks.map_index(2, at => match at {
+      0 => correct(1, radio).status()
+      else => manager().post("/units/1/shipment", "").status()
+    }))
+
+    saved = (show(1).int_at("product_id"), manager().get("/allowances/1").json_at("used"))
+    if statuses[0] == 200 {
+      expect statuses[1] == 409 and saved == (radio, "0.00")
+    } else {
+      expect statuses == [409, 200] and saved == (camera, "50.00")
+    }
+  })
+}
+
+test "whatever fails, a correction is saved whole or not at all, and a retry doesn't add to it" {
+  set_time_limit(120s)
+  with_repair(() => {
+    _ = set_bench("2027-01-04", 9)  // So that hours which were counted twice would fit.
+    started = start_work(1, "repair")
+    client = manager().with_header("idempotency-key", "k")
+    _ = simulate(() => correct(1, radio, ["antenna"], client))
+    (shown, events) = (show(1), event_types(1))
+    expect hours_used() == "2.00"
+
+    reply = correct(1, radio, ["antenna"], client)
+    expect reply.int_at("product_id") == radio and missing(reply) == `["antenna"]`
+    expect shown.body == if events.has("corrected") { reply.body } else { started.body }
+    expect event_types(1) == ["received", "routed", "started", "corrected"]
+    expect hours_used() == "2.00"
   })
 }

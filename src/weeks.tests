@@ -48,6 +48,7 @@ data Recall is Json { loan: format.Flat<Loan>, recipient_stage: Text, recipient_
 // What the managers last entered.
 data Goods {
   vendor_id: Int,
+  accessories: Accessories = ["charger", "cable"],
   credit: Amount = 50,
   slots: Int = 2,
   prices: Prices = sample.usual_prices,
@@ -80,6 +81,7 @@ type Tallies {
   hold_limits: Map<Int, Date> = Map(),
   first_expected: Map<Int, Amount> = Map(),
   recovered: Map<Int, Amount> = Map(),
+  corrected_to: Map<Int, Int> = Map(),
   moves: Int = 0,
 }
 
@@ -335,6 +337,41 @@ fn Tallies.inspect(edit self, before: Seen, found: Condition, units: [Seen]) {
   }
 }
 
+// Whether that accessory was taken from it or recalled, and it hasn't been given another since.
+fn Tallies.is_gone(self, id: Int, name: Text) -> Bool {
+  latest = @loans.last_where(
+    loan => loan.accessory == name and (loan.donor_id == id or loan.recipient_id == id)
+  )
+  latest?.donor_id == id or @to_replace.has((id, name))
+}
+
+fn Tallies.correct(edit self, seen: Seen, product_id: Int, missing: Accessories, units: [Seen]) {
+  reply = scene.correct(seen.id, product_id, missing)
+  accessories = @goods[product_id].accessories
+  var expected = copy units
+  if missing.any(name => not accessories.has(name)) {
+    expect reply.status() == 400
+  } else if seen.has_left() {
+    expect scene.is_conflict(reply, "has_left")
+  } else if seen.product_id == product_id {
+    expect scene.is_conflict(reply, "same_product")
+  } else {
+    expect reply.status() == 200
+    gone = accessories.filter(name => @is_gone(seen.id, name) and not missing.has(name))
+    edit after = expected[seen.id - 1]
+    (after.product_id, after.condition.missing) = (product_id, (missing + gone).sorted())
+    after.stage = if @recalled.has(seen.id) { "recalled" } else { "waiting" }
+    (after.destination, after.expected, after.allowance_id) = (none, none, none)
+    (after.week, after.started_on) = (none, none)
+
+    if @started.swap_remove(seen.id) is not none { @leave_bench(seen) }
+    _ = @first_expected.swap_remove(seen.id)
+    @corrected_to[seen.id] = product_id
+  }
+
+  expect all_units() == expected
+}
+
 fn Tallies.start(edit self, seen: Seen, place: Str) {
   reply = scene.start_work(seen.id, place)
   is_late = if seen.allowance_id is some(id) {
@@ -434,6 +471,10 @@ fn Tallies.set_prices(edit self, edit rng: random.Rng) {
     weekly_drop_percent: drops[rng.below(drops.size)],
   }
 
+  @enter_prices(id, prices)
+}
+
+fn Tallies.enter_prices(edit self, id: Int, prices: Prices) {
   expect manager().put("/products/{id}/prices", json.encode(prices)).status() == 200
   @goods[id] = Goods { ..@goods[id], prices, priced_on: today() }
 }
@@ -501,6 +542,12 @@ fn Tallies.check_units(self, units: [Seen]) {
       expect each.week is some(week) and week <= @hold_limits[each.id]
     }
 
+    // It lacks only what its product comes with, and nothing that's gone completes it.
+    accessories = @goods[each.product_id].accessories
+    expect each.condition.missing.all(name => accessories.has(name))
+    expect accessories.all(name => each.condition.missing.has(name) or not @is_gone(each.id, name))
+
+    if @corrected_to.get(each.id) is some(product_id) { expect each.product_id == product_id }
     expect each.started_on == @started.get(each.id)
     expect each.hold_limit == @hold_limits.get(each.id)
     expect (each.stage == "recalled") == @recalled.has(each.id)
@@ -508,7 +555,10 @@ fn Tallies.check_units(self, units: [Seen]) {
   }
 
   // No unit is completed by an unsafe donor's accessory.
-  for (id, name) in @to_replace { expect units[id - 1].condition.missing.has(name) }
+  for (id, name) in @to_replace {
+    seen = units[id - 1]
+    expect seen.condition.missing.has(name) == @goods[seen.product_id].accessories.has(name)
+  }
 }
 
 fn Tallies.check_recalls(self, units: [Seen]) {
@@ -740,4 +790,76 @@ test "the rules hold while work is started and replanned" {
   })
 
   expect moves > 0
+}
+
+// ## Corrections
+
+fn Tallies.condition_of(self, edit rng: random.Rng, product_id: Int) -> Condition {
+  missing = @goods[product_id].accessories.filter(_ => rng.chance(0.4))
+  Condition { ..random_condition(edit rng), missing }
+}
+
+// It dwells on the units that have lent, borrowed or been started.
+fn Tallies.correcting_step(edit self, edit rng: random.Rng, units: [Seen]) {
+  product_id = rng.between(1, @goods.size)
+  found = @condition_of(edit rng, product_id)
+  match rng.below(32) {
+    0..=5 => @plan(units)
+    6 => @replan(units, 0)
+    7..=13 => {
+      seen = pick(
+        edit rng,
+        units,
+        each => @has_borrowed(each) or not each.lent.is_empty() or @started.has(each.id),
+      ) else return
+      @correct(seen, product_id, if rng.chance(0.1) { ["cable"] } else { found.missing }, units)
+    }
+    14..=17 => {
+      seen = pick(edit rng, units, each => each.stage == "recalled" or not each.lent.is_empty())
+        else return
+      is_unsafe = not seen.lent.is_empty() and rng.chance(0.6)
+      @inspect(seen, Condition { ..@condition_of(edit rng, seen.product_id), is_unsafe }, units)
+    }
+    18..=19 => @start_one(edit rng, units)
+    20 => @ship(pick(edit rng, units, each => each.destination == "vendor") else return)
+    21 => @settle(rng.choice(units) else return, Amount.units(rng.below(10_000)))
+    22..=23 => @change_terms(edit rng, units)
+    24 => scenarios.move_clock(day * rng.between(1, 5))
+    25..=27 => _ = new_unit(product_id, sample.graded(:broken))
+    else => _ = new_unit(product_id, Condition { ..found, is_unsafe: false })
+  }
+}
+
+test "the rules hold while units are corrected, between products that share some accessories" {
+  set_time_limit(120s)
+  var rng = random.new(each(0..8))
+  with_server(() => {
+    var tallies = Tallies {}, units = List<Seen>()
+    (acme, bolt) = (new_vendor("Acme"), new_vendor("Bolt"))
+    kinds: List<(Text, Int, Accessories)> = [
+      ("cam", acme, ["cable", "charger"]),
+      ("drill", acme, ["bit", "charger"]),
+      ("radio", bolt, ["antenna"]),
+    ]
+    for (sku, vendor_id, accessories) in kinds {
+      id = new_product(vendor_id, Listing { sku, accessories })
+      tallies.goods[id] = Goods { vendor_id, accessories }
+      tallies.enter_prices(id, Prices { ..sample.usual_prices, restock_used: Amount(60 + 10 * id) })
+    }
+
+    tallies.set_hours(today(), 6, units)
+    tallies.add_allowance(edit rng)
+    for _ in 0..140 {
+      tallies.correcting_step(edit rng, units)
+      units = all_units()
+      tallies.check_units(units)
+      tallies.check_limits(units)
+      tallies.check_recalls(units)
+      tallies.check_reports(units)
+    }
+
+    expect tallies.loans.any(
+      loan => tallies.corrected_to.has(loan.donor_id) or tallies.corrected_to.has(loan.recipient_id)
+    )
+  })
 }
