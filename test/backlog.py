@@ -4,7 +4,8 @@
 It's made to be the planner's hardest case: nearly every unit is repairable in any week, most lack
 accessories, and everything is scarce. Both copies plan at once while units are marked unsafe, and
 the rules are then checked from the units that the server lists, and again after both copies replan.
-Last, every donor is marked unsafe.
+Then every donor is marked unsafe. Last, the units that have lent or borrowed are corrected, during
+a plan.
 """
 import collections
 import datetime
@@ -112,6 +113,38 @@ def recall_everything(pool):
         assert recipient["id"] in disposed or each["accessory"] in recipient["condition"]["missing"]
 
 
+def correct_traders(pool):
+    """Their new product has half of the old accessories, and ten more with the longest names."""
+    extras = [f"{n}".rjust(40, "x") for n in range(10)]
+    accessories = ACCESSORIES[:10] + extras
+    like = call("GET", "/products/1")
+    terms = {key: like[key] for key in ("name", "vendor_id", "vendor_credit", "shelf_slots", "weekly_sales", "prices")}
+    product = call("POST", "/products", {**terms, "sku": "right", "accessories": accessories})["id"]
+
+    traders = [
+        unit for unit in list_all("/units") if (unit["lent"] or unit["borrowed"]) and unit["stage"] != "settled"]
+
+    def correct(unit):
+        said = accessories if unit["id"] % 3 == 0 else []
+        after = call(
+            "POST", f"/units/{unit['id']}/correction", {"product_id": product, "missing": said}, unit["id"] % 2)
+
+        # Every donor is unsafe, so all that it borrowed is recalled.
+        gone = set(unit["lent"] + unit["borrowed"]) & set(accessories)
+        assert after["condition"]["missing"] == sorted(gone | set(said)), (unit, after)
+        assert after["stage"] == ("recalled" if unit["stage"] == "recalled" else "waiting")
+
+    plan = pool.submit(call, "POST", "/plans")
+    timed(f"correcting {len(traders)} units", lambda: list(pool.map(correct, traders)))
+    plan.result()
+    call("POST", "/plans")
+
+    counts = {
+        line["product_id"]: line["total"]["open_units"] + line["total"]["settled_units"]
+        for line in list_all("/reports/recovery/products")}
+    assert traders and counts[product] == len(traders) and sum(counts.values()) == UNITS
+
+
 def run(pool):
     received = timed("receiving", lambda: set_up(random.Random(1), pool))
 
@@ -132,6 +165,7 @@ def run(pool):
     print("gains:", timed("two replans", lambda: [replan.result()["gain"] for replan in replans]))
     check_rules(received, [unit["id"] for unit in marked])
     recall_everything(pool)
+    correct_traders(pool)
 
 
 with_servers(2, run)
