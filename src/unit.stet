@@ -321,7 +321,10 @@ pub fn Unit.inspect(edit self, found: Condition) {
     return
   }
 
-  taken = @condition.missing.filter(name => @stays_missing(name) and not found.missing.has(name))
+  taken = @condition.missing.filter(name => {
+    @stays_missing(name) and not @unlisted.has(name) and not found.missing.has(name)
+  })
+
   condition = Condition {
     ..copy found,
     is_unsafe: found.is_unsafe or @condition.is_unsafe,
@@ -336,8 +339,7 @@ pub fn Unit.inspect(edit self, found: Condition) {
 }
 
 fn Unit.stays_missing(self, name: Accessory) -> Bool {
-  not @unlisted.has(name)
-    and ((@lent.has(name) and not @borrowed.has(name)) or @to_replace.has(name))
+  (@lent.has(name) and not @borrowed.has(name)) or @to_replace.has(name)
 }
 
 // Makes it the product that it really is. That's no inspection, so it doesn't end a recall.
@@ -348,16 +350,56 @@ pub fn Unit.correct(
   accessories: Accessories,
   missing: Accessories,
 ) {
+  require missing.all(name => accessories.has(name))
+  claim succeeds == (not (old self).has_left() and product_id != old @product_id)
+  claim if fails { self == old self }
+
+  // Nothing that was planned for the old product is left to reserve anything, or to be reported.
+  claim if succeeds {
+    @product_id == product_id
+      and @stage == (if old @stage is :recalled { Stage.recalled } else { :waiting })
+      and @destination is none
+      and @allowance_id is none
+      and @started_on is none
+      and @first_expected is none
+  }
+
+  claim if succeeds and old @stage is :routed { @expected is none and @week is none }
+
+  claim @id == old @id and @reason == old @reason and @received_on == old @received_on
+  claim @condition.grade == old @condition.grade
+    and @condition.is_unsafe == old @condition.is_unsafe
+    and @condition.repair_hours == old @condition.repair_hours
+
+  // It lacks what's listed, and otherwise only those of the product's accessories that were lent or
+  // recalled, and haven't been replaced.
+  claim if succeeds {
+    every name: Accessory {
+      @condition.missing.has(name)
+        == (missing.has(name)
+          or (accessories.has(name) and (@has_given_up(name) or @to_replace.has(name))))
+    }
+  }
+
+  // So no later inspection or recall leaves it complete without one of the product's accessories,
+  // or has it lack one that it traded as another product.
+  claim if succeeds {
+    every name: Accessory {
+      @unlisted.has(name)
+        == (not accessories.has(name) and (@has_traded(name) or @to_replace.has(name)))
+    }
+  }
+
   if @has_left() { fail Refusal.has_left }
   if product_id == @product_id { fail Refusal.same_product }
 
+  lacking = accessories.filter(name => missing.has(name) or @stays_missing(name))
+  unlisted = (@lent + @borrowed + @to_replace).filter(name => not accessories.has(name))
   if @stage is :routed { @clear_routing() }
-  (@product_id, @first_expected) = (product_id, none)
-  @unlisted = (@lent + @borrowed + @to_replace).filter(name => not accessories.has(name))
+  (@product_id, @first_expected, @unlisted) = (product_id, none, unlisted)
 
   // allow(slow-guard): there are at most 20.
-  @condition.missing =
-    accessories.filter(name => missing.has(name) or @stays_missing(name)).sorted()
+  @condition.missing = lacking.sorted()
 }
 
 // Whether a plan may give it a new routing.
@@ -610,6 +652,7 @@ pub fn Unit.lend(edit self, name: Accessory, edit to: Unit) -> Bool {
   // The claims on every method only cover the donor, so these say as much of the recipient.
   claim to.keeps_routing_of(old to) and to.stage == (old to).stage and to.id == (old to).id
   claim to.hold_limit == (old to).hold_limit and to.started_on == (old to).started_on
+  claim to.unlisted == (old to).unlisted
   claim to.condition.is_unsafe == (old to).condition.is_unsafe
     and to.condition.grade == (old to).condition.grade
 

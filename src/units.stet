@@ -136,6 +136,18 @@ data RightProduct is Json { product_id: Id<Products>, missing: Accessories }
 
 // It frees what a withdrawal would, so not a started repair's hours.
 fn correct(worker: Worker, edit tx: Tx, id: Id<Units>, right: RightProduct) -> Unit {
+  claim before Unit.correct(leaving, _, _, _) {
+    leaving.started_on is none or bench.keep_hours_of(_, _, leaving) returned _
+  }
+
+  // The unit becomes the product that was asked for, with that product's accessories.
+  claim before Unit.correct(_, product_id, accessories, missing) {
+    missing == right.missing
+      and last named_product(_, right.product_id) returned named
+      and product_id == named.id
+      and accessories == named.accessories
+  }
+
   turn = access.take_turn(edit tx, worker.id)
   before = find(edit tx, id)
   product = named_product(edit tx, right.product_id)
