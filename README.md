@@ -62,8 +62,9 @@ Every route but `/healthz` needs a bearer token. Those marked M are for managers
 | `GET /vendors`, `/products?sku`, `/products/:id`, `/allowances?vendor_id`, `/allowances/:id`, `/bench?from` | | Shows those, with today's prices for one product, and how much of each limit is `used` |
 | `POST /units` | | Receives `{product_id, reason, condition}` |
 | `POST /units/:id/inspections` | | Records a new condition. Of a unit that was disposed of or shipped, it records only an unsafe mark |
+| `POST /units/:id/correction` | | Makes a unit the `{product_id, missing}` that it really is, unless it has left. `missing` lists which of that product's accessories it lacks |
 | `GET /units?product_id&stage&destination&started` | | Lists units. With `stage=routed` and a destination, it's a work list. `started` is `true` or `false` |
-| `GET /units/:id`, `/units/:id/history` | | Shows a unit, or each of its grades, routings and borrowings |
+| `GET /units/:id`, `/units/:id/history` | | Shows a unit, or each of its grades, corrections, routings and borrowings |
 | `GET /plans/preview`, `POST /plans` | M | Shows a plan, or carries it out |
 | `GET /replans/preview?min_gain`, `POST /replans?min_gain` | M | Shows a replan, or carries it out |
 | `POST /units/:id/start` | | Sets a unit's `started_on`, if it's routed to `{destination}`, which is `repair` or `vendor`. Shipping and finishing a repair need no start |
@@ -84,6 +85,8 @@ Run a plan as often as you like, such as each morning. It decides for the units 
 A unit's first hold gives it a `hold_limit`, which is the Monday eight weeks after that of the plan's week. No plan holds it for a later week, so from that Monday any plan that takes it restocks, repairs, returns, clears or scraps it.
 
 An inspection that finds a change sends the unit back to wait for the next plan. So does any inspection of a unit that's routed to repair, which is how a repair is finished.
+
+A correction sends a unit back to wait too, though a recalled one still needs its inspection. It frees what the unit had reserved, apart from a started repair's hours, and the next plan that routes it sets `first_expected` afresh.
 
 A plan takes up to 5,000 units, and `units_left_out` counts the rest. If a vendor has over 50 open allowances, the limit is 250,000 divided by their number. Held units come last, in the order that their holds end.
 
@@ -116,13 +119,14 @@ A plan's limit covers both kinds of unit, so a replan takes 5,000 in all, or 250
 - A unit that's routed to restocking works and is complete. One that works is never routed to scrap.
 - An inspection of a unit that's still here records the grade, the repair hours, an unsafe mark and each accessory that it found missing. If that changes anything, the unit loses its routing.
 - A unit that was disposed of or shipped can still be marked unsafe, and that changes nothing else about it. Any other inspection of a unit that has left is refused.
-- Lending moves just that accessory, from a safe, scrapped unit that has it to a unit of the same product. Neither can lend it again, and the donor lacks it, whatever an inspection says, until it borrows another.
-- A recalled unit has no routing, so it's off sale, until it's inspected. It lacks each accessory that was recalled, whatever an inspection says, until it borrows another. Finding the units and accessories to recall isn't proved.
+- A correction is accepted just if the unit is still here and is another product. It takes away the routing and `first_expected`, and keeps the id, reason, day of receipt, grade, repair hours, unsafe mark and hold limit. The unit then lacks just what's listed, and those of the product's accessories that were lent or recalled and haven't been replaced. Nothing else changes a unit's product.
+- Lending moves just that accessory, from a safe, scrapped unit that has it to a unit of the same product. Neither can lend it again, and the donor lacks it, whatever an inspection or a correction says, until it borrows another. That's for as long as its product comes with one.
+- A recalled unit has no routing, so it's off sale, until it's inspected. It lacks each recalled accessory that its product comes with, whatever an inspection or a correction says, until it borrows another. Finding the units and accessories to recall isn't proved.
 - No hold ends after its unit's hold limit. A hold sets the limit if there's none, eight weeks from the Monday of the day that's passed in, and only the inspection of a unit that's routed to repair removes it.
 - Only a repair or an unshipped return can be started, and not after its week or the deadline that's passed in. It stays started for just as long as it has that routing.
 - A unit ships only on or before the deadline that's passed in, and a return can't be settled until it has shipped. Looking up the deadline isn't proved.
 
-That each route hands a unit what was sent, and saves the result, is only tested. Withdrawing a started unit is proved to call the step that counts a repair's hours as spent, but that step is only tested.
+That each route hands a unit what was sent, and saves the result, is only tested. Withdrawing or correcting a started unit is proved to call the step that counts a repair's hours as spent, but that step is only tested.
 
 **Proved** of every plan or replan that's made, whatever the solver picks (src/planner.stet, src/ledger.stet):
 - Each return is on an open allowance of its product's vendor, for that product's credit.
@@ -140,19 +144,20 @@ Two more rules are checked on every replan, and it's proved that none gets past 
 Only that ledger gives a unit a routing or moves an accessory, which the compiler checks (src/main.stet). `POST /plans` is proved to make at most one plan, from limits that it read after taking the center's lock, and to pass only that plan's units to be saved (src/plans.stet). No proof sees into SQL, so none covers the lock itself, the sums of what was already used, or what's written. Nor is the plan's list of borrowings proved to match what moved. For those, the database counts again from the rows.
 
 **Checked by the database** at each commit, whoever writes (src/database.stet):
-- An unsafe unit stays unsafe and off sale. When a donor is marked unsafe, the units that borrowed from it and haven't left are recalled, and what they borrowed is missing.
+- An unsafe unit stays unsafe and off sale. When a donor is marked unsafe, the units that borrowed from it and haven't left are recalled, and what they borrowed is missing if their product comes with it.
 - A routing suits its unit's condition, and is final once the unit has left.
+- A unit changes product only if it's still here, and is left with no routing and no `first_expected`.
 - Each return has an allowance from its own vendor, is for the credit that its product had when it was routed, fits the allowance and has a shipping day no later than the deadline.
 - Each repair is in a week that has hours entered, and fits them along with the hours that were spent.
 - Only a repair or a return is started. A started repair keeps its week and its hours until it loses its routing, and its week must then have at least that many spent.
 - A unit joins a shelf only if there's room.
 - No hold ends after its unit's hold limit, and a limit stays as it is unless the unit comes off the bench.
-- An accessory is lent once, by a safe, scrapped unit to one of the same product, and stays off its donor until that borrows another. A borrowing can't be changed or deleted.
+- An accessory is lent once, by a safe, scrapped unit to one of the same product, and stays off its donor until that borrows another, while the donor's product comes with one. A borrowing can't be changed or deleted.
 
 The database doesn't read the clock, and can't tell a finished repair from a withdrawn one. So it doesn't check that a shipping day is the real one, or that a finished or started repair's hours were added to those spent.
 
-**Only tested:** those last two, that plans and replans are good and are saved whole, that none holds a unit from its limit's Monday on, the forecast of shelf room, the prices and expected amounts, the history, the list of recalls, the report, roles, and saving through crashes and races.
-- src/weeks.tests works a center at random while its allowances, hours, shelves and prices change. It compares each limit's use, each expected amount and every figure of both reports with its own tallies. A repair's expected amount only has to be one that its sale could bring. Three more mixes of steps dwell on recalls, on long holds, and on starts and replans.
+**Only tested:** those last two, that plans and replans are good, that they and corrections are saved whole, that none holds a unit from its limit's Monday on, the forecast of shelf room, the prices and expected amounts, the history, the list of recalls, the report, roles, and saving through crashes and races.
+- src/weeks.tests works a center at random while its allowances, hours, shelves and prices change. It compares each limit's use, each expected amount and every figure of both reports with its own tallies. A repair's expected amount only has to be one that its sale could bring. Four more mixes of steps dwell on recalls, on long holds, on starts and replans, and on corrections.
 - The solver is a heuristic. On trial backlogs it found the best plan for up to eight units, and for 150 or more it came within 2% of the most that any plan could expect. Nothing guarantees that, and those in between may fall further short.
 - So is a replan's search, and a second replan of a large backlog may gain a little more. For up to seven units and no shelf, src/replanner.tests compares its gain and its moves with the best there are.
-- test/backlog.py runs the largest plan on two real servers at once, replans, and then recalls all that was lent. test/allowances.py runs it with up to 1,200 allowances, and test/replans.py runs the largest replans.
+- test/backlog.py runs the largest plan on two real servers at once, replans, recalls all that was lent, and then corrects the donors and recipients. test/allowances.py runs it with up to 1,200 allowances, and test/replans.py runs the largest replans.
