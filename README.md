@@ -119,7 +119,7 @@ A plan's limit covers both kinds of unit, so a replan takes 5,000 in all, or 250
 - A unit that's routed to restocking works and is complete. One that works is never routed to scrap.
 - An inspection of a unit that's still here records the grade, the repair hours, an unsafe mark and each accessory that it found missing. If that changes anything, the unit loses its routing.
 - A unit that was disposed of or shipped can still be marked unsafe, and that changes nothing else about it. Any other inspection of a unit that has left is refused.
-- A correction is accepted just if the unit is still here and is another product. It takes away the routing and `first_expected`, and keeps the id, reason, day of receipt, grade, repair hours, unsafe mark and hold limit. The unit then lacks just what's listed, and those of the product's accessories that were lent or recalled and haven't been replaced. Nothing else changes a unit's product.
+- A correction is accepted just if the unit is still here and is another product. It takes away the routing and `first_expected`, and keeps the id, reason, day of receipt, grade, repair hours, unsafe mark and hold limit. The unit then lacks just what's listed, and those of the product's accessories that were lent or recalled and haven't been replaced. Nothing else changes a unit's product. Looking up the product's accessories isn't proved.
 - Lending moves just that accessory, from a safe, scrapped unit that has it to a unit of the same product. Neither can lend it again, and the donor lacks it, whatever an inspection or a correction says, until it borrows another. That's for as long as its product comes with one.
 - A recalled unit has no routing, so it's off sale, until it's inspected. It lacks each recalled accessory that its product comes with, whatever an inspection or a correction says, until it borrows another. Finding the units and accessories to recall isn't proved.
 - No hold ends after its unit's hold limit. A hold sets the limit if there's none, eight weeks from the Monday of the day that's passed in, and only the inspection of a unit that's routed to repair removes it.
