@@ -116,32 +116,33 @@ A plan's limit covers both kinds of unit, so a replan takes 5,000 in all, or 250
 
 **Proved** of every unit, whatever is done to it (src/unit.stet):
 - An unsafe unit is only ever routed to the vendor or to scrap, and the mark is never lifted.
-- A unit that's routed to restocking works and is complete. One that works is never routed to scrap.
+- A unit that's routed to restocking works and is complete. A safe one that works is never routed to scrap.
 - An inspection of a unit that's still here records the grade, the repair hours, an unsafe mark and each accessory that it found missing. If that changes anything, the unit loses its routing.
 - A unit that was disposed of or shipped can still be marked unsafe, and that changes nothing else about it. Any other inspection of a unit that has left is refused.
-- A correction is accepted just if the unit is still here and is another product. It takes away the routing and `first_expected`, and keeps the id, reason, day of receipt, grade, repair hours, unsafe mark and hold limit. The unit then lacks just what's listed, and those of the product's accessories that were lent or recalled and haven't been replaced. Nothing else changes a unit's product. Looking up the product's accessories isn't proved.
-- Lending moves just that accessory, from a safe, scrapped unit that has it to a unit of the same product. Neither can lend it again, and the donor lacks it, whatever an inspection or a correction says, until it borrows another. That's for as long as its product comes with one.
-- A recalled unit has no routing, so it's off sale, until it's inspected. It lacks each recalled accessory that its product comes with, whatever an inspection or a correction says, until it borrows another. Finding the units and accessories to recall isn't proved.
-- No hold ends after its unit's hold limit. A hold sets the limit if there's none, eight weeks from the Monday of the day that's passed in, and only the inspection of a unit that's routed to repair removes it.
-- Only a repair or an unshipped return can be started, and not after its week or the deadline that's passed in. It stays started for just as long as it has that routing.
-- A unit ships only on or before the deadline that's passed in, and a return can't be settled until it has shipped. Looking up the deadline isn't proved.
+- A correction is refused if the unit has left or is already that product, and is otherwise accepted. It takes away the routing and `first_expected`, and keeps the id, reason, day of receipt, grade, repair hours, unsafe mark and hold limit. The unit then lacks just what's listed, and any lent or recalled accessory as below. Nothing else changes a unit's product.
+- Lending moves just that accessory, from a safe, scrapped unit that has it to a unit of the same product. Neither can lend it again.
+- A recalled unit has no routing, so it's off sale, until it's inspected.
+- A lent or recalled accessory counts as missing until the unit borrows another, whatever an inspection or a correction says. That's for as long as the unit's product comes with one.
+- No hold is set to end after its unit's hold limit. A hold sets the limit if there's none, eight weeks from that week's Monday, and only the inspection of a unit that's routed to repair removes it.
+- Only a repair or an unshipped return can be started, and not after its week or its deadline. It stays started for just as long as it has that routing.
+- A unit ships only on or before its deadline, and a return can't be settled until it has shipped.
 
-That each route hands a unit what was sent, and saves the result, is only tested. Withdrawing or correcting a started unit is proved to call the step that counts a repair's hours as spent, but that step is only tested.
+Those rules rely on jobs that are only tested: passing on what was sent, looking up today's date, a deadline or a product's accessories, finding the units and accessories to recall, and saving the result. Withdrawing or correcting a started repair is proved to ask for its hours to be counted as spent, but the counting is only tested.
 
-**Proved** of every plan or replan that's made, whatever the solver picks (src/planner.stet, src/ledger.stet):
+**Proved** of every plan or replan that's made (src/planner.stet, src/ledger.stet):
 - Each return is on an open allowance of its product's vendor, for that product's credit.
 - Added to what was already used, its returns fit their allowances, its repairs fit this week's hours, and its restocked units fit their shelves. A replan first frees just what its moved units had reserved.
 - Each unit that it's given gets a routing, none is regraded, and no accessory is made or lost.
 
-Those hold because each of the solver's picks is checked on every plan, by a ledger that's proved to accept just what fits. If it refuses one, the request fails and nothing is saved. That the solver never picks such a thing is only tested.
+Those hold because they're checked on every plan. A *solver* picks the routings, and a *ledger*, which is proved to accept just what fits, checks each pick. If it refuses one, the request fails and nothing is saved. That a request for a plan or a replan succeeds at all is only tested.
 
 Two more rules are checked on every replan, and it's proved that none gets past the checks (src/replanner.stet):
 - Besides the plan's own units, it routes only the open ones that it's given, so no started work, goods on sale or scrap that had lent.
-- Those units together expect more than the plain plan would leave them with, by over `min_gain` for each move. Otherwise there's no replan.
+- Those units together expect more than the plain plan would leave them with, by over `min_gain` for each move. Otherwise there's no replan. An open routing counts at the amount that it was routed for, so after a change of prices a gain may be only on paper.
 
-`POST /replans` is proved to save at most once, and either that replan or just the plain plan (src/replans.stet). Finding the open routings, and that the gain matches the report, are only tested.
+`POST /replans` is proved to pass at most one result to be saved, which is either that replan or the plain plan (src/replans.stet). Finding the units and open routings to weigh, saving the result, and that the gain matches the report are only tested.
 
-Only that ledger gives a unit a routing or moves an accessory, which the compiler checks (src/main.stet). `POST /plans` is proved to make at most one plan, from limits that it read after taking the center's lock, and to pass only that plan's units to be saved (src/plans.stet). No proof sees into SQL, so none covers the lock itself, the sums of what was already used, or what's written. Nor is the plan's list of borrowings proved to match what moved. For those, the database counts again from the rows.
+Only the ledger gives a unit a routing or moves an accessory, which the compiler checks (src/main.stet). `POST /plans` is proved to make at most one plan, from limits that it read after taking the center's lock, and to pass only that plan's units to be saved (src/plans.stet). No proof sees into SQL, so none covers the lock itself, the sums of what was already used, or what's written. Nor is the plan's list of borrowings proved to match what moved. For those, the database counts again from the rows.
 
 **Checked by the database** at each commit, whoever writes (src/database.stet):
 - An unsafe unit stays unsafe and off sale. When a donor is marked unsafe, the units that borrowed from it and haven't left are recalled, and what they borrowed is missing if their product comes with it.
