@@ -118,6 +118,39 @@ test "an unsafe donor's charger counts as missing, whatever an inspection says" 
   })
 }
 
+test "a recall lasts until an inspection finds the charger gone" {
+  with_lent_charger(() => {
+    _ = regrade(2, unsafe(:broken))
+    reply = regrade(1, graded(:used))
+    expect reply.status() == 200 and reply.text_at("condition.grade") == "used"
+    expect lacks_charger(1, "recalled") and event_types(1).last() == "inspected"
+    expect run_plan().json_at("decisions") == "[]"
+
+    _ = regrade(1, graded(:used, ["charger"]))
+    expect lacks_charger(1, "waiting")
+    _ = run_plan()
+    expect routing(1) == "clearance 30.00"
+  })
+}
+
+test "one inspection has to list every recalled accessory, apart from any that was replaced" {
+  with_server(() => {
+    camera = new_product(new_vendor())
+    _ = new_unit(camera, graded(:used, ["cable", "charger"]))
+    for name in ["charger", "cable"] { _ = new_unit(camera, graded(:broken, [name])) }
+    _ = (run_plan(), regrade(2, unsafe(:broken)))
+    expect regrade(1, graded(:used, ["cable"])).text_at("stage") == "waiting"
+
+    is_replaced = each(false, true)
+    if is_replaced { _ = (new_unit(camera, graded(:broken)), run_plan()) }
+    _ = regrade(3, unsafe(:broken))
+    expect regrade(1, graded(:used, ["cable"])).text_at("stage") == "recalled"
+    expect regrade(1, graded(:used, ["charger"])).text_at("stage")
+      == if is_replaced { "waiting" } else { "recalled" }
+    expect regrade(1, graded(:used, ["charger", "cable"])).text_at("stage") == "waiting"
+  })
+}
+
 test "a recalled charger can be replaced, and only its donor's first mark recalls it" {
   with_lent_charger(() => {
     _ = (regrade(2, unsafe(:broken)), regrade(1, graded(:like_new)), new_unit(1, graded(:broken)))

@@ -370,6 +370,14 @@ test "an older build's recall is listed, and its unit is left as it is" {
   })
 }
 
+test "an older build's recall also lasts until an inspection finds the charger gone" {
+  older = Migrations.steps[..older_step_count]
+  test_db.run(main.main, older, inserts: [older_camera, older_recall], () => {
+    expect regrade(1, graded(:used)).text_at("stage") == "recalled"
+    expect regrade(1, graded(:used, ["charger"])).text_at("stage") == "waiting"
+  })
+}
+
 test "an older build's recall outlasts a correction, and so does its loan" {
   older = Migrations.steps[..older_step_count]
   drill: Sql = """
