@@ -311,8 +311,13 @@ pub fn Unit.inspect(edit self, found: Condition) {
 
   claim if was_here and @condition != old @condition { @destination is none }
 
-  // It ends a recall or a repair, whatever it finds.
-  claim if old @stage is :recalled or old @destination == :repair { @stage is :waiting }
+  // It ends a recall unless it finds one of the recalled accessories in the box.
+  claim (@stage is :recalled)
+    == (old @stage is :recalled
+      and any name in @to_replace { not found.missing.has(name) and not @unlisted.has(name) })
+
+  // It ends a repair, whatever it finds.
+  claim if old @destination == :repair { @stage is :waiting }
   claim @hold_limit == if old @destination == :repair { none } else { old @hold_limit }
 
   if @has_left() {

@@ -323,7 +323,11 @@ fn Tallies.inspect(edit self, before: Seen, found: Condition, units: [Seen]) {
   @leave_bench(before)
   if before.destination == "repair" { _ = @hold_limits.swap_remove(before.id) }
   if after.destination is none { _ = @started.swap_remove(before.id) }
-  _ = @recalled.swap_remove(before.id)
+  in_box = @goods[before.product_id].accessories.filter(name => not found.missing.has(name))
+  if not in_box.any(name => @to_replace.has((before.id, name))) {
+    _ = @recalled.swap_remove(before.id)
+  }
+
   if not found.is_unsafe or @ever_unsafe.has(before.id) { return }
 
   @ever_unsafe.add(before.id)
