@@ -2,7 +2,6 @@
 
 ## Open questions about the spec
 
-- Should a correction end a recall? The ticket has a corrected unit wait for the next plan, but a recalled one may still have the unsafe donor's accessory in its box. For now it stays `recalled` until it's inspected.
 - When a unit that has lent is corrected, should the units that borrowed from it be checked? What they got came out of another product's box, and may not fit. For now they keep it, and their routings. The donor's history lists them.
 
 ## Rules that must always hold
@@ -22,6 +21,7 @@
 13. A started repair's hours are never given back.
 14. From its correction on, a unit is priced, routed and reported only as its new product.
 15. A correction is saved whole or not at all.
+16. No inspection that finds a recalled accessory in the box ends the recall. Nor does a correction end one.
 
 ## Other rules
 
@@ -51,7 +51,8 @@
 - An accessory that a unit has lent stays missing, whatever a later inspection says, until the unit borrows another. One that was borrowed is never lent on.
 - A routed unit keeps its expected amount, and its claim on an allowance, if the product's prices or credit change.
 - Only a faulty or broken unit lends, and only until it's settled. Accessories are borrowed only for a unit that's bound for the shelf, and move at once, even if it's held or repaired first.
-- When a unit is first marked unsafe after it has lent, the units that borrowed from it and haven't left are `recalled`. They lose their routings until they're inspected, and a repair that was booked counts as spent.
+- When a unit is first marked unsafe after it has lent, the units that borrowed from it and haven't left are `recalled`. They lose their routings, and a repair that was booked counts as spent.
+- The inspection that ends a recall also has to list any accessory from an earlier recall that hasn't been replaced. A recall from before rule 8 that's still open ends in the same way, though its accessory doesn't count as missing until then.
 - Each accessory that a recalled unit got from that donor counts as missing, even if it has borrowed another since. It stays missing, whatever an inspection says, until a later plan lends it another.
 - A shelf can be cut below what it holds. Those units stay on sale, and no more join them until there's room.
 - A restocked unit holds its slot until it's settled, withdrawn or regraded. A unit that's shipped or settled can't be rerouted, and one that comes back is a new unit.

@@ -86,7 +86,9 @@ A unit's first hold gives it a `hold_limit`, which is the Monday eight weeks aft
 
 An inspection that finds a change sends the unit back to wait for the next plan. So does any inspection of a unit that's routed to repair, which is how a repair is finished.
 
-A correction sends a unit back to wait too, though a recalled one still needs its inspection. It frees what the unit had reserved, apart from a started repair's hours, and the next plan that routes it sets `first_expected` afresh.
+A recalled unit stays recalled, and no plan takes it, until one inspection lists each recalled accessory as missing. That needn't list one that a plan has since replaced, or that the unit's product doesn't come with.
+
+A correction sends a unit back to wait too, unless it's recalled. It frees what the unit had reserved, apart from a started repair's hours, and the next plan that routes it sets `first_expected` afresh.
 
 A plan takes up to 5,000 units, and `units_left_out` counts the rest. If a vendor has over 50 open allowances, the limit is 250,000 divided by their number. Held units come last, in the order that their holds end.
 
@@ -111,6 +113,7 @@ A plan's limit covers both kinds of unit, so a replan takes 5,000 in all, or 250
 - The bench keeps within its hours only if each week's first plan is run before its work starts. Until then, last week's unstarted repairs are still on the work list, and count against last week.
 - A started repair counts against the week that it was booked for, however long it takes. To allow for one that runs over, enter fewer hours for the next week.
 - A sold unit can't be marked unsafe. So if it had lent an accessory, that can't be recalled.
+- An inspection can't list an accessory that the unit's product doesn't come with. So if a camera with a recalled charger is corrected to a radio, any inspection ends its recall, even with the charger still in the box. `GET /recalls` says what to take out.
 
 ## What's proved, checked and tested
 
@@ -121,7 +124,7 @@ A plan's limit covers both kinds of unit, so a replan takes 5,000 in all, or 250
 - A unit that was disposed of or shipped can still be marked unsafe, and that changes nothing else about it. Any other inspection of a unit that has left is refused.
 - A correction is refused if the unit has left or is already that product, and is otherwise accepted. It takes away the routing and `first_expected`, and keeps the id, reason, day of receipt, grade, repair hours, unsafe mark and hold limit. The unit then lacks just what's listed, and any lent or recalled accessory as below. Nothing else changes a unit's product.
 - Lending moves just that accessory, from a safe, scrapped unit that has it to a unit of the same product. Neither can lend it again.
-- A recalled unit has no routing, so it's off sale, until it's inspected.
+- A recalled unit has no routing, so it's off sale. Only an inspection ends that, and just if it lists as missing each recalled accessory that hasn't been replaced and that the unit's product comes with.
 - A lent or recalled accessory counts as missing until the unit borrows another, whatever an inspection or a correction says. That's for as long as the unit's product comes with one.
 - No hold is set to end after its unit's hold limit. A hold sets the limit if there's none, eight weeks from that week's Monday, and only the inspection of a unit that's routed to repair removes it.
 - Only a repair or an unshipped return can be started, and not after its week or its deadline. It stays started for just as long as it has that routing.

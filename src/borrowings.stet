@@ -7,7 +7,7 @@ import server/db { Page, Tx }
 import server/http
 import server/verbs { Verbs }
 import ./access { Turn, Units, Worker }
-import ./fields { Paging }
+import ./fields { Accessory, Paging }
 import ./history
 import ./spares { Borrowing, Kind }
 import ./unit { Destination, Stage, Unit }
@@ -64,6 +64,24 @@ pub fn lent_by(edit tx: Tx, donor: Unit) -> List<Borrowing> {
   tx.all<Borrowing>(
     "select * from {access.borrowings()} where donor_id = {donor.id} order by recipient_id"
   )
+}
+
+// Those whose recipient hasn't borrowed another of that name since.
+fn latest() -> Rows<Borrowing> {
+  """
+    select * from {access.borrowings()} where not exists (
+      select 1 from (select * from {access.borrowings()}) later
+      where later.recipient_id = borrowing.recipient_id and later.accessory = borrowing.accessory
+        and later.id > borrowing.id)
+    """
+}
+
+// Returns the accessories that it last borrowed from a donor that's marked unsafe.
+pub fn from_unsafe(edit tx: Tx, recipient: Unit) -> List<Accessory> {
+  tx.all<Accessory>("""
+    select accessory from {latest()} loan join {access.units()} on unit.id = loan.donor_id
+    where recipient_id = {recipient.id} and is_unsafe
+    """)
 }
 
 data NewEntry is Row { borrowing: Borrowing, at: Moment }

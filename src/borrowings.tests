@@ -1,6 +1,6 @@
 import keys
 import tasks
-import server/scenarios
+import server/scenarios { Reply }
 import ./sample { Listing, graded, unsafe }
 import ./scene {
   destination, event_types, is_conflict, manager, new_product, new_unit, new_vendor, recover,
@@ -82,7 +82,7 @@ test "if a donor turns out to be unsafe, what it completed is off sale until it'
     expect manager().get("/units?stage=recalled").int_at("items.0.id") == unsold
     expect destination(unsold) == "none" and destination(sold) == "restock"
 
-    _ = regrade(unsold, graded(:used))
+    _ = regrade(unsold, graded(:used, ["cable"]))
     _ = run_plan()
     expect destination(unsold) == "clearance"
     expect missing(unsold) == `["cable"]` and missing(sold) == "[]"
@@ -102,6 +102,8 @@ fn lacks_charger(id: Int, stage: Str) -> Bool {
   show(id).text_at("stage") == stage and missing(id) == `["charger"]`
 }
 
+fn end_recall() -> Reply { regrade(1, graded(:like_new, ["charger"])) }
+
 fn recalled_donors() -> List<Int> {
   listed = manager().get("/recalls")
   List.filled_by(listed.int_at("items.size"), at => listed.int_at("items.{at}.donor_id"))
@@ -111,7 +113,7 @@ test "an unsafe donor's charger counts as missing, whatever an inspection says" 
   with_lent_charger(() => {
     _ = regrade(2, unsafe(:broken))
     expect lacks_charger(1, "recalled")
-    _ = regrade(1, graded(:like_new))
+    _ = (end_recall(), regrade(1, graded(:like_new)))
     expect lacks_charger(1, "waiting")
     _ = run_plan()
     expect routing(1) == "clearance 40.00" and show(1).json_at("first_expected") == "100.00"
@@ -124,7 +126,8 @@ test "a recall lasts until an inspection finds the charger gone" {
     reply = regrade(1, graded(:used))
     expect reply.status() == 200 and reply.text_at("condition.grade") == "used"
     expect lacks_charger(1, "recalled") and event_types(1).last() == "inspected"
-    expect run_plan().json_at("decisions") == "[]"
+    expect run_plan().json_at("decisions")
+      == `[{"unit_id":2,"product_id":1,"destination":"scrap","expected":0.00}]`
 
     _ = regrade(1, graded(:used, ["charger"]))
     expect lacks_charger(1, "waiting")
@@ -153,7 +156,7 @@ test "one inspection has to list every recalled accessory, apart from any that w
 
 test "a recalled charger can be replaced, and only its donor's first mark recalls it" {
   with_lent_charger(() => {
-    _ = (regrade(2, unsafe(:broken)), regrade(1, graded(:like_new)), new_unit(1, graded(:broken)))
+    _ = (regrade(2, unsafe(:broken)), end_recall(), new_unit(1, graded(:broken)))
     expect run_plan().json_at("borrowings")
       == `[{"accessory":"charger","donor_id":3,"recipient_id":1}]`
     expect routing(3) == "scrap 0.00" and routing(1) == "restock 100.00"
@@ -173,6 +176,8 @@ test "a recall reaches an accessory even if the unit has borrowed another since"
     _ = (regrade(1, graded(:like_new, ["charger"])), new_unit(1, graded(:broken)), run_plan())
     expect routing(1) == "restock 100.00"
     _ = (regrade(2, unsafe(:broken)), regrade(1, graded(:like_new)))
+    expect lacks_charger(1, "recalled")
+    _ = end_recall()
     expect lacks_charger(1, "waiting")
   })
 }
@@ -226,7 +231,7 @@ test "so can one that was shipped to its vendor, and its money and its allowance
     expect lacks_charger(1, "recalled")
 
     // Another mark is accepted too, but recalls nothing.
-    _ = regrade(1, graded(:like_new))
+    _ = end_recall()
     expect regrade(2, unsafe(:broken)).status() == 200
     expect is_conflict(regrade(2, graded(:broken)), "has_left")
     expect lacks_charger(1, "waiting")
@@ -266,7 +271,7 @@ test "the list of recalls shows where each recipient is today" {
     _ = regrade(2, unsafe(:broken))
     expect manager().get("/recalls").json_at("items.0")
       == borrowing_with(`"recipient_stage":"recalled"`)
-    _ = (regrade(1, graded(:like_new)), run_plan())
+    _ = (end_recall(), run_plan())
     expect manager().get("/recalls").json_at("items.0")
       == borrowing_with(`"recipient_stage":"routed","recipient_destination":"clearance"`)
   })

@@ -267,7 +267,8 @@ test "no correction ends a recall, or lets a recalled charger complete a unit" {
     _ = run_plan()
     expect show(1).text_at("stage") == "recalled"
 
-    _ = (regrade(1, graded(:like_new)), run_plan())
+    expect regrade(1, graded(:like_new)).text_at("stage") == "recalled"
+    _ = (regrade(1, graded(:like_new, ["charger"])), regrade(1, graded(:like_new)), run_plan())
     expect routing(1) == "clearance 40.00"
     _ = (new_unit(drill, graded(:broken)), manager().delete("/units/1/routing"), run_plan())
     expect routing(1) == "restock 100.00" and missing(correct(1, camera)) == "[]"

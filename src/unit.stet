@@ -85,8 +85,8 @@ pub fn Routing.is_same_place(self, other: Routing) -> Bool {
   @destination == other.destination and @allowance_id == other.allowance_id
 }
 
-// A plan passes over a recalled unit until it's inspected. Only a vendor's return is shipped, and a
-// unit is settled once its money is known.
+// A plan passes over a recalled unit. Only a vendor's return is shipped, and a unit is settled once
+// its money is known.
 pub type Stage = waiting | recalled | routed | shipped | settled
 pub Stage is Json
 pub Stage is Row
@@ -277,7 +277,9 @@ pub fn Unit.has_left(self) -> Bool { @stage is :shipped | :settled }
 
 // A unit loses its routing if anything about it has changed, or if it's back from the bench. One
 // that was disposed of or shipped can still be marked unsafe, since it may have lent accessories.
-pub fn Unit.inspect(edit self, found: Condition) {
+// `from_unsafe` is what it last borrowed from an unsafe donor, since the oldest recalls have
+// nothing in `to_replace`.
+pub fn Unit.inspect(edit self, found: Condition, from_unsafe: [Accessory] = []) {
   spec was_here = not (old self).has_left()
 
   // Only a sale makes it too late to mark a unit unsafe.
@@ -313,8 +315,9 @@ pub fn Unit.inspect(edit self, found: Condition) {
 
   // It ends a recall unless it finds one of the recalled accessories in the box.
   claim (@stage is :recalled)
-    == (old @stage is :recalled
-      and any name in @to_replace { not found.missing.has(name) and not @unlisted.has(name) })
+    == (old @stage is :recalled and any name in @to_replace + from_unsafe {
+      not found.missing.has(name) and not @unlisted.has(name)
+    })
 
   // It ends a repair, whatever it finds.
   claim if old @destination == :repair { @stage is :waiting }
@@ -338,7 +341,13 @@ pub fn Unit.inspect(edit self, found: Condition) {
   }
 
   is_back_from_bench = @destination == :repair
-  if condition != @condition or is_back_from_bench or @stage is :recalled { @clear_routing() }
+  if @stage is :recalled {
+    recalled = @to_replace + from_unsafe
+    if recalled.all(name => found.missing.has(name) or @unlisted.has(name)) { @stage = :waiting }
+  } else if condition != @condition or is_back_from_bench {
+    @clear_routing()
+  }
+
   if is_back_from_bench { @hold_limit = none }
   @condition = condition
 }

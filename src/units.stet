@@ -107,9 +107,10 @@ fn inspect(worker: Worker, edit tx: Tx, id: Id<Units>, found: Condition) -> Unit
   check_accessories(product, found.missing)
   if found.is_unsafe and not before.condition.is_unsafe { recall_recipients(edit tx, turn, before) }
 
+  from_unsafe = if before.stage is :recalled { borrowings.from_unsafe(edit tx, before) } else { [] }
   bench.keep_hours_of(edit tx, turn, before)
   update(edit tx, turn, before, after => {
-    after.inspect(found)
+    after.inspect(found, from_unsafe)
     if before.destination == :repair {
       :back_from_bench(after.condition)
     } else {
