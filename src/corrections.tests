@@ -201,13 +201,13 @@ fn with_lent_charger(steps: fn()) {
 
 fn missing(reply: Reply) -> Text { reply.json_at("condition.missing") }
 
-test "a donor that's corrected to a radio lacks no charger, and its loan stands" {
+test "a donor that's corrected to a radio lacks no charger, and its loan stays listed" {
   with_lent_charger(() => {
-    (recipient, loans) = (show(1), manager().get("/borrowings"))
+    loans = manager().get("/borrowings")
     reply = correct(2, radio)
     expect missing(reply) == "[]" and reply.json_at("lent") == `["charger"]`
     expect not reply.contains("unlisted")
-    expect show(1).body == recipient.body and manager().get("/borrowings").body == loans.body
+    expect manager().get("/borrowings").body == loans.body
 
     expect missing(regrade(2, graded(:used))) == "[]"
     _ = run_plan()
@@ -275,6 +275,109 @@ test "no correction ends a recall, or lets a recalled charger complete a unit" {
   })
 }
 
+// ## Voided loans
+
+fn lacks_charger(stage: Str) -> Bool {
+  show(1).text_at("stage") == stage and missing(show(1)) == `["charger"]`
+}
+
+fn last_event(id: Int) -> Text {
+  manager().get("/units/{id}/history").json_at("items.{event_types(id).size - 1}.event")
+}
+
+fn voided_count(id: Int) -> Int { event_types(id).count(type => type == "loan_voided") }
+
+test "a camera whose donor was really a radio lacks its charger, and isn't recalled" {
+  with_lent_charger(() => {
+    _ = correct(2, radio)
+    expect lacks_charger("waiting") and show(1).json_at("first_expected") == "100.00"
+    expect event_types(1) == ["received", "routed", "borrowed", "loan_voided"]
+    expect last_event(1) == `{"type":"loan_voided","accessory":"charger","donor_id":2}`
+    expect manager().get("/borrowings").int_at("items.size") == 1
+    expect manager().get("/recalls").json_at("items") == "[]"
+    _ = run_plan()
+    expect routing(1) == "clearance 40.00"
+
+    _ = (regrade(1, graded(:like_new)), run_plan())
+    expect routing(1) == "restock 100.00"
+    _ = regrade(2, unsafe(:broken))
+    expect lacks_charger("recalled")
+  })
+}
+
+test "a loan stands if the donor's new product has a charger, or if the camera was sold" {
+  with_lent_charger(() => {
+    phone = new_product(2, Listing { sku: "phone", accessories: ["charger"] })
+    events = event_types(1)
+    expect correct(2, phone).status() == 200
+    expect routing(1) == "restock 100.00" and event_types(1) == events
+
+    sold = recover(1, 95)
+    expect sold.json_at("recovered") == "95.00" and missing(sold) == "[]"
+    expect correct(2, radio).status() == 200
+    expect show(1).body == sold.body and voided_count(1) == 0
+  })
+}
+
+test "only the latest loan of an accessory is voided" {
+  with_lent_charger(() => {
+    _ = (regrade(1, graded(:like_new, ["charger"])), new_unit(camera, graded(:broken)))
+    expect run_plan().int_at("borrowings.0.donor_id") == 3
+    expect correct(2, radio).status() == 200
+    expect routing(1) == "restock 100.00" and missing(show(1)) == "[]"
+
+    _ = correct(3, radio)
+    expect lacks_charger("waiting") and voided_count(1) == 1
+    expect last_event(1) == `{"type":"loan_voided","accessory":"charger","donor_id":3}`
+  })
+}
+
+test "a borrower is left alone if it already lacks the charger, or is now a radio" {
+  with_lent_charger(() => {
+    _ = if each(true, false) { regrade(1, graded(:used, ["charger"])) } else { correct(1, radio) }
+    _ = run_plan()
+    before = show(1)
+    expect before.text_at("stage") == "routed" and correct(2, radio).status() == 200
+    expect show(1).body == before.body and voided_count(1) == 0
+  })
+}
+
+test "a correction between two products that have no charger voids nothing" {
+  with_lent_charger(() => {
+    lamp = new_product(2, Listing { sku: "lamp", accessories: [] })
+    _ = (correct(2, radio), regrade(1, graded(:like_new)), run_plan())
+    expect correct(2, lamp).status() == 200
+    expect routing(1) == "restock 100.00" and voided_count(1) == 1
+  })
+}
+
+test "a repair that loses two accessories at once frees its hours, or spends them once if started" {
+  with_camera_and_radio(() => {
+    kit = new_product(1, Listing { sku: "kit" })
+    _ = (new_unit(kit, faulty(2, ["cable", "charger"])), new_unit(kit, graded(:broken)))
+    _ = (set_bench("2027-01-04", 9), run_plan())
+    is_started = each(false, true)
+    if is_started { expect start_work(1, "repair").status() == 200 }
+
+    _ = correct(2, radio)
+    expect show(1).text_at("stage") == "waiting" and missing(show(1)) == `["cable","charger"]`
+    expect voided_count(1) == 2 and hours_used() == if is_started { "2.00" } else { "0.00" }
+  })
+}
+
+test "a voided loan doesn't end a recall, or add to it" {
+  with_camera_and_radio(() => {
+    kit = new_product(1, Listing { sku: "kit" })
+    _ = new_unit(kit, graded(:used, ["cable", "charger"]))
+    for name in ["charger", "cable"] { _ = new_unit(kit, graded(:broken, [name])) }
+    _ = (run_plan(), regrade(2, unsafe(:broken)), correct(3, radio))
+    expect show(1).text_at("stage") == "recalled" and missing(show(1)) == `["cable","charger"]`
+
+    reply = regrade(1, graded(:used, ["cable"]))
+    expect reply.text_at("stage") == "waiting" and missing(reply) == `["cable"]`
+  })
+}
+
 // ## Races and failures
 
 test "of two corrections and a plan that arrive at once, none leaves a radio routed as a camera" {
@@ -309,6 +412,19 @@ test "of a correction and a shipment that arrive at once, just one is saved" {
     } else {
       expect statuses == [409, 200] and saved == (camera, "50.00")
     }
+  })
+}
+
+test "a plan and a donor's correction that arrive at once leave no camera with a radio's charger" {
+  with_camera_and_radio(() => {
+    _ = (new_unit(camera, graded(:like_new, ["charger"])), new_unit(camera, graded(:broken)))
+    statuses = simulate(only: [], () => tasks.map_index(2, at => match at {
+      0 => manager().post("/plans", "").status()
+      else => correct(2, radio).status()
+    }))
+
+    expect statuses == [200, 200]
+    expect missing(show(1)) == `["charger"]` and scene.destination(1) != "restock"
   })
 }
 
