@@ -447,5 +447,23 @@ pub Migrations is db.Schema {
           where product.id = unit.product_id and product.accessories && unit.unlisted)
         """,
     ),
+
+    // An inspection may find the accessory there after all, so this is about when it's corrected.
+    db_rules.on_update(
+      "correction_voids_loan",
+      "unit",
+      """
+        new.product_id = old.product_id or not exists (
+          select 1 from borrowing, unit recipient
+          where borrowing.donor_id = new.id and recipient.id = borrowing.recipient_id
+            and borrowing.accessory = any (new.unlisted) and borrowing.accessory <> all (old.unlisted)
+            and recipient.stage not in ('shipped', 'settled')
+            and borrowing.accessory <> all (recipient.missing || recipient.unlisted)
+            and not exists (
+              select 1 from borrowing later
+              where later.recipient_id = recipient.id and later.accessory = borrowing.accessory
+                and later.id > borrowing.id))
+        """,
+    ),
   ]
 }

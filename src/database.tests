@@ -263,6 +263,20 @@ test "the database lets a unit do without an accessory only if its product doesn
   })
 }
 
+test "the database lets no unit keep an accessory that its donor turns out not to come with" {
+  with_planned_center(() => {
+    expect new_product(1, Listing { sku: "lamp", accessories: [] }) == 2
+    expect breaks(
+      "correction_voids_loan",
+      """
+        update unit set product_id = 2, missing = array[]::text[], unlisted = array['cable'],
+          stage = 'waiting', destination = null, expected = null, first_expected = null
+        where id = 3
+        """,
+    )
+  })
+}
+
 test "a donor that's found to work after all can borrow what it lent" {
   with_planned_center(() => {
     expect manager().patch("/products/1", `{"shelf_slots":9}`).status() == 200

@@ -6,7 +6,7 @@ import keys
 import random
 import time { Date }
 import server/scenarios { day }
-import ./fields { Accessories, Amount, Hours, Money, Time }
+import ./fields { Accessories, Accessory, Amount, Hours, Money, Time }
 import ./prices { Percent, Prices }
 import ./sample { Listing }
 import ./scene {
@@ -364,16 +364,33 @@ fn Tallies.correct(edit self, seen: Seen, product_id: Int, missing: Accessories,
     gone = accessories.filter(name => @is_gone(seen.id, name) and not missing.has(name))
     edit after = expected[seen.id - 1]
     (after.product_id, after.condition.missing) = (product_id, (missing + gone).sorted())
-    after.stage = if @recalled.has(seen.id) { "recalled" } else { "waiting" }
-    (after.destination, after.expected, after.allowance_id) = (none, none, none)
-    (after.week, after.started_on) = (none, none)
-
-    if @started.swap_remove(seen.id) is not none { @leave_bench(seen) }
+    @take_routing(edit after)
     _ = @first_expected.swap_remove(seen.id)
     @corrected_to[seen.id] = product_id
+
+    for name in @goods[seen.product_id].accessories.filter(each => not accessories.has(each)) {
+      for edit other in expected { @void_loan(edit other, name, seen.id) }
+    }
   }
 
   expect all_units() == expected
+}
+
+fn Tallies.take_routing(edit self, edit seen: Seen) {
+  if @started.swap_remove(seen.id) is not none { @leave_bench(seen) }
+  seen.stage = if @recalled.has(seen.id) { "recalled" } else { "waiting" }
+  (seen.destination, seen.expected, seen.allowance_id) = (none, none, none)
+  (seen.week, seen.started_on) = (none, none)
+}
+
+// Takes an accessory from a unit that's still here, if it counts on that donor for it.
+fn Tallies.void_loan(edit self, edit seen: Seen, name: Accessory, donor_id: Int) {
+  latest = @loans.last_where(loan => loan.accessory == name and loan.recipient_id == seen.id)
+  if latest?.donor_id != donor_id or seen.has_left() or seen.condition.missing.has(name) { return }
+  if not @goods[seen.product_id].accessories.has(name) { return }
+  seen.condition.missing.push(name)
+  seen.condition.missing.sort()
+  @take_routing(edit seen)
 }
 
 fn Tallies.start(edit self, seen: Seen, place: Str) {
