@@ -2,7 +2,7 @@
 
 ## Open questions about the spec
 
-- When a unit that has lent is corrected, should the units that borrowed from it be checked? What they got came out of another product's box, and may not fit. For now they keep it, and their routings. The donor's history lists them.
+- Should an inspection that finds a recalled accessory back in the box, after its recall has ended, recall the unit again? For now the accessory just counts as missing, so the unit can go to clearance.
 
 ## Rules that must always hold
 
@@ -35,7 +35,7 @@
 - A unit is expected to earn its price on the day that it goes on sale. A repaired one is expected to be `used`, and ready a week after its repair. Repairs cost only their hours.
 - A plan expects a shelf to sell its `weekly_sales` each week, but never more than it holds. It puts no more on it in a later week than would then fit.
 - A repair counts against the week that it was booked for, at the inspector's estimate, even if it's inspected in a later one. It stays on the work list until then or, unless it's started, until a plan in a later week. This week's free hours can be booked on any day of it.
-- A started repair's hours count as spent if it's withdrawn or corrected, and plans go on leaving shelf room for it after its week. A started return lapses or is withdrawn like any other.
+- A started repair's hours count as spent if it's withdrawn or corrected, or a loan to it is voided, and plans go on leaving shelf room for it after its week. A started return lapses or is withdrawn like any other.
 - A unit loses `started_on` only with its routing, so a return still has it once it's shipped.
 - A start is answered by the first of these that applies: 409 `has_left`, 409 `wrong_destination`, 200 with no change if it's already started, and 409 `too_late` if its bench week or its deadline is over.
 - A hold limit outlasts regrading, correction, withdrawal, lapses and recalls. Only the inspection of a unit that's routed to repair removes it, and a later hold then sets a new one. A preview sets none. A unit that was held before there were limits gets one from the next plan that holds it.
@@ -59,4 +59,5 @@
 - A unit that was disposed of or shipped to its vendor accepts a valid inspection whose `is_unsafe` is true, even if it's already marked. That sets the mark and recalls as usual. The rest is ignored, so the history shows the condition that it left in, with the mark. Any other inspection of a unit that has left is a 409 `has_left`.
 - A correction is answered by the first of these that applies: 400 if its body is malformed, 404, 400 for its product or an accessory, 409 `has_left`, and 409 `same_product`.
 - A corrected unit keeps its `lent` and `borrowed`, so it never lends those, and it recalls or is recalled as before. An accessory that it lent, or that was recalled, counts as missing just while its product comes with one of that name, whatever the correction says. The `corrected` entry shows what it then lacks.
+- A borrower gets a `loan_voided` for each accessory that's voided, and keeps its `borrowed`, its `first_expected` and any hold limit. If it's recalled it stays so, and the inspection that ends that needn't list what was voided. Corrections from before loans were voided are left as they were.
 - The report compares only settled units, and lists the others as open. It gives two expectations: the first that a plan made for each unit since any correction, and the last.

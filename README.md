@@ -90,6 +90,8 @@ A recalled unit stays recalled, and no plan takes it, until one inspection lists
 
 A correction sends a unit back to wait too, unless it's recalled. It frees what the unit had reserved, apart from a started repair's hours, and the next plan that routes it sets `first_expected` afresh.
 
+If a donor is corrected from a product that comes with an accessory that it lent to one that doesn't, that loan is *voided*. The borrower then lacks the accessory and loses its routing as on a withdrawal, and its history gains `loan_voided`, with `accessory` and `donor_id`. That's no recall, so a plan may take it at once, and an inspection may find the accessory there. It's left alone if it has left, already lacks the accessory, has borrowed another since, or is now a product that comes with none. The borrowing stays listed, and marking the donor unsafe still recalls. A corrected donor's other borrowers keep their routings.
+
 A plan takes up to 5,000 units, and `units_left_out` counts the rest. If a vendor has over 50 open allowances, the limit is 250,000 divided by their number. Held units come last, in the order that their holds end.
 
 Other writes wait for a plan. One of 5,000 units took about 3 s for a mixed backlog, and 8 s for the hardest that was tried. Each thousand accessories that it moves add about 0.2 s.
@@ -124,13 +126,14 @@ A plan's limit covers both kinds of unit, so a replan takes 5,000 in all, or 250
 - A unit that was disposed of or shipped can still be marked unsafe, and that changes nothing else about it. Any other inspection of a unit that has left is refused.
 - A correction is refused if the unit has left or is already that product, and is otherwise accepted. It takes away the routing and `first_expected`, and keeps the id, reason, day of receipt, grade, repair hours, unsafe mark and hold limit. The unit then lacks just what's listed, and any lent or recalled accessory as below. Nothing else changes a unit's product.
 - Lending moves just that accessory, from a safe, scrapped unit that has it to a unit of the same product. Neither can lend it again.
+- Voiding a loan leaves its borrower without that accessory or a routing, and neither starts nor ends a recall.
 - A recalled unit has no routing, so it's off sale. Only an inspection ends that, and just if it lists as missing each recalled accessory that hasn't been replaced and that the unit's product comes with.
 - A lent or recalled accessory counts as missing until the unit borrows another, whatever an inspection or a correction says. That's for as long as the unit's product comes with one.
 - No hold is set to end after its unit's hold limit. A hold sets the limit if there's none, eight weeks from that week's Monday, and only the inspection of a unit that's routed to repair removes it.
 - Only a repair or an unshipped return can be started, and not after its week or its deadline. It stays started for just as long as it has that routing.
 - A unit ships only on or before its deadline, and a return can't be settled until it has shipped.
 
-Those rules rely on jobs that are only tested: passing on what was sent, looking up today's date, a deadline or a product's accessories, finding the units and accessories to recall, and saving the result. Withdrawing or correcting a started repair is proved to ask for its hours to be counted as spent, but the counting is only tested.
+Those rules rely on jobs that are only tested: passing on what was sent, looking up today's date, a deadline or a product's accessories, finding the units and accessories to recall and the loans to void, and saving the result. So is finding the accessories of a recall from before they counted as missing. Withdrawing or correcting a started repair, or voiding a loan to it, is proved to ask for its hours to be counted as spent, but the counting is only tested.
 
 **Proved** of every plan or replan that's made (src/planner.stet, src/ledger.stet):
 - Each return is on an open allowance of its product's vendor, for that product's credit.
@@ -150,7 +153,7 @@ Only the ledger gives a unit a routing or moves an accessory, which the compiler
 **Checked by the database** at each commit, whoever writes (src/database.stet):
 - An unsafe unit stays unsafe and off sale. When a donor is marked unsafe, the units that borrowed from it and haven't left are recalled, and what they borrowed is missing if their product comes with it.
 - A routing suits its unit's condition, and is final once the unit has left.
-- A unit changes product only if it's still here, and is left with no routing and no `first_expected`.
+- A unit changes product only if it's still here, and is left with no routing and no `first_expected`. Each borrower whose loan that voids then lacks the accessory.
 - Each return has an allowance from its own vendor, is for the credit that its product had when it was routed, fits the allowance and has a shipping day no later than the deadline.
 - Each repair is in a week that has hours entered, and fits them along with the hours that were spent.
 - Only a repair or a return is started. A started repair keeps its week and its hours until it loses its routing, and its week must then have at least that many spent.

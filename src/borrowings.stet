@@ -76,6 +76,10 @@ fn latest() -> Rows<Borrowing> {
     """
 }
 
+pub fn latest_from(edit tx: Tx, donor: Unit) -> List<Borrowing> {
+  tx.all<Borrowing>("select * from {latest()} loan where donor_id = {donor.id} order by accessory")
+}
+
 // Returns the accessories that it last borrowed from a donor that's marked unsafe.
 pub fn from_unsafe(edit tx: Tx, recipient: Unit) -> List<Accessory> {
   tx.all<Accessory>("""

@@ -7,7 +7,7 @@ import server/http
 import server/row_ids { Id }
 import server/verbs { Verbs }
 import ./access { Products, Turn, Units, Worker }
-import ./fields { Accessories, Money, Paging }
+import ./fields { Accessories, Accessory, Money, Paging }
 import ./spares { Borrowing }
 import ./unit { Condition, Routing, Unit }
 
@@ -23,6 +23,8 @@ pub data Correction is Json {
   missing: Accessories,
 }
 
+pub data VoidedLoan is Json { accessory: Accessory, donor_id: Id<Units> }
+
 pub type Event =
   | received(Condition)
   | inspected(Condition)
@@ -31,6 +33,7 @@ pub type Event =
   | routed(Routing)
   | lent(Borrowing)
   | borrowed(Borrowing)
+  | loan_voided(VoidedLoan)
   | started
   | lapsed
   | replanned

@@ -199,8 +199,10 @@ pub type Unit {
     @started_on == if @destination is none { none } else { old @started_on }
   }
 
-  // What it lacks changes only by an inspection, a correction, a loan or a recall.
-  claim every method except [inspect, correct, lend, recall] { @condition == old @condition }
+  // What it lacks changes only by an inspection, a correction, a loan, its voiding or a recall.
+  claim every method except [inspect, correct, lend, void_loan, recall] {
+    @condition == old @condition
+  }
 
   // Only a loan changes what it has lent or borrowed.
   claim every method except [lend] { @lent == old @lent and @borrowed == old @borrowed }
@@ -683,4 +685,34 @@ pub fn Unit.lend(edit self, name: Accessory, edit to: Unit) -> Bool {
   to.borrowed.push_unique(name)
   to.to_replace = to.to_replace.filter(other => other != name)
   true
+}
+
+// Whether it's still here, and would be incomplete without an accessory that it borrowed.
+pub fn Unit.counts_on(self, name: Accessory) -> Bool {
+  not @has_left()
+    and @borrowed.has(name)
+    and not @condition.missing.has(name)
+    and not @unlisted.has(name)
+}
+
+// Takes back an accessory that its donor turns out not to come with. That's no recall, so an
+// inspection may find it there.
+pub fn Unit.void_loan(edit self, name: Accessory) {
+  require @counts_on(name)
+  claim @destination is none
+    and @stage == if old @stage is :recalled { Stage.recalled } else { :waiting }
+
+  // It lacks that too, and is otherwise as it was.
+  claim every other: Accessory {
+    @condition.missing.has(other) == (other == name or (old self).condition.missing.has(other))
+  }
+
+  claim @condition.grade == old @condition.grade
+    and @condition.is_unsafe == old @condition.is_unsafe
+    and @condition.repair_hours == old @condition.repair_hours
+
+  if @stage is :routed { @clear_routing() }
+
+  // allow(slow-guard): these are some of its product's accessories, so there are at most 20.
+  @condition.missing = (@condition.missing + [name]).sorted()
 }

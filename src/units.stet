@@ -11,7 +11,7 @@ import ./allowances
 import ./bench
 import ./borrowings
 import ./fields { Accessories, Accessory, Paging }
-import ./history { Correction, Event, Recovery }
+import ./history { Correction, Event, Recovery, VoidedLoan }
 import ./products { Product }
 import ./unit { Condition, Destination, Reason, Refusal, Stage, Unit, Work }
 
@@ -155,7 +155,7 @@ fn correct(worker: Worker, edit tx: Tx, id: Id<Units>, right: RightProduct) -> U
   check_accessories(product, right.missing)
 
   if before.started_on is not none { bench.keep_hours_of(edit tx, turn, before) }
-  update(edit tx, turn, before, after => {
+  corrected = update(edit tx, turn, before, after => {
     after.correct(product.id, product.accessories, right.missing)
     :corrected(Correction {
       from_product_id: before.product_id,
@@ -163,6 +163,29 @@ fn correct(worker: Worker, edit tx: Tx, id: Id<Units>, right: RightProduct) -> U
       missing: after.condition.missing,
     })
   })
+
+  never_had =
+    before.lent.filter(name => corrected.unlisted.has(name) and not before.unlisted.has(name))
+  if not never_had.is_empty() { void_loans(edit tx, turn, corrected, never_had) }
+  corrected
+}
+
+// Each borrower loses its routing as on a withdrawal.
+fn void_loans(edit tx: Tx, turn: Turn, donor: Unit, names: [Accessory]) {
+  claim before Unit.void_loan(leaving, _) {
+    leaving.started_on is none or bench.keep_hours_of(_, _, leaving) returned _
+  }
+
+  for loan in borrowings.latest_from(edit tx, donor) {
+    if not names.has(loan.accessory) { continue }
+    recipient = find(edit tx, loan.recipient_id)
+    if not recipient.counts_on(loan.accessory) { continue }
+    if recipient.started_on is not none { bench.keep_hours_of(edit tx, turn, recipient) }
+    _ = update(edit tx, turn, recipient, after => {
+      after.void_loan(loan.accessory)
+      :loan_voided(VoidedLoan { accessory: loan.accessory, donor_id: donor.id })
+    })
+  }
 }
 
 // A repair's hours are freed only if it wasn't started.
