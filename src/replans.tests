@@ -208,6 +208,29 @@ test "a replan that can't take every open routing takes repairs, then returns, t
   })
 }
 
+test "a replan with room for just one of two open repairs keeps the other" {
+  set_time_limit(120s)
+  with_readme_camera(2, () => {
+    _ = (set_bench("2027-01-04", 2), new_unit(1, faulty(1)), new_unit(1, faulty(1)), run_plan())
+    kept = show(2)
+    expect [1, 2].map(scene.destination) == ["repair", "repair"]
+    with db.Pool = db.new_pool(), Db = test_db.of_scene() {
+      db.transaction(tx => tx.execute("""
+        insert into unit (id, product_id, reason, received_on, grade, is_unsafe, missing)
+        select id, 1, 'other', '2027-01-04', 'used', false, array[]::text[] from generate_series(3, 5001) id
+        """))
+    }
+
+    for reply in [manager().get("/replans/preview"), manager().post("/replans", "")] {
+      expect reply.status() == 200
+      expect reply.int_at("units_left_out") == 0 and reply.int_at("routings_left_out") == 1
+    }
+
+    expect manager().get("/units?stage=waiting").json_at("items") == "[]"
+    expect show(2).body == kept.body
+  })
+}
+
 test "of a start and two replans that arrive at once, either the start or one move is saved" {
   with_contested_bench(() => {
     replies = simulate(only: [], () => tasks.map_index(3, at => match at {
