@@ -2,7 +2,7 @@
 // it's faulty, and loses 10% a week. The vendor pays 50.
 import random
 import ./access { Products }
-import ./fields { Time }
+import ./fields { Accessories, Time }
 import ./sample { Center, Listing, faulty, graded }
 import ./unit { Condition, Grade }
 
@@ -49,12 +49,18 @@ fn Floor.plan(edit self, arriving: [Condition]) {
   @save(planner.plan(@limits(), stock_of(@units)))
 }
 
-// Returns the gain, and how many units moved.
-fn Floor.replan(edit self, arriving: [Condition], min_gain: Money = 0) -> (Amount, Int) {
+// Returns the gain, and how many units moved. It weighs the first `max_open` open routings.
+fn Floor.replan(
+  edit self,
+  arriving: [Condition],
+  min_gain: Money = 0,
+  max_open: Size = 5_000,
+) -> (Amount, Int) {
   @receive(arriving)
   plain = planner.plan(@limits(), stock_of(@units))
-  (open, others) =
-    (@units.filter(each => each.is_open()), @units.filter(each => not each.is_open()))
+  all_open = @units.filter(each => each.is_open())
+  open = all_open.first_items(max_open)
+  others = @units.filter(each => not open.has(each))
   better = replan(@limits(), stock_of(others), open, plain, min_gain) else {
     @save(plain)
     return (0, 0)
@@ -229,6 +235,14 @@ fn random_conditions(edit rng: random.Rng, count: Size) -> List<Condition> {
   })
 }
 
+fn Floor.start_some(edit self, edit rng: random.Rng) {
+  for edit each in @units {
+    if each.destination is some(place) and place is :repair | :vendor and rng.chance(0.2) {
+      each.start(place, sample.today, none)
+    }
+  }
+}
+
 test "a few units get the most gain after min_gain, by the fewest moves" {
   var rng = random.new(0)
   for _ in 0..300 {
@@ -240,11 +254,7 @@ test "a few units get the most gain after min_gain, by the fewest moves" {
 
     var floor = Floor { center }
     floor.plan(random_conditions(edit rng, 4))
-    for edit each in floor.units {
-      if each.destination is some(place) and place is :repair | :vendor and rng.chance(0.2) {
-        each.start(place, sample.today, none)
-      }
-    }
+    floor.start_some(edit rng)
 
     (credit, min_gain) = (Amount(10 * rng.between(2, 6)), Amount(10 * rng.below(3)))
     floor.center.listing.vendor_credit = credit
@@ -255,5 +265,57 @@ test "a few units get the most gain after min_gain, by the fewest moves" {
     wanted = best(floor.units.map(each => ways(each, credit)), room, min_gain)
     (_, moves) = floor.replan([], min_gain)
     expect (total_expected(floor.units).units - moves * min_gain.units, -moves) == wanted
+  }
+}
+
+// ## Centers with a shelf and accessories
+
+fn random_arrivals(edit rng: random.Rng, count: Size) -> List<Condition> {
+  names: Accessories = ["cable", "charger"]
+  random_conditions(edit rng, count)
+    .map(found => Condition { ..copy found, missing: names.filter(_ => rng.chance(0.2)) })
+}
+
+// It has had one plan. Since then some work was started, its terms changed and more units arrived.
+fn random_floor(edit rng: random.Rng, planned: Size) -> Floor {
+  center = Center {
+    on_shelf: rng.below(5),
+    free_hours: [Time(rng.below(2 * planned))],
+    allowances: [(Amount(50 * rng.below(3)), 3)],
+  }
+
+  var floor = Floor { center }
+  floor.plan(random_arrivals(edit rng, planned))
+  floor.start_some(edit rng)
+
+  floor.center.on_shelf = rng.below(3)
+  floor.center.free_hours.push(Time(rng.below(planned)))
+  floor.center.allowances.push((Amount(50 * rng.below(3)), 5))
+  floor.center.listing.vendor_credit = Amount(10 * rng.between(3, 8))
+  if rng.chance(0.5) {
+    floor.center.listing.prices.restock_used = Amount(rng.between(40, 120))
+  }
+
+  if rng.chance(0.5) {
+    floor.center.listing.prices.clearance_used = Amount(rng.between(15, 45))
+  }
+
+  floor.receive(random_arrivals(edit rng, rng.below(planned)))
+  floor
+}
+
+test "wherever its limit falls, a replan routes its own units and keeps the routings left out" {
+  var rng = random.new(1)
+  for _ in 0..30 {
+    before = random_floor(edit rng, 10)
+    open = before.units.filter(each => each.is_open())
+    for max_open in 0..=open.size {
+      var floor = copy before
+      _ = floor.replan([], max_open: max_open)
+      expect floor.units.all(each => each.stage is :routed)
+      for kept in open[max_open..] {
+        expect floor.units[kept.id.value - 1].routing() == kept.routing()
+      }
+    }
   }
 }
