@@ -104,7 +104,8 @@ fn choose(
     if at < stock.undecided.size {
       start.push(position(menu, plain.chosen[at]))
     } else {
-      menu = ways_to_stay(outlook, returned, sales) + moves(returned, menu, min_gain)
+      menu = ways_to_stay(outlook, returned, sales, reserved_by(returned))
+        + moves(returned, menu, min_gain)
       start.push(0)
     }
 
@@ -112,8 +113,9 @@ fn choose(
     menus.push(menu)
   }
 
+  // These are started or left out, so their hours aren't among the supplies.
   for returned in stock.at_bench {
-    problem.add(ways_to_stay(outlook, returned, sales), [], [])
+    problem.add(ways_to_stay(outlook, returned, sales, needs: []), [], [])
     start.push(0)
   }
 
@@ -160,9 +162,8 @@ fn sales_after(plain: Plan, outlook: Outlook, at_bench: [Unit]) -> Sales {
 // Returns the ways for a unit to keep its routing, with the plain plan's first. A repair has one
 // for each later sale. It expects the same by any of them, so a sale that's worse than the plain
 // plan left it has a penalty, or its place on the shelf would look free to take.
-fn ways_to_stay(outlook: Outlook, routed: Unit, sales: Sales) -> List<Prospect> {
+fn ways_to_stay(outlook: Outlook, routed: Unit, sales: Sales, needs: [Need]) -> List<Prospect> {
   routing = routed.current_routing()
-  needs = if routed.is_open() { reserved_by(routed) } else { [] }
   planned = sales.get(routed.id) else return [Prospect { routing, needs }]
   outlook.prospects_after_repair(routed).sorted_by(sale => sale != planned).map(sale => {
     loss = planned.routing.expected - sale.routing.expected
