@@ -6,7 +6,7 @@ import ./prices { Prices }
 import ./sample { Listing, faulty, graded, unsafe }
 import ./scene {
   correct, event_types, hours_used, is_conflict, manager, new_allowance, new_inspector, new_product,
-  new_unit, new_vendor, recover, regrade, routing, run_plan, set_bench, set_date, show, start_work,
+  new_unit, new_vendor, recover, regrade, routing, run_plan, set_bench, set_date, show, start_work, with_camera_and_radio,
 }
 import ./unit { Condition }
 
@@ -15,30 +15,6 @@ with Keys, keys.KeyChecks = scene.fake_keys()
 
 const camera = 1
 const radio = 2
-
-fn with_camera_and_radio(steps: fn()) {
-  scene.with_readme_camera(2, () => {
-    prices = Prices {
-      restock_like_new: 60,
-      restock_used: 50,
-      clearance_like_new: 24,
-      clearance_used: 18,
-      clearance_faulty: 6,
-      weekly_drop_percent: 3,
-    }
-
-    listing = Listing {
-      sku: "radio",
-      accessories: ["antenna"],
-      vendor_credit: 20,
-      shelf_slots: 1,
-      prices,
-    }
-
-    expect new_product(new_vendor("Bolt"), listing) == radio
-    steps()
-  })
-}
 
 test "a corrected unit is priced, routed and reported only as its new product" {
   with_camera_and_radio(() => {

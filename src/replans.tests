@@ -1,14 +1,16 @@
 // Replanning, with README.md's camera.
+import json
 import keys
 import tasks
 import server/db { Db }
 import server/scenarios { Reply }
 import server/test_db
+import ./prices { Prices }
 import ./sample { faulty, graded }
 import ./scene {
   event_types, hours_used, is_conflict, manager, new_allowance, new_inspector, new_unit, routing,
-  run_plan, set_bench, set_date, show, start_work, with_contested_allowance, with_contested_bench,
-  with_readme_camera,
+  run_plan, set_bench, set_date, show, start_work, with_camera_and_radio, with_contested_allowance,
+  with_contested_bench, with_readme_camera,
 }
 
 with scenarios
@@ -124,6 +126,47 @@ test "a repair can be moved to a hold, which gives it a limit" {
     expect decisions(reply) == ["2 repair 77.60", "3 repair 77.60", "1 hold_for_bench 75.27"]
     expect show(1).text_at("week") == "2027-01-11" and show(1).text_at("hold_limit") == "2027-03-01"
     expect gain(reply) == "2.33"
+  })
+}
+
+test "a repair isn't put off for a place on the shelf, while the bench stands idle" {
+  with_readme_camera(2, () => {
+    _ = set_bench("2027-01-04", 2)
+    for _ in 0..2 {
+      _ = (new_unit(1, graded(:like_new)), new_unit(1, graded(:like_new)), run_plan())
+    }
+
+    _ = (new_unit(1, faulty(2)), run_plan())
+    expect routing(5) == "repair 73.01"
+    _ = (set_bench("2027-01-11", 2), scene.recover(1, 100), scene.recover(2, 100))
+
+    reply = run_replan()
+    expect decisions(reply).sorted() == ["3 restock 100.00", "4 restock 100.00"]
+      and gain(reply) == "0.00"
+    expect routing(5) == "repair 73.01" and hours_used() == "2.00"
+  })
+}
+
+test "nor for a higher price, and the replan still makes its other moves" {
+  with_contested_allowance(() => {
+    _ = (set_bench("2027-01-04", 2), new_unit(1, faulty(2, ["charger"])), run_plan())
+    expect routing(3) == "repair 29.10"
+    prices = Prices { ..sample.usual_prices, clearance_used: 35, weekly_drop_percent: 3 }
+    _ = (set_bench("2027-01-11", 2), manager().put("/products/1/prices", json.encode(prices)))
+
+    reply = run_replan()
+    expect decisions(reply) == ["1 clearance 35.00", "2 vendor 50.00"] and gain(reply) == "35.00"
+    expect routing(3) == "repair 29.10"
+  })
+}
+
+test "a repair is put off for one that takes its hours" {
+  with_camera_and_radio(() => {
+    _ = (set_bench("2027-01-04", 2), set_bench("2027-01-11", 2), new_unit(2, faulty(2)), run_plan())
+    expect routing(1) == "repair 48.50" and new_unit(1, faulty(2)) == 2
+    reply = run_replan()
+    expect decisions(reply) == ["2 repair 77.60", "1 hold_for_bench 47.04"]
+      and gain(reply) == "0.87"
   })
 }
 

@@ -65,6 +65,31 @@ pub fn with_readme_camera(shelf_slots: Count, scene: fn()) {
   })
 }
 
+// Likewise, with Bolt's radio as product 2.
+pub fn with_camera_and_radio(steps: fn()) {
+  with_readme_camera(2, () => {
+    prices = Prices {
+      restock_like_new: 60,
+      restock_used: 50,
+      clearance_like_new: 24,
+      clearance_used: 18,
+      clearance_faulty: 6,
+      weekly_drop_percent: 3,
+    }
+
+    listing = Listing {
+      sku: "radio",
+      accessories: ["antenna"],
+      vendor_credit: 20,
+      shelf_slots: 1,
+      prices,
+    }
+
+    expect new_product(new_vendor("Bolt"), listing) == 2
+    steps()
+  })
+}
+
 pub fn set_date(text: Str) {
   date = Date.parse(text) else panic("that's a date")
   move_clock(date.start_of_day() - time.date(Clock.now()).start_of_day())
