@@ -90,6 +90,11 @@ pub spec fn Limits.repairs_fit(self, units: [Unit]) -> Bool {
   }) and @has_hours(hours_booked(units))
 }
 
+// Whether this week could take that unit's repair too.
+pub spec fn Limits.has_hours_for(self, extra: Unit, units: [Unit]) -> Bool {
+  extra.condition.repair_hours is some(hours) and @has_hours(hours_booked(units) + hours.units)
+}
+
 // No unit joins a shelf that would then hold more than its size.
 pub spec fn Limits.restocks_fit(self, units: [Unit]) -> Bool {
   every id: Id<Products> { @has_slots(id, restocked(units, id)) }

@@ -41,6 +41,16 @@ pub fn replan(limits: Limits, stock: Stock, open: [Unit], plain: Plan, min_gain:
       and better.gain.units > min_gain.units * better.moved.size
   }
 
+  // It puts off no repair that this week's free hours could still take.
+  claim if result is some(better) {
+    every at in 0..better.moved.size {
+      if better.moved[at].destination == :repair
+          and better.plan.routed[stock.undecided.size + at].destination == :hold_for_bench {
+        not limits.without(better.moved).has_hours_for(better.moved[at], better.plan.routed)
+      }
+    }
+  }
+
   outlook = Outlook(limits.without(open))
   var chosen = choose(outlook, stock, open, plain, min_gain)
   var moved = List<Unit>(), taken = copy stock

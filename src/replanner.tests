@@ -174,9 +174,10 @@ test "the largest amounts are weighed to the cent" {
 // ## A slow model, from the ticket's words, of a center with no shelf
 
 // It takes `amount` of a limit. Those are two allowances and then two bench weeks.
-data Way { cents: Int, limit: Size = 0, amount: Int = 0, is_move: Bool }
+data Way { cents: Int, limit: Size = 0, amount: Int = 0, is_move: Bool, is_put_off: Bool = false }
 
-fn ways(returned: Unit, credit: Money) -> List<Way> {
+fn ways(returned: Unit, listing: Listing) -> List<Way> {
+  (credit, used) = (listing.vendor_credit, listing.prices.clearance_used.units)
   is_move = not returned.is_undecided()
   (grade, hours) = (returned.condition.grade, returned.condition.repair_hours?.units)
   var found = List<Way>()
@@ -195,28 +196,37 @@ fn ways(returned: Unit, credit: Money) -> List<Way> {
     if returned.destination == :clearance or returned.started_on is not none { return found }
   }
 
-  found.push(Way { cents: [4_000, 3_000, 1_000, 0][Int(grade)], is_move })
+  found.push(Way { cents: [4_000, used, 1_000, 0][Int(grade)], is_move })
   for limit in 0..2 {
     if returned.allowance_id?.value == some(limit + 1) { continue }
     found.push(Way { cents: credit.units, limit, amount: credit.units, is_move })
   }
 
   if hours is some(amount) {
-    found.push(Way { cents: 2_700, limit: 2, amount, is_move })
-    found.push(Way { cents: 2_430, limit: 3, amount, is_move })
+    is_booked = returned.destination == :repair
+    if not is_booked {
+      found.push(Way { cents: used * 90 / 100, limit: 2, amount, is_move })
+    }
+
+    found.push(Way { cents: used * 81 / 100, limit: 3, amount, is_move, is_put_off: is_booked })
   }
 
   found
 }
 
 // Returns the most cents after `min_gain`, and the fewest moves that reach it, as a negative
-// number.
-fn best(units: [List<Way>], room: [Int], min_gain: Money) -> (Int, Int) {
-  first = units.first() else return (0, 0)
+// number. `put_off` has the hours of the repairs that have been put off so far.
+fn best(units: [List<Way>], room: [Int], min_gain: Money, put_off: [Int] = []) -> (Int, Int) {
+  dead_end = (-1_000_000_000, 0)
+  first = units.first() else {
+    return if put_off.all(hours => room[2] < hours) { (0, 0) } else { dead_end }
+  }
+
   outcomes = first.filter(way => way.amount <= room[way.limit]).map(way => {
     var left = copy room
     left[way.limit] -= way.amount
-    (cents, moves) = best(units[1..], left, min_gain)
+    hours: List<Int> = if way.is_put_off { [way.amount] } else { [] }
+    (cents, moves) = best(units[1..], left, min_gain, put_off + hours)
     if way.is_move {
       (cents + way.cents - min_gain.units, moves - 1)
     } else {
@@ -224,7 +234,7 @@ fn best(units: [List<Way>], room: [Int], min_gain: Money) -> (Int, Int) {
     }
   })
 
-  outcomes.max() else (-1_000_000_000, 0)  // Started work has no other way, so this is a dead end.
+  outcomes.max() else dead_end  // Started work has no other way.
 }
 
 fn random_conditions(edit rng: random.Rng, count: Size) -> List<Condition> {
@@ -244,6 +254,8 @@ fn Floor.start_some(edit self, edit rng: random.Rng) {
 }
 
 test "a few units get the most gain after min_gain, by the fewest moves" {
+  // At the last two, putting off a repair looks like a gain.
+  clearance_used: Money = each(30, 35, 60)
   var rng = random.new(0)
   for _ in 0..300 {
     center = Center {
@@ -258,11 +270,12 @@ test "a few units get the most gain after min_gain, by the fewest moves" {
 
     (credit, min_gain) = (Amount(10 * rng.between(2, 6)), Amount(10 * rng.below(3)))
     floor.center.listing.vendor_credit = credit
+    floor.center.listing.prices.clearance_used = clearance_used
     floor.center.allowances[1].0 = Amount(10 * rng.below(8))
     floor.receive(random_conditions(edit rng, rng.below(4)))
     room =
       floor.center.allowances.map(each => each.0.units) + center.free_hours.map(each => each.units)
-    wanted = best(floor.units.map(each => ways(each, credit)), room, min_gain)
+    wanted = best(floor.units.map(each => ways(each, floor.center.listing)), room, min_gain)
     (_, moves) = floor.replan([], min_gain)
     expect (total_expected(floor.units).units - moves * min_gain.units, -moves) == wanted
   }
@@ -318,4 +331,21 @@ test "wherever its limit falls, a replan routes its own units and keeps the rout
       }
     }
   }
+}
+
+test "after a replan, no unit waits for the bench while this week has the hours for it" {
+  var rng = random.new(2), put_off = 0
+  for _ in 0..100 {
+    var floor = random_floor(edit rng, rng.between(2, 40))
+    booked = floor.units.filter(each => each.destination == :repair).map(each => each.id)
+    _ = floor.replan([], Amount(rng.below(3)))
+
+    week = floor.limits().bench[sample.today]
+    for held in floor.units.filter(each => each.destination == :hold_for_bench) {
+      expect held.condition.repair_hours is some(hours) and week.used + hours > week.hours
+      if booked.has(held.id) { put_off += 1 }
+    }
+  }
+
+  expect put_off > 0
 }

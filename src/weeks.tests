@@ -167,6 +167,13 @@ fn Tallies.replan(edit self, before: [Seen], min_gain: Amount) {
     expect scene.event_types(seen.id).join(" ").contains("replanned routed")
   }
 
+  // No unit waits for the bench while this week has the hours for it.
+  (after, monday) = (all_units(), today().monday())
+  for held in after.filter(each => each.destination == "hold_for_bench") {
+    expect held.condition.repair_hours is some(hours)
+      and @booked(after, monday) + hours > (@hours.get(monday) else 0)
+  }
+
   @moves += moves.size
   @check_plan(before, made)
 }
