@@ -22,6 +22,7 @@
 14. From its correction on, a unit is priced, routed and reported only as its new product.
 15. A correction is saved whole or not at all.
 16. No inspection that finds a recalled accessory in the box ends the recall. Nor does a correction end one.
+17. A replan never puts off a repair that this week's free hours could still take.
 
 ## Other rules
 

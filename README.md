@@ -102,9 +102,11 @@ A replan decides for the units that a plan would take, and weighs the *open* rou
 - a repair, or an unshipped return, that isn't started
 - scrap that isn't settled and has lent nothing.
 
-Such a unit may go wherever a waiting one could. It *moves* if its destination or allowance changes, and otherwise it keeps its routing and its expected amount.
+Such a unit may go wherever a waiting one could, but a repair goes to `hold_for_bench` only if, once the replan is done, this week has fewer free hours than it needs. A unit *moves* if its destination or allowance changes, and otherwise it keeps its routing and its expected amount.
 
 The *gain* is how much higher the report's total `open_expected` is than a plain plan would leave it. `min_gain` is what it's worth to leave one unit where it is, from 0 to 1,000,000, and is 0 if it's left out. A replan seeks the most gain less `min_gain` for each move. Unless it finds a way to bring that above 0, it does just what a plain plan would.
+
+A routing that's kept counts at the amount that it was routed for, and one that moves at today's. So after a change of prices, or a change on the shelf, a gain can be only on paper.
 
 The reply is a plan's, with `gain` and `routings_left_out`. Its `decisions` are for the plan's own units and then those that moved. Each of those has `was`, its old routing, which says where to fetch it from.
 
@@ -142,9 +144,10 @@ Those rules rely on jobs that are only tested: passing on what was sent, looking
 
 Those hold because they're checked on every plan. A *solver* picks the routings, and a *ledger*, which is proved to accept just what fits, checks each pick. If it refuses one, the request fails and nothing is saved. That a request for a plan or a replan succeeds at all is only tested.
 
-Two more rules are checked on every replan, and it's proved that none gets past the checks (src/replanner.stet):
+Three more rules are checked on every replan, and it's proved that none gets past the checks (src/replanner.stet):
 - Besides the plan's own units, it routes only the open ones that it's given, so no started work, goods on sale or scrap that had lent.
-- Those units together expect more than the plain plan would leave them with, by over `min_gain` for each move. Otherwise there's no replan. An open routing counts at the amount that it was routed for, so after a change of prices a gain may be only on paper.
+- Those units together expect more than the plain plan would leave them with, by over `min_gain` for each move. Otherwise there's no replan. That gain can be only on paper, as above.
+- It moves no open repair to `hold_for_bench` that would fit in the hours that it leaves free this week. If the solver picked that, the request would fail.
 
 `POST /replans` is proved to pass at most one result to be saved, which is either that replan or the plain plan (src/replans.stet). Finding the units and open routings to weigh, saving the result, and that the gain matches the report are only tested.
 
@@ -166,5 +169,5 @@ The database doesn't read the clock, and can't tell a finished repair from a wit
 **Only tested:** those last two, that plans and replans are good, that they and corrections are saved whole, that none holds a unit from its limit's Monday on, the forecast of shelf room, the prices and expected amounts, the history, the list of recalls, the report, roles, and saving through crashes and races.
 - src/weeks.tests works a center at random while its allowances, hours, shelves and prices change. It compares each limit's use, each expected amount and every figure of both reports with its own tallies. A repair's expected amount only has to be one that its sale could bring. Four more mixes of steps dwell on recalls, on long holds, on starts and replans, and on corrections.
 - The solver is a heuristic. On trial backlogs it found the best plan for up to eight units, and for 150 or more it came within 2% of the most that any plan could expect. Nothing guarantees that, and those in between may fall further short.
-- So is a replan's search, and a second replan of a large backlog may gain a little more. For up to seven units and no shelf, src/replanner.tests compares its gain and its moves with the best there are.
+- So is a replan's search, and a second replan of a large backlog may gain a little more. For up to seven units and no shelf, src/replanner.tests compares its gain and its moves with the best there are, including after prices have risen.
 - test/backlog.py runs the largest plan on two real servers at once, replans, recalls all that was lent, and then corrects the donors and recipients. test/allowances.py runs it with up to 1,200 allowances, and test/replans.py runs the largest replans.

@@ -2,11 +2,11 @@
 import keys
 import tasks
 import server/scenarios { Reply }
-import ./prices { Prices }
 import ./sample { Listing, faulty, graded, unsafe }
 import ./scene {
   correct, event_types, hours_used, is_conflict, manager, new_allowance, new_inspector, new_product,
-  new_unit, new_vendor, recover, regrade, routing, run_plan, set_bench, set_date, show, start_work, with_camera_and_radio,
+  new_unit, new_vendor, recover, regrade, routing, run_plan, set_bench, set_date, show, start_work,
+  with_camera_and_radio,
 }
 import ./unit { Condition }
 

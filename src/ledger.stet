@@ -5,7 +5,7 @@ import server/row_ids { Id }
 import ./access { Allowances, Products }
 import ./allowances { Allowance }
 import ./bench { BenchWeek }
-import ./fields { Accessory, Money }
+import ./fields { Accessory, Money, Time }
 import ./products { Shelved }
 import ./unit { Routing, Unit }
 
@@ -50,6 +50,21 @@ pub fn Limits.without(self, routed: [Unit]) -> Limits {
   }
 
   freed
+}
+
+// Returns what would be left of this week's hours, once these units' repairs were booked.
+pub fn Limits.hours_left(self, routed: [Unit]) -> Time {
+  claim if @bench.get(@today.monday()) is some(week) {
+    result.units == week.hours.units - week.used.units - hours_booked(routed)
+  }
+
+  week = @bench.get(@today.monday()) else return 0
+  var left: Time = week.hours - week.used
+  for each in routed {
+    if each.destination == :repair and each.condition.repair_hours is some(hours) { left -= hours }
+  }
+
+  left
 }
 
 // The units of one plan, and what their routings use in all. Amounts are in hundredths.

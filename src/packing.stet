@@ -6,27 +6,35 @@ import random
 
 pub data Use { resource: Size, amount: Int } where @amount > 0
 
-// A choice names a resource at most once.
-pub data Choice { value: Int, uses: List<Use> = [] }
+// A choice names a resource at most once. It can only be part of an answer that leaves at most
+// `max_idle` of the resource that's watched.
+pub data Choice { value: Int, uses: List<Use> = [], max_idle: Int = no_limit }
 
-// One choice has to use nothing, so that there's always an answer.
+pub const no_limit = Int.max_value()
+
+// One choice has to use nothing, so that there's always an answer. No such choice has a `max_idle`.
 pub data Item { choices: List<Choice> } where @choices.any(choice => choice.uses.is_empty())
 
 // Returns the position of each item's choice. No item is left with a better one that would fit.
 pub fn solve(items: [Item], capacities: [Int]) -> List<Size> {
-  pack(items, capacities, (packing, menus, _) => {
+  pack(items, capacities, none, (packing, menus, _) => {
     // At the full price, the last items that a resource has room for would gain nothing by it.
     packing.choose_at_prices(menus, estimate_prices(menus, capacities).map(price => 0.95 * price))
     packing.trade(menus)
   })
 }
 
-// Like `solve`, but it begins with the choices at `start`, which have to fit, and changes them only
-// to gain by it.
-pub fn improve(items: [Item], capacities: [Int], start: [Size]) -> List<Size> {
-  pack(items, capacities, (packing, menus, ranks) => {
+// Like `solve`, but it begins with the choices at `start`, which have to fit and have no
+// `max_idle`, and changes them only to gain by it.
+pub fn improve(
+  items: [Item],
+  capacities: [Int],
+  start: [Size],
+  watched: Size? = none,
+) -> List<Size> {
+  pack(items, capacities, watched, (packing, menus, ranks) => {
     for item, menu in menus {
-      // A choice that isn't on the menu is no better than the last, which uses nothing.
+      // A choice that isn't on the menu is no better than the one that uses nothing.
       packing.repick(menu, item, ranks[item].find(start[item]) else continue)
     }
 
@@ -42,25 +50,37 @@ pub fn improve(items: [Item], capacities: [Int], start: [Size]) -> List<Size> {
 fn pack(
   items: [Item],
   capacities: [Int],
+  watched: Size?,
   search: fn(edit Packing, [Menu], [List<Size>]),
 ) -> List<Size> {
-  ranks = items.map(item => worth_trying(item, capacities))
+  ranks = items.map(item => worth_trying(item, capacities, watched))
   menus = List.filled_by(items.size, i => ranks[i].map(at => copy items[i].choices[at]))
 
-  var packing = Packing { picks: menus.map(menu => menu.size - 1), room: copy capacities }
+  var packing = Packing {
+    picks: menus.map(
+      menu => menu.find_where(choice => choice.uses.is_empty()) else panic("an item has one")
+    ),
+    room: copy capacities,
+    watch: Watch(watched, menus),
+  }
+
   search(edit packing, menus, ranks)
   packing.use_up_room(menus)
   List.filled_by(items.size, i => ranks[i][packing.picks[i]])
 }
 
-// An item's choices that are worth trying, best first. The last one uses nothing.
+// An item's choices that are worth trying, best first. One uses nothing, and only those that use
+// the resource that's watched come after it, since they may bring another pick within its
+// `max_idle`.
 type Menu = List<Choice>
 
-fn worth_trying(item: Item, capacities: [Int]) -> List<Size> {
-  var kept = List<Size>()
+fn worth_trying(item: Item, capacities: [Int], watched: Size? = none) -> List<Size> {
+  var kept = List<Size>(), has_free = false
   for at in positions(item.choices.size).sorted_by(at => -item.choices[at].value) {
-    if item.choices[at].fits(capacities) { kept.push(at) }
-    if item.choices[at].uses.is_empty() { break }
+    choice = item.choices[at]
+    if has_free and choice.use_of(watched) == 0 { continue }
+    if choice.fits(capacities) { kept.push(at) }
+    if choice.uses.is_empty() { has_free = true }
   }
 
   kept
@@ -125,10 +145,45 @@ fn typical_gains(menus: [Menu], resource_count: Size) -> List<F64> {
   List.filled_by(resource_count, at => gains[at] / F64(max(amounts[at], 1)))
 }
 
+// ## Keeping a resource from standing idle
+
+type Watch {
+  resource: Size?,
+  most_used: List<Int>,    // By any one of each item's choices.
+  limits: List<Int> = [],  // The `max_idle` of each pick that has one, lowest first.
+}
+
+fn Watch.new(resource: Size?, menus: [Menu]) -> Watch {
+  most_used = menus.map(
+    menu => menu.map(choice => choice.use_of(resource)).max() else panic("a menu has a choice")
+  )
+  Watch { resource, most_used }
+}
+
+fn Choice.use_of(self, resource: Size?) -> Int {
+  wanted = resource else return 0
+  @uses.first_where(use => use.resource == wanted)?.amount else 0
+}
+
+fn Watch.idle(self, room: [Int]) -> Int { room[@resource else return 0] }
+fn Watch.max_idle(self) -> Int { @limits.first() else no_limit }
+
+fn Watch.add(edit self, choice: Choice) {
+  if choice.max_idle == no_limit { return }
+  @limits.insert(@limits.partition_point(limit => limit < choice.max_idle), choice.max_idle)
+}
+
+fn Watch.remove(edit self, choice: Choice) {
+  if choice.max_idle == no_limit { return }
+  _ = @limits.remove(@limits.partition_point(limit => limit < choice.max_idle))
+}
+
 // ## Choosing
 
 // A position in each item's menu, and what those choices leave of each resource.
-type Packing { picks: List<Size>, room: List<Int> }
+type Packing { picks: List<Size>, room: List<Int>, watch: Watch }
+
+fn Packing.is_too_idle(self) -> Bool { @watch.idle(@room) > @watch.max_idle() }
 
 fn occupy(edit room: List<Int>, choice: Choice) {
   for use in choice.uses { room[use.resource] -= use.amount }
@@ -138,9 +193,19 @@ fn vacate(edit room: List<Int>, choice: Choice) {
   for use in choice.uses { room[use.resource] += use.amount }
 }
 
+fn Packing.put_in(edit self, choice: Choice) {
+  occupy(edit @room, choice)
+  @watch.add(choice)
+}
+
+fn Packing.take_out(edit self, choice: Choice) {
+  vacate(edit @room, choice)
+  @watch.remove(choice)
+}
+
 fn Packing.repick(edit self, menu: Menu, item: Size, pick: Size) {
-  vacate(edit @room, menu[@picks[item]])
-  occupy(edit @room, menu[pick])
+  @take_out(menu[@picks[item]])
+  @put_in(menu[pick])
   @picks[item] = pick
 }
 
@@ -149,7 +214,7 @@ fn Packing.best_fit(edit self, menu: Menu, item: Size, is_allowed: fn(Choice) ->
   vacate(edit @room, menu[@picks[item]])
   best = menu.find_where(choice => choice.fits(@room) and is_allowed(choice))
   occupy(edit @room, menu[@picks[item]])
-  best else panic("the last choice always fits")
+  best else panic("one choice uses nothing")
 }
 
 // Every item starts with the choice that uses nothing. Those with most to gain choose first.
@@ -160,7 +225,7 @@ fn Packing.choose_at_prices(edit self, menus: [Menu], prices: [F64]) {
 
   for item in positions(menus.size).sorted_by(item => -gains[item]) {
     @picks[item] = best_buy(menus[item], prices, @room)
-    occupy(edit @room, menus[item][@picks[item]])
+    @put_in(menus[item][@picks[item]])
   }
 }
 
@@ -169,9 +234,15 @@ fn Packing.use_up_room(edit self, menus: [Menu]) {
   loop {
     var has_changed = false
     for item, menu in menus {
-      best = @best_fit(menu, item, _ => true)
+      @take_out(menu[@picks[item]])
+      best = menu.find_where(choice => {
+        idle = @watch.idle(@room) - choice.use_of(@watch.resource)
+        choice.fits(@room) and idle <= min(choice.max_idle, @watch.max_idle())
+      }) else panic("its own pick is still allowed")
+
       if best != @picks[item] { has_changed = true }
-      @repick(menu, item, best)
+      @picks[item] = best
+      @put_in(menu[best])
     }
 
     if not has_changed { return }
@@ -192,10 +263,29 @@ fn Packing.auction_each(edit self, menus: [Menu]) {
     for is_by_rate in [true, false] {
       (earlier, value) = (bidders.map(item => @picks[item]), @value_of(menus, bidders))
       @auction(menus, resource, bids, is_by_rate)
-      if @value_of(menus, bidders) > value { continue }
+      if @end_idling(menus, @value_of(menus, bidders) - value) { continue }
       for at, item in bidders { @repick(menus[item], item, earlier[at]) }
     }
   }
+}
+
+// An auction may leave too much idle for some picks, so this gives those items their best choices
+// that have no `max_idle`. Returns false, and changes nothing, unless some of the `gain` is left.
+fn Packing.end_idling(edit self, menus: [Menu], gain: i128) -> Bool {
+  var left = gain, earlier = List<(Size, Size)>()
+  for item, menu in menus {
+    if not @is_too_idle() { break }
+    pick = @picks[item]
+    if @watch.idle(@room) <= menu[pick].max_idle { continue }
+    best = @best_fit(menu, item, choice => choice.max_idle == no_limit)
+    @repick(menu, item, best)
+    left += menu[best].value - menu[pick].value
+    earlier.push((item, pick))
+  }
+
+  if left > 0 and not @is_too_idle() { return true }
+  for (item, pick) in earlier { @repick(menus[item], item, pick) }
+  false
 }
 
 // There are none for a resource whose uses are all the same size, since a group can swap those.
@@ -240,9 +330,9 @@ fn Packing.auction(edit self, menus: [Menu], resource: Size, bids: [Bid], is_by_
 
   for Bid { item, pick, amount } in ranked {
     if pick >= @picks[item] or amount > @room[resource] { continue }
-    vacate(edit @room, menus[item][@picks[item]])
+    @take_out(menus[item][@picks[item]])
     if menus[item][pick].fits(@room) { @picks[item] = pick }
-    occupy(edit @room, menus[item][@picks[item]])
+    @put_in(menus[item][@picks[item]])
   }
 }
 
@@ -334,7 +424,9 @@ fn rivals(
 // A branch-and-bound search of one group's choices.
 type Search {
   group: [Size],
-  ceilings: List<Int>,  // The most that the members from each position on could add.
+  watch: read Watch,
+  ceilings: List<Int>,   // The most that the members from each position on could add.
+  could_use: List<Int>,  // Likewise, the most that they could use of the resource that's watched.
   picks: List<Size>,
   best_picks: List<Size>,
   best_value: Int,
@@ -343,37 +435,43 @@ type Search {
 
 // Gives a group the best choices that the search finds, in the room that the other items leave.
 fn Packing.rearrange(edit self, menus: [Menu], group: [Size]) {
-  for item in group { vacate(edit @room, menus[item][@picks[item]]) }
+  for item in group { @take_out(menus[item][@picks[item]]) }
 
-  var ceilings = List.filled(group.size + 1, 0)
+  var ceilings = List.filled(group.size + 1, 0), could_use = List.filled(group.size + 1, 0)
   for at, item in reverse group {
-    best = menus[item].first_where(choice => choice.fits(@room))
-      else panic("the last choice always fits")
+    best =
+      menus[item].first_where(choice => choice.fits(@room)) else panic("one choice uses nothing")
     ceilings[at] = ceilings[at + 1] + best.value
+    could_use[at] = could_use[at + 1] + @watch.most_used[item]
   }
 
   best_value = group.sum(item => menus[item][@picks[item]].value)
   best_picks = group.map(item => @picks[item])
   var search = Search {
     group,
+    watch: @watch,
     ceilings,
+    could_use,
     picks: [],
     best_picks,
     best_value,
     steps_left: steps_per_group(menus.size),
   }
 
-  search.descend(menus, edit @room, 0)
+  search.descend(menus, edit @room, 0, @watch.max_idle())
 
+  found = take search.best_picks
   for at, item in group {
-    @picks[item] = search.best_picks[at]
-    occupy(edit @room, menus[item][@picks[item]])
+    @picks[item] = found[at]
+    @put_in(menus[item][@picks[item]])
   }
 }
 
-// Tries each way for the remaining members to choose, given the `value` of those who have.
-fn Search.descend(edit self, menus: [Menu], edit room: List<Int>, value: Int) {
+// Tries each way for the remaining members to choose, given the `value` of those who have, and the
+// lowest `max_idle` so far.
+fn Search.descend(edit self, menus: [Menu], edit room: List<Int>, value: Int, max_idle: Int) {
   depth = @picks.size
+  if @watch.idle(room) - @could_use[depth] > max_idle { return }
   if depth == @group.size {
     if value > @best_value { (@best_value, @best_picks) = (value, copy @picks) }
     return
@@ -388,7 +486,7 @@ fn Search.descend(edit self, menus: [Menu], edit room: List<Int>, value: Int) {
     @picks.push(at)
 
     // allow(may-not-terminate): each level picks for one more member of a small group.
-    @descend(menus, edit room, value + choice.value)
+    @descend(menus, edit room, value + choice.value, min(max_idle, choice.max_idle))
     _ = @picks.pop()
     vacate(edit room, choice)
   }

@@ -20,7 +20,7 @@ fn random_items(edit rng: random.Rng, count: Size, resource_count: Int) -> List<
   items
 }
 
-// Returns none if the picks don't fit.
+// Returns none if the picks don't fit, or leave too much of resource 0 idle.
 fn worth(items: [Item], picks: [Size], capacities: [Int]) -> Int? {
   var total = 0, used = List.filled(capacities.size, 0)
   for i, item in items {
@@ -30,6 +30,10 @@ fn worth(items: [Item], picks: [Size], capacities: [Int]) -> Int? {
 
   for at, capacity in capacities {
     if used[at] > capacity { return none }
+  }
+
+  for i, item in items {
+    if capacities[0] - used[0] > item.choices[picks[i]].max_idle { return none }
   }
 
   total
@@ -120,6 +124,22 @@ test "an improved answer fits, is no worse than its start, and is the best if th
   if items.size < 6 { expect found == best_worth(items, [], capacities) }
 }
 
+test "the same goes for one that has to keep within its picks' max_idle" (seed: u32) {
+  var rng = random.new(seed)
+  var items = random_items(edit rng, rng.below(each(6, 30)), 3)
+  capacities = [rng.below(20), rng.below(20), rng.below(10)]
+  start = random_start(edit rng, items, capacities)
+  for edit item in items {
+    uses: List<Use> = [Use { resource: rng.below(3), amount: 1 + rng.below(5) }]
+    item.choices.push(Choice { value: rng.below(150), uses, max_idle: rng.below(5) })
+  }
+
+  picks = improve(items, capacities, start, watched: 0)
+  found = worth(items, picks, capacities) else panic("the answer isn't allowed")
+  expect worth(items, start, capacities) is some(at_first) and found >= at_first
+  if items.size < 6 { expect found == best_worth(items, [], capacities) }
+}
+
 // No answer can be worth more than the resources would cost, plus each item's best surplus. That
 // holds for any prices that aren't negative, so it doesn't matter that these are the solver's.
 fn is_near_ceiling(items: [Item], capacities: [Int]) -> Bool {
@@ -171,6 +191,14 @@ test "one large use is traded for more small ones than a group has, and the reve
   items = [bidder(large, 20)] + List.filled(19, bidder(9, 1)) + [bidder(29, 1)]
   start = List.filled_by(items.size, at => if (at == 0) == has_it { Size(0) } else { Size(1) })
   expect worth(items, improve(items, [20], start), [20]) == max(large, 200)
+}
+
+test "a large use gives way to many small ones, and one that nothing replaces stays" {
+  later = Choice { value: 1_001, uses: [Use { resource: 1, amount: 1 }], max_idle: 19 }
+  holder = Item { choices: bidder(1_000, 20).choices + [later] }
+  items = List.filled(2, holder) + List.filled(20, bidder(9, 1))
+  start = List.filled_by(items.size, at => if at < 2 { Size(0) } else { Size(1) })
+  expect worth(items, improve(items, [40, 2], start, watched: 0), [40, 2]) == 2_181
 }
 
 test "no item is pushed into a resource that whoever took its place could have had" {

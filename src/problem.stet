@@ -16,7 +16,8 @@ pub fn Problem.add(edit self, prospects: [Prospect], kept: [Need], borrowed: [Ne
     var uses = @uses(prospect.needs)
     if prospect.is_for_shelf { uses.extend(borrowing) }
     if prospect.routing.destination is not :scrap { uses.extend(keeping) }
-    choices.push(Choice { value: @score(prospect, uses.size) - prospect.penalty, uses })
+    max_idle = prospect.puts_off.map(hours => hours.units - 1) else packing.no_limit
+    choices.push(Choice { value: @score(prospect, uses.size) - prospect.penalty, uses, max_idle })
   }
 
   @items.push(Item { choices })
@@ -37,9 +38,10 @@ pub fn Problem.solve(self, supplies: Map<Resource, Int>) -> List<Size> {
   packing.solve(@items, @capacities(supplies))
 }
 
-// Likewise, but does no worse than the prospects at `start`, which have to fit.
+// Likewise, but does no worse than the prospects at `start`, which have to fit. It puts off a
+// repair only if this week is left with too few hours for it.
 pub fn Problem.improve(self, supplies: Map<Resource, Int>, start: [Size]) -> List<Size> {
-  packing.improve(@items, @capacities(supplies), start)
+  packing.improve(@items, @capacities(supplies), start, watched: @numbers.get(:bench(0)))
 }
 
 fn Problem.capacities(self, supplies: Map<Resource, Int>) -> List<Int> {

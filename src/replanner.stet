@@ -3,7 +3,7 @@
 // through the ledger with the plan's own units.
 import server/row_ids { Id }
 import ./access { Units }
-import ./fields { Amount, Money }
+import ./fields { Amount, Money, Time }
 import ./ledger { Limits }
 import ./outlook { Need, Outlook, Prospect }
 import ./planner { Plan, Stock }
@@ -64,10 +64,30 @@ pub fn replan(limits: Limits, stock: Stock, open: [Unit], plain: Plan, min_gain:
     }
   }
 
-  plan = planner.follow(limits.without(moved), outlook, taken, chosen)
+  freed = limits.without(moved)
+  plan = planner.follow(freed, outlook, taken, chosen)
+  check_put_off(moved, plan.routed[stock.undecided.size..], freed.hours_left(plan.routed))
   gain = total_expected(plan.routed) - total_expected(plain.routed) - total_expected(moved)
   if gain.units <= min_gain.units * moved.size { return none }
   Replan { moved, stock: taken, plan, gain }
+}
+
+fn check_put_off(moved: [Unit], rerouted: [Unit], free_hours: Time) {
+  require moved.size == rerouted.size
+  claim every at in 0..moved.size {
+    if moved[at].destination == :repair
+        and rerouted[at].destination == :hold_for_bench
+        and moved[at].condition.repair_hours is some(hours) {
+      free_hours < hours
+    }
+  }
+
+  for at, each in moved {
+    if each.destination != :repair or rerouted[at].destination != :hold_for_bench { continue }
+    if each.condition.repair_hours is some(hours) and hours <= free_hours {
+      panic("the solver put off a repair that this week has the hours for")
+    }
+  }
 }
 
 spec fn is_free_to_move(routed: Unit) -> Bool {
@@ -142,7 +162,13 @@ fn position(menu: [Prospect], wanted: Prospect) -> Size {
 fn moves(routed: Unit, take prospects: List<Prospect>, min_gain: Money) -> List<Prospect> {
   routing = routed.current_routing()
   prospects.retain(prospect => not prospect.routing.is_same_place(routing))
-  for edit prospect in prospects { prospect.penalty = just_over(min_gain) }
+  for edit prospect in prospects {
+    prospect.penalty = just_over(min_gain)
+    if routing.destination is :repair and prospect.routing.destination is :hold_for_bench {
+      prospect.puts_off = routed.condition.repair_hours
+    }
+  }
+
   prospects
 }
 
