@@ -1,5 +1,7 @@
+import json
 import keys
-import server/scenarios { Reply }
+import server/scenarios { Reply, anonymous }
+import ./sample
 import ./scene { manager, new_inspector, routing, show, with_contested_allowance }
 
 with scenarios
@@ -30,5 +32,107 @@ test "a misplaced min_gain or filter is refused, and changes nothing" {
     expect manager().get("/units?stage=waiting&limit=1").status() == 200
     reply = manager().post("/replans?min_gain=1000", `{}`)
     expect reply.status() == 200 and reply.json_at("gain") == "0.00" and routing(2) == "scrap 0.00"
+  })
+}
+
+// ## Every route, including any that's added later
+
+// Gives each route's name, its method and a path that exists.
+fn with_each_route(steps: fn(Str, Str, Str)) {
+  with_contested_allowance(() => {
+    _ = new_inspector("ann")
+    before = everything()
+    for (method, pattern) in scenarios.served_routes() {
+      if pattern == "/healthz" { continue }
+      id = if pattern.starts_with("/accounts") { "2" } else { "1" }
+      steps("{method} {pattern}", method, pattern.replace(":id", id).replace(":week", "2027-01-04"))
+    }
+
+    expect everything() == before
+  })
+}
+
+fn everything() -> List<Text> {
+  lists = ["accounts", "vendors", "products", "allowances", "bench", "units", "units/1/history"]
+  lists.map(list => manager().get("/{list}").body)
+}
+
+// From README.md.
+table query_names(route: Str) -> Str {
+  "GET /accounts" or "GET /vendors" or "GET /borrowings" => "limit after"
+  "GET /recalls" or "GET /units/:id/history" => "limit after"
+  "GET /products"                            => "limit after sku"
+  "GET /allowances"                          => "limit after vendor_id"
+  "GET /bench"                               => "limit after from"
+  "GET /units"                               => "limit after product_id stage destination started"
+  "GET /replans/preview" or "POST /replans"  => "min_gain"
+  "GET /reports/recovery"                    => "from to"
+  "GET /reports/recovery/products"           => "limit after from to"
+  else                                       => ""
+}
+
+test "each route either reads a query's name or refuses it" {
+  known = "limit after sku vendor_id from to product_id stage destination started min_gain"
+  with_each_route((route, method, path) => {
+    names = "{known} id week reason Limit"
+    for name in names.words() {
+      expect anonymous().call(method, "{path}?{name}=1", "").status() == 401
+      if query_names(route).words().has(name) {
+        // A name that's sent twice is only refused if it's read.
+        reply = manager().call(method, "{path}?{name}=1&{name}=1", "")
+        expect reply.status() == 400 and not is_unknown(reply, name)
+      } else {
+        for query in ["{name}=1", "{name}=", "&{name}"] {
+          expect is_unknown(manager().call(method, "{path}?{query}", ""), name)
+        }
+      }
+    }
+  })
+}
+
+fn valid_body(route: Str) -> Text? {
+  match route {
+    "POST /accounts" => `{"name":"bob","role":"manager"}`
+    "POST /vendors" | "PATCH /products/:id" => `{"name":"Bolt"}`
+    "POST /products" => scene.product_json(1, sample.Listing { sku: "drill" })
+    "PUT /products/:id/prices" => json.encode(sample.usual_prices)
+    "POST /allowances" => `{"vendor_id":1,"amount":60,"deadline":"2027-01-08"}`
+    "PATCH /allowances/:id" | "PUT /units/:id/recovery" => `{"amount":60}`
+    "PUT /bench/:week" => `{"hours":2}`
+    "POST /units" => scene.unit_json(1, sample.graded(:used))
+    "POST /units/:id/inspections" => json.encode(sample.graded(:used))
+    "POST /units/:id/correction" => `{"product_id":1,"missing":[]}`
+    "POST /units/:id/start" => `{"destination":"vendor"}`
+    else => none
+  }
+}
+
+test "each route refuses a name in a body that it doesn't read, however deep" {
+  with_each_route((route, method, path) => {
+    if valid_body(route) is some(body) {
+      for at, byte in body.bytes {
+        if byte != '{' { continue }
+        for name in ["min_gain", "stet_version"] {
+          reply = manager().call(method, path, "{body[..=at]}\"{name}\":1,{body[at + 1..]}")
+          expect reply.status() == 400 and reply.contains(name)
+        }
+      }
+    } else {
+      for body in [`{"min_gain":1}`, `{"a":null}`, "min_gain=1", "[]", "null", " ", `{}{}`, `{`] {
+        expect manager().call(method, path, body).status() == 400
+        expect anonymous().call(method, path, body).status() == 401
+      }
+    }
+  })
+}
+
+test "an empty query or object has no name, a name may be escaped, and /healthz takes any" {
+  with_contested_allowance(() => {
+    expect anonymous().get("/healthz?probe=1").status() == 200
+    expect manager().get("/units?").status() == 200
+    expect manager().call("HEAD", "/units?stage=waiting&", "").status() == 200
+    expect manager().post("/replans?min%5Fgain=1000", " \{ \}\n").json_at("gain") == "0.00"
+    expect manager().get("/nowhere?a=1").status() == 404
+      and manager().get("/plans?a=1").status() == 405
   })
 }
