@@ -23,6 +23,7 @@
 15. A correction is saved whole or not at all.
 16. No inspection that finds a recalled accessory in the box ends the recall. Nor does a correction end one.
 17. A replan never puts off a repair that this week's free hours could still take.
+18. No request is carried out with a name in it ignored, apart from a health check.
 
 ## Other rules
 
@@ -31,6 +32,7 @@
 - Value falls by the calendar, for each full week since a manager entered the price, so two like units are worth the same today.
 - A price is rounded down to a cent after each week's drop. A vendor's credit doesn't fall.
 - Any manager can issue any account's token, apart from the first manager's. A write that had begun before its token was ended can still be saved, for up to about 30 s.
+- A request's names are checked after its path, its method and its caller, and before anything is looked up. The query comes first, and `field` has the first unknown name. A route that takes no body answers one that has a name with `unknown_name` too, and one that isn't a JSON object with `unexpected_body`.
 - A product's sku, vendor and accessories are fixed once it's added.
 - A week with no hours entered has none. A past week's hours can't be changed.
 - A unit is expected to earn its price on the day that it goes on sale. A repaired one is expected to be `used`, and ready a week after its repair. Repairs cost only their hours.

@@ -48,6 +48,8 @@ Then two broken cameras arrive, which a plan would scrap. A replan gives unit 4'
 
 Every route but `/healthz` needs a bearer token. Those marked M are for managers. Money and hours have up to two decimal places. A list is `{"items", "next"}`, and takes `limit` and `after`. A write that's repeated with the same `idempotency-key` header is done once, apart from issuing a token.
 
+On every route but `/healthz`, a name in the query or the body that the route doesn't take is a 400 `unknown_name`, with that name in `field`. A route that takes no body, including a `GET`, accepts none or `{}`, and any other is a 400. Such a request changes nothing, and a 401 or 403 comes first.
+
 | Route | | What it does |
 |-|-|-|
 | `GET`, `POST /accounts` | M | Lists accounts, or adds `{name, role}`. A role is `inspector` or `manager` |
@@ -166,7 +168,7 @@ Only the ledger gives a unit a routing or moves an accessory, which the compiler
 
 The database doesn't read the clock, and can't tell a finished repair from a withdrawn one. So it doesn't check that a shipping day is the real one, or that a finished or started repair's hours were added to those spent.
 
-**Only tested:** those last two, that plans and replans are good, that they and corrections are saved whole, that none holds a unit from its limit's Monday on, the forecast of shelf room, the prices and expected amounts, the history, the list of recalls, the report, roles, and saving through crashes and races.
+**Only tested:** those last two, that plans and replans are good, that they and corrections are saved whole, that none holds a unit from its limit's Monday on, the forecast of shelf room, the prices and expected amounts, the history, the list of recalls, the report, roles, refusing unknown names, and saving through crashes and races.
 - src/weeks.tests works a center at random while its allowances, hours, shelves and prices change. It compares each limit's use, each expected amount and every figure of both reports with its own tallies. A repair's expected amount only has to be one that its sale could bring. Four more mixes of steps dwell on recalls, on long holds, on starts and replans, and on corrections.
 - The solver is a heuristic. On trial backlogs it found the best plan for up to eight units, and for 150 or more it came within 2% of the most that any plan could expect. Nothing guarantees that, and those in between may fall further short.
 - So is a replan's search, and a second replan of a large backlog may gain a little more. For up to seven units and no shelf, src/replanner.tests compares its gain and its moves with the best there are, including after prices have risen.

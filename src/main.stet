@@ -22,6 +22,7 @@ import ./plans
 import ./products
 import ./replans
 import ./reports
+import ./requests
 import ./unit
 import ./units
 import ./vendors
@@ -56,7 +57,7 @@ fn main() {
     fail config.invalid("ADMIN_TOKEN", "it's under 16 bytes, so it could be guessed")
   }
 
-  http_config = http.Config { max_body: 65_536, staff_role: Int(Role.manager) }
+  http_config = http.Config { max_body: requests.max_body, staff_role: Int(Role.manager) }
 
   // Check the settings first, since a migration can't be undone.
   http_config.validate(host)
@@ -83,6 +84,7 @@ fn main() {
         request => access.sign_in(request, admin_token),
         http.json_errors,
         add_routes,
+        order: requests.KnownNamesOnly {},
       )
     }
   })

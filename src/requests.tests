@@ -1,4 +1,3 @@
-import json
 import keys
 import server/scenarios { Reply, anonymous }
 import ./sample
@@ -58,7 +57,7 @@ fn everything() -> List<Text> {
 }
 
 // From README.md.
-table query_names(route: Str) -> Str {
+table listed_names(route: Str) -> Str {
   "GET /accounts" or "GET /vendors" or "GET /borrowings" => "limit after"
   "GET /recalls" or "GET /units/:id/history" => "limit after"
   "GET /products"                            => "limit after sku"
@@ -77,7 +76,7 @@ test "each route either reads a query's name or refuses it" {
     names = "{known} id week reason Limit"
     for name in names.words() {
       expect anonymous().call(method, "{path}?{name}=1", "").status() == 401
-      if query_names(route).words().has(name) {
+      if listed_names(route).words().has(name) {
         // A name that's sent twice is only refused if it's read.
         reply = manager().call(method, "{path}?{name}=1&{name}=1", "")
         expect reply.status() == 400 and not is_unknown(reply, name)
@@ -121,6 +120,18 @@ test "each route refuses a name in a body that it doesn't read, however deep" {
       for body in [`{"min_gain":1}`, `{"a":null}`, "min_gain=1", "[]", "null", " ", `{}{}`, `{`] {
         expect manager().call(method, path, body).status() == 400
         expect anonymous().call(method, path, body).status() == 401
+      }
+    }
+  })
+}
+
+test "a body that's too large or too deep, or a name that isn't text, is refused" {
+  with_contested_allowance(() => {
+    for path in ["/plans", "/vendors"] {
+      expect manager().post(path, " ".repeat(65_537)).status() == 413
+      expect manager().post(path, `{"a":`.repeat(10_000) + "1" + `}`.repeat(10_000)).status() == 400
+      for query in ["=1", "%00", "%ff=1", "%"] {
+        expect manager().post("{path}?{query}", "").status() == 400
       }
     }
   })
