@@ -1,9 +1,5 @@
 # Notes
 
-## Open questions about the spec
-
-- Should an inspection that finds a recalled accessory back in the box, after its recall has ended, recall the unit again? For now the accessory just counts as missing, so the unit can go to clearance.
-
 ## Rules that must always hold
 
 1. A unit that was ever marked unsafe is never routed to resale, and comes off sale the moment it's marked. The mark is never lifted.

@@ -120,6 +120,7 @@ A plan's limit covers both kinds of unit, so a replan takes 5,000 in all, or 250
 - A started repair counts against the week that it was booked for, however long it takes. To allow for one that runs over, enter fewer hours for the next week.
 - A sold unit can't be marked unsafe. So if it had lent an accessory, that can't be recalled.
 - An inspection can't list an accessory that the unit's product doesn't come with. So if a camera with a recalled charger is corrected to a radio, any inspection ends its recall, even with the charger still in the box. `GET /recalls` says what to take out.
+- An inspection that finds a recalled accessory in the box after the recall has ended doesn't recall the unit again. The accessory still counts as missing, but the unit can go to clearance.
 
 ## What's proved, checked and tested
 
