@@ -1,17 +1,16 @@
 import keys
 import tasks
 import server/scenarios { Reply }
+import ./cameras { with_lent_charger, with_readme_camera }
 import ./sample { Listing, graded, unsafe }
 import ./scene {
-  destination, event_types, is_conflict, manager, new_product, new_unit, new_vendor, recover,
-  regrade, routing, run_plan, show, with_server,
+  destination, event_types, is_conflict, lacks_charger, manager, missing, new_product, new_unit,
+  new_vendor, recover, regrade, routing, run_plan, show, with_server,
 }
 import ./unit { Condition }
 
 with scenarios
 with Keys, keys.KeyChecks = scene.fake_keys()
-
-fn missing(id: Int) -> Text { show(id).json_at("condition.missing") }
 
 test "a scrapped unit lends each accessory once, across plans, until it's disposed of" {
   with_server(() => {
@@ -22,7 +21,7 @@ test "a scrapped unit lends each accessory once, across plans, until it's dispos
     first = new_unit(camera, graded(:used, ["cable"]))
     expect run_plan().json_at("borrowings")
       == `[{"accessory":"cable","donor_id":1,"recipient_id":2}]`
-    expect missing(donor) == `["cable"]` and missing(first) == "[]"
+    expect missing(show(donor)) == `["cable"]` and missing(show(first)) == "[]"
     expect destination(first) == "restock"
     expect event_types(donor) == ["received", "routed", "lent"]
     expect event_types(first) == ["received", "routed", "borrowed"]
@@ -85,21 +84,8 @@ test "if a donor turns out to be unsafe, what it completed is off sale until it'
     _ = regrade(unsold, graded(:used, ["cable"]))
     _ = run_plan()
     expect destination(unsold) == "clearance"
-    expect missing(unsold) == `["cable"]` and missing(sold) == "[]"
+    expect missing(show(unsold)) == `["cable"]` and missing(show(sold)) == "[]"
   })
-}
-
-// Unit 1 is like new, and has been restocked with the charger of unit 2, which is broken.
-fn with_lent_charger(steps: fn()) {
-  scene.with_readme_camera(2, () => {
-    _ = (new_unit(1, graded(:like_new, ["charger"])), new_unit(1, graded(:broken)), run_plan())
-    expect routing(1) == "restock 100.00" and missing(2) == `["charger"]`
-    steps()
-  })
-}
-
-fn lacks_charger(id: Int, stage: Str) -> Bool {
-  show(id).text_at("stage") == stage and missing(id) == `["charger"]`
 }
 
 fn end_recall() -> Reply { regrade(1, graded(:like_new, ["charger"])) }
@@ -163,7 +149,7 @@ test "a recalled charger can be replaced, and only its donor's first mark recall
 
     expect regrade(1, graded(:like_new)).status() == 200
     expect regrade(2, unsafe(:broken)).status() == 200
-    expect routing(1) == "restock 100.00" and missing(1) == "[]"
+    expect routing(1) == "restock 100.00" and missing(show(1)) == "[]"
 
     expect recalled_donors() == [2]
     _ = regrade(3, unsafe(:broken))
@@ -194,7 +180,7 @@ test "a plan and an unsafe mark that arrive at once leave no unit with that dono
     }))
 
     expect statuses == [200, 200]
-    expect missing(lacking) == `["cable"]` and destination(lacking) != "restock"
+    expect missing(show(lacking)) == `["cable"]` and destination(lacking) != "restock"
   })
 }
 
@@ -278,7 +264,7 @@ test "the list of recalls shows where each recipient is today" {
 }
 
 test "the list of recalls comes in pages, which pass over safe donors" {
-  scene.with_readme_camera(3, () => {
+  with_readme_camera(3, () => {
     for _ in 0..3 {
       _ = (new_unit(1, graded(:used, ["charger"])), new_unit(1, graded(:broken)), run_plan())
     }

@@ -1,20 +1,20 @@
 // Correcting a unit that was received as README.md's camera.
 import keys
 import tasks
-import server/scenarios { Reply }
+import server/scenarios
+import ./cameras {
+  camera, credit_used, hours_used, radio, with_camera_and_radio, with_lent_charger,
+}
 import ./sample { Listing, faulty, graded, unsafe }
 import ./scene {
-  correct, event_types, hours_used, is_conflict, manager, new_allowance, new_inspector, new_product,
-  new_unit, new_vendor, recover, regrade, routing, run_plan, set_bench, set_date, show, start_work,
-  with_camera_and_radio,
+  correct, event_types, is_conflict, lacks_charger, manager, missing, new_allowance, new_inspector,
+  new_product, new_unit, new_vendor, recover, regrade, routing, run_plan, set_bench, set_date, show,
+  start_work,
 }
 import ./unit { Condition }
 
 with scenarios
 with Keys, keys.KeyChecks = scene.fake_keys()
-
-const camera = 1
-const radio = 2
 
 test "a corrected unit is priced, routed and reported only as its new product" {
   with_camera_and_radio(() => {
@@ -43,7 +43,7 @@ test "a corrected unit is priced, routed and reported only as its new product" {
 }
 
 // Units 1 and 2 fill the camera's shelf, and unit 3 is held for it.
-fn with_full_shelf(steps: fn()) {
+fn with_third_camera_held(steps: fn()) {
   with_camera_and_radio(() => {
     for _ in 0..2 { _ = new_unit(camera, graded(:like_new)) }
     _ = (run_plan(), new_unit(camera, graded(:like_new)), run_plan())
@@ -53,7 +53,7 @@ fn with_full_shelf(steps: fn()) {
 }
 
 test "a correction frees the unit's slot for another" {
-  with_full_shelf(() => {
+  with_third_camera_held(() => {
     _ = (correct(1, radio), run_plan())
     expect routing(1) == "restock 60.00" and routing(3) == "restock 100.00"
     expect show(3).json_at("first_expected") == "97.00"
@@ -61,7 +61,7 @@ test "a correction frees the unit's slot for another" {
 }
 
 test "a corrected unit loses its hold, and keeps its hold limit" {
-  with_full_shelf(() => {
+  with_third_camera_held(() => {
     reply = correct(3, radio, ["antenna"])
     expect reply.text_at("stage") == "waiting" and reply.text_at("hold_limit") == "2027-03-01"
     _ = run_plan()
@@ -76,7 +76,7 @@ test "a corrected return frees its credit, even if it was started, and stays uns
     expect routing(1) == "vendor 50.00" and start_work(1, "vendor").status() == 200
 
     reply = correct(1, radio, ["antenna"])
-    expect manager().get("/allowances/1").json_at("used") == "0.00"
+    expect credit_used() == "0.00"
     expect reply.json_at("condition") == `{"grade":"broken","is_unsafe":true,"missing":["antenna"]}`
     expect not reply.contains("started_on")
     _ = run_plan()
@@ -162,20 +162,10 @@ test "a correction that can't be made changes nothing, and says why" {
 
 // ## Units that have lent or borrowed
 
-const drill = 3
-
-// Unit 1 is like new, and has been restocked with the charger of unit 2, which is broken. A drill
-// comes with a charger too.
-fn with_lent_charger(steps: fn()) {
-  with_camera_and_radio(() => {
-    expect new_product(1, Listing { sku: "drill", accessories: ["bit", "charger"] }) == drill
-    _ = (new_unit(camera, graded(:like_new, ["charger"])), new_unit(camera, graded(:broken)))
-    expect run_plan().int_at("borrowings.0.donor_id") == 2 and routing(1) == "restock 100.00"
-    steps()
-  })
+// Returns the id of another product that comes with a charger.
+fn new_drill() -> Int {
+  new_product(1, Listing { sku: "drill", accessories: ["bit", "charger"] })
 }
-
-fn missing(reply: Reply) -> Text { reply.json_at("condition.missing") }
 
 test "a donor that's corrected to a radio lacks no charger, and its loan stays listed" {
   with_lent_charger(() => {
@@ -193,6 +183,7 @@ test "a donor that's corrected to a radio lacks no charger, and its loan stays l
 
 test "no correction brings back a lent charger, or lets it be lent again" {
   with_lent_charger(() => {
+    drill = new_drill()
     if each(false, true) { expect missing(correct(2, radio)) == "[]" }
     expect missing(correct(2, drill, ["bit"])) == `["bit","charger"]`
     expect manager()
@@ -237,6 +228,7 @@ test "a radio with an unsafe donor's charger is recalled, and is complete withou
 
 test "no correction ends a recall, or lets a recalled charger complete a unit" {
   with_lent_charger(() => {
+    drill = new_drill()
     _ = regrade(2, unsafe(:broken))
     if each(false, true) { expect missing(correct(1, radio)) == "[]" }
     expect missing(correct(1, drill)) == `["charger"]`
@@ -253,10 +245,6 @@ test "no correction ends a recall, or lets a recalled charger complete a unit" {
 
 // ## Voided loans
 
-fn lacks_charger(stage: Str) -> Bool {
-  show(1).text_at("stage") == stage and missing(show(1)) == `["charger"]`
-}
-
 fn last_event(id: Int) -> Text {
   manager().get("/units/{id}/history").json_at("items.{event_types(id).size - 1}.event")
 }
@@ -266,7 +254,7 @@ fn voided_count(id: Int) -> Int { event_types(id).count(type => type == "loan_vo
 test "a camera whose donor was really a radio lacks its charger, and isn't recalled" {
   with_lent_charger(() => {
     _ = correct(2, radio)
-    expect lacks_charger("waiting") and show(1).json_at("first_expected") == "100.00"
+    expect lacks_charger(1, "waiting") and show(1).json_at("first_expected") == "100.00"
     expect event_types(1) == ["received", "routed", "borrowed", "loan_voided"]
     expect last_event(1) == `{"type":"loan_voided","accessory":"charger","donor_id":2}`
     expect manager().get("/borrowings").int_at("items.size") == 1
@@ -277,7 +265,7 @@ test "a camera whose donor was really a radio lacks its charger, and isn't recal
     _ = (regrade(1, graded(:like_new)), run_plan())
     expect routing(1) == "restock 100.00"
     _ = regrade(2, unsafe(:broken))
-    expect lacks_charger("recalled")
+    expect lacks_charger(1, "recalled")
   })
 }
 
@@ -303,7 +291,7 @@ test "only the latest loan of an accessory is voided" {
     expect routing(1) == "restock 100.00" and missing(show(1)) == "[]"
 
     _ = correct(3, radio)
-    expect lacks_charger("waiting") and voided_count(1) == 1
+    expect lacks_charger(1, "waiting") and voided_count(1) == 1
     expect last_event(1) == `{"type":"loan_voided","accessory":"charger","donor_id":3}`
   })
 }
@@ -382,7 +370,7 @@ test "of a correction and a shipment that arrive at once, just one is saved" {
       else => manager().post("/units/1/shipment", "").status()
     }))
 
-    saved = (show(1).int_at("product_id"), manager().get("/allowances/1").json_at("used"))
+    saved = (show(1).int_at("product_id"), credit_used())
     if statuses[0] == 200 {
       expect statuses[1] == 409 and saved == (radio, "0.00")
     } else {

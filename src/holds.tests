@@ -1,11 +1,9 @@
 // How long a unit may be held, with README.md's camera.
 import keys
 import server/scenarios
+import ./cameras { with_readme_camera }
 import ./sample { faulty, graded }
-import ./scene {
-  manager, new_unit, recover, regrade, routing, run_plan, set_bench, set_date, show,
-  with_readme_camera,
-}
+import ./scene { manager, new_unit, recover, regrade, routing, run_plan, set_bench, set_date, show }
 
 with scenarios
 with Keys, keys.KeyChecks = scene.fake_keys()
@@ -24,7 +22,7 @@ fn plan_on(dates: [Str]) {
 
 // Unit 1 takes the shelf's one slot on 2027-01-04. Unit 2 is held, and planned each week of
 // January.
-fn with_full_shelf(steps: fn()) {
+fn with_hold_through_january(steps: fn()) {
   with_readme_camera(1, () => {
     _ = (new_unit(1, graded(:like_new)), new_unit(1, graded(:used)))
     plan_on(["2027-01-04", "2027-01-11", "2027-01-18", "2027-01-25"])
@@ -33,7 +31,7 @@ fn with_full_shelf(steps: fn()) {
 }
 
 test "a unit behind a shelf that doesn't sell is cleared after eight weeks" {
-  with_full_shelf(() => {
+  with_hold_through_january(() => {
     plan_on(["2027-02-01", "2027-02-08", "2027-02-15", "2027-02-22"])
     expect routing(2) == "hold_for_shelf 62.67" and show(2).text_at("week") == "2027-03-01"
     plan_on(["2027-03-01"])
@@ -43,7 +41,7 @@ test "a unit behind a shelf that doesn't sell is cleared after eight weeks" {
 }
 
 test "a hold limit outlasts a withdrawal, and the unit can still be restocked on that day" {
-  with_full_shelf(() => {
+  with_hold_through_january(() => {
     plan_on(["2027-02-01"])
     expect hold_limit(2) == "2027-03-01"
     set_date("2027-02-03")

@@ -5,12 +5,15 @@ import tasks
 import server/db { Db }
 import server/scenarios { Reply }
 import server/test_db
+import ./cameras {
+  credit_used, hours_used, with_camera_and_radio, with_contested_allowance, with_contested_bench,
+  with_readme_camera,
+}
 import ./prices { Prices }
 import ./sample { faulty, graded }
 import ./scene {
-  event_types, hours_used, is_conflict, manager, new_allowance, new_inspector, new_unit, routing,
-  run_plan, set_bench, set_date, show, start_work, with_camera_and_radio, with_contested_allowance,
-  with_contested_bench, with_readme_camera,
+  event_types, is_conflict, manager, new_allowance, new_inspector, new_unit, routing, run_plan,
+  set_bench, set_date, show, start_work,
 }
 
 with scenarios
@@ -34,7 +37,6 @@ fn decisions(reply: Reply) -> List<Text> {
 }
 
 fn gain(reply: Reply) -> Text { reply.json_at("gain") }
-fn credit_used() -> Text { manager().get("/allowances/1").json_at("used") }
 
 test "a replan gives an allowance to a later unit that gains more by it" {
   with_contested_allowance(() => {

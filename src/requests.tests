@@ -1,7 +1,8 @@
 import keys
 import server/scenarios { Reply, anonymous }
+import ./cameras { with_contested_allowance }
 import ./sample
-import ./scene { manager, new_inspector, routing, show, with_contested_allowance }
+import ./scene { manager, new_inspector, routing, show }
 
 with scenarios
 with Keys, keys.KeyChecks = scene.fake_keys()

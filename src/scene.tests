@@ -1,5 +1,6 @@
-// Helpers for the tests that run the real server beside an empty database. A scene's clock starts
-// on Monday 2027-03-01.
+// Helpers for the tests that run the real server beside an empty database. `with_server` starts its
+// clock on Monday 2027-03-01, and a product is sample.tests's camera unless a test says otherwise.
+// The scenes in cameras.tests start on 2027-01-04 instead, with README.md's camera.
 import json
 import keys { FakeKeys }
 import time { Date }
@@ -7,9 +8,8 @@ import server/db { Schema }
 import server/scenarios { Reply, TestClient, as_user, kill, move_clock, start, wait }
 import server/test_db
 import ./database
-import ./fields { Accessories, Budget, Count, Hours, Money }
+import ./fields { Accessories, Budget, Hours, Money }
 import ./main
-import ./prices { Prices }
 import ./sample { Listing, faulty, graded, unsafe }
 import ./unit { Condition, Reason }
 
@@ -53,41 +53,6 @@ pub fn product_json(vendor_id: Int, listing: Listing) -> Text {
 
 pub fn new_product(vendor_id: Int, listing: Listing = Listing {}) -> Int {
   manager().post("/products", product_json(vendor_id, listing)).int_at("id")
-}
-
-// Starts on Monday 2027-01-04, with README.md's camera as product 1.
-pub fn with_readme_camera(shelf_slots: Count, scene: fn()) {
-  with_server(() => {
-    set_date("2027-01-04")
-    prices = Prices { ..sample.usual_prices, weekly_drop_percent: 3 }
-    expect new_product(new_vendor(), Listing { accessories: ["charger"], shelf_slots, prices }) == 1
-    scene()
-  })
-}
-
-// Likewise, with Bolt's radio as product 2.
-pub fn with_camera_and_radio(steps: fn()) {
-  with_readme_camera(2, () => {
-    prices = Prices {
-      restock_like_new: 60,
-      restock_used: 50,
-      clearance_like_new: 24,
-      clearance_used: 18,
-      clearance_faulty: 6,
-      weekly_drop_percent: 3,
-    }
-
-    listing = Listing {
-      sku: "radio",
-      accessories: ["antenna"],
-      vendor_credit: 20,
-      shelf_slots: 1,
-      prices,
-    }
-
-    expect new_product(new_vendor("Bolt"), listing) == 2
-    steps()
-  })
 }
 
 pub fn set_date(text: Str) {
@@ -177,35 +142,17 @@ pub fn destination(id: Int) -> Text {
 
 pub fn routing(id: Int) -> Text { "{destination(id)} {show(id).json_at("expected")}" }
 
+pub fn missing(unit: Reply) -> Text { unit.json_at("condition.missing") }
+
+pub fn lacks_charger(id: Int, stage: Str) -> Bool {
+  shown = show(id)
+  shown.text_at("stage") == stage and missing(shown) == `["charger"]`
+}
+
 pub fn recover(id: Int, amount: Money) -> Reply {
   manager().put("/units/{id}/recovery", json.object().put("amount", amount).finish())
 }
 
 pub fn start_work(id: Int, place: Str, client: TestClient = manager()) -> Reply {
   client.post("/units/{id}/start", json.object().put("destination", place).finish())
-}
-
-// With README.md's camera, unit 1 takes all of allowance 1, which ends on 2027-01-08. Unit 2 then
-// arrives, and has no other use.
-pub fn with_contested_allowance(steps: fn()) {
-  with_readme_camera(2, () => {
-    _ = (new_allowance(1, 50, "2027-01-08"), new_unit(1, graded(:used, ["charger"])), run_plan())
-    expect routing(1) == "vendor 50.00" and new_unit(1, graded(:broken, ["charger"])) == 2
-    steps()
-  })
-}
-
-// Likewise, unit 1 takes both of this week's bench hours. Units 2 and 3 then need one each.
-pub fn with_contested_bench(steps: fn()) {
-  with_readme_camera(2, () => {
-    _ = (set_bench("2027-01-04", 2), new_unit(1, faulty(2)), run_plan())
-    expect routing(1) == "repair 77.60"
-    for _ in 0..2 { _ = new_unit(1, faulty(1)) }
-    steps()
-  })
-}
-
-// Of that week.
-pub fn hours_used() -> Text {
-  manager().get("/bench?from=2027-01-04").json_at("items.0.used")
 }

@@ -2,11 +2,13 @@
 import json { Json }
 import keys
 import server/scenarios
+import ./cameras {
+  credit_used, hours_used, with_contested_allowance, with_contested_bench, with_readme_camera,
+}
 import ./sample { faulty, graded }
 import ./scene {
-  event_types, hours_used, is_conflict, manager, new_allowance, new_inspector, new_unit, set_bench,
-  recover, regrade, routing, run_plan, set_date, show, start_work, with_contested_allowance,
-  with_contested_bench,
+  event_types, is_conflict, manager, new_allowance, new_inspector, new_unit, recover, regrade,
+  routing, run_plan, set_bench, set_date, show, start_work,
 }
 
 with scenarios
@@ -79,7 +81,7 @@ test "a started return that's withdrawn or regraded frees its credit, and is no 
     }
 
     expect reply.text_at("stage") == "waiting" and listed("started=true").is_empty()
-    expect manager().get("/allowances/1").json_at("used") == "0.00"
+    expect credit_used() == "0.00"
   })
 }
 
@@ -112,7 +114,7 @@ test "a started repair doesn't lapse, and its hours are spent once, however it l
 }
 
 test "a repair that was started in an earlier week still has shelf room left for it" {
-  scene.with_readme_camera(1, () => {
+  with_readme_camera(1, () => {
     _ = manager().patch("/products/1", `{"weekly_sales":0}`)
     _ = (set_bench("2027-01-04", 1), new_unit(1, faulty(1)), run_plan(), start_work(1, "repair"))
     set_date("2027-01-11")
