@@ -24,33 +24,8 @@ fn refusal_of(statement: sql.Statement) -> Text {
   "it was saved"
 }
 
-test "the database itself refuses a write that breaks a rule" {
-  with_server(() => {
-    expect stock_center("cam") == [1, 2, 3, 4]
-    _ = (run_plan(), manager().post("/units/1/shipment", ""))
-
-    expect refusal_of("update unit set is_unsafe = true where id = 4")
-      .contains("unsafe_is_not_for_sale")
-    expect refusal_of("update unit set is_unsafe = false where id = 1")
-      .contains("unsafe_stays_unsafe")
-    expect refusal_of("update unit set expected = 50.01 where id = 1")
-      .contains("returns_fit_allowance")
-    expect refusal_of("update allowance set amount = 49.99").contains("returns_fit_allowance")
-    expect refusal_of("update unit set shipped_on = '2027-03-06' where id = 1")
-      .contains("returns_ship_in_time")
-    expect refusal_of("update unit set repair_hours = 1.01 where id = 2")
-      .contains("repairs_fit_bench")
-    expect refusal_of("update bench_week set spent_hours = 0.01").contains("repairs_fit_bench")
-    expect refusal_of("""
-      insert into borrowing (accessory, donor_id, recipient_id, at) values ('cable', 3, 2, now())
-      """)
-      .contains("lent_once")
-    expect refusal_of("""
-      insert into borrowing (accessory, donor_id, recipient_id, at) values ('charger', 3, 2, now())
-      """)
-      .contains("lent_accessory_is_removed")
-  })
-}
+fn breaks(rule: Str, statement: sql.Statement) -> Bool { refusal_of(statement).contains(rule) }
+fn is_saved(statement: sql.Statement) -> Bool { refusal_of(statement) == "it was saved" }
 
 // Units 1 to 4 are routed to the vendor, the bench, scrap and the shelf. Unit 5 works, and waits.
 fn with_planned_center(steps: fn()) {
@@ -61,8 +36,31 @@ fn with_planned_center(steps: fn()) {
   })
 }
 
-fn breaks(rule: Str, statement: sql.Statement) -> Bool { refusal_of(statement).contains(rule) }
-fn is_saved(statement: sql.Statement) -> Bool { refusal_of(statement) == "it was saved" }
+test "the database itself refuses a write that breaks a rule" {
+  with_planned_center(() => {
+    _ = manager().post("/units/1/shipment", "")
+
+    expect breaks("unsafe_is_not_for_sale", "update unit set is_unsafe = true where id = 4")
+    expect breaks("unsafe_stays_unsafe", "update unit set is_unsafe = false where id = 1")
+    expect breaks("returns_fit_allowance", "update unit set expected = 50.01 where id = 1")
+    expect breaks("returns_fit_allowance", "update allowance set amount = 49.99")
+    expect breaks("returns_ship_in_time", "update unit set shipped_on = '2027-03-06' where id = 1")
+    expect breaks("repairs_fit_bench", "update unit set repair_hours = 1.01 where id = 2")
+    expect breaks("repairs_fit_bench", "update bench_week set spent_hours = 0.01")
+    expect breaks(
+      "lent_once",
+      """
+        insert into borrowing (accessory, donor_id, recipient_id, at) values ('cable', 3, 2, now())
+        """,
+    )
+    expect breaks(
+      "lent_accessory_is_removed",
+      """
+        insert into borrowing (accessory, donor_id, recipient_id, at) values ('charger', 3, 2, now())
+        """,
+    )
+  })
+}
 
 test "the database counts every return, against its own vendor and at its product's credit" {
   with_planned_center(() => {
@@ -342,6 +340,8 @@ test "two writers that don't take the center's lock can't both have the last slo
   })
 }
 
+// ## Data that older builds wrote
+
 test "the database keeps no token for the first manager, even one that an older build issued" {
   older = Migrations.steps[..3]  // These end with the accounts' table.
   issued: Sql = "update account set token_hash = sha256('old') where id = 1"
@@ -351,8 +351,10 @@ test "the database keeps no token for the first manager, even one that an older 
   })
 }
 
-// These are the migrations from before recalls reached accessories, and holds had limits.
-const older_step_count = 40
+// Starts on what was saved before recalls reached accessories, and before holds had limits.
+fn with_older_data(inserts: [Sql], steps: fn()) {
+  test_db.run(main.main, Migrations.steps[..40], inserts: inserts, steps)
+}
 
 const older_camera: Sql = """
   insert into vendor (name) values ('Acme');
@@ -375,8 +377,7 @@ const older_recall: Sql = """
   """
 
 test "an older build's recall is listed, and its unit is left as it is" {
-  older = Migrations.steps[..older_step_count]
-  test_db.run(main.main, older, inserts: [older_camera, older_recall], () => {
+  with_older_data([older_camera, older_recall], () => {
     expect manager().get("/recalls").int_at("items.0.recipient_id") == 1
     expect regrade(2, sample.unsafe(:broken)).status() == 200
     expect scene.show(1).text_at("stage") == "recalled"
@@ -385,20 +386,18 @@ test "an older build's recall is listed, and its unit is left as it is" {
 }
 
 test "an older build's recall also lasts until an inspection finds the charger gone" {
-  older = Migrations.steps[..older_step_count]
-  test_db.run(main.main, older, inserts: [older_camera, older_recall], () => {
+  with_older_data([older_camera, older_recall], () => {
     expect regrade(1, graded(:used)).text_at("stage") == "recalled"
     expect regrade(1, graded(:used, ["charger"])).text_at("stage") == "waiting"
   })
 }
 
 test "an older build's recall outlasts a correction, and so does its loan" {
-  older = Migrations.steps[..older_step_count]
   drill: Sql = """
     insert into product values
       (2, 'drill', 'Drill', array['charger'], 1, 50, 1, 1, 100, 80, 40, 30, 10, 10, '2027-03-01')
     """
-  test_db.run(main.main, older, inserts: [older_camera, drill, older_recall], () => {
+  with_older_data([older_camera, drill, older_recall], () => {
     expect scene.correct(1, 2).text_at("stage") == "recalled"
     expect scene.correct(2, 2).json_at("condition.missing") == `["charger"]`
   })
@@ -414,8 +413,7 @@ const older_hold: Sql = """
   """
 
 test "an older build's hold has no limit until the next plan, even if that only keeps it" {
-  older = Migrations.steps[..older_step_count]
-  test_db.run(main.main, older, inserts: [older_camera, older_hold], () => {
+  with_older_data([older_camera, older_hold], () => {
     expect not scene.show(1).contains("hold_limit")
     expect run_plan().text_at("decisions.0.week") == "2027-03-08"
     expect scene.show(1).text_at("hold_limit") == "2027-04-26"
@@ -431,8 +429,7 @@ const older_return: Sql = """
   """
 
 test "an older build's return isn't started, so a replan can move it" {
-  older = Migrations.steps[..older_step_count]
-  test_db.run(main.main, older, inserts: [older_camera, older_return], () => {
+  with_older_data([older_camera, older_return], () => {
     expect manager().get("/units?started=false").int_at("items.size") == 2
     expect manager().post("/replans", "").text_at("decisions.1.was.destination") == "vendor"
   })

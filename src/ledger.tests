@@ -2,7 +2,7 @@ import ./access { Units, Vendors }
 import ./fields { Hours }
 import ./sample { Center, Listing, faulty, graded }
 
-const monday = Date { year: 2027, month: 3, day: 1 }
+const monday = sample.today
 const wednesday = Date { year: 2027, month: 3, day: 3 }
 
 // Earlier plans have left 100 of the first allowance, 3 bench hours and 2 slots. The second

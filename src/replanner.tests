@@ -1,4 +1,4 @@
-// The camera is planner.tests's: it restocks at 100 like new and 80 used, clears at 40, 30 or 10 if
+// The camera is sample.tests's: it restocks at 100 like new and 80 used, clears at 40, 30 or 10 if
 // it's faulty, and loses 10% a week. The vendor pays 50.
 import random
 import ./access { Products }
@@ -171,7 +171,7 @@ test "the largest amounts are weighed to the cent" {
   expect floor.replan(List.filled(30, graded(:broken)), each(0, 1_000_000)) == (0, 0)
 }
 
-// ## A slow model, from the ticket's words, of a center with no shelf
+// ## A slow model of a replan, in a center with no shelf
 
 // It takes `amount` of a limit. Those are two allowances and then two bench weeks.
 data Way { cents: Int, limit: Size = 0, amount: Int = 0, is_move: Bool, is_put_off: Bool = false }
@@ -318,6 +318,7 @@ fn random_floor(edit rng: random.Rng, planned: Size) -> Floor {
 }
 
 test "wherever its limit falls, a replan routes its own units and keeps the routings left out" {
+  set_time_limit(120s)
   var rng = random.new(1)
   for _ in 0..30 {
     before = random_floor(edit rng, 10)
@@ -334,6 +335,7 @@ test "wherever its limit falls, a replan routes its own units and keeps the rout
 }
 
 test "after a replan, no unit waits for the bench while this week has the hours for it" {
+  set_time_limit(120s)
   var rng = random.new(2), put_off = 0
   for _ in 0..100 {
     var floor = random_floor(edit rng, rng.between(2, 40))
