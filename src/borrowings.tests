@@ -1,8 +1,8 @@
 import keys
 import tasks
 import server/scenarios { Reply }
-import ./cameras { with_lent_charger, with_readme_camera }
-import ./sample { Listing, graded, unsafe }
+import ./cameras { hours_used, with_charger_lent_for_repair, with_lent_charger, with_readme_camera }
+import ./sample { Listing, faulty, graded, unsafe }
 import ./scene {
   destination, event_types, is_conflict, lacks_charger, manager, missing, new_product, new_unit,
   new_vendor, recover, regrade, routing, run_plan, show, with_server,
@@ -119,6 +119,32 @@ test "a recall lasts until an inspection finds the charger gone" {
     expect lacks_charger(1, "waiting")
     _ = run_plan()
     expect routing(1) == "clearance 30.00"
+  })
+}
+
+test "a charger that's found in the box after its recall has ended doesn't recall the unit again" {
+  with_lent_charger(() => {
+    _ = (regrade(2, unsafe(:broken)), end_recall(), run_plan())
+    expect routing(1) == "clearance 40.00"
+
+    expect regrade(1, graded(:like_new)).status() == 200
+    expect routing(1) == "clearance 40.00" and lacks_charger(1, "routed")
+    expect event_types(1).last() == "inspected"
+    expect manager().get("/recalls").json_at("items")
+      == "[{borrowing_with(`"recipient_stage":"routed","recipient_destination":"clearance"`)}]"
+  })
+}
+
+test "a recall spends a repair's hours, even if it wasn't started" {
+  with_charger_lent_for_repair("2027-01-04", () => {
+    expect routing(1) == "repair 77.60"
+    _ = regrade(2, unsafe(:broken))
+    expect show(1).text_at("stage") == "recalled"
+
+    _ = regrade(1, faulty(2, ["charger"]))
+    expect hours_used() == "2.00"
+    _ = run_plan()
+    expect routing(1) == "clearance 10.00"
   })
 }
 

@@ -58,6 +58,17 @@ pub fn with_lent_charger(steps: fn()) {
   })
 }
 
+// That week has 2 bench hours. Unit 1 needs them both, and a plan has given it the charger of unit
+// 2, which is broken.
+pub fn with_charger_lent_for_repair(week: Str, steps: fn()) {
+  with_camera_and_radio(() => {
+    _ = (new_unit(camera, faulty(2, ["charger"])), new_unit(camera, graded(:broken)))
+    _ = (set_bench(week, 2), run_plan())
+    expect missing(show(1)) == "[]" and missing(show(2)) == `["charger"]`
+    steps()
+  })
+}
+
 // Unit 1 takes all of allowance 1, which ends on 2027-01-08. Unit 2 then arrives, and has no other
 // use.
 pub fn with_contested_allowance(steps: fn()) {

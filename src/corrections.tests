@@ -3,7 +3,8 @@ import keys
 import tasks
 import server/scenarios
 import ./cameras {
-  camera, credit_used, hours_used, radio, with_camera_and_radio, with_lent_charger,
+  camera, credit_used, hours_used, radio, with_camera_and_radio, with_charger_lent_for_repair,
+  with_lent_charger,
 }
 import ./sample { Listing, faulty, graded, unsafe }
 import ./scene {
@@ -312,6 +313,49 @@ test "a correction between two products that have no charger voids nothing" {
     _ = (correct(2, radio), regrade(1, graded(:like_new)), run_plan())
     expect correct(2, lamp).status() == 200
     expect routing(1) == "restock 100.00" and voided_count(1) == 1
+  })
+}
+
+test "a loan is voided again if its donor is corrected back, and then to a radio once more" {
+  with_lent_charger(() => {
+    _ = (correct(2, radio), correct(2, camera))
+    expect lacks_charger(1, "waiting") and lacks_charger(2, "waiting")
+    _ = (regrade(1, graded(:like_new)), run_plan())
+    expect routing(1) == "restock 100.00"
+
+    _ = correct(2, radio)
+    expect lacks_charger(1, "waiting") and voided_count(1) == 2
+  })
+}
+
+test "a started return whose loan is voided frees its credit, and is no longer started" {
+  with_lent_charger(() => {
+    _ = (regrade(1, graded(:broken)), new_allowance(1, 50, "2027-01-08"), run_plan())
+    expect routing(1) == "vendor 50.00" and start_work(1, "vendor").status() == 200
+
+    _ = correct(2, radio)
+    expect lacks_charger(1, "waiting") and not show(1).contains("started_on")
+    expect credit_used() == "0.00"
+  })
+}
+
+test "a held unit whose loan is voided keeps its hold limit, and what was first expected" {
+  with_charger_lent_for_repair("2027-01-11", () => {
+    expect routing(1) == "hold_for_bench 75.27"
+    _ = correct(2, radio)
+    expect lacks_charger(1, "waiting") and show(1).text_at("hold_limit") == "2027-03-01"
+    _ = run_plan()
+    expect routing(1) == "hold_for_bench 28.22" and show(1).json_at("first_expected") == "75.27"
+  })
+}
+
+test "a repair that isn't started can have its hours again, once its loan is voided" {
+  with_charger_lent_for_repair("2027-01-04", () => {
+    expect routing(1) == "repair 77.60"
+    _ = correct(2, radio)
+    expect hours_used() == "0.00"
+    _ = run_plan()
+    expect routing(1) == "repair 29.10" and lacks_charger(1, "routed")
   })
 }
 

@@ -1,6 +1,6 @@
 import keys
 import server/scenarios { Reply, anonymous }
-import ./cameras { with_contested_allowance }
+import ./cameras { with_camera_and_radio, with_contested_allowance }
 import ./sample
 import ./scene { manager, new_inspector, routing, show }
 
@@ -32,6 +32,18 @@ test "a misplaced min_gain or filter is refused, and changes nothing" {
     expect manager().get("/units?stage=waiting&limit=1").status() == 200
     reply = manager().post("/replans?min_gain=1000", `{}`)
     expect reply.status() == 200 and reply.json_at("gain") == "0.00" and routing(2) == "scrap 0.00"
+  })
+}
+
+test "the first unknown name is refused, the query's before the body's, before anything is found" {
+  with_camera_and_radio(() => {
+    _ = scene.new_unit(1, sample.graded(:used))
+    listed = manager().post("/plans", "[]")
+    expect listed.status() == 400 and listed.text_at("code") == "unexpected_body"
+    expect is_unknown(manager().post("/plans", `{"a": 1}`), "a")
+    expect is_unknown(manager().post("/plans?b=1&c=1", `{"a": 1}`), "b")
+    expect is_unknown(manager().get("/units/99?b=1"), "b")
+    expect show(1).text_at("stage") == "waiting"
   })
 }
 
