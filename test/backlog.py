@@ -8,55 +8,44 @@ Then every donor is marked unsafe. Last, the units that have lent or borrowed ar
 a plan.
 """
 import collections
-import datetime
 import random
 
+from center import (
+    ACCESSORIES, PLAN_SIZE, add_allowance, add_product, add_vendor, faulty, graded, new_unit, receive, set_bench)
 from harness import call, list_all, timed, with_servers
 
-PLAN_SIZE, UNITS, MARKED, PRODUCTS = 5000, 5200, 10, 40
-ACCESSORIES = [f"part-{n}" for n in range(20)]
+UNITS, MARKED, PRODUCTS = 5200, 10, 40
 BENCH_HOURS, ALLOWANCE, SHELF_SLOTS = 300, 20000, 15
 
 
 def set_up(rng, pool):
-    today = datetime.datetime.now(datetime.timezone.utc).date()
-    for week in range(1, 10):
-        monday = today + datetime.timedelta(days=7 * week - today.weekday())
-        call("PUT", f"/bench/{monday}", {"hours": BENCH_HOURS})
-    call("PUT", f"/bench/{today - datetime.timedelta(days=today.weekday())}", {"hours": BENCH_HOURS})
-
-    vendors = [call("POST", "/vendors", {"name": f"vendor {n}"})["id"] for n in range(3)]
+    set_bench(range(10), BENCH_HOURS)
+    vendors = [add_vendor(f"vendor {n}") for n in range(3)]
     for vendor in vendors:
-        deadline = str(today + datetime.timedelta(days=30))
-        call("POST", "/allowances", {"vendor_id": vendor, "amount": ALLOWANCE, "deadline": deadline})
+        add_allowance(ALLOWANCE, vendor)
 
     products = []
     for n in range(PRODUCTS):
         price = rng.randrange(50, 500)
-        products.append(call("POST", "/products", {
-            "sku": f"sku-{n}", "name": "A product", "accessories": ACCESSORIES,
-            "vendor_id": rng.choice(vendors), "vendor_credit": price // 3,
-            "shelf_slots": SHELF_SLOTS, "weekly_sales": 5,
-            "prices": {
+        products.append(add_product(
+            f"sku-{n}", vendor_id=rng.choice(vendors), vendor_credit=price // 3, shelf_slots=SHELF_SLOTS,
+            prices={
                 "restock_like_new": price, "restock_used": price * 4 // 5,
                 "clearance_like_new": price // 3, "clearance_used": price // 4,
                 "clearance_faulty": price // 20, "weekly_drop_percent": rng.randrange(4),
             },
-        })["id"])
+        ))
 
-    units = [{
-        "product_id": rng.choice(products),
-        "reason": rng.choice(["defective", "changed_mind"]),
-        "condition": {
-            "grade": "faulty", "is_unsafe": False, "repair_hours": rng.randrange(1, 17) / 4,
-            "missing": rng.sample(ACCESSORIES, rng.randrange(6)),
-        },
-    } for _ in range(UNITS)]
+    units = [new_unit(
+        product_id=rng.choice(products),
+        reason=rng.choice(["defective", "changed_mind"]),
+        condition=faulty(rng.randrange(1, 17) / 4, rng.sample(ACCESSORIES, rng.randrange(6))),
+    ) for _ in range(UNITS)]
 
     # These are to be marked unsafe. They can't lend or borrow, so that leaves their accessories alone.
     for unit in units[:MARKED]:
-        unit["condition"] = {"grade": "like_new", "is_unsafe": False, "missing": []}
-    return list(pool.map(lambda unit: call("POST", "/units", unit), units))
+        unit["condition"] = graded("like_new")
+    return receive(pool, units)
 
 
 def check_rules(received, marked):
@@ -99,7 +88,7 @@ def recall_everything(pool):
     disposed = set(donors[::2])
     list(pool.map(lambda id: call("PUT", f"/units/{id}/recovery", {"amount": 0}), disposed))
 
-    unsafe = {"grade": "broken", "is_unsafe": True, "missing": []}
+    unsafe = {**graded("broken"), "is_unsafe": True}
     timed(f"marking {len(donors)} donors", lambda: list(pool.map(
         lambda id: call("POST", f"/units/{id}/inspections", unsafe, id % 2), donors)))
 
@@ -119,7 +108,7 @@ def correct_traders(pool):
     accessories = ACCESSORIES[:10] + extras
     like = call("GET", "/products/1")
     terms = {key: like[key] for key in ("name", "vendor_id", "vendor_credit", "shelf_slots", "weekly_sales", "prices")}
-    product = call("POST", "/products", {**terms, "sku": "right", "accessories": accessories})["id"]
+    product = add_product("right", accessories=accessories, **terms)
 
     traders = [
         unit for unit in list_all("/units") if (unit["lent"] or unit["borrowed"]) and unit["stage"] != "settled"]

@@ -4,44 +4,28 @@
 These units are the costliest to weigh, as in allowances.py. The slowest replan is one whose units
 are nearly all the plan's own, since it searches them twice.
 """
-import datetime
 import random
 
+from center import (
+    ACCESSORIES, PLAN_SIZE, PRICES, add_allowance, add_product, add_vendor, faulty, graded, new_unit, receive,
+    set_bench)
 from harness import call, list_all, timed, with_servers
 
-PLAN_SIZE, EARLY, LATE, ALLOWANCES, MIN_GAIN = 5000, 200, 2000, 50, 1
-ACCESSORIES = [f"part-{n}" for n in range(20)]
-TODAY = datetime.datetime.now(datetime.timezone.utc).date()
+EARLY, LATE, ALLOWANCES, MIN_GAIN = 200, 2000, 50, 1
 
 
 def set_up():
-    call("POST", "/vendors", {"name": "Acme"})
+    add_vendor()
     for price in [100, 170]:
-        call("POST", "/products", {
-            "sku": f"cam-{price}", "name": "Camera", "accessories": ACCESSORIES,
-            "vendor_id": 1, "vendor_credit": price / 2, "shelf_slots": 37, "weekly_sales": 5,
-            "prices": {
-                "restock_like_new": price, "restock_used": price - 20, "clearance_like_new": 40,
-                "clearance_used": 30, "clearance_faulty": 10, "weekly_drop_percent": 2,
-            },
-        })
-    for week in range(9):
-        call("PUT", f"/bench/{TODAY + datetime.timedelta(days=7 * week - TODAY.weekday())}", {"hours": 10})
+        prices = {**PRICES, "restock_like_new": price, "restock_used": price - 20}
+        add_product(f"cam-{price}", vendor_credit=price / 2, prices=prices)
+    set_bench(range(9), 10)
     for _ in range(ALLOWANCES):
-        call("POST", "/allowances", {"vendor_id": 1, "amount": 170, "deadline": str(TODAY + datetime.timedelta(days=30))})
+        add_allowance(170)
 
 
-def receive(pool, product_id, conditions):
-    list(pool.map(lambda found: call("POST", "/units", {
-        "product_id": product_id, "reason": "defective", "condition": {"is_unsafe": False, **found},
-    }), conditions))
-
-
-def faulty(rng, count):
-    return [
-        {"grade": "faulty", "repair_hours": rng.randrange(1, 9) / 4, "missing": [rng.choice(ACCESSORIES)]}
-        for _ in range(count)
-    ]
+def repairable(rng, product_id, count):
+    return [new_unit(faulty(rng.randrange(1, 9) / 4, [rng.choice(ACCESSORIES)]), product_id) for _ in range(count)]
 
 
 def open_ids(units):
@@ -73,17 +57,17 @@ def replan():
 def run(pool):
     rng = random.Random(1)
     set_up()
-    receive(pool, 1, faulty(rng, EARLY))
+    receive(pool, repairable(rng, 1, EARLY))
     for each in call("POST", "/plans")["decisions"][::5]:
         if each["destination"] in ("repair", "vendor"):
             call("POST", f"/units/{each['unit_id']}/start", {"destination": each["destination"]})
 
-    timed("receiving", lambda: receive(pool, 2, faulty(rng, PLAN_SIZE - EARLY)))
+    timed("receiving", lambda: receive(pool, repairable(rng, 2, PLAN_SIZE - EARLY)))
     assert replan()["routings_left_out"] == 0
 
-    receive(pool, 2, [{"grade": "broken", "missing": []}] * (PLAN_SIZE - LATE))
+    receive(pool, [new_unit(graded("broken"), 2)] * (PLAN_SIZE - LATE))
     call("POST", "/plans")
-    receive(pool, 2, faulty(rng, LATE))
+    receive(pool, repairable(rng, 2, LATE))
     assert replan()["routings_left_out"] > 0
 
 
