@@ -170,7 +170,7 @@ Only the ledger gives a unit a routing or moves an accessory, which the compiler
 The database doesn't read the clock, and can't tell a finished repair from a withdrawn one. So it doesn't check that a shipping day is the real one, or that a finished or started repair's hours were added to those spent.
 
 **Only tested:** those last two, that plans and replans are good, that they and corrections are saved whole, that none holds a unit from its limit's Monday on, the forecast of shelf room, the prices and expected amounts, the history, the list of recalls, the report, roles, refusing unknown names, and saving through crashes and races.
-- src/weeks.tests works a center at random while its allowances, hours, shelves and prices change. It compares each limit's use, each expected amount and every figure of both reports with its own tallies. A repair's expected amount only has to be one that its sale could bring. Four more mixes of steps dwell on recalls, on long holds, on starts and replans, and on corrections.
+- src/weeks/mixes.tests works a center at random while its allowances, hours, shelves and prices change. It compares each limit's use, each expected amount and every figure of both reports with its own tallies. A repair's expected amount only has to be one that its sale could bring. Four more mixes of steps dwell on recalls, on long holds, on starts and replans, and on corrections.
 - The solver is a heuristic. On trial backlogs it found the best plan for up to eight units, and for 150 or more it came within 2% of the most that any plan could expect. Nothing guarantees that, and those in between may fall further short.
 - So is a replan's search, and a second replan of a large backlog may gain a little more. For up to seven units and no shelf, src/replanner.tests compares its gain and its moves with the best there are, including after prices have risen.
 - test/backlog.py runs the largest plan on two real servers at once, replans, recalls all that was lent, and then corrects the donors and recipients. test/allowances.py runs it with up to 1,200 allowances, test/replans.py runs the largest replans, and test/repairs.py replans 3,000 open repairs.
