@@ -19,7 +19,11 @@ pub fn add_routes(edit router: http.Router<Text>) {
 pub data BenchWeek is Json, Row {
   week: Date,
   hours: Hours,
-  used: Hours,  // By repairs that are booked or finished.
+
+  // By the repairs that are booked, and those whose hours were spent as they left the bench. That's
+  // any that was inspected or recalled, and a started one that was withdrawn, corrected or had a
+  // loan voided.
+  used: Hours,
 }
 
 fn all() -> Rows<BenchWeek> {
@@ -37,9 +41,11 @@ pub fn weeks_from(edit tx: Tx, first: Date, count: Int) -> List<BenchWeek> {
   tx.all<BenchWeek>("select * from {all()} bench where week >= {first} order by week limit {count}")
 }
 
-// Call this as a unit leaves the bench, so that its week isn't given those hours to book again.
-pub fn keep_hours_of(edit tx: Tx, turn: Turn, leaving: Unit) {
-  if leaving.destination != :repair { return }
+// Keeps a repair's hours counted against its week, so that they can't be booked again once the unit
+// has left the bench.
+pub fn spend_hours_of(edit tx: Tx, turn: Turn, leaving: Unit) {
+  require leaving.destination == :repair
+
   tx.must_change("""
     update {turn.bench_weeks()} set spent_hours = spent_hours + {leaving.condition.repair_hours}
     where week = {leaving.week}

@@ -1,6 +1,7 @@
 // The routes that follow a unit through the center. unit.stet has the rules for each step.
 import error
 import json { Json }
+import sql
 import server/db { Page, Tx }
 import server/http { Created }
 import server/row
@@ -16,6 +17,9 @@ import ./products { Product }
 import ./unit { Condition, Destination, Reason, Refusal, Stage, Unit, Work }
 
 pub fn add_routes(edit router: http.Router<Text>) {
+  // Every change to a unit goes through `update`, which counts a repair's hours.
+  claim never uses Tx.save except [update]
+
   router.read("GET /units", list_units)
   router.query("GET /units/:id", show_unit)
   router.change("POST /units", receive)
@@ -54,11 +58,34 @@ fn update(
   before: Unit,
   change: fn(edit Unit) -> Event? fails Refusal,
 ) -> Unit {
+  // However a started repair leaves the bench, its hours are spent.
+  claim before Tx.save<Units, sql.Everyone, Unit>(_, _, _, saved) {
+    if before.destination == :repair and before.started_on is not none {
+      saved.destination == :repair or bench.spend_hours_of(_, _, before) returned _
+    }
+  }
+
   var after = copy before
   event = change(edit after) catch refusal { fail explain(refusal) }
+  leaves_bench = before.destination == :repair and after.destination != :repair
+  if leaves_bench and are_hours_spent(before, event) { bench.spend_hours_of(edit tx, turn, before) }
+
   tx.save(turn.units(), before, after)
   if event is some(happened) { history.record(edit tx, turn, [(after.id, happened)]) }
   after
+}
+
+// Whether a repair's hours stay used when this event takes it off the bench. There are two rules.
+fn are_hours_spent(leaving: Unit, event: Event?) -> Bool {
+  match event {
+    // A repair needs no start, so its work may have been done. An inspection is how one is
+    // finished, and a recall comes at any point, without anyone having looked at the unit.
+    some(:back_from_bench(_) | :recalled) => true
+
+    // A withdrawal, a correction or a voided loan calls the repair off, so it frees the hours
+    // unless the floor has said that it began.
+    else => leaving.started_on is not none
+  }
 }
 
 fn explain(refusal: Refusal) -> error.Error {
@@ -108,7 +135,6 @@ fn inspect(worker: Worker, edit tx: Tx, id: Id<Units>, found: Condition) -> Unit
   if found.is_unsafe and not before.condition.is_unsafe { recall_recipients(edit tx, turn, before) }
 
   from_unsafe = if before.stage is :recalled { borrowings.from_unsafe(edit tx, before) } else { [] }
-  bench.keep_hours_of(edit tx, turn, before)
   update(edit tx, turn, before, after => {
     after.inspect(found, from_unsafe)
     if before.destination == :repair {
@@ -125,7 +151,6 @@ fn recall_recipients(edit tx: Tx, turn: Turn, donor: Unit) {
   for recipient_id, loans in by_recipient {
     recipient = find(edit tx, recipient_id)
     if recipient.has_left() { continue }
-    bench.keep_hours_of(edit tx, turn, recipient)
     _ = update(edit tx, turn, recipient, after => {
       after.recall(loans.map(loan => loan.accessory))
       :recalled
@@ -135,12 +160,7 @@ fn recall_recipients(edit tx: Tx, turn: Turn, donor: Unit) {
 
 data RightProduct is Json { product_id: Id<Products>, missing: Accessories }
 
-// It frees what a withdrawal would, so not a started repair's hours.
 fn correct(worker: Worker, edit tx: Tx, id: Id<Units>, right: RightProduct) -> Unit {
-  claim before Unit.correct(leaving, _, _, _) {
-    leaving.started_on is none or bench.keep_hours_of(_, _, leaving) returned _
-  }
-
   // The unit becomes the product that was asked for, with that product's accessories.
   claim before Unit.correct(_, product_id, accessories, missing) {
     missing == right.missing
@@ -154,7 +174,6 @@ fn correct(worker: Worker, edit tx: Tx, id: Id<Units>, right: RightProduct) -> U
   product = named_product(edit tx, right.product_id)
   check_accessories(product, right.missing)
 
-  if before.started_on is not none { bench.keep_hours_of(edit tx, turn, before) }
   corrected = update(edit tx, turn, before, after => {
     after.correct(product.id, product.accessories, right.missing)
     :corrected(Correction {
@@ -172,15 +191,10 @@ fn correct(worker: Worker, edit tx: Tx, id: Id<Units>, right: RightProduct) -> U
 
 // Each borrower loses its routing as on a withdrawal.
 fn void_loans(edit tx: Tx, turn: Turn, donor: Unit, names: [Accessory]) {
-  claim before Unit.void_loan(leaving, _) {
-    leaving.started_on is none or bench.keep_hours_of(_, _, leaving) returned _
-  }
-
   for loan in borrowings.latest_from(edit tx, donor) {
     if not names.has(loan.accessory) { continue }
     recipient = find(edit tx, loan.recipient_id)
     if not recipient.counts_on(loan.accessory) { continue }
-    if recipient.started_on is not none { bench.keep_hours_of(edit tx, turn, recipient) }
     _ = update(edit tx, turn, recipient, after => {
       after.void_loan(loan.accessory)
       :loan_voided(VoidedLoan { accessory: loan.accessory, donor_id: donor.id })
@@ -188,15 +202,9 @@ fn void_loans(edit tx: Tx, turn: Turn, donor: Unit, names: [Accessory]) {
   }
 }
 
-// A repair's hours are freed only if it wasn't started.
 fn withdraw(manager: Manager, edit tx: Tx, id: Id<Units>) -> Unit {
-  claim before Unit.withdraw(leaving) {
-    leaving.started_on is none or bench.keep_hours_of(_, _, leaving) returned _
-  }
-
   turn = access.take_turn(edit tx, manager.id)
   before = find(edit tx, id)
-  if before.started_on is not none { bench.keep_hours_of(edit tx, turn, before) }
   update(edit tx, turn, before, after => {
     after.withdraw()
     :withdrawn
