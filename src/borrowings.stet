@@ -80,12 +80,15 @@ pub fn latest_from(edit tx: Tx, donor: Unit) -> List<Borrowing> {
   tx.all<Borrowing>("select * from {latest()} loan where donor_id = {donor.id} order by accessory")
 }
 
-// Returns the accessories that it last borrowed from a donor that's marked unsafe.
-pub fn from_unsafe(edit tx: Tx, recipient: Unit) -> List<Accessory> {
-  tx.all<Accessory>("""
+// The oldest builds recalled a unit without filling in its `to_replace`. Returns what they left out
+// for a unit that's still recalled, which is what it last borrowed from an unsafe donor.
+pub fn legacy_recall(edit tx: Tx, recipient: Unit) -> List<Accessory> {
+  if recipient.stage is not :recalled { return [] }
+  from_unsafe = tx.all<Accessory>("""
     select accessory from {latest()} loan join {access.units()} on unit.id = loan.donor_id
     where recipient_id = {recipient.id} and is_unsafe
     """)
+  from_unsafe.filter(name => not recipient.to_replace.has(name))
 }
 
 data NewEntry is Row { borrowing: Borrowing, at: Moment }

@@ -173,7 +173,7 @@ test "a donor that's corrected to a radio lacks no charger, and its loan stays l
     loans = manager().get("/borrowings")
     reply = correct(2, radio)
     expect missing(reply) == "[]" and reply.json_at("lent") == `["charger"]`
-    expect not reply.contains("unlisted")
+    expect not reply.contains("unlisted") and not reply.contains("foreign_to_product")
     expect manager().get("/borrowings").body == loans.body
 
     expect missing(regrade(2, graded(:used))) == "[]"

@@ -418,7 +418,7 @@ pub Migrations is db.Schema {
     db_rules.drop("unit_keeps_product"),
 
     // A corrected unit can't lack what its product doesn't come with, even if it lent that or it
-    // was recalled.
+    // was recalled. `unlisted` has those names, and is a Unit's `foreign_to_product`.
     db.step(
       "add_unlisted",
       """

@@ -38,6 +38,16 @@ pub data Condition is Json, Row {
 // Whether it's fit to use, though it may lack accessories.
 pub fn Condition.works(self) -> Bool { not @is_unsafe and @grade is :like_new | :used }
 
+// A unit keeps the list in order, so that listing the same names in another order isn't a change.
+fn Condition.set_missing(edit self, names: [Accessory]) {
+  // allow(slow-guard): these are some of one product's accessories, so there are at most 20.
+  @missing = names.sorted()
+}
+
+fn Condition.add_missing(edit self, names: [Accessory]) {
+  @set_missing(@missing.filter(name => not names.has(name)) + names)
+}
+
 // A hold reserves nothing, and the next plan decides afresh.
 pub type Destination =
   | restock
@@ -107,10 +117,13 @@ pub type Unit {
   pub readonly reason: Reason,
   pub readonly received_on: Date,
   pub readonly condition: Condition,
-  pub readonly lent: List<Accessory> = [],        // Taken from it for other units.
-  pub readonly borrowed: List<Accessory> = [],    // Given to it from other units.
-  pub readonly to_replace: List<Accessory> = [],  // Recalled, and not borrowed again since.
-  pub readonly unlisted: List<Accessory> = [],    // Of those, what its product doesn't come with.
+
+  // "Accessories", below, says how these four fit together with `condition.missing`.
+  pub readonly lent: List<Accessory> = [],
+  pub readonly borrowed: List<Accessory> = [],
+  pub readonly to_replace: List<Accessory> = [],
+  pub readonly foreign_to_product: List<Accessory> = [],
+
   pub readonly stage: Stage = :waiting,
 
   // These four are its Routing, while it has one.
@@ -161,18 +174,20 @@ pub type Unit {
   // What was taken for another unit is gone from it, whatever an inspection says.
   // allow(slow-guard): each list has at most 20 accessories for each product that it has been.
   claim every name in @lent {
-    @condition.missing.has(name) or @borrowed.has(name) or @unlisted.has(name)
+    @condition.missing.has(name) or @borrowed.has(name) or @foreign_to_product.has(name)
   }
 
   // What it had from an unsafe donor doesn't complete it, whatever an inspection says.
   // allow(slow-guard): each list has at most 20 accessories for each product that it has been.
-  claim every name in @to_replace { @condition.missing.has(name) or @unlisted.has(name) }
+  claim every name in @to_replace {
+    @condition.missing.has(name) or @foreign_to_product.has(name)
+  }
 
   // Only a recall adds to those, and only borrowing another takes one off, as `lend` claims.
   claim every method except [recall] { @to_replace == old @to_replace }
 
   // It can do without a lent or recalled accessory only as a product that doesn't come with it.
-  claim every method except [correct] { @unlisted == old @unlisted }
+  claim every method except [correct] { @foreign_to_product == old @foreign_to_product }
 
   claim every method {
     if old @condition.is_unsafe { @condition.is_unsafe }
@@ -234,18 +249,14 @@ pub spec fn Unit.keeps_routing_of(self, earlier: Unit) -> Bool {
     and @condition.repair_hours == earlier.condition.repair_hours
 }
 
-spec fn Unit.has_given_up(self, name: Accessory) -> Bool {
-  @lent.has(name) and not @borrowed.has(name)
-}
-
 // A reply shows what's to be replaced only as missing.
 pub Unit is Json {
   skip to_replace
-  skip unlisted
+  skip foreign_to_product
 }
 
 pub Unit is row_ids.Searchable
-pub Unit is Row
+pub Unit is Row { foreign_to_product as "unlisted" }
 
 // A condition's only text is its accessories' names, which belong to the unit around it.
 pub Condition is row_ids.Searchable { skip missing }
@@ -255,7 +266,7 @@ pub fn Unit.new(
   product_id: Id<Products>,
   reason: Reason,
   received_on: Date,
-  take condition: Condition,
+  condition: Condition,
 ) -> Unit {
   // It waits for a plan, in just the condition that it was received in.
   claim result.stage is :waiting and result.id == id and result.product_id == product_id
@@ -266,22 +277,19 @@ pub fn Unit.new(
     result.condition.missing.has(name) == condition.missing.has(name)
   }
 
-  Unit {
-    id,
-    product_id,
-    reason,
-    received_on,
-    condition: Condition { ..condition, missing: condition.missing.sorted() },
-  }
+  var found = copy condition
+  found.set_missing(condition.missing)
+  Unit { id, product_id, reason, received_on, condition: found }
 }
 
 pub fn Unit.has_left(self) -> Bool { @stage is :shipped | :settled }
 
 // A unit loses its routing if anything about it has changed, or if it's back from the bench. One
 // that was disposed of or shipped can still be marked unsafe, since it may have lent accessories.
-// `from_unsafe` is what it last borrowed from an unsafe donor, since the oldest recalls have
-// nothing in `to_replace`.
-pub fn Unit.inspect(edit self, found: Condition, from_unsafe: [Accessory] = []) {
+//
+// A recall ends once all that's in `to_replace` is found gone. The oldest builds didn't fill that
+// in, so for one of their recalls, the caller passes what they left out as `legacy_recall`.
+pub fn Unit.inspect(edit self, found: Condition, legacy_recall: [Accessory] = []) {
   spec was_here = not (old self).has_left()
 
   // Only a sale makes it too late to mark a unit unsafe.
@@ -306,7 +314,7 @@ pub fn Unit.inspect(edit self, found: Condition, from_unsafe: [Accessory] = []) 
     every name: Accessory {
       @condition.missing.has(name)
         == (found.missing.has(name)
-          or (not @unlisted.has(name) and (@has_given_up(name) or @to_replace.has(name))))
+          or (not @foreign_to_product.has(name) and (@has_given_up(name) or @to_replace.has(name))))
     }
   }
 
@@ -317,8 +325,8 @@ pub fn Unit.inspect(edit self, found: Condition, from_unsafe: [Accessory] = []) 
 
   // It ends a recall unless it finds one of the recalled accessories in the box.
   claim (@stage is :recalled)
-    == (old @stage is :recalled and any name in @to_replace + from_unsafe {
-      not found.missing.has(name) and not @unlisted.has(name)
+    == (old @stage is :recalled and any name in @to_replace + legacy_recall {
+      not found.missing.has(name) and not @foreign_to_product.has(name)
     })
 
   // It ends a repair, whatever it finds.
@@ -331,31 +339,22 @@ pub fn Unit.inspect(edit self, found: Condition, from_unsafe: [Accessory] = []) 
     return
   }
 
-  taken = @condition.missing.filter(name => {
-    @stays_missing(name) and not @unlisted.has(name) and not found.missing.has(name)
-  })
-
-  condition = Condition {
-    ..copy found,
-    is_unsafe: found.is_unsafe or @condition.is_unsafe,
-    // allow(slow-guard): these are some of its product's accessories, so there are at most 20.
-    missing: (found.missing + taken).sorted(),
-  }
+  var condition = Condition { ..copy found, is_unsafe: found.is_unsafe or @condition.is_unsafe }
+  condition.add_missing(
+    @condition.missing.filter(name => @stays_missing(name) and not @foreign_to_product.has(name))
+  )
 
   is_back_from_bench = @destination == :repair
   if @stage is :recalled {
-    recalled = @to_replace + from_unsafe
-    if recalled.all(name => found.missing.has(name) or @unlisted.has(name)) { @stage = :waiting }
+    if @is_found_without(@to_replace, found) and @is_found_without(legacy_recall, found) {
+      @stage = :waiting
+    }
   } else if condition != @condition or is_back_from_bench {
     @clear_routing()
   }
 
   if is_back_from_bench { @hold_limit = none }
   @condition = condition
-}
-
-fn Unit.stays_missing(self, name: Accessory) -> Bool {
-  (@lent.has(name) and not @borrowed.has(name)) or @to_replace.has(name)
 }
 
 // Makes it the product that it really is. That's no inspection, so it doesn't end a recall.
@@ -401,7 +400,7 @@ pub fn Unit.correct(
   // or has it lack one that it traded as another product.
   claim if succeeds {
     every name: Accessory {
-      @unlisted.has(name)
+      @foreign_to_product.has(name)
         == (not accessories.has(name) and (@has_traded(name) or @to_replace.has(name)))
     }
   }
@@ -410,12 +409,10 @@ pub fn Unit.correct(
   if product_id == @product_id { fail Refusal.same_product }
 
   lacking = accessories.filter(name => missing.has(name) or @stays_missing(name))
-  unlisted = (@lent + @borrowed + @to_replace).filter(name => not accessories.has(name))
+  foreign_to_product = (@lent + @borrowed + @to_replace).filter(name => not accessories.has(name))
   if @stage is :routed { @clear_routing() }
-  (@product_id, @first_expected, @unlisted) = (product_id, none, unlisted)
-
-  // allow(slow-guard): there are at most 20.
-  @condition.missing = lacking.sorted()
+  (@product_id, @first_expected, @foreign_to_product) = (product_id, none, foreign_to_product)
+  @condition.set_missing(lacking)
 }
 
 // Whether a plan may give it a new routing.
@@ -507,38 +504,6 @@ pub fn Unit.withdrawn(self) -> Unit {
   waiting
 }
 
-// Sends it back to an inspector, without the accessories that it got from an unsafe donor.
-pub fn Unit.recall(edit self, names: [Accessory]) {
-  claim fails == (old @stage is :shipped | :settled)
-  claim if fails { self == old self }
-  claim if succeeds { @stage is :recalled and @destination is none }
-
-  // It lacks those that its product comes with until they're replaced, and is otherwise as it was.
-  claim if succeeds {
-    every name: Accessory {
-      @condition.missing.has(name)
-          == ((names.has(name) and not @unlisted.has(name))
-            or (old self).condition.missing.has(name))
-        and @to_replace.has(name) == (names.has(name) or (old self).to_replace.has(name))
-    }
-  }
-
-  claim @condition.grade == old @condition.grade
-    and @condition.is_unsafe == old @condition.is_unsafe
-    and @condition.repair_hours == old @condition.repair_hours
-
-  if @has_left() { fail Refusal.has_left }
-  @clear_routing()
-  @stage = :recalled
-
-  lost = names.filter(name => not @unlisted.has(name))
-  kept = @condition.missing.filter(name => not lost.has(name))
-
-  // allow(slow-guard): these are some of its product's accessories, so there are at most 20.
-  @condition.missing = (kept + lost).sorted()
-  @to_replace = @to_replace.filter(name => not names.has(name)) + names
-}
-
 fn Unit.clear_routing(edit self) {
   proved require not @has_left()
 
@@ -597,8 +562,31 @@ pub fn Unit.settle(edit self, amount: Money) {
 }
 
 // ## Accessories
+//
+// `condition.missing` is what the unit counts as lacking, and says whether it's complete. It has
+// what the last inspection or correction listed, as loans and recalls have changed that since. The
+// other four lists remember what an inspector can't see:
+// - `lent` and `borrowed` are all that plans have ever taken from it or given to it. They only
+//   grow, even if a loan is voided or recalled, so that no accessory is lent twice.
+// - `to_replace` is what it borrowed from a donor that was then marked unsafe. A name stays there
+//   after the recall has ended, until the unit borrows another.
+// - `foreign_to_product` is the names from those three that its product doesn't come with. Only a
+//   corrected unit has any, such as a radio that lent a charger while it was taken for a camera.
+//
+// What's in `to_replace`, or is `lent` and not `borrowed`, stays missing whatever an inspector
+// says. The exception is what's foreign to its product, which a unit can't lack.
 
 fn Unit.has_traded(self, name: Accessory) -> Bool { @lent.has(name) or @borrowed.has(name) }
+
+// Whether it lacks that accessory whatever an inspector says, if its product comes with one.
+fn Unit.stays_missing(self, name: Accessory) -> Bool {
+  (@lent.has(name) and not @borrowed.has(name)) or @to_replace.has(name)
+}
+
+// The claims say it in their own words, so that a slip in `stays_missing` can't change them too.
+spec fn Unit.has_given_up(self, name: Accessory) -> Bool {
+  @lent.has(name) and not @borrowed.has(name)
+}
 
 // Whether it could lend one of its product's accessories, if it were scrapped. An unsafe unit
 // can't, since the accessory may be what made it unsafe.
@@ -668,7 +656,7 @@ pub fn Unit.lend(edit self, name: Accessory, edit to: Unit) -> Bool {
   // The claims on every method only cover the donor, so these say as much of the recipient.
   claim to.keeps_routing_of(old to) and to.stage == (old to).stage and to.id == (old to).id
   claim to.hold_limit == (old to).hold_limit and to.started_on == (old to).started_on
-  claim to.unlisted == (old to).unlisted
+  claim to.foreign_to_product == (old to).foreign_to_product
   claim to.condition.is_unsafe == (old to).condition.is_unsafe
     and to.condition.grade == (old to).condition.grade
 
@@ -676,8 +664,7 @@ pub fn Unit.lend(edit self, name: Accessory, edit to: Unit) -> Bool {
   if to.product_id != @product_id or not to.is_undecided() { return false }
   if not to.condition.missing.has(name) { return false }
 
-  // allow(slow-guard): there are at most 20.
-  @condition.missing = (@condition.missing + [name]).sorted()
+  @condition.add_missing([name])
   @lent.push(name)
 
   // allow(slow-guard): there are at most 20.
@@ -692,7 +679,7 @@ pub fn Unit.counts_on(self, name: Accessory) -> Bool {
   not @has_left()
     and @borrowed.has(name)
     and not @condition.missing.has(name)
-    and not @unlisted.has(name)
+    and not @foreign_to_product.has(name)
 }
 
 // Takes back an accessory that its donor turns out not to come with. That's no recall, so an
@@ -712,7 +699,38 @@ pub fn Unit.void_loan(edit self, name: Accessory) {
     and @condition.repair_hours == old @condition.repair_hours
 
   if @stage is :routed { @clear_routing() }
+  @condition.add_missing([name])
+}
 
-  // allow(slow-guard): these are some of its product's accessories, so there are at most 20.
-  @condition.missing = (@condition.missing + [name]).sorted()
+// Sends it back to an inspector, without the accessories that it got from an unsafe donor.
+pub fn Unit.recall(edit self, names: [Accessory]) {
+  claim fails == (old @stage is :shipped | :settled)
+  claim if fails { self == old self }
+  claim if succeeds { @stage is :recalled and @destination is none }
+
+  // It lacks those that its product comes with until they're replaced, and is otherwise as it was.
+  claim if succeeds {
+    every name: Accessory {
+      @condition.missing.has(name)
+          == ((names.has(name) and not @foreign_to_product.has(name))
+            or (old self).condition.missing.has(name))
+        and @to_replace.has(name) == (names.has(name) or (old self).to_replace.has(name))
+    }
+  }
+
+  claim @condition.grade == old @condition.grade
+    and @condition.is_unsafe == old @condition.is_unsafe
+    and @condition.repair_hours == old @condition.repair_hours
+
+  if @has_left() { fail Refusal.has_left }
+  @clear_routing()
+  @stage = :recalled
+  @condition.add_missing(names.filter(name => not @foreign_to_product.has(name)))
+  @to_replace = @to_replace.filter(name => not names.has(name)) + names
+}
+
+// Whether an inspection found none of these in the box. It can't list one that's foreign to the
+// unit's product, so it needn't.
+fn Unit.is_found_without(self, names: [Accessory], found: Condition) -> Bool {
+  names.all(name => found.missing.has(name) or @foreign_to_product.has(name))
 }

@@ -134,9 +134,9 @@ fn inspect(worker: Worker, edit tx: Tx, id: Id<Units>, found: Condition) -> Unit
   check_accessories(product, found.missing)
   if found.is_unsafe and not before.condition.is_unsafe { recall_recipients(edit tx, turn, before) }
 
-  from_unsafe = if before.stage is :recalled { borrowings.from_unsafe(edit tx, before) } else { [] }
+  legacy_recall = borrowings.legacy_recall(edit tx, before)
   update(edit tx, turn, before, after => {
-    after.inspect(found, from_unsafe)
+    after.inspect(found, legacy_recall)
     if before.destination == :repair {
       :back_from_bench(after.condition)
     } else {
@@ -183,8 +183,10 @@ fn correct(worker: Worker, edit tx: Tx, id: Id<Units>, right: RightProduct) -> U
     })
   })
 
-  never_had =
-    before.lent.filter(name => corrected.unlisted.has(name) and not before.unlisted.has(name))
+  never_had = before.lent.filter(name => {
+    corrected.foreign_to_product.has(name) and not before.foreign_to_product.has(name)
+  })
+
   if not never_had.is_empty() { void_loans(edit tx, turn, corrected, never_had) }
   corrected
 }
