@@ -97,8 +97,10 @@ pub data Prospect {
   needs: List<Need> = [],      // Apart from accessories, which spares.stet works out.
   is_for_shelf: Bool = false,  // Whether it ends in restocking, for which it has to be complete.
   reluctance: Int = 0,         // Of two that earn the same, the lower is preferred.
-  penalty: Int = 0,            // What a replan holds against it, in the solver's points.
-  puts_off: Hours? = none,     // The hours of the open repair that it would put off.
+
+  // Only a replan sets these.
+  must_gain_over: Money? = none,  // It's only worth choosing for a gain of more than this.
+  puts_off: Hours? = none,        // The hours of the open repair that it would put off.
 }
 
 // A sale from the shelf, by the opening at a certain position, or else in clearance.

@@ -3,6 +3,7 @@
 import ./ledger { Ledger, Limits }
 import ./outlook { Outlook, Prospect }
 import ./problem { Problem }
+import ./scoring
 import ./spares { Borrowing, Spares }
 import ./unit { Unit }
 
@@ -91,7 +92,7 @@ fn choose(outlook: Outlook, stock: Stock) -> List<Prospect> {
   pool.add_supplies(edit supplies)
 
   menus = stock.undecided.map(returned => outlook.prospects(returned, pool.can_complete(returned)))
-  var problem = Problem {}
+  var problem = Problem { points_per_cent: scoring.plan_points_per_cent }
   for at, returned in stock.undecided {
     problem.add(menus[at], pool.kept_by(outlook, returned), pool.borrowed_by(returned))
   }

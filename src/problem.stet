@@ -1,9 +1,10 @@
 // The units' prospects in the solver's terms. It only hears of the resources that something needs.
 import ./outlook { Need, Prospect, Resource }
 import ./packing { Choice, Item, Use }
+import ./scoring
 
 pub data Problem {
-  points_per_cent: Int = 100,
+  points_per_cent: Int,
   items: List<Item> = [],
   numbers: Map<Resource, Size> = Map(),
 }
@@ -16,11 +17,18 @@ pub fn Problem.add(edit self, prospects: [Prospect], kept: [Need], borrowed: [Ne
     var uses = @uses(prospect.needs)
     if prospect.is_for_shelf { uses.extend(borrowing) }
     if prospect.routing.destination is not :scrap { uses.extend(keeping) }
-    max_idle = prospect.puts_off.map(hours => hours.units - 1) else packing.no_limit
-    choices.push(Choice { value: @score(prospect, uses.size) - prospect.penalty, uses, max_idle })
+    value = scoring.score(prospect, uses.size, @points_per_cent)
+    choices.push(Choice { value, uses, max_idle: max_idle_hours(prospect) })
   }
 
   @items.push(Item { choices })
+}
+
+// A repair may be put off only if this week is left with fewer hours than it needs. Hours are
+// counted in hundredths, so the most that may be left is one of those less.
+fn max_idle_hours(prospect: Prospect) -> Int {
+  needed = prospect.puts_off else return packing.no_limit
+  needed.units - 1
 }
 
 fn Problem.uses(edit self, needs: [Need]) -> List<Use> {
@@ -46,11 +54,4 @@ pub fn Problem.improve(self, supplies: Map<Resource, Int>, start: [Size]) -> Lis
 
 fn Problem.capacities(self, supplies: Map<Resource, Int>) -> List<Int> {
   @numbers.map((resource, _) => supplies.get(resource) else panic("each need has a supply"))
-}
-
-// A prospect's worth in points. The fraction of a cent only breaks ties, and puts scrap last.
-fn Problem.score(self, prospect: Prospect, resource_count: Size) -> Int {
-  if prospect.routing.destination is :scrap { return 0 }
-  @points_per_cent * prospect.routing.expected.units
-    + max(99 - prospect.reluctance - resource_count, 1)
 }

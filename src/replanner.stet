@@ -8,6 +8,7 @@ import ./ledger { Limits }
 import ./outlook { Need, Outlook, Prospect }
 import ./planner { Plan, Stock }
 import ./problem { Problem }
+import ./scoring
 import ./spares { Spares }
 import ./unit { Unit }
 
@@ -105,13 +106,6 @@ fn total_expected(units: [Unit]) -> Amount {
   units.sum(each => each.current_routing().expected)
 }
 
-// For up to 10,000 units, a cent outweighs all of their moves, and a move all of their other ties.
-const points_per_cent = 10_000_000_000
-const points_per_move = 1_000_000
-
-// Returns a penalty that only a gain of more than this amount makes up for.
-fn just_over(amount: Money) -> Int { points_per_cent * amount.units + points_per_move }
-
 // Returns the solver's pick for each undecided unit, and then for each open one.
 fn choose(
   outlook: Outlook,
@@ -128,7 +122,8 @@ fn choose(
     sales_after(plain, outlook, stock.at_bench + open.filter(each => each.destination == :repair))
 
   // The search starts from the plain plan, with every open routing kept.
-  var problem = Problem { points_per_cent }, menus = List<List<Prospect>>(), start = List<Size>()
+  var problem = Problem { points_per_cent: scoring.replan_points_per_cent }
+  var menus = List<List<Prospect>>(), start = List<Size>()
   for at, returned in weighed {
     var menu = outlook.prospects(returned, pool.can_complete(returned))
     if at < stock.undecided.size {
@@ -163,7 +158,7 @@ fn moves(routed: Unit, take prospects: List<Prospect>, min_gain: Money) -> List<
   routing = routed.current_routing()
   prospects.retain(prospect => not prospect.routing.is_same_place(routing))
   for edit prospect in prospects {
-    prospect.penalty = just_over(min_gain)
+    prospect.must_gain_over = min_gain
     if routing.destination is :repair and prospect.routing.destination is :hold_for_bench {
       prospect.puts_off = routed.condition.repair_hours
     }
@@ -197,7 +192,7 @@ fn sales_after(plain: Plan, outlook: Outlook, at_bench: [Unit]) -> Sales {
 
 // Returns the ways for a unit to keep its routing, with the plain plan's first. A repair has one
 // for each later sale. It expects the same by any of them, so a sale that's worse than the plain
-// plan left it has a penalty, or its place on the shelf would look free to take.
+// plan left it has to make up for the loss, or its place on the shelf would look free to take.
 fn ways_to_stay(outlook: Outlook, routed: Unit, sales: Sales, needs: [Need]) -> List<Prospect> {
   routing = routed.current_routing()
   planned = sales.get(routed.id) else return [Prospect { routing, needs }]
@@ -206,7 +201,7 @@ fn ways_to_stay(outlook: Outlook, routed: Unit, sales: Sales, needs: [Need]) -> 
     Prospect {
       routing,
       needs: needs + sale.needs,
-      penalty: if loss > 0 { just_over(loss) } else { 0 },
+      must_gain_over: if loss > 0 { loss } else { none },
     }
   })
 }
