@@ -87,20 +87,11 @@ pub fn follow(limits: Limits, outlook: Outlook, stock: Stock, take chosen: List<
 
 // Returns the solver's pick for each undecided unit.
 fn choose(outlook: Outlook, stock: Stock) -> List<Prospect> {
-  pool = Spares(outlook, stock.scrapped + stock.undecided, spares.wanted(stock.undecided))
-  var supplies = outlook.supplies()
-  pool.add_supplies(edit supplies)
-
-  menus = stock.undecided.map(returned => outlook.prospects(returned, pool.can_complete(returned)))
-  var problem = Problem { points_per_cent: scoring.plan_points_per_cent }
-  for at, returned in stock.undecided {
-    problem.add(menus[at], pool.kept_by(outlook, returned), pool.borrowed_by(returned))
-  }
-
+  var problem = Problem(outlook, stock.scrapped, stock.undecided, scoring.plan_points_per_cent)
+  for returned in stock.undecided { problem.add(returned, problem.prospects(returned)) }
   for returned in stock.at_bench {
-    problem.add(outlook.prospects_after_repair(returned), [], [])
+    problem.add_at_bench(outlook.prospects_after_repair(returned))
   }
 
-  picks = problem.solve(supplies)
-  List.filled_by(menus.size, at => copy menus[at][picks[at]])
+  problem.solve()
 }

@@ -9,7 +9,6 @@ import ./outlook { Need, Outlook, Prospect }
 import ./planner { Plan, Stock }
 import ./problem { Problem }
 import ./scoring
-import ./spares { Spares }
 import ./unit { Unit }
 
 pub data Replan {
@@ -114,38 +113,32 @@ fn choose(
   plain: Plan,
   min_gain: Money,
 ) -> List<Prospect> {
-  weighed = stock.undecided + open
-  pool = Spares(outlook, stock.scrapped + weighed, spares.wanted(weighed))
-  var supplies = outlook.supplies()
-  pool.add_supplies(edit supplies)
+  var problem =
+    Problem(outlook, stock.scrapped, stock.undecided + open, scoring.replan_points_per_cent)
   sales =
     sales_after(plain, outlook, stock.at_bench + open.filter(each => each.destination == :repair))
 
-  // The search starts from the plain plan, with every open routing kept.
-  var problem = Problem { points_per_cent: scoring.replan_points_per_cent }
-  var menus = List<List<Prospect>>(), start = List<Size>()
-  for at, returned in weighed {
-    var menu = outlook.prospects(returned, pool.can_complete(returned))
-    if at < stock.undecided.size {
-      start.push(position(menu, plain.chosen[at]))
-    } else {
-      menu = ways_to_stay(outlook, returned, sales, reserved_by(returned))
-        + moves(returned, menu, min_gain)
-      start.push(0)
-    }
+  // The search starts from the plain plan.
+  var start = List<Size>()
+  for at, returned in stock.undecided {
+    menu = problem.prospects(returned)
+    start.push(position(menu, plain.chosen[at]))
+    problem.add(returned, menu)
+  }
 
-    problem.add(menu, pool.kept_by(outlook, returned), pool.borrowed_by(returned))
-    menus.push(menu)
+  for routed in open {
+    staying = ways_to_stay(outlook, routed, sales, reserved_by(routed))
+    problem.add(routed, staying + moves(routed, problem.prospects(routed), min_gain))
   }
 
   // These are started or left out, so their hours aren't among the supplies.
-  for returned in stock.at_bench {
-    problem.add(ways_to_stay(outlook, returned, sales, needs: []), [], [])
-    start.push(0)
+  for routed in stock.at_bench {
+    problem.add_at_bench(ways_to_stay(outlook, routed, sales, needs: []))
   }
 
-  picks = problem.improve(supplies, start)
-  List.filled_by(menus.size, at => copy menus[at][picks[at]])
+  // Each of those routings starts out kept, in the first of its ways to stay.
+  start.grow_by(open.size + stock.at_bench.size, 0)
+  problem.improve(start)
 }
 
 // A prospect's reluctance may differ from the plain plan's, since more allowances now have room.
