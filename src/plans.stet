@@ -82,23 +82,34 @@ fn carry_out(manager: Manager, edit tx: Tx) -> Summary {
 
 // ## Loading
 
+// A plan, with the units that it covers as they're stored, each list in the plan's order.
 pub data Draft {
-  before: List<Unit>,  // The plan's own units as they're stored, in the order that it routes them.
-  moved: List<Unit> = [],  // Likewise, those that a replan moves, which it routes after them.
-  donors: List<Unit>,  // Likewise, its scrapped units.
+  own: List<Unit>,         // Those that any plan would take.
+  moved: List<Unit> = [],  // Those that a replan moves.
+  donors: List<Unit>,
   plan: Plan,
   unit_limit: Int,
   units_left_out: Int,
 }
 
+// What a plan does to one unit.
+data Rerouting { before: read Unit, after: read Unit, is_move: Bool }
+
+// A replan routes the units that it moves after its own.
+fn Draft.rerouting(self, at: Size) -> Rerouting {
+  after = @plan.routed[at]
+  if at < @own.size { return Rerouting { before: @own[at], after, is_move: false } }
+  Rerouting { before: @moved[at - @own.size], after, is_move: true }
+}
+
 pub fn draft(edit tx: Tx, today: Date) -> Draft {
   unit_limit = units_per_plan(allowances.most_open_on(edit tx, today))
-  before = first_to_decide(edit tx, today, unit_limit)
+  own = first_to_decide(edit tx, today, unit_limit)
   count = row.required(tx.one<Int>("select count(*) from {to_decide(today)}"))
 
-  stock = load_stock(edit tx, today, before, open: [])
-  plan = planner.plan(load_limits(edit tx, today, products_of(before)), stock)
-  Draft { unit_limit, units_left_out: count - before.size, before, donors: stock.scrapped, plan }
+  stock = load_stock(edit tx, today, own, open: [])
+  plan = planner.plan(load_limits(edit tx, today, products_of(own)), stock)
+  Draft { unit_limit, units_left_out: count - own.size, own, donors: stock.scrapped, plan }
 }
 
 pub fn products_of(units: [Unit]) -> List<Id<Products>> {
@@ -161,9 +172,8 @@ pub fn load_limits(edit tx: Tx, today: Date, product_ids: [Id<Products>]) -> Lim
 
 pub fn Draft.save(self, edit tx: Tx, turn: Turn) {
   var changed = List<Unit>(), events = List<(Id<Units>, Event)>()
-  for at, after in @plan.routed {
-    is_move = at >= @before.size
-    before = if is_move { @moved[at - @before.size] } else { @before[at] }
+  for at in 0..@plan.routed.size {
+    Rerouting { before, after, is_move } = @rerouting(at)
     if after != before { changed.push(after) }
     if after.routing() == before.routing() { continue }  // It's still on the same hold.
 
@@ -198,12 +208,12 @@ fn save_units(edit tx: Tx, turn: Turn, changed: [Unit]) {
 
 pub fn Draft.summary(self) -> Summary {
   decisions = List.filled_by(@plan.routed.size, at => {
-    routed = @plan.routed[at]
+    Rerouting { before, after, is_move } = @rerouting(at)
     Decision {
-      unit_id: routed.id,
-      product_id: routed.product_id,
-      routing: format.Flat(routed.current_routing()),
-      was: if at >= @before.size { @moved[at - @before.size].current_routing() } else { none },
+      unit_id: after.id,
+      product_id: after.product_id,
+      routing: format.Flat(after.current_routing()),
+      was: if is_move { before.current_routing() } else { none },
     }
   })
 

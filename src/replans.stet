@@ -63,13 +63,13 @@ fn redraft(edit tx: Tx, today: Date, min_gain: Money) -> Redraft {
   // The rest is loaded after this, so that the transaction is idle for only one search at a time.
   plain = plans.draft(edit tx, today)
 
-  open = first_open(edit tx, today, plain.unit_limit - plain.before.size)
+  open = first_open(edit tx, today, plain.unit_limit - plain.own.size)
   count = row.required(tx.one<Int>("select count(*) from {open_routings(today)}"))
   routings_left_out = count - open.size
   if open.is_empty() { return Redraft { draft: plain, routings_left_out } }
 
-  stock = plans.load_stock(edit tx, today, plain.before, open)
-  limits = plans.load_limits(edit tx, today, plans.products_of(plain.before + open))
+  stock = plans.load_stock(edit tx, today, plain.own, open)
+  limits = plans.load_limits(edit tx, today, plans.products_of(plain.own + open))
   better = replanner.replan(limits, stock, open, plain.plan, min_gain)
     else return Redraft { draft: plain, routings_left_out }
 
