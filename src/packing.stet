@@ -91,6 +91,16 @@ fn positions(count: Size) -> List<Size> { List.filled_by(count, at => at) }
 fn Choice.fits(self, room: [Int]) -> Bool { @uses.all(use => use.amount <= room[use.resource]) }
 
 // ## Prices
+//
+// Only `solve` goes by prices, and it watches no resource.
+
+// Returns the position of the choice that uses nothing. That ends its menu only if no resource is
+// watched, so `improve` can't use this, or anything that calls it.
+fn unwatched_free_pick(menu: Menu) -> Size {
+  require menu.last() is some(last) and last.uses.is_empty()
+
+  menu.size - 1
+}
 
 // What's left of the value after paying for the resources.
 fn Choice.surplus(self, prices: [F64]) -> F64 {
@@ -100,7 +110,7 @@ fn Choice.surplus(self, prices: [F64]) -> F64 {
 }
 
 fn best_buy(menu: Menu, prices: [F64], room: [Int]) -> Size {
-  var best = menu.size - 1, most = F64(menu[menu.size - 1].value)
+  var best = unwatched_free_pick(menu), most = F64(menu[best].value)
   for at, choice in menu {
     if F64(choice.value) <= most { break }
     surplus = choice.surplus(prices)
@@ -134,9 +144,10 @@ fn estimate_prices(menus: [Menu], capacities: [Int]) -> List<F64> {
 fn typical_gains(menus: [Menu], resource_count: Size) -> List<F64> {
   var gains = List.filled(resource_count, 0.0), amounts = List.filled(resource_count, 0)
   for menu in menus {
+    free = menu[unwatched_free_pick(menu)]
     for choice in menu {
       for use in choice.uses {
-        gains[use.resource] += F64(choice.value - menu[menu.size - 1].value)
+        gains[use.resource] += F64(choice.value - free.value)
         amounts[use.resource] += use.amount
       }
     }
@@ -220,7 +231,7 @@ fn Packing.best_fit(edit self, menu: Menu, item: Size, is_allowed: fn(Choice) ->
 // Every item starts with the choice that uses nothing. Those with most to gain choose first.
 fn Packing.choose_at_prices(edit self, menus: [Menu], prices: [F64]) {
   gains = menus.map(menu => {
-    menu[best_buy(menu, prices, @room)].surplus(prices) - F64(menu[menu.size - 1].value)
+    menu[best_buy(menu, prices, @room)].surplus(prices) - F64(menu[unwatched_free_pick(menu)].value)
   })
 
   for item in positions(menus.size).sorted_by(item => -gains[item]) {
