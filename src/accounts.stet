@@ -9,6 +9,7 @@ import server/row
 import server/verbs { Verbs }
 import ./access { Manager, Role }
 import ./fields { Name, Paging }
+import ./requests { Inputs }
 
 pub fn add_routes(edit router: http.Router<Text>) {
   router.read("GET /accounts", list_accounts)
@@ -17,6 +18,11 @@ pub fn add_routes(edit router: http.Router<Text>) {
   // A token is never stored, so a retry can't be sent the same one. It gets a new one.
   router.change("POST /accounts/:id/token", replace_token, key: :ignored)
 }
+
+pub const inputs: List<Inputs> = [
+  Inputs { route: "GET /accounts", query: "limit after" },
+  Inputs { route: "POST /accounts", has_body: true },
+]
 
 data Account is Json, Row { id: Int, name: Text, role: Role }
 

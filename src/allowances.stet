@@ -10,6 +10,7 @@ import server/row_ids { Id }
 import server/verbs { Verbs }
 import ./access { Allowances, Manager, Vendors, Worker }
 import ./fields { Budget, Paging }
+import ./requests { Inputs }
 import ./vendors
 
 pub fn add_routes(edit router: http.Router<Text>) {
@@ -18,6 +19,12 @@ pub fn add_routes(edit router: http.Router<Text>) {
   router.change("POST /allowances", add_allowance)
   router.change("PATCH /allowances/:id", change_allowance)
 }
+
+pub const inputs: List<Inputs> = [
+  Inputs { route: "GET /allowances", query: "limit after vendor_id" },
+  Inputs { route: "POST /allowances", has_body: true },
+  Inputs { route: "PATCH /allowances/:id", has_body: true },
+]
 
 pub data Allowance is Json, Row {
   id: Id<Allowances>,

@@ -9,12 +9,18 @@ import server/row
 import server/verbs { Verbs }
 import ./access { Manager, Turn, Worker }
 import ./fields { Hours, Paging }
+import ./requests { Inputs }
 import ./unit { Unit }
 
 pub fn add_routes(edit router: http.Router<Text>) {
   router.read("GET /bench", list_weeks)
   router.change("PUT /bench/:week", set_hours)
 }
+
+pub const inputs: List<Inputs> = [
+  Inputs { route: "GET /bench", query: "limit after from" },
+  Inputs { route: "PUT /bench/:week", has_body: true },
+]
 
 pub data BenchWeek is Json, Row {
   week: Date,

@@ -9,6 +9,7 @@ import server/verbs { Verbs }
 import ./access { Turn, Units, Worker }
 import ./fields { Accessory, Paging }
 import ./history
+import ./requests { Inputs }
 import ./spares { Borrowing, Kind }
 import ./unit { Destination, Stage, Unit }
 
@@ -16,6 +17,11 @@ pub fn add_routes(edit router: http.Router<Text>) {
   router.read("GET /borrowings", list_borrowings)
   router.read("GET /recalls", list_recalls)
 }
+
+pub const inputs: List<Inputs> = [
+  Inputs { route: "GET /borrowings", query: "limit after" },
+  Inputs { route: "GET /recalls", query: "limit after" },
+]
 
 data Entry is Json, Row { id: Int, borrowing: format.Flat<Borrowing>, at: Moment }
 

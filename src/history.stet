@@ -8,12 +8,15 @@ import server/row_ids { Id }
 import server/verbs { Verbs }
 import ./access { Products, Turn, Units, Worker }
 import ./fields { Accessories, Accessory, Money, Paging }
+import ./requests { Inputs }
 import ./spares { Borrowing }
 import ./unit { Condition, Routing, Unit }
 
 pub fn add_routes(edit router: http.Router<Text>) {
   router.query("GET /units/:id/history", list_history)
 }
+
+pub const inputs: List<Inputs> = [Inputs { route: "GET /units/:id/history", query: "limit after" }]
 
 pub data Recovery is Json { amount: Money }
 

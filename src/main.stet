@@ -47,6 +47,17 @@ fn add_routes(edit router: http.Router<Text>) {
   router.health("/healthz", () => true)
 }
 
+const inputs = accounts.inputs
+  + vendors.inputs
+  + products.inputs
+  + units.inputs
+  + history.inputs
+  + allowances.inputs
+  + bench.inputs
+  + replans.inputs
+  + borrowings.inputs
+  + reports.inputs
+
 // HOSTS lists the names that the server answers to, and DATABASE_URL names the database.
 fn main() {
   system.private_file_modes()  // so that this machine's other users can't read what it saves
@@ -84,7 +95,7 @@ fn main() {
         request => access.sign_in(request, admin_token),
         http.json_errors,
         add_routes,
-        order: requests.KnownNamesOnly {},
+        order: requests.KnownNamesOnly { routes: inputs },
       )
     }
   })

@@ -12,6 +12,7 @@ import server/verbs { Verbs }
 import ./access { Manager, Products, Vendors, Worker }
 import ./fields { Accessories, Count, Money, Name, Paging }
 import ./prices { Prices }
+import ./requests { Inputs }
 import ./vendors
 
 pub fn add_routes(edit router: http.Router<Text>) {
@@ -21,6 +22,13 @@ pub fn add_routes(edit router: http.Router<Text>) {
   router.change("PATCH /products/:id", change_product)
   router.change("PUT /products/:id/prices", set_prices)
 }
+
+pub const inputs: List<Inputs> = [
+  Inputs { route: "GET /products", query: "limit after sku" },
+  Inputs { route: "POST /products", has_body: true },
+  Inputs { route: "PATCH /products/:id", has_body: true },
+  Inputs { route: "PUT /products/:id/prices", has_body: true },
+]
 
 pub data Product is Json, Row {
   id: Id<Products>,

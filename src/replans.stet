@@ -11,6 +11,7 @@ import ./access { Manager, Units }
 import ./fields { Amount, Money }
 import ./plans { Draft }
 import ./replanner
+import ./requests { Inputs }
 import ./unit { Unit }
 
 pub fn add_routes(edit router: http.Router<Text>) {
@@ -19,6 +20,11 @@ pub fn add_routes(edit router: http.Router<Text>) {
     group.change("POST /replans", carry_out)
   })
 }
+
+pub const inputs: List<Inputs> = [
+  Inputs { route: "GET /replans/preview", query: "min_gain" },
+  Inputs { route: "POST /replans", query: "min_gain" },
+]
 
 data Terms is http.Query { min_gain: Money = 0 }
 

@@ -10,12 +10,18 @@ import server/row_ids { Id }
 import server/verbs { Verbs }
 import ./access { Manager, Products, Units }
 import ./fields { Amount, Paging }
+import ./requests { Inputs }
 import ./unit { Reason }
 
 pub fn add_routes(edit router: http.Router<Text>) {
   router.query("GET /reports/recovery", report_center)
   router.query("GET /reports/recovery/products", report_products)
 }
+
+pub const inputs: List<Inputs> = [
+  Inputs { route: "GET /reports/recovery", query: "from to" },
+  Inputs { route: "GET /reports/recovery/products", query: "limit after from to" },
+]
 
 // Only settled units are compared, so goods that are still on sale don't look like a shortfall.
 data Figures is Json, Row {

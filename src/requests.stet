@@ -8,42 +8,16 @@ import server/http
 
 pub const max_body = 65_536
 
-// A route takes no query and no body unless it's listed here.
-table query_names(route: Str) -> Str {
-  "GET /accounts"                  => "limit after"
-  "GET /vendors"                   => "limit after"
-  "GET /products"                  => "limit after sku"
-  "GET /allowances"                => "limit after vendor_id"
-  "GET /bench"                     => "limit after from"
-  "GET /units"                     => "limit after product_id stage destination started"
-  "GET /units/:id/history"         => "limit after"
-  "GET /borrowings"                => "limit after"
-  "GET /recalls"                   => "limit after"
-  "GET /replans/preview"           => "min_gain"
-  "POST /replans"                  => "min_gain"
-  "GET /reports/recovery"          => "from to"
-  "GET /reports/recovery/products" => "limit after from to"
-  else                             => ""
+// What a route takes besides its path. Each module lists these below its `add_routes`, and a route
+// that isn't listed takes nothing.
+pub data Inputs {
+  route: Text,
+  query: Text = "",  // The names, with spaces between.
+  has_body: Bool = false,
 }
 
-const routes_with_body: List<Text> = [
-  "POST /accounts",
-  "POST /vendors",
-  "POST /products",
-  "PATCH /products/:id",
-  "PUT /products/:id/prices",
-  "POST /allowances",
-  "PATCH /allowances/:id",
-  "PUT /bench/:week",
-  "POST /units",
-  "POST /units/:id/inspections",
-  "POST /units/:id/correction",
-  "POST /units/:id/start",
-  "PUT /units/:id/recovery",
-]
-
 // Every request but a health check comes here. Its names are checked once its caller has been.
-pub data KnownNamesOnly {}
+pub data KnownNamesOnly { routes: List<Inputs> }
 
 pub KnownNamesOnly is http.Order<Text> {
   fn answer(self, edit arrived: http.Arrived<Text>, steps: http.OrderSteps<Text>) -> http.Response {
@@ -53,10 +27,11 @@ pub KnownNamesOnly is http.Order<Text> {
 
     method = if found.method == "HEAD" { "GET" } else { "{found.method}" }
     route = "{method} {arrived.pattern(found)}"
-    check_query(route, arrived.request().target())
+    inputs = @routes.first_where(each => each.route == route)
+    check_query(inputs?.query else "", arrived.request().target())
     if arrived.request().has_body() {
       arrived.read_body(steps, max_body)
-      if routes_with_body.has(route) {
+      if inputs?.has_body else false {
         check_no_version(arrived.body())
       } else {
         check_empty(arrived.body())
@@ -72,9 +47,9 @@ fn unknown_name(name: Str) -> error.Error {
   error.with_field(error.bad_request("isn't a known field", code: "unknown_name"), name)
 }
 
-fn check_query(route: Str, target: Str) {
+fn check_query(names: Str, target: Str) {
   for sent in url.parse_query(target.cut('?').1 else return) {
-    if not query_names(route).words().has(sent.name) { fail unknown_name(sent.name) }
+    if not names.words().has(sent.name) { fail unknown_name(sent.name) }
   }
 }
 

@@ -14,6 +14,7 @@ import ./borrowings
 import ./fields { Accessories, Accessory, Paging }
 import ./history { Correction, Event, Recovery, VoidedLoan }
 import ./products { Product }
+import ./requests { Inputs }
 import ./unit { Condition, Destination, Reason, Refusal, Stage, Unit, Work }
 
 pub fn add_routes(edit router: http.Router<Text>) {
@@ -30,6 +31,15 @@ pub fn add_routes(edit router: http.Router<Text>) {
   router.change("POST /units/:id/shipment", ship)
   router.change("PUT /units/:id/recovery", settle)
 }
+
+pub const inputs: List<Inputs> = [
+  Inputs { route: "GET /units", query: "limit after product_id stage destination started" },
+  Inputs { route: "POST /units", has_body: true },
+  Inputs { route: "POST /units/:id/inspections", has_body: true },
+  Inputs { route: "POST /units/:id/correction", has_body: true },
+  Inputs { route: "POST /units/:id/start", has_body: true },
+  Inputs { route: "PUT /units/:id/recovery", has_body: true },
+]
 
 data Filter is http.Query {
   product_id: Id<Products>? = none,

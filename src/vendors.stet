@@ -8,11 +8,17 @@ import server/row_ids { Id }
 import server/verbs { Verbs }
 import ./access { Manager, Vendors, Worker }
 import ./fields { Name, Paging }
+import ./requests { Inputs }
 
 pub fn add_routes(edit router: http.Router<Text>) {
   router.read("GET /vendors", list_vendors)
   router.change("POST /vendors", add_vendor)
 }
+
+pub const inputs: List<Inputs> = [
+  Inputs { route: "GET /vendors", query: "limit after" },
+  Inputs { route: "POST /vendors", has_body: true },
+]
 
 data Vendor is Json, Row { id: Id<Vendors>, name: Text }
 data NewVendor is Json { name: Name }
