@@ -88,7 +88,10 @@ pub fn follow(limits: Limits, outlook: Outlook, stock: Stock, take chosen: List<
 // Returns the solver's pick for each undecided unit.
 fn choose(outlook: Outlook, stock: Stock) -> List<Prospect> {
   var problem = Problem(outlook, stock.scrapped, stock.undecided, scoring.plan_points_per_cent)
-  for returned in stock.undecided { problem.add(returned, problem.prospects(returned)) }
+
+  // Adding each menu as it's made scatters the solver's memory, and slows a large plan by a tenth.
+  menus = stock.undecided.map(returned => problem.prospects(returned))
+  for at, menu in take menus { problem.add(stock.undecided[at], menu) }
   for returned in stock.at_bench {
     problem.add_at_bench(outlook.prospects_after_repair(returned))
   }
